@@ -1,0 +1,137 @@
+// The sacks: what's in them, where they are, and what they add to the lander.
+import random
+import ./survey { Seed, survey }
+
+// A sack holds five liters, so these weights follow from the minerals' real densities.
+pub table Mineral | kilos: Int {
+  gold            | 96
+  pyrite          | 25
+}
+
+// `arm` is how far to the right of the lander's middle a hook is, in decimeters.
+pub table Hook | arm: Int | label: Str {
+  outer_left   | -30      | "outer left"
+  inner_left   | -15      | "inner left"
+  inner_right  | 15       | "inner right"
+  outer_right  | 30       | "outer right"
+}
+
+// A sack has exactly one of these. `x` is in meters along the canyon.
+pub type Place = ground(x: F64, was_dropped: Bool) | hook(Hook) | delivered
+
+// All that the flight is told about the sacks: the sums of their weights, of weight times arm, and
+// of weight times arm squared.
+pub data Load { kilos: Int = 0, moment: Int = 0, inertia: Int = 0 }
+
+// A sack is known by its position in the two lists.
+pub type Cargo {
+  pub readonly seed: Seed,
+  contents: List<Mineral>,
+  pub readonly places: List<Place>,
+}
+  // The seed alone says what's in each sack.
+  claim @contents == contents_for(@seed)
+  // No sack is ever lost or made.
+  claim @places.size == @contents.size
+  // A hook holds one sack at most.
+  claim every a, first in @places {
+    every b, second in @places { a == b or first is not :hook(_) or first != second }
+  }
+
+fn contents_for(seed: Seed) -> List<Mineral> {
+  plan = survey(seed)
+  var contents =
+    List.filled_by(plan.sacks(), i => if i < plan.gold { Mineral.gold } else { :pyrite })
+
+  // The rock is made from another stream, so that its shape gives nothing away.
+  var rng = random.stream(seed, 1)
+  rng.shuffle(edit contents)
+  contents
+}
+
+// `spots` says where each of the canyon's sacks lies.
+pub fn Cargo.new(seed: Seed, spots: [F64]) -> Cargo {
+  claim result.seed == seed
+  claim every place in result.places { place is :ground(_, false) }
+
+  contents = contents_for(seed)
+  places = List.filled_by(contents.size, sack => Place.ground(spots[sack], false))
+  Cargo { seed, contents, places }
+}
+
+pub fn Cargo.sack_on(self, hook: Hook) -> Int? {
+  claim if result is some(sack) { 0 <= sack < @places.size and @places[sack] == :hook(hook) }
+  claim (result is none) == (every place in @places { place != :hook(hook) })
+
+  @places.find_where(place => place == :hook(hook))
+}
+
+// Moves a sack from the ground to a hook, unless that's taken.
+pub fn Cargo.hang(edit self, sack: Int, hook: Hook) {
+  require 0 <= sack < @places.size
+  spec is_allowed = old @places[sack] is :ground(_, _) and old @sack_on(hook) is none
+  claim if is_allowed { @places[sack] == :hook(hook) } else { identical(self, old self) }
+  claim every other, place in old @places { other == sack or identical(@places[other], place) }
+  claim @seed == old @seed
+
+  if @places[sack] is :ground(_, _) and @sack_on(hook) is none { @places[sack] = :hook(hook) }
+}
+
+// Exchanges what's on two hooks, either of which may be empty.
+pub fn Cargo.swap(edit self, a: Hook, b: Hook) {
+  claim @sack_on(a) == old @sack_on(b) and @sack_on(b) == old @sack_on(a)
+  claim every sack, place in old @places {
+    place == :hook(a) or place == :hook(b) or identical(@places[sack], place)
+  }
+
+  claim @seed == old @seed
+
+  (from_a, from_b) = (@sack_on(a), @sack_on(b))
+  if from_a is some(sack) { @places[sack] = :hook(b) }
+  if from_b is some(sack) { @places[sack] = :hook(a) }
+}
+
+// Puts the sack that's on a hook on the ground at `x`.
+pub fn Cargo.drop(edit self, hook: Hook, x: F64) {
+  claim every sack, place in old @places {
+    identical(@places[sack], if place == :hook(hook) { Place.ground(x, true) } else { place })
+  }
+
+  claim @seed == old @seed
+
+  if @sack_on(hook) is some(sack) { @places[sack] = :ground(x, true) }
+}
+
+// Hands over the sacks that are on hooks, and no others.
+pub fn Cargo.deliver(edit self) {
+  claim every sack, place in old @places {
+    identical(@places[sack], if place is :hook(_) { Place.delivered } else { place })
+  }
+
+  claim @seed == old @seed
+
+  @places = @places.map(place => if place is :hook(_) { Place.delivered } else { place })
+}
+
+fn Cargo.kilos_on(self, hook: Hook) -> Int {
+  claim every sack, place in @places { place != :hook(hook) or result == @contents[sack].kilos }
+  claim (result == 0) == (@sack_on(hook) is none)
+
+  sack = @sack_on(hook) else return 0
+  @contents[sack].kilos
+}
+
+pub fn Cargo.load(self) -> Load {
+  Load {
+    kilos: Hook.all.sum(hook => @kilos_on(hook)),
+    moment: Hook.all.sum(hook => @kilos_on(hook) * hook.arm),
+    inertia: Hook.all.sum(hook => @kilos_on(hook) * hook.arm * hook.arm),
+  }
+}
+
+// Nothing about a sack reaches the flight but its weight and its hook: not its letter, its canyon
+// or where it has been. The sacks that aren't on hooks don't matter at all.
+pub proof fn only_weight_and_hook_matter(a: Cargo, b: Cargo) {
+  require every hook: Hook { a.kilos_on(hook) == b.kilos_on(hook) }
+  claim a.load() == b.load()
+}
