@@ -1,0 +1,67 @@
+import ./cargo { Hook, Mineral }
+
+const lift = Controls { is_lifting: true }
+
+fn load_of(sacks: [(Mineral, Hook)]) -> Load {
+  Load {
+    kilos: sacks.sum(((mineral, _)) => mineral.kilos),
+    moment: sacks.sum(((mineral, hook)) => mineral.kilos * hook.arm),
+    inertia: sacks.sum(((mineral, hook)) => mineral.kilos * hook.arm * hook.arm),
+  }
+}
+
+// It starts far below the height at which lift stops.
+fn after(time: Duration, load: Load, controls: Controls) -> Craft {
+  var craft = Craft { position: Vector { y: -5000.0 } }
+  for _ in 0..time.ms() / step_ms { craft = craft.flown(load, craft.throttle_for(controls)) }
+  craft
+}
+
+fn lean(sacks: [(Mineral, Hook)]) -> F64 { after(10s, load_of(sacks), lift).angle.to_degrees() }
+
+test "it leans toward the gold, and half as far on the inner hooks" {
+  expect lean([(:gold, :outer_left), (:pyrite, :outer_right)]).is_near(-14.6, 0.1)
+  expect lean([(:pyrite, :outer_left), (:gold, :outer_right)]).is_near(14.6, 0.1)
+  expect lean([(:pyrite, :inner_left), (:gold, :inner_right)]).is_near(7.7, 0.1)
+}
+
+test "a matched pair flies level, and gold gives itself away by a slower climb" {
+  gold = after(2s, load_of([(:gold, :outer_left), (:gold, :outer_right)]), lift)
+  pyrite = after(2s, load_of([(:pyrite, :outer_left), (:pyrite, :outer_right)]), lift)
+  expect gold.angle == 0.0 and pyrite.angle == 0.0
+
+  // From rest, the speed is (3600 / kilos - 3) * (1 - e^-0.2) / 0.1.
+  expect gold.velocity.y.is_near(6.38, 0.02)
+  expect pyrite.velocity.y.is_near(10.48, 0.02)
+}
+
+test "gold makes it slower to start a turn" {
+  right = Controls { steering: :right }
+  gold = after(500ms, load_of([(:gold, :outer_left), (:gold, :outer_right)]), right)
+  pyrite = after(500ms, load_of([(:pyrite, :outer_left), (:pyrite, :outer_right)]), right)
+  expect 0.0 < gold.angle < pyrite.angle * 0.8
+}
+
+test "in free fall nothing has any weight, so it doesn't lean" {
+  expect after(3s, load_of([(:gold, :outer_left)]), Controls {}).angle == 0.0
+}
+
+test "whatever is on the hooks, it can climb while steering either way" {
+  for choice in 0..81 {
+    var sacks = List<(Mineral, Hook)>()
+    for i, hook in Hook.all {
+      if Mineral.all.get(choice / 3.pow(i) % 3) is some(mineral) { sacks.push((mineral, hook)) }
+    }
+
+    for steering in [Steering.left, Steering.right] {
+      craft = after(10s, load_of(sacks), Controls { is_lifting: true, steering })
+      expect craft.velocity.y > 1.0
+      expect craft.velocity.x * steering.sign > 1.0
+    }
+  }
+}
+
+test "there's no lift above the canyon" {
+  craft = Craft { position: Vector { y: highest_lift } }
+  expect craft.throttle_for(lift) == Throttle {}
+}
