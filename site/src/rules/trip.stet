@@ -1,0 +1,191 @@
+// One trip through a canyon, from the first dig to the depot. Everything that the player does goes
+// through here, and the sacks' contents stay hidden inside until the lander is home.
+import ./canyon { Canyon }
+import ./cargo { Cargo, Hook, Place }
+import ./craft { Controls, Craft, Throttle, gravity, step_seconds }
+import ./landing { Contact, at_rest, contact }
+import ./survey { Seed, survey }
+import ./vector { Vector }
+
+// Fuel is counted in milliliters. This is what one engine burns in a step at full throttle.
+const burn_per_step = 10.0
+
+// The engines cut out for this many steps after a touchdown, so that a held key doesn't undo it.
+const settling_steps = 50
+
+// The legs push off at this speed. Without it, an uneven load would trip on its lower foot.
+const hop_speed = 1.6
+
+// How far the winch reaches. At a dig, it reaches the whole pad.
+const reach = 9.0
+
+pub type Phase = landed(settling: Int) | flying | wrecked | home
+
+pub type Trip {
+  pub readonly canyon: Canyon,
+  cargo: Cargo,
+  pub readonly craft: Craft,
+  pub readonly throttle: Throttle = Throttle {},
+  pub readonly phase: Phase = :landed(0),
+  pub readonly last_contact: Contact? = none,
+  pub readonly last_dig: Int = 0,
+  pub readonly tank: Int,
+  pub readonly fuel: Int,
+  pub readonly burned: Int = 0,
+  pub readonly tows: Int = 0,
+}
+  // The only way home is a gentle landing at the depot.
+  claim if @phase == :home { @last_contact is some(touch) and touch.verdict() == :gentle }
+  claim if @phase == :home { @canyon.depot.covers(@craft.position.x) }
+  // A gentle landing never wrecks the lander.
+  claim if @phase == :wrecked { @last_contact is some(touch) and touch.verdict() != :gentle }
+  // Nothing is delivered before then, and afterward nothing is still on a hook.
+  claim every place in @cargo.places {
+    if @phase == :home { place is not :hook(_) } else { place is not :delivered }
+  }
+  claim 0 <= @fuel <= @tank and @tank > 0 and @burned >= 0 and @tows >= 0
+  // The seed never changes, and so nor do the sacks' contents.
+  claim every method { @cargo.seed == old @cargo.seed }
+  // Once the sacks have been opened, it's too late to change anything.
+  claim every method { old @phase != :home or identical(self, old self) }
+
+pub fn Trip.new(seed: Seed) -> Trip {
+  claim result.seed() == seed
+
+  canyon = Canyon(seed)
+  tank = 50_000 * (1 + survey(seed).digs.size)
+  craft = at_rest(canyon, canyon.digs[0].x)
+  Trip { cargo: Cargo(seed, canyon.sack_spots), canyon, craft, tank, fuel: tank }
+}
+
+pub fn Trip.seed(self) -> Seed { @cargo.seed }
+pub fn Trip.places(self) -> [Place] { @cargo.places }
+pub fn Trip.sack_on(self, hook: Hook) -> Int? { @cargo.sack_on(hook) }
+pub fn Trip.is_under_way(self) -> Bool { @phase is :landed(_) | :flying }
+
+// Advances the trip by one step of time.
+pub fn Trip.step(edit self, controls: Controls) {
+  claim @fuel + @burned == old @fuel + old @burned and @fuel <= old @fuel
+
+  // Flying neither moves nor loses a sack, until those on hooks are delivered.
+  claim every sack, place in old @cargo.places {
+    is_handed_over = @phase == :home and place is :hook(_)
+    identical(@cargo.places[sack], if is_handed_over { Place.delivered } else { place })
+  }
+
+  match @phase {
+    :flying => @fly(controls)
+    :landed(settling) if settling > 0 => @phase = :landed(settling - 1)
+    :landed(_) if controls.is_lifting and @fuel > 0 => {
+      @craft.velocity = Vector { y: hop_speed }.turned(@craft.angle)
+      @phase = :flying
+    }
+    else => {}
+  }
+}
+
+fn Trip.fly(edit self, controls: Controls) {
+  require @phase == :flying
+  spec throttle = if old @fuel > 0 { old @craft.throttle_for(controls) } else { Throttle {} }
+  spec arriving = old @craft.flown(old @cargo.load(), throttle)
+
+  // The sacks act on the flight only through their load, and the first touch ends the flight. It's
+  // judged as the lander arrived, before the ground has slowed or straightened it.
+  claim match contact(arriving, old @canyon) {
+    none => @phase == :flying and identical(@craft, arriving)
+    some(touch) => @phase != :flying
+      and @last_contact == touch
+      and (@phase == :wrecked) == (touch.verdict() != :gentle)
+      and (@phase == :home)
+        == (touch.verdict() == :gentle and @canyon.depot.covers(arriving.position.x))
+  }
+
+  @throttle = if @fuel > 0 { @craft.throttle_for(controls) } else { Throttle {} }
+  burn = ((@throttle.left + @throttle.right) * burn_per_step).round().to_int_clamped(0, @fuel)
+  @fuel -= burn
+  @burned += burn
+  @craft = @craft.flown(@cargo.load(), @throttle)
+  if contact(@craft, @canyon) is some(touch) { @touch_down(touch) }
+}
+
+fn Trip.touch_down(edit self, touch: Contact) {
+  require @phase == :flying
+
+  @last_contact = touch
+  @throttle = Throttle {}
+  if touch.verdict() != :gentle {
+    @phase = :wrecked
+    return
+  }
+
+  x = @craft.position.x
+  @craft = at_rest(@canyon, x)
+  if @canyon.depot.covers(x) {
+    @cargo.deliver()
+    @phase = :home
+  } else {
+    @last_dig = @canyon.dig_at(x) else @last_dig
+    @phase = :landed(settling_steps)
+  }
+}
+
+// The sacks that could be hooked now.
+pub fn Trip.sacks_in_reach(self) -> List<Int> {
+  List.filled_by(@cargo.places.size, sack => sack).filter(sack => @can_reach(sack))
+}
+
+fn Trip.can_reach(self, sack: Int) -> Bool {
+  if @phase is not :landed(_) { return false }
+  some(:ground(x, _)) = @cargo.places.get(sack) else return false
+  here = @craft.position.x
+  (x - here).abs() <= reach or @canyon.digs.any(dig => dig.covers(x) and dig.covers(here))
+}
+
+pub fn Trip.hang(edit self, sack: Int, hook: Hook) {
+  if @can_reach(sack) { @cargo.hang(sack, hook) }
+}
+
+pub fn Trip.swap(edit self, a: Hook, b: Hook) {
+  if @is_under_way() { @cargo.swap(a, b) }
+}
+
+// The sack belongs to the ground from the moment that it's let go, at the spot where it will land.
+pub fn Trip.drop(edit self, hook: Hook) {
+  if not @is_under_way() { return }
+  end = @fall_from(hook).last() else panic("a fall has a start")
+  @cargo.drop(hook, end.x)
+}
+
+// Where a hook is, in the lander's own frame.
+pub fn hook_point(hook: Hook) -> Vector { Vector { x: F64(hook.arm) / 10.0, y: 0.35 } }
+
+// Where a sack that was dropped now would be at each step. Gold and pyrite fall alike.
+pub fn Trip.fall_from(self, hook: Hook) -> List<Vector> {
+  var at = @craft.locate(hook_point(hook)) - Vector { y: 2.0 }, velocity = @craft.velocity
+  var path: List<Vector> = [at]
+  while at.y > @canyon.floor_at(at.x) {
+    velocity.y -= gravity * step_seconds
+    next = at + velocity * step_seconds
+    if next.y >= @canyon.roof_at(next.x) { velocity = Vector { y: min(velocity.y, 0.0) } }
+    at += velocity * step_seconds
+    path.push(at)
+  }
+
+  path
+}
+
+pub fn Trip.needs_tow(self) -> Bool { @phase == :wrecked or (@phase is :landed(_) and @fuel == 0) }
+
+// The salvage crew takes the lander back to the last dig that it landed at, and fills its tank.
+pub fn Trip.tow(edit self) {
+  claim identical(@cargo, old @cargo) and @burned == old @burned
+  claim if old @needs_tow() { @tows == old @tows + 1 } else { identical(self, old self) }
+  claim not @needs_tow()
+
+  if not @needs_tow() { return }
+  @craft = at_rest(@canyon, @canyon.digs[@last_dig].x)
+  @phase = :landed(0)
+  @last_contact = none
+  @fuel = @tank
+  @tows += 1
+}

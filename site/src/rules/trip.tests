@@ -1,0 +1,111 @@
+import ./pilot { fly_to, hold }
+
+const lift = Controls { is_lifting: true }
+
+fn wreck(edit trip: Trip) {
+  hold(edit trip, lift, 2s)
+  hold(edit trip, Controls {}, 20s)
+  expect trip.phase == :wrecked
+}
+
+test "a canyon can be flown from dig to dig on one tank, with a sack from each" (seed: Seed) {
+  var trip = Trip(seed)
+  for i, pad in trip.canyon.digs[1..] + [trip.canyon.depot] {
+    expect trip.last_dig == i
+    trip.hang(trip.sacks_in_reach()[0], Hook.all[i])
+    fly_to(edit trip, pad)
+  }
+
+  expect trip.phase == :home
+  expect trip.places().count(place => place == :delivered) == trip.canyon.digs.size
+}
+
+test "it stays on the ground, and burns nothing, until it's told to lift" {
+  var trip = Trip(1)
+  hold(edit trip, Controls { steering: :left }, 2s)
+  expect trip == Trip(1)
+}
+
+test "the most lopsided load still gets off the ground" {
+  for first in 0..3 {
+    var trip = Trip(5)
+    trip.hang(first, :outer_left)
+    trip.hang((first + 1) % 3, :inner_left)
+    hold(edit trip, lift, 2s)
+    expect trip.phase == :flying and trip.last_contact is none
+  }
+}
+
+test "only the sacks at this dig can be hooked, and only from the ground" {
+  var trip = Trip(2)
+  expect trip.sacks_in_reach() == [0, 1]
+  trip.hang(2, :outer_left)
+  hold(edit trip, lift, 100ms)
+  trip.hang(0, :outer_left)
+  expect trip.sacks_in_reach().is_empty() and trip.places() == Trip(2).places()
+}
+
+test "a sack that's dropped in flight keeps the lander's speed, and lands ahead" {
+  var trip = Trip(1)
+  trip.hang(0, :inner_left)
+  hold(edit trip, Controls { is_lifting: true, steering: :right }, 2s)
+  trip.drop(:inner_left)
+  expect trip.places()[0] is :ground(x, true) and x > trip.craft.position.x + 10.0
+}
+
+test "a wreck keeps its sacks, and a tow takes it back to the last dig with a full tank" {
+  var trip = Trip(2)
+  trip.hang(0, :inner_left)
+  trip.hang(1, :inner_right)
+  fly_to(edit trip, trip.canyon.digs[1])
+  wreck(edit trip)
+
+  wrecked = copy trip
+  trip.swap(:inner_left, :outer_left)
+  trip.drop(:inner_right)
+  hold(edit trip, lift, 1s)
+  expect trip == wrecked
+
+  trip.tow()
+  trip.tow()
+  expect trip.craft.position.x == trip.canyon.digs[1].x
+  expect (trip.tows, trip.fuel, trip.sack_on(:inner_left)) == (1, 150_000, some(0))
+}
+
+test "a hard landing at the depot delivers nothing" {
+  var trip = Trip(1)
+  trip.hang(0, :inner_left)
+  trip.craft = Craft { position: Vector { x: trip.canyon.depot.x, y: trip.canyon.depot.y + 9.0 } }
+  trip.phase = :flying
+  hold(edit trip, Controls {}, 5s)
+  expect trip.phase == :wrecked and trip.last_contact?.verdict() == :too_fast
+  expect trip.sack_on(:inner_left) == 0
+}
+
+test "with a dry tank the engines stop, and a lander that's down safely needs a tow" {
+  var trip = Trip(1)
+  trip.fuel = 100
+  hold(edit trip, lift, 5s)
+  expect trip.phase == :landed(0) and trip.burned == 100 and trip.needs_tow()
+}
+
+type Move = fly(Controls) | hang(u8, Hook) | swap(Hook, Hook) | drop(Hook) | tow
+
+test "whatever the player does, a lander that isn't wrecked is never in the rock" (
+  seed: Seed,
+  moves: List<Move>,
+) {
+  var trip = Trip(seed)
+  for move in moves {
+    match move {
+      :fly(controls) => hold(edit trip, controls, 1500ms)
+      :hang(sack, hook) => trip.hang(sack % 4, hook)
+      :swap(a, b) => trip.swap(a, b)
+      :drop(hook) => trip.drop(hook)
+      :tow => trip.tow()
+    }
+
+    expect trip.phase == :wrecked or contact(trip.craft, trip.canyon) is none
+    expect trip.places().all(place => place is not :ground(x, _) or 0.0 < x < trip.canyon.length())
+  }
+}
