@@ -38,7 +38,7 @@ pub type Cargo {
     every b, second in @places { a == b or first is not :hook(_) or first != second }
   }
 
-fn contents_for(seed: Seed) -> List<Mineral> {
+pub fn contents_for(seed: Seed) -> List<Mineral> {
   plan = survey(seed)
   var contents =
     List.filled_by(plan.sacks(), i => if i < plan.gold { Mineral.gold } else { :pyrite })
@@ -112,6 +112,8 @@ pub fn Cargo.deliver(edit self) {
 
   @places = @places.map(place => if place is :hook(_) { Place.delivered } else { place })
 }
+
+pub fn Cargo.open(self, sack: Int) -> Mineral { @contents[sack] }
 
 fn Cargo.kilos_on(self, hook: Hook) -> Int {
   claim every sack, place in @places { place != :hook(hook) or result == @contents[sack].kilos }

@@ -1,7 +1,8 @@
 // One trip through a canyon, from the first dig to the depot. Everything that the player does goes
 // through here, and the sacks' contents stay hidden inside until the lander is home.
+import ./assay { Assay, Finding, fate_of }
 import ./canyon { Canyon }
-import ./cargo { Cargo, Hook, Place }
+import ./cargo { Cargo, Hook, Place, contents_for }
 import ./craft { Controls, Craft, Throttle, gravity, step_seconds }
 import ./landing { Contact, at_rest, contact }
 import ./survey { Seed, survey }
@@ -188,4 +189,25 @@ pub fn Trip.tow(edit self) {
   @last_contact = none
   @fuel = @tank
   @tows += 1
+}
+
+// This is the only way to learn from a trip what's in its sacks.
+pub fn Trip.assay(self) -> Assay? {
+  claim (result is none) == (@phase != :home)
+
+  // Every sack is listed once, with what the seed put in it, and with where it ended up.
+  claim if result is some(assay) {
+    assay.findings.size == contents_for(@seed()).size and every sack, finding in assay.findings {
+      finding.sack == sack
+        and finding.mineral == contents_for(@seed())[sack]
+        and finding.fate == fate_of(@cargo.places[sack])
+    }
+  }
+
+  if @phase != :home { return none }
+  findings = List.filled_by(@cargo.places.size, sack => {
+    Finding { sack, mineral: @cargo.open(sack), fate: fate_of(@cargo.places[sack]) }
+  })
+
+  Assay { findings, liters: @burned.ceil_div(1000), tows: @tows }
 }

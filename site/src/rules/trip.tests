@@ -89,6 +89,22 @@ test "with a dry tank the engines stop, and a lander that's down safely needs a 
   expect trip.phase == :landed(0) and trip.burned == 100 and trip.needs_tow()
 }
 
+test "the assay waits for the depot, and tells the sacks that were dropped from those never touched" {
+  var trip = Trip(2)
+  trip.hang(0, :inner_left)
+  trip.hang(1, :inner_right)
+  trip.drop(:inner_left)
+  expect trip.assay() is none
+  fly_to(edit trip, trip.canyon.digs[1])
+  fly_to(edit trip, trip.canyon.depot)
+
+  assay = trip.assay() else panic("it isn't home")
+  expect assay.findings.map(finding => finding.fate)
+    == [:thrown_away, :brought_home, :left_behind, :left_behind]
+  expect assay.findings.map(finding => finding.mineral) == contents_for(2)
+  expect (assay.liters - 1) * 1000 < trip.tank - trip.fuel <= assay.liters * 1000
+}
+
 type Move = fly(Controls) | hang(u8, Hook) | swap(Hook, Hook) | drop(Hook) | tow
 
 test "whatever the player does, a lander that isn't wrecked is never in the rock" (

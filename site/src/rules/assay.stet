@@ -1,0 +1,90 @@
+// The reckoning at the depot: what was in each sack, where it ended up, and what the trip paid.
+import ./cargo { Mineral, Place }
+
+// These are in dollars.
+pub const gold_price = 1000
+pub const pyrite_fee = 200
+pub const liter_price = 3
+pub const tow_fee = 250
+
+pub table Fate | title: Str {
+  brought_home | "Brought home"
+  thrown_away  | "Thrown away"
+  left_behind  | "Left behind"
+}
+
+pub fn fate_of(place: Place) -> Fate {
+  claim (result == :brought_home) == (place == :delivered)
+  claim (result == :thrown_away) == (place is :ground(_, true))
+
+  match place {
+    :delivered => :brought_home
+    :ground(_, true) => :thrown_away
+    else => :left_behind
+  }
+}
+
+pub data Finding { key sack: Int, mineral: Mineral, fate: Fate }
+
+pub data Assay { findings: List<Finding>, liters: Int, tows: Int }
+
+pub fn Assay.with_fate(self, fate: Fate) -> List<Finding> {
+  @findings.filter(finding => finding.fate == fate)
+}
+
+pub fn Assay.brought_home(self, mineral: Mineral) -> Int {
+  @findings.count(finding => finding.fate == :brought_home and finding.mineral == mineral)
+}
+
+pub fn Assay.gold_missed(self) -> Int {
+  @findings.count(finding => finding.fate != :brought_home and finding.mineral == :gold)
+}
+
+pub data Charge { key label: Text, detail: Text, dollars: Int }
+
+pub fn Assay.ledger(self) -> List<Charge> {
+  (gold, pyrite) = (@brought_home(:gold), @brought_home(:pyrite))
+  [
+    Charge {
+      label: "Gold",
+      detail: "{gold} × ${gold_price.with_commas()}",
+      dollars: gold * gold_price,
+    },
+    Charge {
+      label: "Fool's fee",
+      detail: "{pyrite} × ${pyrite_fee}",
+      dollars: -pyrite * pyrite_fee,
+    },
+    Charge {
+      label: "Fuel",
+      detail: "{@liters} L × ${liter_price}",
+      dollars: -@liters * liter_price,
+    },
+    Charge { label: "Tows", detail: "{@tows} × ${tow_fee}", dollars: -@tows * tow_fee },
+  ]
+}
+
+pub fn Assay.pay(self) -> Int {
+  claim result
+    == 1000 * @brought_home(:gold) - 200 * @brought_home(:pyrite) - 3 * @liters - 250 * @tows
+
+  // Nobody is paid for pyrite, or for gold that's still in the canyon.
+  claim if @liters >= 0 and @tows >= 0 and result > 0 {
+    any finding in @findings { finding.mineral == :gold and finding.fate == :brought_home }
+  }
+
+  @ledger().sum(charge => charge.dollars)
+}
+
+pub type Stars = Int where 0 <= it <= 3
+
+// One star is for any gold, two are for all of it, and three are for that with no pyrite or tow.
+pub fn Assay.stars(self) -> Stars {
+  if @brought_home(:gold) == 0 { return 0 }
+  if @gold_missed() > 0 { return 1 }
+  if @brought_home(:pyrite) > 0 or @tows > 0 { 2 } else { 3 }
+}
+
+pub fn dollars(amount: Int) -> Text {
+  "{if amount < 0 { "−" } else { "" }}${amount.abs().with_commas()}"
+}
