@@ -1,3 +1,8 @@
+import ./stage { Stage }
+
 view Page() {
-  <main class="flow narrow"><h1>"Fool's Gold Lander"</h1></main>
+  <main class="game dark">
+    <h1 class="sr-only">"Fool's Gold Lander"</h1>
+    <Stage/>
+  </main>
 }
