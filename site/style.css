@@ -5,9 +5,57 @@
 :root {
   --font-heading: Rockwell, "Roboto Slab", Georgia, serif;
   --radius: 10px;
+  --cream: #f6ead2;
+  --dim: #c3b2c4;
+  --brass: #e9b44c;
+  --mint: #78ebbe;
+  --alarm: #ff8a7d;
+  --ink: #1b1024;
+  --edge: rgb(246 234 210 / 0.16);
 }
 
 body { background: #0a0a22 }
 
-.game { position: fixed; inset: 0; overflow: hidden }
+.game { position: fixed; inset: 0; overflow: hidden; color: var(--cream) }
 .game > canvas { position: absolute; inset: 0; width: 100%; height: 100% }
+
+.panel { background: rgb(20 12 32 / 0.84); border: 1px solid var(--edge); border-radius: 14px }
+
+/* The cockpit is everything that lies over the canvas during a trip. */
+.cockpit {
+  position: absolute;
+  inset: 0;
+  display: grid;
+  grid-template:
+    "heading route  tools" auto
+    "gauges  .      ." 1fr
+    "coach   coach  coach" auto
+    "steer   rig    lift" auto
+    / 1fr minmax(0, 30rem) 1fr;
+  gap: 0.6rem 1rem;
+  padding: 1rem 1.25rem;
+  user-select: none;
+  -webkit-user-select: none;
+}
+
+.heading { grid-area: heading; text-shadow: 0 1px 6px #000 }
+.heading h1 { margin: 0; font-size: 1.6rem; line-height: 1.15; color: var(--brass) }
+.heading p { margin: 0; font-size: 0.9rem; color: var(--cream) }
+
+@media (max-width: 860px) {
+  .cockpit {
+    grid-template:
+      "heading tools" auto
+      "gauges  gauges" auto
+      "route   route" auto
+      ".       ." 1fr
+      "coach   coach" auto
+      "rig     rig" auto
+      "steer   lift" auto
+      / 1fr auto;
+    gap: 0.4rem;
+    padding: 0.6rem;
+  }
+  .heading h1 { font-size: 1.15rem }
+  .heading p { font-size: 0.75rem }
+}

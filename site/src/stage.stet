@@ -1,28 +1,48 @@
-// The canvas, which fills the window and is painted on every frame.
+// The canvas, and the loop that moves the game on and paints it.
 import browser
-import ./picture/camera { Camera, Frame }
+import ./game
+import ./picture/camera { Frame }
 import ./picture/scene { draw_scene }
-import ./rules/trip { Trip }
 
-var trip = Trip(1)
+// A stall counts as no more than this, so the lander never jumps ahead of the player.
+const longest_frame_ms = 100.0
 
 pub view Stage() {
-  <canvas role="img" aria-label="The canyon" on.mount={await animate(element)}></canvas>
+  task animate {
+    var last_frame = await Window.next_frame()
+    loop {
+      now = await Window.next_frame()
+      game.advance((now - last_frame).clamp(0.0, longest_frame_ms))
+      last_frame = now
+      Easel.paint(now / 1000.0)
+    }
+  }
+
+  <canvas id="stage" role="img" aria-label="The canyon"></canvas>
 }
 
-fn animate(canvas: HTMLCanvasElement) {
-  pen = canvas.get_context("2d") else return
-  loop {
-    now = await Window.next_frame()
+// Painting is behind a port, so that a test can fly a whole canyon without drawing every frame.
+pub port Easel {
+  paint(time: F64)
+}
+
+pub data CanvasEasel {}
+
+pub CanvasEasel is Easel {
+  fn paint(self, time: F64) {
+    canvas = document.element("canvas#stage")
+    pen = canvas.get_context("2d") else return
     (width, height) = Window.size()
     ratio = fit(canvas, width, height)
     pen.set_transform(ratio, 0, 0, ratio, 0, 0)
-    camera = Camera.following(@trip)
-    draw_scene(
-      pen,
-      Frame { camera, width: F64(max(width, 1)), height: F64(max(height, 1)), time: now / 1000.0 },
-      @trip,
-    )
+    frame = Frame {
+      camera: game.camera,
+      width: F64(max(width, 1)),
+      height: F64(max(height, 1)),
+      time,
+    }
+
+    draw_scene(pen, frame, game.trip, game.spare_ms)
   }
 }
 

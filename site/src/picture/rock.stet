@@ -8,18 +8,22 @@ const strata: List<Text> = ["#4a2232", "#562837", "#3f1d30", "#61303a", "#47212f
 const stratum_height = 2.6
 
 pub fn draw_rock(pen: Pen, frame: Frame, canyon: Canyon) {
-  columns = cells(frame.left(), frame.right(), column_width).map(n => F64(n) * column_width)
+  columns = columns_in(frame)
   floor = columns.map(x => (x, canyon.floor_at(x)))
   roof = columns.map(x => (x, canyon.roof_at(x)))
-  draw_tunnel_wall(pen, frame, canyon, columns)
   draw_mass(pen, frame, floor, beyond: frame.bottom() - 1.0, rim: "#f2a873")
   if roof.any(((_, y)) => y < frame.top()) {
     draw_mass(pen, frame, roof, beyond: sky + 1.0, rim: "#b56a62")
   }
 }
 
+fn columns_in(frame: Frame) -> List<F64> {
+  cells(frame.left(), frame.right(), column_width).map(n => F64(n) * column_width)
+}
+
 // The far side of a tunnel, which darkens toward the middle.
-fn draw_tunnel_wall(pen: Pen, frame: Frame, canyon: Canyon, columns: [F64]) {
+pub fn draw_tunnel_wall(pen: Pen, frame: Frame, canyon: Canyon) {
+  columns = columns_in(frame)
   shade_at = columns.map(x => (50.0 - (canyon.roof_at(x) - canyon.floor_at(x))) / 20.0)
   if shade_at.all(shade => shade <= 0.0) { return }
 

@@ -1,19 +1,29 @@
 // Puts the whole picture together, from back to front.
 import browser
+import ../rules/craft { Craft }
 import ../rules/trip { Trip }
 import ./camera { Frame }
+import ./guides { draw_guides }
+import ./lander { draw_flames, draw_lander }
 import ./pen { Pen }
-import ./rock { draw_rock }
+import ./rock { draw_rock, draw_tunnel_wall }
 import ./sites { draw_sites }
 import ./sky { draw_sky }
 
-pub fn draw_scene(pen: Pen, frame: Frame, trip: Trip) {
+pub fn draw_scene(pen: Pen, frame: Frame, trip: Trip, spare_ms: F64) {
+  // Frames fall between steps, so the lander is drawn where it would have got to by now.
+  drift = if trip.phase == :flying { spare_ms / 1000.0 } else { 0.0 }
+  craft = Craft { ..trip.craft, position: trip.craft.position + trip.craft.velocity * drift }
   draw_sky(pen, frame, trip.seed())
 
   pen.save()
   enter_canyon(pen, frame)
+  draw_tunnel_wall(pen, frame, trip.canyon)
+  draw_flames(pen, craft, trip.throttle, frame.time)
   draw_rock(pen, frame, trip.canyon)
   draw_sites(pen, frame, trip.canyon)
+  draw_lander(pen, craft, frame.time)
+  if trip.phase == :flying { draw_guides(pen, craft, trip.canyon) }
   pen.restore()
 }
 

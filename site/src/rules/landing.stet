@@ -48,6 +48,8 @@ pub proof fn softer_is_never_worse(passed: Contact, softer: Contact) {
 
 pub fn speed_of(craft: Craft) -> Int { (craft.velocity.length() * 10.0).round().to_int_clamped() }
 
+pub fn speed_text(tenths: Int) -> Text { "{tenths / 10}.{tenths % 10} m/s" }
+
 pub fn whole_degrees(angle: F64) -> Int { angle.abs().to_degrees().round().to_int_clamped() }
 
 pub fn tilt_of(craft: Craft, canyon: Canyon) -> Int {

@@ -209,5 +209,5 @@ pub fn Trip.assay(self) -> Assay? {
     Finding { sack, mineral: @cargo.open(sack), fate: fate_of(@cargo.places[sack]) }
   })
 
-  Assay { findings, liters: @burned.ceil_div(1000), tows: @tows }
+  Assay { findings, liters: @burned / 1000, tows: @tows }
 }

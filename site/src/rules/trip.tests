@@ -102,7 +102,7 @@ test "the assay waits for the depot, and tells the sacks that were dropped from 
   expect assay.findings.map(finding => finding.fate)
     == [:thrown_away, :brought_home, :left_behind, :left_behind]
   expect assay.findings.map(finding => finding.mineral) == contents_for(2)
-  expect (assay.liters - 1) * 1000 < trip.tank - trip.fuel <= assay.liters * 1000
+  expect assay.liters == 150 - trip.fuel.ceil_div(1000)
 }
 
 type Move = fly(Controls) | hang(u8, Hook) | swap(Hook, Hook) | drop(Hook) | tow

@@ -1,0 +1,37 @@
+.gauges {
+  grid-area: gauges;
+  place-self: start;
+  display: grid;
+  grid-template-columns: 7rem;
+  gap: 0.5rem;
+  margin: 0;
+  padding: 0.7rem 0.9rem;
+}
+
+dt { font-size: 0.68rem; letter-spacing: 0.12em; text-transform: uppercase; color: var(--dim) }
+dd { margin: 0; font-size: 1.25rem; font-weight: 700; line-height: 1.2; font-variant-numeric: tabular-nums; white-space: nowrap }
+.over dd { color: var(--alarm) }
+
+.fuel dd::after {
+  content: "";
+  display: block;
+  height: 5px;
+  margin-top: 3px;
+  border-radius: 3px;
+  background: linear-gradient(90deg, currentColor var(--fuel), var(--edge) var(--fuel));
+}
+
+.route { grid-area: route; position: relative; align-self: start; margin: 0; overflow: hidden }
+.route svg { display: block; width: 100%; height: 3.6rem }
+.route polygon { fill: #6b3743 }
+.route path { stroke-width: 3; stroke-linecap: round; vector-effect: non-scaling-stroke }
+.route .dig { stroke: var(--brass) }
+.route .depot { stroke: var(--mint) }
+.route .craft { stroke: white; stroke-width: 8 }
+.route figcaption { position: absolute; inset: 0.2rem 0.7rem auto auto; margin: 0; font-size: 0.72rem; color: var(--cream) }
+
+@media (max-width: 860px) {
+  .gauges { place-self: stretch; grid-template-columns: repeat(4, 1fr); padding: 0.35rem 0.7rem }
+  dd { font-size: 1rem }
+  .route svg { height: 2.6rem }
+}
