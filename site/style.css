@@ -59,3 +59,17 @@ body { background: #0a0a22 }
   .heading h1 { font-size: 1.15rem }
   .heading p { font-size: 0.75rem }
 }
+
+.coach { grid-area: coach; display: grid; justify-items: center; gap: 0.5rem }
+
+kbd {
+  display: inline-block;
+  min-width: 1.3rem;
+  padding: 0 0.3rem;
+  border: 1px solid #8c86a0;
+  border-radius: 5px;
+  background: #2c2040;
+  color: var(--cream);
+  font: 600 0.75rem / 1.2rem var(--font-sans);
+  text-align: center;
+}

@@ -1,26 +1,22 @@
 import ./controls
 import ./game
 import ./gauges { Gauges, RouteMap }
+import ./keys
+import ./rig { NearbySacks, Rig }
 import ./rules/survey { canyon_name, survey }
 import ./stage { CanvasEasel, Easel, Stage }
 
 with Easel = CanvasEasel {}
 
-fn press(event: KeyEvent) {
-  if event.ctrl or event.meta or event.alt { return }
-  if controls.lever_for(event.code) is some(lever) {
-    event.prevent_default()
-    controls.hold(event.code, lever)
-  }
-}
-
 view Page() {
-  <main class="game dark" on.keydown={press(event)} on.keyup={controls.release(event.code)}>
+  <main class="game dark" on.keydown={keys.press(event)} on.keyup={controls.release(event.code)}>
     <Stage/>
     <div class="cockpit">
       <Heading/>
       <RouteMap/>
       <Gauges/>
+      <div class="coach"><NearbySacks/></div>
+      <Rig/>
     </div>
   </main>
 }

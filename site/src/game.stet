@@ -1,21 +1,91 @@
 // The state of the game, and all the ways in which the page changes it.
 import ./controls
 import ./picture/camera { Camera }
+import ./picture/sacks { SackMotion }
+import ./rules/cargo { Hook, Mineral }
 import ./rules/craft { step_ms }
 import ./rules/trip { Trip }
 
+// Time runs at this rate while a hook is picked in flight, to leave a moment to think.
+const slow_motion = 0.25
+
+// Sacks go on in this order, so that the first two are weighed against each other.
+const hanging_order: List<Hook> = [:outer_left, :outer_right, :inner_left, :inner_right]
+
 pub var trip = Trip(1)
 pub var camera = Camera.following(@trip)
+pub var sack_motion = SackMotion()
 
 // The time that has passed but is too short for a whole step.
 pub var spare_ms = 0.0
 
+// The hook that the next swap, drop or sack applies to.
+pub var picked: Hook? = none
+
+// What the player has chalked on each sack. It's only a note, and changes nothing.
+pub var hunches = Map<Int, Mineral>()
+
+pub live free_hook: Hook? = if @picked is some(hook) and @trip.sack_on(hook) is none {
+  hook
+} else {
+  hanging_order.first_where(hook => @trip.sack_on(hook) is none)
+}
+
 pub fn advance(ms: F64) {
-  @spare_ms += ms
+  @spare_ms += if @picked is not none and @trip.phase == :flying { ms * slow_motion } else { ms }
   while @spare_ms >= F64(step_ms) {
     @spare_ms -= F64(step_ms)
-    @trip.step(controls.controls)
+    step()
   }
 
   @camera.ease_toward(Camera.following(@trip), ms / 1000.0)
+}
+
+fn step() {
+  phase = @trip.phase
+  @trip.step(controls.controls)
+  @sack_motion.step(@trip.craft)
+  if (phase == :flying) != (@trip.phase == :flying) { unpick() }
+}
+
+pub fn hang(sack: Int) {
+  hook = @free_hook else return
+  before = copy @trip
+  @trip.hang(sack, hook)
+  @sack_motion.glide(before, @trip)
+  unpick()
+}
+
+// The first hook that's picked is remembered, and the second is swapped with it.
+pub fn pick(hook: Hook) {
+  if not @trip.is_under_way() { return }
+  first = @picked else {
+    @picked = hook
+    return
+  }
+
+  before = copy @trip
+  @trip.swap(first, hook)
+  @sack_motion.glide(before, @trip)
+  unpick()
+}
+
+pub fn unpick() { @picked = none }
+
+pub fn drop(hook: Hook) {
+  if not @trip.is_under_way() { return }
+  sack = @trip.sack_on(hook) else return
+  @sack_motion.fall(sack, @trip.fall_from(hook))
+  @trip.drop(hook)
+  unpick()
+}
+
+pub fn change_hunch(hook: Hook) {
+  if not @trip.is_under_way() { return }
+  sack = @trip.sack_on(hook) else return
+  match @hunches.get(sack) {
+    none => @hunches[sack] = :gold
+    some(:gold) => @hunches[sack] = :pyrite
+    some(:pyrite) => _ = @hunches.swap_remove(sack)
+  }
 }

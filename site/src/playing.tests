@@ -1,5 +1,6 @@
 // Helpers for the page tests.
 import test_tabs { BrowserTab, css, open_tab, wait }
+import ./rules/cargo { Hook }
 import ./stage { Easel }
 
 pub data BlankEasel {}
@@ -20,4 +21,15 @@ pub fn open_canyon(seed: Int) -> BrowserTab {
 pub fn gauge(tab: BrowserTab, id: Str) -> F64 {
   text = tab.texts(css("#{id}"))[0].replace("°", " ")
   text.cut(' ').0.to_float() else panic("the gauge reads {text}")
+}
+
+// The letters on the hooks from left to right, with a dash for an empty one.
+pub fn hooks(tab: BrowserTab) -> Text {
+  Hook.all
+    .map(hook => {
+      label =
+        tab.attribute(css("#hook-{hook.name}"), "aria-label") else panic("a hook has no label")
+      Text(label.cut_text("sack ").1 else "-")
+    })
+    .join("")
 }

@@ -2,7 +2,7 @@
 import browser
 import ./game
 import ./picture/camera { Frame }
-import ./picture/scene { draw_scene }
+import ./picture/scene { Scene, draw_scene }
 
 // A stall counts as no more than this, so the lander never jumps ahead of the player.
 const longest_frame_ms = 100.0
@@ -42,7 +42,12 @@ pub CanvasEasel is Easel {
       time,
     }
 
-    draw_scene(pen, frame, game.trip, game.spare_ms)
+    draw_scene(pen, frame, Scene {
+      trip: game.trip,
+      sack_motion: game.sack_motion,
+      picked: game.picked,
+      spare_ms: game.spare_ms,
+    })
   }
 }
 

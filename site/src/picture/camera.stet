@@ -13,7 +13,7 @@ pub data Camera { center: Vector, span: F64 }
 pub fn Camera.following(trip: Trip) -> Camera {
   craft = trip.craft
   if trip.phase != :flying {
-    return Camera { center: craft.position + Vector { x: 2.0, y: 1.0 }, span: 44.0 }
+    return Camera { center: craft.position + Vector { x: 3.5, y: 0.0 }, span: 38.0 }
   }
 
   height = clearance(craft, trip.canyon).clamp(0.0, 50.0)
@@ -22,7 +22,7 @@ pub fn Camera.following(trip: Trip) -> Camera {
     y: craft.velocity.y * 0.5 - height * 0.4,
   }
 
-  Camera { center: craft.position + ahead, span: 60.0 + height * 1.1 }
+  Camera { center: craft.position + ahead, span: 52.0 + height * 1.25 }
 }
 
 pub fn Camera.ease_toward(edit self, goal: Camera, seconds: F64) {

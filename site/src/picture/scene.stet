@@ -1,5 +1,6 @@
 // Puts the whole picture together, from back to front.
 import browser
+import ../rules/cargo { Hook }
 import ../rules/craft { Craft }
 import ../rules/trip { Trip }
 import ./camera { Frame }
@@ -7,12 +8,17 @@ import ./guides { draw_guides }
 import ./lander { draw_flames, draw_lander }
 import ./pen { Pen }
 import ./rock { draw_rock, draw_tunnel_wall }
+import ./sacks { SackMotion, draw_sacks }
 import ./sites { draw_sites }
 import ./sky { draw_sky }
 
-pub fn draw_scene(pen: Pen, frame: Frame, trip: Trip, spare_ms: F64) {
+pub data Scene { trip: read Trip, sack_motion: read SackMotion, picked: Hook?, spare_ms: F64 }
+
+pub fn draw_scene(pen: Pen, frame: Frame, scene: Scene) {
+  trip = scene.trip
+
   // Frames fall between steps, so the lander is drawn where it would have got to by now.
-  drift = if trip.phase == :flying { spare_ms / 1000.0 } else { 0.0 }
+  drift = if trip.phase == :flying { scene.spare_ms / 1000.0 } else { 0.0 }
   craft = Craft { ..trip.craft, position: trip.craft.position + trip.craft.velocity * drift }
   draw_sky(pen, frame, trip.seed())
 
@@ -23,6 +29,7 @@ pub fn draw_scene(pen: Pen, frame: Frame, trip: Trip, spare_ms: F64) {
   draw_rock(pen, frame, trip.canyon)
   draw_sites(pen, frame, trip.canyon)
   draw_lander(pen, craft, frame.time)
+  draw_sacks(pen, trip, craft, scene.sack_motion, scene.picked)
   if trip.phase == :flying { draw_guides(pen, craft, trip.canyon) }
   pen.restore()
 }

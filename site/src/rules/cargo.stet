@@ -19,6 +19,8 @@ pub table Hook | arm: Int | label: Str {
 // A sack has exactly one of these. `x` is in meters along the canyon.
 pub type Place = ground(x: F64, was_dropped: Bool) | hook(Hook) | delivered
 
+pub fn letter_of(sack: Int) -> Text { "{Char(u8(65 + sack))}" }
+
 // All that the flight is told about the sacks: the sums of their weights, of weight times arm, and
 // of weight times arm squared.
 pub data Load { kilos: Int = 0, moment: Int = 0, inertia: Int = 0 }

@@ -1,0 +1,40 @@
+// What each key does.
+import widgets/shortcuts { Command }
+import ./controls
+import ./game
+import ./rules/cargo { Hook }
+
+pub type Order = hang | pick(Hook) | drop | mark | unpick
+
+pub const commands: List<Command<Order>> = [
+  Command { id: Order.hang, label: "Hook the next sack", keys: "e" },
+  Command { id: Order.pick(:outer_left), label: "Pick the outer left hook", keys: "1" },
+  Command { id: Order.pick(:inner_left), label: "Pick the inner left hook", keys: "2" },
+  Command { id: Order.pick(:inner_right), label: "Pick the inner right hook", keys: "3" },
+  Command { id: Order.pick(:outer_right), label: "Pick the outer right hook", keys: "4" },
+  Command { id: Order.drop, label: "Drop the picked sack", keys: "x" },
+  Command { id: Order.mark, label: "Mark the picked sack", keys: "g" },
+  Command { id: Order.unpick, label: "Put the picked sack back", keys: "escape" },
+]
+
+var listener = shortcuts.Listener()
+
+pub fn press(event: KeyEvent) {
+  if event.ctrl or event.meta or event.alt { return }
+  if controls.lever_for(event.code) is some(lever) {
+    event.prevent_default()
+    controls.hold(event.code, lever)
+  } else if not event.repeat and @listener.press(event, commands) is some(order) {
+    obey(order)
+  }
+}
+
+fn obey(order: Order) {
+  match order {
+    :hang => if game.trip.sacks_in_reach().first() is some(sack) { game.hang(sack) }
+    :pick(hook) => game.pick(hook)
+    :drop => if game.picked is some(hook) { game.drop(hook) }
+    :mark => if game.picked is some(hook) { game.change_hunch(hook) }
+    :unpick => game.unpick()
+  }
+}

@@ -1,0 +1,48 @@
+.rig { grid-area: rig; padding: 0.5rem 0.6rem; justify-self: center; width: min(100%, 30rem) }
+
+.hooks { position: relative; display: grid; grid-template-columns: repeat(4, 1fr); gap: 0.4rem }
+
+/* The boom that the hooks hang from, and the cabin in its middle. */
+.hooks::before { content: ""; position: absolute; inset: 0.8rem 0.2rem auto; height: 4px; border-radius: 2px; background: #8c86a0 }
+.hooks::after {
+  content: "";
+  position: absolute;
+  inset: 0.25rem auto auto calc(50% - 0.55rem);
+  width: 1.1rem;
+  height: 1.35rem;
+  border-radius: 0.6rem 0.6rem 0.15rem 0.15rem;
+  background: radial-gradient(circle at 50% 42%, #ffd98a 0.24rem, #5d5673 0.26rem 0.34rem, var(--cream) 0.36rem);
+}
+
+.hook { display: grid; grid-template: 4.6rem 1.75rem / auto auto; gap: 0.25rem }
+
+.peg {
+  position: relative;
+  grid-column: 1 / -1;
+  display: grid;
+  justify-items: center;
+  align-content: start;
+  gap: 0;
+  padding: 0.25rem;
+  border-radius: 10px;
+}
+.peg:hover { background: rgb(246 234 210 / 0.08) }
+.peg[aria-pressed="true"] { background: rgb(233 180 76 / 0.22); box-shadow: inset 0 0 0 2px var(--brass) }
+.peg :global(.bare) { width: 1.5rem; height: 1.5rem; margin-top: 0.2rem; color: #8c86a0 }
+
+.sack { width: 2.5rem; height: 2.9rem }
+.sack text { font: bold 22px var(--font-heading); fill: var(--ink) }
+
+.hunch, .drop { padding: 0 0.3rem; border-radius: 6px; font-size: 0.78rem; text-align: center; justify-content: center; background: rgb(246 234 210 / 0.1) }
+.hunch:hover, .drop:hover { background: rgb(246 234 210 / 0.22) }
+.hunch[data-hunch="gold"] { background: var(--brass); color: var(--ink); font-weight: 700 }
+.hunch[data-hunch="pyrite"] { background: #a9b0a0; color: var(--ink); font-weight: 700 }
+
+.nearby { display: flex; flex-wrap: wrap; justify-content: center; gap: 0.4rem }
+
+@media (max-width: 860px), (max-height: 520px) {
+  .hooks { gap: 0.25rem }
+  .hook { grid-template-rows: 3.9rem 2rem; gap: 0.15rem }
+  .sack { height: 2.2rem }
+  .hunch, .drop { padding: 0 0.1rem; font-size: 0.72rem }
+}

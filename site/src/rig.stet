@@ -1,0 +1,88 @@
+// The panel for hooking, swapping, marking and dropping sacks.
+import icons { Icon }
+import ./game
+import ./rules/cargo { Hook, Mineral, letter_of }
+
+pub view Rig() {
+  <section class="rig panel" aria-label="Hooks">
+    <div class="hooks">
+      for hook in Hook.all { <HookControls hook={hook}/> }
+    </div>
+  </section>
+}
+
+pub view NearbySacks() {
+  live sacks = game.trip.sacks_in_reach()
+
+  <div class="nearby">
+    for i, sack in @sacks key sack {
+      <button
+        class="primary"
+        aria-label="Hook sack {letter_of(sack)}"
+        aria-disabled={game.free_hook is none}
+        on.click={game.hang(sack)}
+      >
+        "Hook sack {letter_of(sack)}"
+        if i == 0 { <kbd>"E"</kbd> }
+      </button>
+    }
+  </div>
+}
+
+view HookControls(hook: Hook) {
+  live sack = game.trip.sack_on(hook)
+  live holding = if @sack is some(sack) { "sack {letter_of(sack)}" } else { "empty" }
+
+  <div class="hook">
+    <button
+      class="plain peg"
+      id="hook-{hook.name}"
+      aria-label="Hook {Int(hook) + 1}, {hook.label}: {@holding}"
+      aria-pressed={game.picked == hook}
+      on.click={game.pick(hook)}
+    >
+      <kbd>"{Int(hook) + 1}"</kbd>
+      if @sack is some(sack) {
+        <Sack sack={sack}/>
+      } else {
+        <Icon name={icons.fishing_hook} class="bare"/>
+      }
+    </button>
+    if @sack is some(sack) {
+      <button
+        class="plain hunch"
+        data-hunch={game.hunches.get(sack)?.name}
+        aria-label="Hunch for sack {letter_of(sack)}: {hunch_label(game.hunches.get(sack))}"
+        on.click={game.change_hunch(hook)}
+      >
+        {hunch_label(game.hunches.get(sack))}
+      </button>
+      <button
+        class="plain drop"
+        aria-label="Drop sack {letter_of(sack)}"
+        on.click={game.drop(hook)}
+      >
+        "Drop"
+      </button>
+    }
+  </div>
+}
+
+table hunch_label(hunch: Mineral?) -> Str {
+  some(:gold)   => "Gold?"
+  some(:pyrite) => "Pyrite?"
+  none          => "Mark"
+}
+
+pub view Sack(sack: Int) {
+  <svg class="sack" viewBox="-20 0 40 46" aria-hidden="true">
+    <path
+      d="M-4 9C-18 19-23 45-10 45H10C23 45 18 19 4 9L8 1H-8Z"
+      fill="#d2ab74"
+      stroke="#4a2c1e"
+      stroke-width="1.5"
+    />
+    <path d="M-5 9H5" stroke="#b3372f" stroke-width="3.5" stroke-linecap="round"/>
+    <text y="38" text-anchor="middle">{letter_of(sack)}</text>
+  </svg>
+}

@@ -1,0 +1,87 @@
+import test_tabs { css, wait }
+import ./playing { BlankEasel, gauge, hooks, open_canyon }
+import ./stage { Easel }
+
+with test_tabs, Easel = BlankEasel {}
+
+test "the first two sacks go on the outer hooks, and are then no longer offered" {
+  tab = open_canyon(1)
+  expect hooks(tab) == "----" and tab.count(css(".nearby button")) == 2
+  tab.click("Hook sack B")
+  tab.press("e")
+  tab.press("e")
+  expect hooks(tab) == "B--A" and tab.count(css(".nearby button")) == 0
+}
+
+test "a sack goes on the empty hook that was picked" {
+  tab = open_canyon(1)
+  tab.click("Hook 3, inner right: empty")
+  tab.click("Hook sack A")
+  expect hooks(tab) == "--A-"
+}
+
+// In canyon 1, sack B is the gold.
+test "the lander leans toward the gold, follows it across in a swap, and leans less with it inside" {
+  tab = open_canyon(1)
+  tab.press("e")
+  tab.press("e")
+  tab.key_down("up")
+  wait(2s)
+  expect tab.has_text(css("#lean"), "right") and gauge(tab, "lean") > 12.0
+
+  tab.press("1")
+  tab.press("4")
+  wait(2500ms)
+  expect hooks(tab) == "B--A"
+  expect tab.has_text(css("#lean"), "left") and gauge(tab, "lean") > 12.0
+
+  tab.press("1")
+  tab.press("2")
+  wait(1500ms)
+  expect hooks(tab) == "-B-A" and gauge(tab, "lean") < 9.0
+}
+
+test "a pick is undone by picking it again, by Escape or by taking off, and X then drops nothing" {
+  tab = open_canyon(1)
+  tab.press("e")
+  tab.press("1")
+  expect tab.count(css(".peg[aria-pressed=true]")) == 1
+  tab.key_down(each("1", "escape", "up"))
+  wait(200ms)
+  expect tab.count(css(".peg[aria-pressed=true]")) == 0
+  tab.press("x")
+  expect hooks(tab) == "A---"
+}
+
+test "a held key hooks just one sack" {
+  tab = open_canyon(1)
+  tab.key_down("e")
+  tab.key_repeat("e")
+  expect hooks(tab) == "A---"
+}
+
+test "a sack that's dropped on the pad can be hooked again, and keeps its mark" {
+  tab = open_canyon(1)
+  tab.press("e")
+  tab.press("1")
+  tab.press("g")
+  tab.press("x")
+  expect hooks(tab) == "----"
+  tab.click("Hook sack B")
+  tab.click("Hook sack A")
+  expect tab.texts(css(".hunch")) == ["Mark", "Gold?"]
+  tab.click("Hunch for sack A: Gold?")
+  expect tab.texts(css(".hunch")) == ["Mark", "Pyrite?"]
+  tab.click("Hunch for sack A: Pyrite?")
+  tab.click("Drop sack B")
+  expect hooks(tab) == "---A" and tab.texts(css(".hunch")) == ["Mark"]
+}
+
+test "time slows to a quarter while a hook is picked in flight" {
+  tab = open_canyon(1)
+  tab.key_down("up")
+  wait(1s)
+  tab.press("2")
+  wait(4s)
+  expect gauge(tab, "speed") == 13.9
+}
