@@ -73,3 +73,11 @@ kbd {
   font: 600 0.75rem / 1.2rem var(--font-sans);
   text-align: center;
 }
+
+dialog { border: 1px solid var(--edge); background: #1c1229; color: var(--cream) }
+dialog::backdrop { background: rgb(10 6 20 / 0.55); backdrop-filter: none }
+
+.mishap { display: grid; justify-items: center; gap: 0.4rem; max-width: 30rem; padding: 0.9rem 1.2rem; text-align: center }
+.mishap h2 { margin: 0; font-size: 1.6rem; color: var(--alarm) }
+.mishap p { margin: 0 }
+.mishap .row { justify-content: center; margin-top: 0.3rem }

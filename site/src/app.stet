@@ -1,7 +1,9 @@
+import ./assay_sheet { AssaySheet }
 import ./controls
 import ./game
 import ./gauges { Gauges, RouteMap }
 import ./keys
+import ./mishap { Mishap }
 import ./rig { NearbySacks, Rig }
 import ./rules/survey { canyon_name, survey }
 import ./stage { CanvasEasel, Easel, Stage }
@@ -15,9 +17,12 @@ view Page() {
       <Heading/>
       <RouteMap/>
       <Gauges/>
-      <div class="coach"><NearbySacks/></div>
+      <div class="coach">
+        if game.trip.needs_tow() { <Mishap/> } else { <NearbySacks/> }
+      </div>
       <Rig/>
     </div>
+    if game.trip.assay() is some(assay) { <AssaySheet assay={assay}/> }
   </main>
 }
 

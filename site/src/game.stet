@@ -4,6 +4,7 @@ import ./picture/camera { Camera }
 import ./picture/sacks { SackMotion }
 import ./rules/cargo { Hook, Mineral }
 import ./rules/craft { step_ms }
+import ./rules/survey { Seed }
 import ./rules/trip { Trip }
 
 // Time runs at this rate while a hook is picked in flight, to leave a moment to think.
@@ -29,6 +30,26 @@ pub live free_hook: Hook? = if @picked is some(hook) and @trip.sack_on(hook) is 
   hook
 } else {
   hanging_order.first_where(hook => @trip.sack_on(hook) is none)
+}
+
+pub fn start(seed: Seed) {
+  @trip = Trip(seed)
+  @hunches = Map()
+  settle_in()
+}
+
+pub fn tow() {
+  @trip.tow()
+  settle_in()
+}
+
+// Clears away whatever belonged to where the lander was before.
+fn settle_in() {
+  @camera = Camera.following(@trip)
+  @sack_motion = SackMotion()
+  @spare_ms = 0.0
+  unpick()
+  controls.release_all()
 }
 
 pub fn advance(ms: F64) {

@@ -1,6 +1,11 @@
 // Helpers for the page tests.
 import test_tabs { BrowserTab, css, open_tab, wait }
-import ./rules/cargo { Hook }
+import ./rules/canyon { Pad }
+import ./rules/cargo { Hook, letter_of }
+import ./rules/craft { Controls }
+import ./rules/pilot
+import ./rules/survey { Seed }
+import ./rules/trip { Trip }
 import ./stage { Easel }
 
 pub data BlankEasel {}
@@ -32,4 +37,50 @@ pub fn hooks(tab: BrowserTab) -> Text {
       Text(label.cut_text("sack ").1 else "-")
     })
     .join("")
+}
+
+// Plays the page by its keys. `trip` is a copy that's given the same moves, for the pilot to read.
+pub data Player { tab: BrowserTab, trip: Trip, keys_down: List<Text> = [] }
+
+pub fn Player.new(seed: Seed) -> Player { Player { tab: open_canyon(seed), trip: Trip(seed) } }
+
+pub fn Player.hang(edit self, sack: Int, hook: Hook) {
+  @tab.press("{Int(hook) + 1}")
+  @tab.click("Hook sack {letter_of(sack)}")
+  @trip.hang(sack, hook)
+}
+
+pub fn Player.swap(edit self, a: Hook, b: Hook) {
+  for hook in [a, b] { @tab.press("{Int(hook) + 1}") }
+  @trip.swap(a, b)
+}
+
+pub fn Player.drop(edit self, hook: Hook) {
+  for key in ["{Int(hook) + 1}", "x"] { @tab.press(key) }
+  @trip.drop(hook)
+}
+
+pub fn Player.hold(edit self, controls: Controls, time: Duration) {
+  var keys = List<Text>()
+  if controls.is_lifting { keys.push("up") }
+  if controls.steering != :straight { keys.push(controls.steering.name) }
+  for key in @keys_down.filter(down => not keys.has(down)) { @tab.key_up(key) }
+  for key in keys.filter(wanted => not @keys_down.has(wanted)) { @tab.key_down(key) }
+  @keys_down = keys
+  wait(time)
+  pilot.hold(edit @trip, controls, time)
+}
+
+pub fn Player.fly_to(edit self, pad: Pad) {
+  @hold(Controls { is_lifting: true }, 1s)
+  while @trip.phase == :flying {
+    @hold(pilot.controls_toward(pad, @trip.craft, @trip.canyon), 100ms)
+  }
+
+  @hold(Controls {}, 600ms)
+}
+
+pub fn Player.crash(edit self) {
+  @hold(Controls { is_lifting: true }, 1500ms)
+  @hold(Controls {}, 10s)
 }

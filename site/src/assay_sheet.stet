@@ -1,0 +1,119 @@
+// The assay, which opens every sack once the lander is home.
+import icons { Icon }
+import widgets/dialog
+import ./game
+import ./rules/assay { Assay, Fate, Finding, Stars, dollars }
+import ./rules/cargo { Mineral, letter_of }
+import ./rules/survey { Seed, canyon_name }
+
+table headline(stars: Stars) -> Str {
+  0 => "Not a speck of gold"
+  1 => "Some gold got away"
+  2 => "All the gold is home"
+  3 => "A true prospector"
+}
+
+table next_star(stars: Stars) -> Str {
+  0 => "Bring home any gold for a star."
+  1 => "Bring home all the gold for a second star."
+  2 => "Do it with no pyrite and no tow for a third star."
+  3 => "All the gold, no pyrite and no tow."
+}
+
+pub view AssaySheet(assay: Assay) {
+  var is_open = false
+  live seed = game.trip.seed()
+
+  // The landing gets a moment to itself.
+  task open_soon {
+    await sleep(1200ms)
+    @is_open = true
+  }
+
+  if @is_open {
+    <dialog.AlertDialog class="assay" aria-label="Assay" on.close={game.start(@seed)}>
+      <header>
+        <hgroup>
+          <p>"Assay · {canyon_name(@seed)}"</p>
+          <h2>{headline(assay.stars())}</h2>
+          <p>{next_star(assay.stars())}</p>
+        </hgroup>
+        <StarRow stars={assay.stars()}/>
+      </header>
+      <div class="fates">
+        for fate in Fate.all { <Findings fate={fate} findings={assay.with_fate(fate)}/> }
+      </div>
+      <Ledger assay={assay}/>
+      <footer>
+        <button on.click={game.start(@seed)}>"Fly it again"</button>
+        <button class="primary" autofocus on.click={game.start(Seed.of(@seed + 1) else 1)}>
+          "Next canyon"
+        </button>
+      </footer>
+    </dialog.AlertDialog>
+  }
+}
+
+pub view StarRow(stars: Stars) {
+  <span class="stars" role="img" aria-label="{stars} of 3 stars">
+    for n in 1..=3 {
+      <span class.won={n <= stars}><Icon name={icons.star}/></span>
+    }
+  </span>
+}
+
+view Findings(fate: Fate, findings: List<Finding>) {
+  // What was never touched is only worth a heading if there was some.
+  if fate == :left_behind and findings.is_empty() { return }
+
+  <section id={fate.name}>
+    <h3>{fate.title}</h3>
+    if findings.is_empty() { <p class="nothing">"Nothing"</p> }
+    <ul>
+      for finding in findings {
+        <li data-mineral={finding.mineral.name} style.animation-delay="{finding.sack * 140}ms">
+          <OpenSack sack={finding.sack} mineral={finding.mineral}/>
+          <strong>
+            <span class="sr-only">"{letter_of(finding.sack)}: "</span>{finding.mineral.name}
+          </strong>
+          <small>"{finding.mineral.kilos} kg"</small>
+          if game.hunches.get(finding.sack) is some(hunch) {
+            <em class.wrong={hunch != finding.mineral}>
+              if hunch == finding.mineral { "Called it" } else { "Fooled" }
+            </em>
+          }
+        </li>
+      }
+    </ul>
+  </section>
+}
+
+// Gold comes in soft nuggets, and pyrite in sharp cubes.
+view OpenSack(sack: Int, mineral: Mineral) {
+  <svg viewBox="-24 0 48 48" aria-hidden="true">
+    if mineral == :gold {
+      <path d="M-16 21c-2-8 4-12 9-9 0-9 12-11 14-2 7-3 12 4 9 11z" fill="#ffc93c"/>
+      <path d="M-7 12c3 2 3 5 2 9M7 10c-2 3-2 7 0 11" fill="none" stroke="#c98a12"/>
+      <path d="M13 0l1.2 3.8L18 5l-3.8 1.2L13 10l-1.2-3.8L8 5l3.8-1.2z" fill="white"/>
+    } else {
+      <path d="M-16 21l-1-8 9-1 1 9zM6 21l3-10 8 3-2 7z" fill="#8d9073"/>
+      <path d="M-8 21L-7 7l12 1 1 13z" fill="#b5b48c"/>
+      <path d="M-7 7l4-3 11 1-3 3z" fill="#d7d5ae"/>
+      <path d="M5 8l3-3 1 13-3 3z" fill="#73765e"/>
+    }
+    <path d="M-16 22C-22 32-22 47-11 47H11C22 47 22 32 16 22Z" fill="#d2ab74"/>
+    <rect x="-19" y="19" width="38" height="6" rx="3" fill="#b08752"/>
+    <text y="42" text-anchor="middle">{letter_of(sack)}</text>
+  </svg>
+}
+
+view Ledger(assay: Assay) {
+  <dl class="ledger">
+    for charge in assay.ledger() {
+      <div>
+        <dt>{charge.label}<small>" {charge.detail}"</small></dt><dd>{dollars(charge.dollars)}</dd>
+      </div>
+    }
+    <div class="total"><dt>"Your pay"</dt><dd>{dollars(assay.pay())}</dd></div>
+  </dl>
+}

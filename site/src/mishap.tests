@@ -1,0 +1,36 @@
+import test_tabs { css, wait }
+import ./playing { BlankEasel, Player, gauge, hooks, open_canyon }
+import ./stage { Easel }
+
+with test_tabs, Easel = BlankEasel {}
+
+test "a hard landing gives its speed, opens no sacks and locks the hooks" {
+  tab = open_canyon(1)
+  tab.press("e")
+  tab.key_down("up")
+  wait(1s)
+  tab.key_up("up")
+  wait(10s)
+  speed = tab.texts(css("#speed"))[0]
+  expect tab.texts(css("#cause")) == ["You touched at {speed}, and the legs can take 3.5 m/s."]
+  expect gauge(tab, "speed") > 3.5 and tab.count(css(".assay")) == 0
+
+  for key in ["1", "x"] { tab.press(key) }
+  expect hooks(tab) == "A---"
+  tab.click("Start over")
+  expect hooks(tab) == "----" and gauge(tab, "fuel") == 100.0
+}
+
+test "a tow keeps the sacks and fills the tank, and is charged at the assay" {
+  var player = Player(1)
+  tab = player.tab
+  player.hang(1, :inner_left)
+  player.crash()
+  tab.click("Call a tow for $250")
+  player.trip.tow()
+  expect hooks(tab) == "-B--" and gauge(tab, "fuel") == 100.0
+
+  player.fly_to(player.trip.canyon.depot)
+  wait(2s)
+  expect tab.is_visible("All the gold is home") and tab.texts(css(".ledger dd"))[3] == "−$250"
+}
