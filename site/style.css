@@ -81,3 +81,10 @@ dialog::backdrop { background: rgb(10 6 20 / 0.55); backdrop-filter: none }
 .mishap h2 { margin: 0; font-size: 1.6rem; color: var(--alarm) }
 .mishap p { margin: 0 }
 .mishap .row { justify-content: center; margin-top: 0.3rem }
+
+.notices { display: grid; justify-items: center; gap: 0.3rem }
+.notices p { margin: 0; padding: 0.35rem 0.9rem; text-align: center; text-wrap: balance }
+.notices strong { color: var(--brass) }
+.touchdown { color: var(--mint); font-size: 0.85rem }
+
+@media (pointer: coarse) { .for-keys { display: none } }

@@ -1,10 +1,11 @@
 import ./assay_sheet { AssaySheet }
+import ./coach { Coach }
 import ./controls
 import ./game
 import ./gauges { Gauges, RouteMap }
 import ./keys
-import ./mishap { Mishap }
-import ./rig { NearbySacks, Rig }
+import ./levers { Levers }
+import ./rig { Rig }
 import ./rules/survey { canyon_name, survey }
 import ./stage { CanvasEasel, Easel, Stage }
 
@@ -17,10 +18,9 @@ view Page() {
       <Heading/>
       <RouteMap/>
       <Gauges/>
-      <div class="coach">
-        if game.trip.needs_tow() { <Mishap/> } else { <NearbySacks/> }
-      </div>
-      <Rig/>
+      <Coach/>
+      if game.trip.phase != :wrecked { <Rig/> }
+      <Levers/>
     </div>
     if game.trip.assay() is some(assay) { <AssaySheet assay={assay}/> }
   </main>

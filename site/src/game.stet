@@ -26,6 +26,8 @@ pub var picked: Hook? = none
 // What the player has chalked on each sack. It's only a note, and changes nothing.
 pub var hunches = Map<Int, Mineral>()
 
+pub live is_slowed = @picked is not none and @trip.phase == :flying
+
 pub live free_hook: Hook? = if @picked is some(hook) and @trip.sack_on(hook) is none {
   hook
 } else {
@@ -53,7 +55,7 @@ fn settle_in() {
 }
 
 pub fn advance(ms: F64) {
-  @spare_ms += if @picked is not none and @trip.phase == :flying { ms * slow_motion } else { ms }
+  @spare_ms += if @is_slowed { ms * slow_motion } else { ms }
   while @spare_ms >= F64(step_ms) {
     @spare_ms -= F64(step_ms)
     step()

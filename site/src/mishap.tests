@@ -16,7 +16,13 @@ test "a hard landing gives its speed, opens no sacks and locks the hooks" {
   expect gauge(tab, "speed") > 3.5 and tab.count(css(".assay")) == 0
 
   for key in ["1", "x"] { tab.press(key) }
+  tab.click("Call a tow for $250")
   expect hooks(tab) == "A---"
+
+  tab.key_down("up")
+  wait(1s)
+  tab.key_up("up")
+  wait(10s)
   tab.click("Start over")
   expect hooks(tab) == "----" and gauge(tab, "fuel") == 100.0
 }

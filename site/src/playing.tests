@@ -1,5 +1,5 @@
 // Helpers for the page tests.
-import test_tabs { BrowserTab, css, open_tab, wait }
+import test_tabs { BrowserTab, css, open_blank_tab, wait }
 import ./rules/canyon { Pad }
 import ./rules/cargo { Hook, letter_of }
 import ./rules/craft { Controls }
@@ -15,8 +15,10 @@ pub BlankEasel is Easel {
 }
 
 // Few frames make for quick tests.
-pub fn open_canyon(seed: Int) -> BrowserTab {
-  tab = open_tab("/?canyon={seed}")
+pub fn open_canyon(seed: Int, has_touch_screen: Bool = false) -> BrowserTab {
+  tab = open_blank_tab()
+  if has_touch_screen { tab.add_touch_screen() }
+  tab.visit("/?canyon={seed}")
   tab.set_frame_rate(10)
   wait(300ms)
   tab

@@ -23,7 +23,7 @@ pub view NearbySacks() {
         on.click={game.hang(sack)}
       >
         "Hook sack {letter_of(sack)}"
-        if i == 0 { <kbd>"E"</kbd> }
+        if i == 0 { <kbd class="for-keys">"E"</kbd> }
       </button>
     }
   </div>

@@ -1,0 +1,31 @@
+// The line of advice above the hooks, and what can be done about it.
+import ./game
+import ./mishap { Mishap }
+import ./rig { NearbySacks }
+import ./rules/advice { advice_for }
+import ./rules/landing { speed_text }
+
+pub view Coach() {
+  live advice = advice_for(game.trip, game.picked)
+  live touchdown = if game.trip.phase is :landed(_) | :home { game.trip.last_contact } else { none }
+  live is_holding_sack = game.picked is some(hook) and game.trip.sack_on(hook) is not none
+
+  <div class="coach">
+    <div class="notices" role="status">
+      if @touchdown is some(touch) {
+        <p class="touchdown panel">"Gentle landing: {speed_text(touch.speed)} at {touch.tilt}°"</p>
+      }
+      if @advice is some(advice) {
+        <p class="advice panel">
+          if game.is_slowed { <strong>"Time is slowed. "</strong> }
+          {advice.words}
+          if @is_holding_sack {
+            <span class="for-keys">" " <kbd>"X"</kbd> " drops " <kbd>"G"</kbd> " marks"</span>
+          }
+        </p>
+      }
+    </div>
+    <NearbySacks/>
+    if game.trip.needs_tow() { <Mishap/> }
+  </div>
+}

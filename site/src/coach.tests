@@ -1,0 +1,35 @@
+import test_tabs { BrowserTab, css, wait }
+import ./playing { BlankEasel, Player, open_canyon }
+import ./rules/craft { Controls }
+import ./stage { Easel }
+
+with test_tabs, Easel = BlankEasel {}
+
+fn advises(tab: BrowserTab, words: Str) -> Bool { tab.has_text(css(".advice"), words) }
+
+test "the advice leads a newcomer from the first sack to the depot" {
+  var player = Player(1)
+  tab = player.tab
+  expect advises(tab, "Hook one on each side")
+  player.hang(0, :inner_left)
+  player.hang(1, :inner_right)
+  expect advises(tab, "Hold ↑ to lift off")
+  player.hold(Controls { is_lifting: true }, 500ms)
+  expect advises(tab, "It leans toward the heavy side")
+
+  tab.press("2")
+  expect advises(tab, "Time is slowed. Pick another hook to swap")
+  tab.press("escape")
+
+  player.fly_to(player.trip.canyon.depot)
+  touch = player.trip.last_contact else panic("it never landed")
+  speed = (F64(touch.speed) / 10.0).to_fixed(1)
+  expect tab.texts(css(".notices p")) == ["Gentle landing: {speed} m/s at {touch.tilt}°"]
+}
+
+test "it says why the engines have stopped high up" {
+  tab = open_canyon(1)
+  tab.key_down("up")
+  wait(6s)
+  expect advises(tab, "no lift this high")
+}

@@ -1,0 +1,56 @@
+// What's most worth telling the player at each moment. It goes only by what the player can see.
+import ./canyon { Pad }
+import ./cargo { Hook }
+import ./craft { highest_lift }
+import ./trip { Trip }
+
+pub table Advice | words: Str {
+  hook_sacks     | "The sacks look alike, but gold is nearly four times as heavy. Hook one on each side."
+  make_room      | "Every hook is full. To make room, drop a sack that you don't trust."
+  lift_off       | "Hold ↑ to lift off, and see which way the lander leans."
+  feel_weight    | "It leans toward the heavy side. If it's level but slow to climb, both sides are heavy."
+  steer          | "Tap ↑ to hover, and lean with ← and →. To slow down, lean back and lift."
+  land_at_dig    | "Land here for more sacks. Touch down at 3.5 m/s or less, within 15° of level."
+  land_at_depot  | "Land here for the assay. Touch down at 3.5 m/s or less, within 15° of level."
+  move_sack      | "Pick another hook to swap the two, or drop this sack, or mark it."
+  fill_hook      | "Pick another hook to move its sack here."
+  too_high       | "The engines give no lift this high up."
+  no_fuel        | "The tank is dry."
+}
+
+// The first canyons also explain how to fly.
+const last_lesson = 2
+
+pub fn advice_for(trip: Trip, picked: Hook?) -> Advice? {
+  if not trip.is_under_way() or trip.needs_tow() { return none }
+  if picked is some(hook) {
+    return if trip.sack_on(hook) is none { :fill_hook } else { :move_sack }
+  }
+
+  if trip.phase == :flying { advice_in_flight(trip) } else { advice_on_ground(trip) }
+}
+
+fn advice_on_ground(trip: Trip) -> Advice {
+  if trip.sacks_in_reach().is_empty() { return :lift_off }
+  match sacks_aboard(trip) {
+    0 | 1 => :hook_sacks
+    4 => :make_room
+    else => :lift_off
+  }
+}
+
+fn advice_in_flight(trip: Trip) -> Advice? {
+  if trip.fuel == 0 { return :no_fuel }
+  if trip.craft.position.y >= highest_lift { return :too_high }
+  if is_near(trip, trip.canyon.depot) { return :land_at_depot }
+  if trip.canyon.digs.find_where(dig => is_near(trip, dig)) is some(dig) {
+    if dig != trip.last_dig { return :land_at_dig }
+    if sacks_aboard(trip) > 0 { return :feel_weight }
+  }
+
+  if trip.seed() <= last_lesson { :steer } else { none }
+}
+
+fn is_near(trip: Trip, pad: Pad) -> Bool { (trip.craft.position.x - pad.x).abs() < 30.0 }
+
+fn sacks_aboard(trip: Trip) -> Int { trip.places().count(place => place is :hook(_)) }
