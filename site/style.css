@@ -88,3 +88,6 @@ dialog::backdrop { background: rgb(10 6 20 / 0.55); backdrop-filter: none }
 .touchdown { color: var(--mint); font-size: 0.85rem }
 
 @media (pointer: coarse) { .for-keys { display: none } }
+
+.tools { grid-area: tools; display: flex; justify-content: end; align-items: start; gap: 0.4rem }
+.tools button { width: 2.6rem; height: 2.6rem; color: var(--cream) }

@@ -31,7 +31,7 @@ pub view AssaySheet(assay: Assay) {
   }
 
   if @is_open {
-    <dialog.AlertDialog class="assay" aria-label="Assay" on.close={game.start(@seed)}>
+    <dialog.AlertDialog class="assay" aria-label="Assay" on.close={game.leave()}>
       <header>
         <hgroup>
           <p>"Assay · {canyon_name(@seed)}"</p>
@@ -45,6 +45,7 @@ pub view AssaySheet(assay: Assay) {
       </div>
       <Ledger assay={assay}/>
       <footer>
+        <button on.click={game.leave()}>"Choose a canyon"</button>
         <button on.click={game.start(@seed)}>"Fly it again"</button>
         <button class="primary" autofocus on.click={game.start(Seed.of(@seed + 1) else 1)}>
           "Next canyon"

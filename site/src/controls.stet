@@ -26,11 +26,3 @@ pub table lever_for(code: Str) -> Lever? {
 pub fn hold(holder: Str, lever: Lever) { @held[holder] = lever }
 pub fn release(holder: Str) { _ = @held.swap_remove(holder) }
 pub fn release_all() { @held = Map() }
-
-// A key that's let go in another window is never reported.
-task release_on_blur {
-  loop {
-    await Window.wait_for(["blur"])
-    release_all()
-  }
-}

@@ -1,4 +1,5 @@
 // The state of the game, and all the ways in which the page changes it.
+import router
 import ./controls
 import ./picture/camera { Camera }
 import ./picture/sacks { SackMotion }
@@ -13,7 +14,10 @@ const slow_motion = 0.25
 // Sacks go on in this order, so that the first two are weighed against each other.
 const hanging_order: List<Hook> = [:outer_left, :outer_right, :inner_left, :inner_right]
 
-pub var trip = Trip(1)
+pub type Screen = title | playing | paused
+
+pub var screen = Screen.title
+pub var trip = Trip(linked_seed() else 1)
 pub var camera = Camera.following(@trip)
 pub var sack_motion = SackMotion()
 
@@ -34,10 +38,37 @@ pub live free_hook: Hook? = if @picked is some(hook) and @trip.sack_on(hook) is 
   hanging_order.first_where(hook => @trip.sack_on(hook) is none)
 }
 
-pub fn start(seed: Seed) {
+fn linked_seed() -> Seed? { Seed.of(try router.query("canyon")?.to_int()) }
+
+pub fn load(seed: Seed) {
   @trip = Trip(seed)
   @hunches = Map()
   settle_in()
+}
+
+pub fn start(seed: Seed) {
+  load(seed)
+  @screen = :playing
+  router.replace("?canyon={seed}")
+}
+
+pub fn leave() { @screen = :title }
+
+pub fn pause() {
+  if @screen != :playing or @trip.phase == :home { return }
+  @screen = :paused
+  controls.release_all()
+}
+
+pub fn resume() { @screen = :playing }
+
+// A key that's let go in another window is never reported, and nobody is watching the lander.
+task pause_when_away {
+  loop {
+    await Window.wait_for(["blur", "visibilitychange"])
+    controls.release_all()
+    if @trip.phase == :flying { pause() }
+  }
 }
 
 pub fn tow() {
@@ -55,6 +86,7 @@ fn settle_in() {
 }
 
 pub fn advance(ms: F64) {
+  if @screen != :playing { return }
   @spare_ms += if @is_slowed { ms * slow_motion } else { ms }
   while @spare_ms >= F64(step_ms) {
     @spare_ms -= F64(step_ms)

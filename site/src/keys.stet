@@ -4,7 +4,7 @@ import ./controls
 import ./game
 import ./rules/cargo { Hook }
 
-pub type Order = hang | pick(Hook) | drop | mark | unpick
+pub type Order = hang | pick(Hook) | drop | mark | back | pause
 
 pub const commands: List<Command<Order>> = [
   Command { id: Order.hang, label: "Hook the next sack", keys: "e" },
@@ -14,13 +14,14 @@ pub const commands: List<Command<Order>> = [
   Command { id: Order.pick(:outer_right), label: "Pick the outer right hook", keys: "4" },
   Command { id: Order.drop, label: "Drop the picked sack", keys: "x" },
   Command { id: Order.mark, label: "Mark the picked sack", keys: "g" },
-  Command { id: Order.unpick, label: "Put the picked sack back", keys: "escape" },
+  Command { id: Order.back, label: "Undo the pick, or pause", keys: "escape" },
+  Command { id: Order.pause, label: "Pause", keys: "p" },
 ]
 
 var listener = shortcuts.Listener()
 
 pub fn press(event: KeyEvent) {
-  if event.ctrl or event.meta or event.alt { return }
+  if game.screen != :playing or event.ctrl or event.meta or event.alt { return }
   if controls.lever_for(event.code) is some(lever) {
     event.prevent_default()
     controls.hold(event.code, lever)
@@ -35,6 +36,7 @@ fn obey(order: Order) {
     :pick(hook) => game.pick(hook)
     :drop => if game.picked is some(hook) { game.drop(hook) }
     :mark => if game.picked is some(hook) { game.change_hunch(hook) }
-    :unpick => game.unpick()
+    :back if game.picked is not none => game.unpick()
+    :back | :pause => game.pause()
   }
 }

@@ -20,6 +20,7 @@ pub fn open_canyon(seed: Int, has_touch_screen: Bool = false) -> BrowserTab {
   if has_touch_screen { tab.add_touch_screen() }
   tab.visit("/?canyon={seed}")
   tab.set_frame_rate(10)
+  tab.click("Go prospecting")
   wait(300ms)
   tab
 }

@@ -2,6 +2,7 @@
 import browser
 import ./game
 import ./picture/camera { Frame }
+import ./picture/poster { draw_poster }
 import ./picture/scene { Scene, draw_scene }
 
 // A stall counts as no more than this, so the lander never jumps ahead of the player.
@@ -42,6 +43,7 @@ pub CanvasEasel is Easel {
       time,
     }
 
+    if game.screen == :title { return draw_poster(pen, frame, game.trip) }
     draw_scene(pen, frame, Scene {
       trip: game.trip,
       sack_motion: game.sack_motion,

@@ -73,13 +73,15 @@ pub fn draw_sacks(pen: Pen, trip: Trip, craft: Craft, motion: SackMotion, picked
     is_hung = place is :hook(_)
     placed(pen, motion.top_of(sack, trip, craft), if is_hung { motion.swing } else { 0.0 }, () => {
       if place is :hook(hook) and picked == hook { glow(pen, lamplight, 1.0, 0.0, -1.3, 2.4) }
-      if is_hung { line(pen, "#d9c39a", 0.07, [(0.0, 0.0), (0.0, -0.5)]) }
+      if is_hung { draw_rope(pen) }
       draw_sack(pen, letter_of(sack))
     })
   }
 }
 
-fn draw_sack(pen: Pen, letter: Str) {
+pub fn draw_rope(pen: Pen) { line(pen, "#d9c39a", 0.07, [(0.0, 0.0), (0.0, -0.5)]) }
+
+pub fn draw_sack(pen: Pen, letter: Str) {
   pen.begin_path()
   pen.move_to(-0.14, -0.62)
   pen.bezier_curve_to(-0.68, -1.0, -0.86, -2.0, -0.36, -2.0)

@@ -35,7 +35,7 @@ pub fn draw_scene(pen: Pen, frame: Frame, scene: Scene) {
 }
 
 // From here on the pen works in meters, with y pointing up.
-fn enter_canyon(pen: Pen, frame: Frame) {
+pub fn enter_canyon(pen: Pen, frame: Frame) {
   scale = frame.pixels_per_meter()
   pen.translate(frame.width / 2.0, frame.height / 2.0)
   pen.scale(scale, -scale)

@@ -1,0 +1,38 @@
+// Everything that lies over the canvas during a trip.
+import icons { Icon }
+import ./assay_sheet { AssaySheet }
+import ./coach { Coach }
+import ./game
+import ./gauges { Gauges, RouteMap }
+import ./levers { Levers }
+import ./pause { PauseMenu }
+import ./rig { Rig }
+import ./rules/survey { canyon_name, survey }
+
+pub view Cockpit() {
+  <div class="cockpit">
+    <Heading/>
+    <RouteMap/>
+    <div class="tools">
+      <button class="icon panel" aria-label="Pause and help" on.click={game.pause()}>
+        <Icon name={icons.pause}/>
+      </button>
+    </div>
+    <Gauges/>
+    <Coach/>
+    if game.trip.phase != :wrecked { <Rig/> }
+    <Levers/>
+  </div>
+  if game.screen == :paused { <PauseMenu/> }
+  if game.trip.assay() is some(assay) { <AssaySheet assay={assay}/> }
+}
+
+view Heading() {
+  live seed = game.trip.seed()
+  live plan = survey(@seed)
+
+  <hgroup class="heading">
+    <h1>{canyon_name(@seed)}</h1>
+    <p>"Canyon {@seed} · gold in {@plan.gold} of {@plan.sacks()} sacks"</p>
+  </hgroup>
+}

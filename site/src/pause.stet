@@ -1,0 +1,51 @@
+// The pause menu, which also explains the game.
+import widgets/dialog
+import widgets/shortcuts
+import ./game
+import ./keys
+import ./rules/assay { dollars, gold_price, liter_price, pyrite_fee }
+import ./rules/cargo { Mineral }
+import ./rules/landing { fastest_landing, speed_text, steepest_landing }
+
+pub view PauseMenu() {
+  <dialog.Dialog class="pause" aria-label="Paused" on.close={game.resume()}>
+    <h2>"Paused"</h2>
+    <div class="row">
+      <button class="primary" autofocus on.click={game.resume()}>"Carry on"</button>
+      <button on.click={game.start(game.trip.seed())}>"Start this canyon over"</button>
+      <button on.click={game.leave()}>"Choose a canyon"</button>
+    </div>
+    <div class="help">
+      <div>
+        <h3>"Fly"</h3>
+        <p>
+          <kbd>"↑"</kbd>
+          " or "
+          <kbd>"W"</kbd>
+          " fires both engines. "
+          <kbd>"←"</kbd> " "
+          <kbd>"→"</kbd>
+          " or "
+          <kbd>"A"</kbd> " "
+          <kbd>"D"</kbd>
+          " lean the lander, so that its lift pushes it sideways."
+        </p>
+        <h3>"Weigh"</h3>
+        <p>
+          "A sack of gold weighs {Mineral.gold.kilos} kg, and one of pyrite {Mineral.pyrite.kilos} kg. "
+          "Under lift, the lander leans toward its heavy side. An outer hook has twice the leverage of an inner one. "
+          "Pick two hooks to swap their sacks, even in flight."
+        </p>
+        <h3>"Land"</h3>
+        <p>
+          "The first touch counts: {speed_text(fastest_landing)} at most, and within {steepest_landing}° of the ground. "
+          "The depot pays {dollars(gold_price)} for each sack of gold, and charges {dollars(pyrite_fee)} for one of pyrite and {dollars(liter_price)} for a liter of fuel."
+        </p>
+      </div>
+      <div class="for-keys">
+        <h3>"Keys"</h3>
+        <shortcuts.Sheet commands={keys.commands}/>
+      </div>
+    </div>
+  </dialog.Dialog>
+}

@@ -1,0 +1,43 @@
+import test_tabs { css, wait }
+import ./playing { BlankEasel, gauge, hooks, open_canyon }
+import ./stage { Easel }
+
+with test_tabs, Easel = BlankEasel {}
+
+test "a pause holds the lander still, and forgets the keys that were down" {
+  tab = open_canyon(1)
+  tab.key_down("up")
+  wait(2s)
+  tab.press(each("p", "escape"))
+  wait(5s)
+  expect tab.is_visible("Carry on") and gauge(tab, "speed") == 13.9
+
+  tab.press("escape")
+  wait(1s)
+  expect not tab.is_visible("Carry on") and gauge(tab, "speed") < 10.0
+}
+
+test "going to another tab in flight pauses the game" {
+  tab = open_canyon(1)
+  tab.key_down("up")
+  wait(1s)
+  tab.hide()
+  wait(1s)
+  tab.show()
+  wait(1s)
+  expect tab.is_visible("Carry on")
+}
+
+test "the menu starts the canyon over, or leaves it" {
+  tab = open_canyon(2)
+  tab.press("e")
+  tab.click("Pause and help")
+  tab.press("e")
+  expect hooks(tab) == "A---"
+  tab.click("Start this canyon over")
+  expect hooks(tab) == "----" and tab.count(css("dialog")) == 0
+
+  tab.click("Pause and help")
+  tab.click("Choose a canyon")
+  expect tab.value("Canyon") == "2"
+}

@@ -1,0 +1,43 @@
+// The first screen, where a canyon is chosen.
+import icons { Icon }
+import ./game
+import ./rules/survey { Seed, canyon_name, max_seed, survey }
+
+pub view Title() {
+  var seed: Seed? = game.trip.seed()
+
+  task show_canyon {
+    restart on @seed
+
+    if @seed is some(chosen) { game.load(chosen) }
+  }
+
+  <div class="title">
+    <hgroup>
+      <h1>"Fool's Gold " <span>"Lander"</span></h1>
+      <p>
+        "Some sacks hold gold, and some only glitter. You have no scales, so hang them on your lander and feel which way it leans."
+      </p>
+    </hgroup>
+    <form class="panel" on.submit={if @seed is some(chosen) { game.start(chosen) }}>
+      <div class="choice">
+        <label>"Canyon" <input inputmode="numeric" value={edit @seed}/></label>
+        <p id="survey" role="status">
+          if @seed is some(chosen) {
+            <strong>{canyon_name(chosen)}</strong>
+            <small>"Gold in {survey(chosen).gold} of {survey(chosen).sacks()} sacks"</small>
+          } else {
+            <small>"Choose a canyon from 1 to {max_seed}."</small>
+          }
+        </p>
+      </div>
+      <button class="primary" autofocus disabled={@seed is none}>"Go prospecting"</button>
+      <div class="extras">
+        <button type="button" class="ghost" on.click={@seed = Seed.of(1 + Random.below(max_seed))}>
+          <Icon name={icons.dices}/>
+          "Any canyon"
+        </button>
+      </div>
+    </form>
+  </div>
+}
