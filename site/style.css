@@ -91,3 +91,7 @@ dialog::backdrop { background: rgb(10 6 20 / 0.55); backdrop-filter: none }
 
 .tools { grid-area: tools; display: flex; justify-content: end; align-items: start; gap: 0.4rem }
 .tools button { width: 2.6rem; height: 2.6rem; color: var(--cream) }
+
+.logbook { width: min(34rem, 100% - 1.5rem); max-width: none }
+.logbook h2 { margin: 0 0 0.8rem; font-size: 1.8rem; color: var(--brass) }
+.logbook > button { display: flex; margin: 1rem 0 0 auto }

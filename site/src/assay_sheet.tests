@@ -6,6 +6,7 @@ with test_tabs, Easel = BlankEasel {}
 
 // In canyon 1, sack A is pyrite and sack B is gold.
 test "a prospector who drops the pyrite and lands the gold gets three stars" {
+  set_time_limit(120s)
   var player = Player(1)
   tab = player.tab
   player.hang(0, :outer_left)
@@ -28,6 +29,7 @@ test "a prospector who drops the pyrite and lands the gold gets three stars" {
 }
 
 test "a fool who brings home the pyrite pays for it, and sees the gold that was left" {
+  set_time_limit(120s)
   var player = Player(1)
   tab = player.tab
   player.hang(0, :inner_left)

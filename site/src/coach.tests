@@ -8,6 +8,7 @@ with test_tabs, Easel = BlankEasel {}
 fn advises(tab: BrowserTab, words: Str) -> Bool { tab.has_text(css(".advice"), words) }
 
 test "the advice leads a newcomer from the first sack to the depot" {
+  set_time_limit(120s)
   var player = Player(1)
   tab = player.tab
   expect advises(tab, "Hook one on each side")

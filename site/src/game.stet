@@ -7,6 +7,7 @@ import ./rules/cargo { Hook, Mineral }
 import ./rules/craft { step_ms }
 import ./rules/survey { Seed }
 import ./rules/trip { Trip }
+import ./saved
 
 // Time runs at this rate while a hook is picked in flight, to leave a moment to think.
 const slow_motion = 0.25
@@ -17,7 +18,7 @@ const hanging_order: List<Hook> = [:outer_left, :outer_right, :inner_left, :inne
 pub type Screen = title | playing | paused
 
 pub var screen = Screen.title
-pub var trip = Trip(linked_seed() else 1)
+pub var trip = Trip(linked_seed() else saved.logbook.next_canyon())
 pub var camera = Camera.following(@trip)
 pub var sack_motion = SackMotion()
 
@@ -100,7 +101,11 @@ fn step() {
   phase = @trip.phase
   @trip.step(controls.controls)
   @sack_motion.step(@trip.craft)
-  if (phase == :flying) != (@trip.phase == :flying) { unpick() }
+  if (phase == :flying) == (@trip.phase == :flying) { return }
+
+  // The lander has just taken off or touched down.
+  unpick()
+  if @trip.assay() is some(assay) { saved.record(@trip.seed(), assay) }
 }
 
 pub fn hang(sack: Int) {

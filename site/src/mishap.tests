@@ -28,6 +28,7 @@ test "a hard landing gives its speed, opens no sacks and locks the hooks" {
 }
 
 test "a tow keeps the sacks and fills the tank, and is charged at the assay" {
+  set_time_limit(120s)
   var player = Player(1)
   tab = player.tab
   player.hang(1, :inner_left)

@@ -1,10 +1,12 @@
 // The first screen, where a canyon is chosen.
 import icons { Icon }
 import ./game
+import ./logbook_sheet { LogbookSheet }
 import ./rules/survey { Seed, canyon_name, max_seed, survey }
 
 pub view Title() {
   var seed: Seed? = game.trip.seed()
+  var shows_logbook = false
 
   task show_canyon {
     restart on @seed
@@ -37,7 +39,12 @@ pub view Title() {
           <Icon name={icons.dices}/>
           "Any canyon"
         </button>
+        <button type="button" class="ghost" on.click={@shows_logbook = true}>
+          <Icon name={icons.book_open}/>
+          "Logbook"
+        </button>
       </div>
     </form>
+    if @shows_logbook { <LogbookSheet on.close={@shows_logbook = false}/> }
   </div>
 }

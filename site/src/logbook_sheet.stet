@@ -1,0 +1,53 @@
+// The table of best trips.
+import fields
+import extra/data_table
+import widgets/dialog
+import ./assay_sheet { StarRow }
+import ./game
+import ./rules/assay { Stars, dollars }
+import ./rules/survey { Seed, canyon_name }
+import ./saved
+
+pub data Entry { seed: Seed, name: Text, stars: Stars, pay: Int }
+pub Entry is fields.Fields
+
+pub view LogbookSheet(on.close) {
+  live entries = saved.logbook.best.map((seed, score) => {
+    Entry { seed, name: canyon_name(seed), stars: score.stars, pay: score.pay }
+  })
+
+  live columns = [
+    data_table.column("seed", "No."),
+    data_table.column("name", "Canyon"),
+    data_table.column("stars", "Stars"),
+    data_table.column("pay", "Pay", numeric: true),
+  ]
+  live table = data_table.table(
+    @entries,
+    entry => "{entry.seed}",
+    @columns,
+    default_sort: "seed",
+    is_paged: false,
+  )
+
+  <dialog.Dialog class="logbook" aria-label="Logbook" on.close={on.close()}>
+    <h2>"Logbook"</h2>
+    <data_table.Table
+      table={@table}
+      label="Best trips"
+      empty="Land at a depot, and your best trip will be kept here."
+      cards={false}
+      style.max-height="55vh"
+    >
+      view cell(entry, field) {
+        match field {
+          "seed" => "{entry.seed}"
+          "name" => <button class="link" on.click={game.start(entry.seed)}>{entry.name}</button>
+          "stars" => <StarRow stars={entry.stars}/>
+          else => "{dollars(entry.pay)}"
+        }
+      }
+    </data_table.Table>
+    <button on.click={on.close()}>"Close"</button>
+  </dialog.Dialog>
+}

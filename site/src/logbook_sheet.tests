@@ -1,0 +1,43 @@
+import test_tabs { css, open_tab, role }
+import ./playing { BlankEasel, Player, gauge }
+import ./stage { Easel }
+
+with test_tabs, Easel = BlankEasel {}
+
+test "a trip is logged as it lands, beside what another tab saved meanwhile" {
+  set_time_limit(120s)
+  var player = Player(1)
+  tab = player.tab
+  player.hang(1, :inner_left)
+  tab.store(:local, "logbook", `{"best":[[14,{"stars":1,"pay":-35}]]}`)
+  player.fly_to(player.trip.canyon.depot)
+  pay = 1000 - 3 * (100 - gauge(tab, "fuel").to_int_clamped())
+
+  expect tab.stored(:local, "logbook")
+    == `{"best":[[14,{"stars":1,"pay":-35}],[1,{"stars":3,"pay":PAY}]]}`.replace("PAY", "{pay}")
+
+  tab.visit("/")
+  expect tab.value("Canyon") == "2"
+}
+
+test "the logbook lists the best trips by number, and flies one again" {
+  tab = open_tab("/")
+  tab.store(:local, "logbook", `{"best":[[14,{"stars":1,"pay":-35}],[2,{"stars":3,"pay":1820}]]}`)
+  tab.click("Logbook")
+  expect tab.texts(css("td")).filter(text => not text.is_blank())
+    == ["2", "Two-Bit Draw", "$1,820", "14", "Greenhorn Throat", "−$35"]
+  expect tab.is_visible(role(:img, "3 of 3 stars")) and tab.is_visible(role(:img, "1 of 3 stars"))
+
+  tab.click(role(:button, "Greenhorn Throat"))
+  expect tab.address() == "/?canyon=14"
+}
+
+test "a logbook that's missing or unreadable is empty" {
+  tab = open_tab("/")
+  tab.store(:local, "logbook", each(none, some(`{"best":[[1,{"stars":9,"pay":0}]]}`)))
+  tab.reload()
+  tab.click("Logbook")
+  expect tab.is_visible("Land at a depot, and your best trip will be kept here.")
+  tab.click("Close")
+  expect tab.count(css("dialog")) == 0
+}
