@@ -2,6 +2,7 @@
 import router
 import ./controls
 import ./picture/camera { Camera }
+import ./picture/particles { Particles }
 import ./picture/sacks { SackMotion }
 import ./rules/cargo { Hook, Mineral }
 import ./rules/craft { step_ms }
@@ -21,6 +22,7 @@ pub var screen = Screen.title
 pub var trip = Trip(linked_seed() else saved.logbook.next_canyon())
 pub var camera = Camera.following(@trip)
 pub var sack_motion = SackMotion()
+pub var particles = Particles()
 
 // The time that has passed but is too short for a whole step.
 pub var spare_ms = 0.0
@@ -81,6 +83,7 @@ pub fn tow() {
 fn settle_in() {
   @camera = Camera.following(@trip)
   @sack_motion = SackMotion()
+  @particles = Particles()
   @spare_ms = 0.0
   unpick()
   controls.release_all()
@@ -98,13 +101,19 @@ pub fn advance(ms: F64) {
 }
 
 fn step() {
-  phase = @trip.phase
+  was_flying = @trip.phase == :flying
   @trip.step(controls.controls)
   @sack_motion.step(@trip.craft)
-  if (phase == :flying) == (@trip.phase == :flying) { return }
+  @particles.step(@trip)
 
-  // The lander has just taken off or touched down.
+  // A pick that was left over from the ground would slow the take-off by surprise.
+  if not was_flying and @trip.phase == :flying { unpick() }
+  if was_flying and @trip.phase != :flying { touch_down() }
+}
+
+fn touch_down() {
   unpick()
+  @particles.touch_down(@trip)
   if @trip.assay() is some(assay) { saved.record(@trip.seed(), assay) }
 }
 

@@ -47,6 +47,7 @@ pub CanvasEasel is Easel {
     draw_scene(pen, frame, Scene {
       trip: game.trip,
       sack_motion: game.sack_motion,
+      particles: game.particles,
       picked: game.picked,
       spare_ms: game.spare_ms,
     })

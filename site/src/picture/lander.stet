@@ -11,12 +11,13 @@ const steel = "#b9b4c7"
 const dark_steel = "#5d5673"
 const paint = "#2fa7a0"
 
-pub fn draw_lander(pen: Pen, craft: Craft, time: F64) {
+pub fn draw_lander(pen: Pen, craft: Craft, time: F64, is_wrecked: Bool = false) {
   placed(pen, craft.position, craft.angle, () => {
     for side in [-1.0, 1.0] {
       pen.save()
       pen.scale(side, 1)
       draw_leg(pen)
+      if is_wrecked { pen.rotate(-0.2 - 0.1 * side) }
       draw_boom(pen)
       draw_engine(pen)
       pen.restore()
@@ -27,6 +28,7 @@ pub fn draw_lander(pen: Pen, craft: Craft, time: F64) {
     }
 
     draw_cabin(pen, time)
+    if is_wrecked { glow(pen, "20 12 24", 1.0, 0.2, 0.4, 3.0) }
   })
 }
 

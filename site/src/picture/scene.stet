@@ -6,13 +6,20 @@ import ../rules/trip { Trip }
 import ./camera { Frame }
 import ./guides { draw_guides }
 import ./lander { draw_flames, draw_lander }
+import ./particles { Particles }
 import ./pen { Pen }
 import ./rock { draw_rock, draw_tunnel_wall }
 import ./sacks { SackMotion, draw_sacks }
 import ./sites { draw_sites }
 import ./sky { draw_sky }
 
-pub data Scene { trip: read Trip, sack_motion: read SackMotion, picked: Hook?, spare_ms: F64 }
+pub data Scene {
+  trip: read Trip,
+  sack_motion: read SackMotion,
+  particles: read Particles,
+  picked: Hook?,
+  spare_ms: F64,
+}
 
 pub fn draw_scene(pen: Pen, frame: Frame, scene: Scene) {
   trip = scene.trip
@@ -28,8 +35,9 @@ pub fn draw_scene(pen: Pen, frame: Frame, scene: Scene) {
   draw_flames(pen, craft, trip.throttle, frame.time)
   draw_rock(pen, frame, trip.canyon)
   draw_sites(pen, frame, trip.canyon)
-  draw_lander(pen, craft, frame.time)
+  draw_lander(pen, craft, frame.time, is_wrecked: trip.phase == :wrecked)
   draw_sacks(pen, trip, craft, scene.sack_motion, scene.picked)
+  scene.particles.draw(pen)
   if trip.phase == :flying { draw_guides(pen, craft, trip.canyon) }
   pen.restore()
 }
