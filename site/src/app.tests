@@ -1,7 +1,7 @@
 import test_tabs { css, wait }
-import ./playing { BlankEasel, gauge, open_canyon }
+import ./playing { BlankEasel, SilentSpeaker, gauge, open_canyon }
 
-with test_tabs, Easel = BlankEasel {}
+with test_tabs, Easel = BlankEasel {}, Speaker = SilentSpeaker {}
 
 test "a trip starts at rest on the first dig, with a full tank" {
   tab = open_canyon(1)

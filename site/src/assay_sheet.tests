@@ -1,8 +1,9 @@
 import test_tabs { css, role, wait }
-import ./playing { BlankEasel, Player, gauge, hooks }
+import ./playing { BlankEasel, Player, SilentSpeaker, gauge, hooks }
+import ./sound { Speaker }
 import ./stage { Easel }
 
-with test_tabs, Easel = BlankEasel {}
+with test_tabs, Easel = BlankEasel {}, Speaker = SilentSpeaker {}
 
 // In canyon 1, sack A is pyrite and sack B is gold.
 test "a prospector who drops the pyrite and lands the gold gets three stars" {

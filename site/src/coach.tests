@@ -1,9 +1,10 @@
 import test_tabs { BrowserTab, css, wait }
-import ./playing { BlankEasel, Player, open_canyon }
+import ./playing { BlankEasel, Player, SilentSpeaker, open_canyon }
 import ./rules/craft { Controls }
+import ./sound { Speaker }
 import ./stage { Easel }
 
-with test_tabs, Easel = BlankEasel {}
+with test_tabs, Easel = BlankEasel {}, Speaker = SilentSpeaker {}
 
 fn advises(tab: BrowserTab, words: Str) -> Bool { tab.has_text(css(".advice"), words) }
 

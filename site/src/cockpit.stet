@@ -8,12 +8,22 @@ import ./levers { Levers }
 import ./pause { PauseMenu }
 import ./rig { Rig }
 import ./rules/survey { canyon_name, survey }
+import ./saved
+import ./sound
 
 pub view Cockpit() {
   <div class="cockpit">
     <Heading/>
     <RouteMap/>
     <div class="tools">
+      <button
+        class="icon panel"
+        aria-label="Sound"
+        aria-pressed={not saved.is_muted}
+        on.click={sound.toggle()}
+      >
+        <Icon name={if saved.is_muted { icons.volume_x } else { icons.volume_2 }}/>
+      </button>
       <button class="icon panel" aria-label="Pause and help" on.click={game.pause()}>
         <Icon name={icons.pause}/>
       </button>

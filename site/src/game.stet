@@ -5,10 +5,11 @@ import ./picture/camera { Camera }
 import ./picture/particles { Particles }
 import ./picture/sacks { SackMotion }
 import ./rules/cargo { Hook, Mineral }
-import ./rules/craft { step_ms }
+import ./rules/craft { Throttle, step_ms }
 import ./rules/survey { Seed }
 import ./rules/trip { Trip }
 import ./saved
+import ./sound
 
 // Time runs at this rate while a hook is picked in flight, to leave a moment to think.
 const slow_motion = 0.25
@@ -52,6 +53,7 @@ pub fn load(seed: Seed) {
 pub fn start(seed: Seed) {
   load(seed)
   @screen = :playing
+  sound.wake()
   router.replace("?canyon={seed}")
 }
 
@@ -60,6 +62,9 @@ pub fn leave() { @screen = :title }
 pub fn pause() {
   if @screen != :playing or @trip.phase == :home { return }
   @screen = :paused
+
+  // A hidden tab gets no more frames in which to do this.
+  sound.set_engines(Throttle {})
   controls.release_all()
 }
 
@@ -90,6 +95,7 @@ fn settle_in() {
 }
 
 pub fn advance(ms: F64) {
+  sound.set_engines(if @screen == :playing { @trip.throttle } else { Throttle {} })
   if @screen != :playing { return }
   @spare_ms += if @is_slowed { ms * slow_motion } else { ms }
   while @spare_ms >= F64(step_ms) {
@@ -114,6 +120,12 @@ fn step() {
 fn touch_down() {
   unpick()
   @particles.touch_down(@trip)
+  sound.play(match @trip.phase {
+    :wrecked => :wreck
+    :home => :home
+    else => :land
+  })
+
   if @trip.assay() is some(assay) { saved.record(@trip.seed(), assay) }
 }
 
@@ -121,8 +133,7 @@ pub fn hang(sack: Int) {
   hook = @free_hook else return
   before = copy @trip
   @trip.hang(sack, hook)
-  @sack_motion.glide(before, @trip)
-  unpick()
+  show_move(before)
 }
 
 // The first hook that's picked is remembered, and the second is swapped with it.
@@ -135,7 +146,12 @@ pub fn pick(hook: Hook) {
 
   before = copy @trip
   @trip.swap(first, hook)
+  show_move(before)
+}
+
+fn show_move(before: Trip) {
   @sack_motion.glide(before, @trip)
+  if @trip.places() != before.places() { sound.play(:hook) }
   unpick()
 }
 
@@ -146,6 +162,7 @@ pub fn drop(hook: Hook) {
   sack = @trip.sack_on(hook) else return
   @sack_motion.fall(sack, @trip.fall_from(hook))
   @trip.drop(hook)
+  sound.play(:drop)
   unpick()
 }
 

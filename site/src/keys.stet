@@ -3,8 +3,9 @@ import widgets/shortcuts { Command }
 import ./controls
 import ./game
 import ./rules/cargo { Hook }
+import ./sound
 
-pub type Order = hang | pick(Hook) | drop | mark | back | pause
+pub type Order = hang | pick(Hook) | drop | mark | back | pause | mute
 
 pub const commands: List<Command<Order>> = [
   Command { id: Order.hang, label: "Hook the next sack", keys: "e" },
@@ -16,6 +17,7 @@ pub const commands: List<Command<Order>> = [
   Command { id: Order.mark, label: "Mark the picked sack", keys: "g" },
   Command { id: Order.back, label: "Undo the pick, or pause", keys: "escape" },
   Command { id: Order.pause, label: "Pause", keys: "p" },
+  Command { id: Order.mute, label: "Sound on or off", keys: "m" },
 ]
 
 var listener = shortcuts.Listener()
@@ -38,5 +40,6 @@ fn obey(order: Order) {
     :mark => if game.picked is some(hook) { game.change_hunch(hook) }
     :back if game.picked is not none => game.unpick()
     :back | :pause => game.pause()
+    :mute => sound.toggle()
   }
 }

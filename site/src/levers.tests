@@ -1,8 +1,9 @@
 import test_tabs { css, wait }
-import ./playing { BlankEasel, gauge, open_canyon }
+import ./playing { BlankEasel, SilentSpeaker, gauge, open_canyon }
+import ./sound { Speaker }
 import ./stage { Easel }
 
-with test_tabs, Easel = BlankEasel {}
+with test_tabs, Easel = BlankEasel {}, Speaker = SilentSpeaker {}
 
 test "two fingers lift and steer at once, and an interrupted touch lets go" {
   tab = open_canyon(1, has_touch_screen: true)

@@ -1,8 +1,9 @@
 import test_tabs { css, open_tab, role }
-import ./playing { BlankEasel, Player, gauge }
+import ./playing { BlankEasel, Player, SilentSpeaker, gauge }
+import ./sound { Speaker }
 import ./stage { Easel }
 
-with test_tabs, Easel = BlankEasel {}
+with test_tabs, Easel = BlankEasel {}, Speaker = SilentSpeaker {}
 
 test "a trip is logged as it lands, beside what another tab saved meanwhile" {
   set_time_limit(120s)

@@ -1,8 +1,9 @@
 import test_tabs { css, wait }
-import ./playing { BlankEasel, Player, gauge, hooks, open_canyon }
+import ./playing { BlankEasel, Player, SilentSpeaker, gauge, hooks, open_canyon }
+import ./sound { Speaker }
 import ./stage { Easel }
 
-with test_tabs, Easel = BlankEasel {}
+with test_tabs, Easel = BlankEasel {}, Speaker = SilentSpeaker {}
 
 test "a hard landing gives its speed, opens no sacks and locks the hooks" {
   tab = open_canyon(1)

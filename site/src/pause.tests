@@ -1,8 +1,9 @@
 import test_tabs { css, wait }
-import ./playing { BlankEasel, gauge, hooks, open_canyon }
+import ./playing { BlankEasel, SilentSpeaker, gauge, hooks, open_canyon }
+import ./sound { Speaker }
 import ./stage { Easel }
 
-with test_tabs, Easel = BlankEasel {}
+with test_tabs, Easel = BlankEasel {}, Speaker = SilentSpeaker {}
 
 test "a pause holds the lander still, and forgets the keys that were down" {
   tab = open_canyon(1)

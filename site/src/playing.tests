@@ -6,12 +6,21 @@ import ./rules/craft { Controls }
 import ./rules/pilot
 import ./rules/survey { Seed }
 import ./rules/trip { Trip }
+import ./sound { Cue, Speaker }
 import ./stage { Easel }
 
 pub data BlankEasel {}
 
 pub BlankEasel is Easel {
   fn paint(self, _time: F64) {}
+}
+
+pub data SilentSpeaker {}
+
+pub SilentSpeaker is Speaker {
+  fn wake(self) {}
+  fn roar(self, _left: F64, _right: F64) {}
+  fn play(self, _cue: Cue) {}
 }
 
 // Few frames make for quick tests.

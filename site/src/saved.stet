@@ -5,8 +5,12 @@ import ./rules/logbook { Logbook, Score }
 import ./rules/survey { Seed }
 
 live logbook_slot = storage.slot("logbook", Logbook {})
+live muted_slot = storage.slot("muted", false)
 
 pub live logbook = @logbook_slot.value
+pub live is_muted = @muted_slot.value
+
+pub fn set_muted(value: Bool) { @muted_slot.set(value) }
 
 pub fn record(seed: Seed, assay: Assay) {
   score = Score { stars: assay.stars(), pay: assay.pay() }

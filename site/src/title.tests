@@ -1,8 +1,9 @@
 import test_tabs { css, open_tab, wait }
-import ./playing { BlankEasel, gauge, hooks }
+import ./playing { BlankEasel, SilentSpeaker, gauge, hooks }
+import ./sound { Speaker }
 import ./stage { Easel }
 
-with test_tabs, Easel = BlankEasel {}
+with test_tabs, Easel = BlankEasel {}, Speaker = SilentSpeaker {}
 
 test "a canyon is chosen by its number, which goes in the address" {
   tab = open_tab("/")

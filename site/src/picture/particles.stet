@@ -32,7 +32,9 @@ pub fn Particles.step(edit self, trip: Trip) {
     particle.age += step_seconds / particle.kind.seconds
   }
 
-  @all.retain(particle => particle.age < 1.0 and particle.at.y >= trip.canyon.floor_at(particle.at.x))
+  @all.retain(
+    particle => particle.age < 1.0 and particle.at.y >= trip.canyon.floor_at(particle.at.x)
+  )
 
   @raise_dust(trip, -engine_arm, trip.throttle.left)
   @raise_dust(trip, engine_arm, trip.throttle.right)

@@ -1,0 +1,36 @@
+import test_tabs { wait }
+import ./playing { BlankEasel, SilentSpeaker, open_canyon }
+import ./stage { Easel }
+
+with test_tabs, Easel = BlankEasel {}, Speaker = SilentSpeaker {}
+
+fn last_roar() -> (F64, F64) {
+  call = Speaker.roar.calls.last() else panic("the engines were never heard")
+  (call.args.left, call.args.right)
+}
+
+test "the engine on the heavy side is the louder, and a pause silences both" {
+  tab = open_canyon(1)
+  tab.click("Hook sack B")
+  tab.key_down("up")
+  wait(2s)
+  expect last_roar().0 == 1.0 and last_roar().1 < 0.8
+  tab.press("p")
+  expect last_roar() == (0.0, 0.0)
+}
+
+test "the sound stays off once it has been turned off" {
+  tab = open_canyon(1)
+  tab.press("e")
+  tab.press("m")
+  tab.reload()
+  tab.click("Go prospecting")
+  tab.press("e")
+  tab.key_down("up")
+  wait(500ms)
+  expect tab.attribute("Sound", "aria-pressed") == "false" and Speaker.roar.calls.is_empty()
+
+  tab.click("Sound")
+  tab.click("Drop sack A")
+  expect Speaker.play.calls.map(call => call.args.cue) == [:hook, :drop]
+}
