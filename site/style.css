@@ -14,6 +14,19 @@
   --edge: rgb(246 234 210 / 0.16);
 }
 
+/* The look's surfaces are tinted to match the night sky. */
+.game {
+  --background: #1c1229;
+  --card: #1c1229;
+  --popover: #1c1229;
+  --muted: #281b39;
+  --secondary: #33244a;
+  --accent: #3d2c57;
+  --border: #3a2d4a;
+}
+
+.game h2 { font-family: var(--font-heading) }
+
 body { background: #0a0a22 }
 
 .game { position: fixed; inset: 0; overflow: hidden; color: var(--cream) }
@@ -42,7 +55,7 @@ body { background: #0a0a22 }
 .heading h1 { margin: 0; font-size: 1.6rem; line-height: 1.15; color: var(--brass) }
 .heading p { margin: 0; font-size: 0.9rem; color: var(--cream) }
 
-@media (max-width: 860px) {
+@media (max-width: 700px) {
   .cockpit {
     grid-template:
       "heading tools" auto
@@ -62,7 +75,7 @@ body { background: #0a0a22 }
 
 .coach { grid-area: coach; display: grid; justify-items: center; gap: 0.5rem }
 
-kbd {
+kbd:not(.shortcut) {
   display: inline-block;
   min-width: 1.3rem;
   padding: 0 0.3rem;
@@ -94,4 +107,22 @@ dialog::backdrop { background: rgb(10 6 20 / 0.55); backdrop-filter: none }
 
 .logbook { width: min(34rem, 100% - 1.5rem); max-width: none }
 .logbook h2 { margin: 0 0 0.8rem; font-size: 1.8rem; color: var(--brass) }
+.logbook :is(th, td) { padding-inline: 0.4rem }
 .logbook > button { display: flex; margin: 1rem 0 0 auto }
+
+/* A phone on its side has no height to spare, so the advice goes at the top. */
+@media (max-height: 520px) and (orientation: landscape) {
+  .cockpit {
+    grid-template:
+      "heading route tools" auto
+      "gauges  coach ." 1fr
+      "steer   rig   lift" auto
+      / 1fr minmax(0, 23rem) 1fr;
+    gap: 0.3rem 0.6rem;
+    padding: 0.4rem 0.7rem;
+  }
+  .heading h1 { font-size: 1.05rem }
+  .heading p, .notices p { font-size: 0.72rem }
+  .coach { align-content: space-between; gap: 0.2rem }
+  .notices p { padding: 0.15rem 0.6rem }
+}

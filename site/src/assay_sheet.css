@@ -42,6 +42,7 @@ small { color: var(--dim) }
 .ledger small { margin-left: 0.4rem }
 .ledger .total { padding-top: 0.5rem; font: bold 1.4rem var(--font-heading); color: var(--brass) }
 
+footer button { flex: 1 1 auto }
 footer { display: flex; flex-wrap: wrap; justify-content: end; gap: 0.5rem; margin-top: 1rem }
 
 @keyframes open { from { opacity: 0; transform: translateY(0.6rem) scale(0.85) } }

@@ -21,17 +21,25 @@ dd { margin: 0; font-size: 1.25rem; font-weight: 700; line-height: 1.2; font-var
   background: linear-gradient(90deg, currentColor var(--fuel), var(--edge) var(--fuel));
 }
 
-.route { grid-area: route; position: relative; align-self: start; margin: 0; overflow: hidden }
+.route { grid-area: route; display: grid; grid-template-columns: minmax(0, 1fr) 4rem; align-self: start; margin: 0; overflow: hidden }
 .route svg { display: block; width: 100%; height: 3.6rem }
 .route polygon { fill: #6b3743 }
 .route path { stroke-width: 3; stroke-linecap: round; vector-effect: non-scaling-stroke }
 .route .dig { stroke: var(--brass) }
 .route .depot { stroke: var(--mint) }
 .route .craft { stroke: white; stroke-width: 8 }
-.route figcaption { position: absolute; inset: 0.2rem 0.7rem auto auto; margin: 0; font-size: 0.72rem; color: var(--cream) }
+.route figcaption { display: grid; align-content: center; margin: 0; font-size: 0.68rem; line-height: 1.2; text-align: center; color: var(--dim) }
+.route strong { font-size: 0.85rem; color: var(--cream); font-variant-numeric: tabular-nums }
 
-@media (max-width: 860px) {
+@media (max-width: 700px) {
   .gauges { place-self: stretch; grid-template-columns: repeat(4, 1fr); padding: 0.35rem 0.7rem }
   dd { font-size: 1rem }
   .route svg { height: 2.6rem }
+}
+
+@media (max-height: 520px) and (orientation: landscape) {
+  .gauges { place-self: start; grid-template-columns: 3.8rem 4.2rem; gap: 0.2rem; padding: 0.35rem 0.5rem }
+  dt { font-size: 0.6rem }
+  dd { font-size: 0.9rem }
+  .route svg { height: 2rem }
 }

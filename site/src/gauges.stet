@@ -51,7 +51,7 @@ pub view RouteMap() {
       <path class="depot" d="M{@canyon.depot.x - 14.0} {-@canyon.depot.y} h28"/>
       <path class="craft" d="M{@at.x} {-min(@at.y + 4.0, @top - 8.0)} h0"/>
     </svg>
-    <figcaption id="to-go">"{@to_go} m to the depot"</figcaption>
+    <figcaption id="to-go"><strong>"{@to_go} m"</strong>" to depot"</figcaption>
   </figure>
 }
 

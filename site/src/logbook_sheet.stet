@@ -17,10 +17,10 @@ pub view LogbookSheet(on.close) {
   })
 
   live columns = [
-    data_table.column("seed", "No."),
+    data_table.column("seed", "No.", width: 66),
     data_table.column("name", "Canyon"),
-    data_table.column("stars", "Stars"),
-    data_table.column("pay", "Pay", numeric: true),
+    data_table.column("stars", "Stars", width: 62),
+    data_table.column("pay", "Pay", width: 66, numeric: true),
   ]
   live table = data_table.table(
     @entries,

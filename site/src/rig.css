@@ -28,21 +28,29 @@
 }
 .peg:hover { background: rgb(246 234 210 / 0.08) }
 .peg[aria-pressed="true"] { background: rgb(233 180 76 / 0.22); box-shadow: inset 0 0 0 2px var(--brass) }
-.peg :global(.bare) { width: 1.5rem; height: 1.5rem; margin-top: 0.2rem; color: #8c86a0 }
+.peg :global(.bare) { width: 1.5rem; height: 1.5rem; margin-top: 0.2rem; color: #8c86a0; rotate: -45deg }
 
 .sack { width: 2.5rem; height: 2.9rem }
 .sack text { font: bold 22px var(--font-heading); fill: var(--ink) }
 
-.hunch, .drop { padding: 0 0.3rem; border-radius: 6px; font-size: 0.78rem; text-align: center; justify-content: center; background: rgb(246 234 210 / 0.1) }
+.name { grid-column: 1 / -1; place-self: center; font-size: 0.72rem; color: var(--dim) }
+
+.hunch, .drop { min-height: 0; padding: 0 0.3rem; border-radius: 6px; font-size: 0.78rem; text-align: center; justify-content: center; background: rgb(246 234 210 / 0.1) }
 .hunch:hover, .drop:hover { background: rgb(246 234 210 / 0.22) }
 .hunch[data-hunch="gold"] { background: var(--brass); color: var(--ink); font-weight: 700 }
 .hunch[data-hunch="pyrite"] { background: #a9b0a0; color: var(--ink); font-weight: 700 }
 
 .nearby { display: flex; flex-wrap: wrap; justify-content: center; gap: 0.4rem }
 
-@media (max-width: 860px), (max-height: 520px) {
+@media (max-width: 700px), (max-height: 520px) {
   .hooks { gap: 0.25rem }
   .hook { grid-template-rows: 3.9rem 2rem; gap: 0.15rem }
   .sack { height: 2.2rem }
   .hunch, .drop { padding: 0 0.1rem; font-size: 0.72rem }
+}
+
+@media (max-height: 520px) {
+  .rig { padding: 0.1rem 0.4rem 0.3rem }
+  .hook { grid-template-rows: 3.3rem 1.6rem }
+  .sack { height: 1.7rem }
 }

@@ -64,6 +64,8 @@ view HookControls(hook: Hook) {
       >
         "Drop"
       </button>
+    } else {
+      <span class="name" aria-hidden="true">{hook.label}</span>
     }
   </div>
 }

@@ -8,7 +8,7 @@ import ../rules/trip { hook_point }
 import ./pen { Pen, box, brass, cream, disc, glow, ink, line, placed, shape }
 
 const steel = "#b9b4c7"
-const dark_steel = "#5d5673"
+const dark_steel = "#352c4a"
 const paint = "#2fa7a0"
 
 pub fn draw_lander(pen: Pen, craft: Craft, time: F64, is_wrecked: Bool = false) {
@@ -40,7 +40,7 @@ fn draw_leg(pen: Pen) {
 
 fn draw_boom(pen: Pen) {
   lattice = List.filled_by(9, i => (0.8 + F64(i) * 0.39, if i % 2 == 0 { 0.45 } else { 0.9 }))
-  line(pen, dark_steel, 0.08, lattice)
+  line(pen, steel, 0.05, lattice)
   line(pen, steel, 0.14, [(0.0, 0.45), (engine_arm, 0.45)])
   line(pen, steel, 0.1, [(0.0, 0.9), (engine_arm, 0.9)])
   line(pen, steel, 0.04, [(0.0, 2.1), (engine_arm - 0.3, 0.95)])

@@ -1,14 +1,14 @@
 // The canyon's floor and roof, drawn in meters from the same heights that the lander hits.
 import browser
-import ../rules/canyon { Canyon, column_width, sky }
+import ../rules/canyon { Canyon, column_width, mix, sky }
 import ./camera { Frame, cells }
-import ./pen { Pen, line, noise, shape, trace }
+import ./pen { Pen, disc, glow, lamplight, line, noise, shape, trace }
 
 const strata: List<Text> = ["#4a2232", "#562837", "#3f1d30", "#61303a", "#47212f", "#3a1a2e"]
 const stratum_height = 2.6
 
 pub fn draw_rock(pen: Pen, frame: Frame, canyon: Canyon) {
-  columns = columns_in(frame)
+  columns = cells(frame.left(), frame.right(), column_width).map(n => F64(n) * column_width)
   floor = columns.map(x => (x, canyon.floor_at(x)))
   roof = columns.map(x => (x, canyon.roof_at(x)))
   draw_mass(pen, frame, floor, beyond: frame.bottom() - 1.0, rim: "#f2a873")
@@ -17,27 +17,37 @@ pub fn draw_rock(pen: Pen, frame: Frame, canyon: Canyon) {
   }
 }
 
-fn columns_in(frame: Frame) -> List<F64> {
-  cells(frame.left(), frame.right(), column_width).map(n => F64(n) * column_width)
+// The far side of each tunnel, with a string of lanterns along it.
+pub fn draw_tunnel_walls(pen: Pen, frame: Frame, canyon: Canyon) {
+  for tunnel in canyon.tunnels {
+    (left, right) = (tunnel.from + 30.0, tunnel.to - 30.0)
+    if left > frame.right() + 12.0 or right < frame.left() - 12.0 { continue }
+
+    level = canyon.floor_at((left + right) / 2.0)
+    shape(pen, "#2c1730", wall_edge(left, level, -1.0) + wall_edge(right, level, 1.0).reversed())
+    shape(
+      pen,
+      "#20112a",
+      wall_edge(left + 5.0, level + 3.0, -1.0)
+        + wall_edge(right - 5.0, level - 2.0, 1.0).reversed(),
+    )
+    for n in 0..5 {
+      x = mix(left + 8.0, right - 8.0, F64(n) / 4.0)
+      y = canyon.roof_at(x) - 3.0 - 2.0 * noise(n, 7)
+      line(pen, "#5a3a44", 0.08, [(x, canyon.roof_at(x)), (x, y)])
+      glow(pen, lamplight, 0.3, x, y, 7.0)
+      disc(pen, "#c99a55", x, y, 0.22)
+    }
+  }
 }
 
-// The far side of a tunnel, which darkens toward the middle.
-pub fn draw_tunnel_wall(pen: Pen, frame: Frame, canyon: Canyon) {
-  columns = columns_in(frame)
-  shade_at = columns.map(x => (50.0 - (canyon.roof_at(x) - canyon.floor_at(x))) / 20.0)
-  if shade_at.all(shade => shade <= 0.0) { return }
-
-  (left, right) = (columns[0], columns[columns.size - 1])
-  dark = pen.create_linear_gradient(left, 0, right, 0)
-  for i, x in columns {
-    dark.add_color_stop(
-      (x - left) / (right - left),
-      "rgb(26 13 34 / {shade_at[i].clamp(0.0, 0.9)})",
-    )
-  }
-
-  pen.fill_style = dark
-  pen.fill_rect(left, frame.bottom(), right - left, frame.top() - frame.bottom())
+// A ragged edge, from below the floor to inside the roof, which flares toward `side` at both ends.
+fn wall_edge(x: F64, level: F64, side: F64) -> List<(F64, F64)> {
+  List.filled_by(23, n => {
+    rise = F64(n) * 4.0 - 20.0
+    flare = min(((rise - 24.0) / 10.0).powi(2), 5.0)
+    (x + side * (flare + 1.8 * noise(n, 8)), level + rise)
+  })
 }
 
 // Fills the rock between an edge and the height `beyond`, which is off the screen.

@@ -8,7 +8,7 @@ import ./guides { draw_guides }
 import ./lander { draw_flames, draw_lander }
 import ./particles { Particles }
 import ./pen { Pen }
-import ./rock { draw_rock, draw_tunnel_wall }
+import ./rock { draw_rock, draw_tunnel_walls }
 import ./sacks { SackMotion, draw_sacks }
 import ./sites { draw_sites }
 import ./sky { draw_sky }
@@ -31,7 +31,7 @@ pub fn draw_scene(pen: Pen, frame: Frame, scene: Scene) {
 
   pen.save()
   enter_canyon(pen, frame)
-  draw_tunnel_wall(pen, frame, trip.canyon)
+  draw_tunnel_walls(pen, frame, trip.canyon)
   draw_flames(pen, craft, trip.throttle, frame.time)
   draw_rock(pen, frame, trip.canyon)
   draw_sites(pen, frame, trip.canyon)

@@ -91,7 +91,7 @@ fn draw_depot(pen: Pen, time: F64) {
   for x in [5.4, 7.0, 11.0, 12.6] { box(pen, brass, x, 1.1, 1.0, 1.0) }
 
   line(pen, timber, 0.22, [(-12.6, 0.0), (-11.8, 13.0), (-11.0, 0.0)])
-  line(pen, timber, 0.1, [(-12.6, 0.0), (-11.2, 3.0), (-12.3, 6.0), (-11.6, 9.0)])
+  line(pen, timber, 0.1, [(-12.6, 0.0), (-11.1, 2.0), (-12.35, 4.0), (-11.35, 6.0), (-12.1, 8.0)])
   glow(pen, depot_green, 0.55 + 0.35 * (time * 3.0).sin(), -11.8, 13.2, 5.0)
   disc(pen, "rgb({depot_green})", -11.8, 13.2, 0.3)
 }

@@ -58,6 +58,9 @@ fn draw_planet(pen: Pen, frame: Frame, seed: Int) {
     )
   }
 
+  pen.restore()
+
+  // The shadow is a little larger than the planet, so that no bright fringe is left round it.
   night = pen.create_radial_gradient(
     -radius * 0.6,
     radius * 0.5,
@@ -68,9 +71,10 @@ fn draw_planet(pen: Pen, frame: Frame, seed: Int) {
   )
   night.add_color_stop(0, "rgb(24 18 56 / 0)")
   night.add_color_stop(1, "rgb(24 18 56 / 0.97)")
+  pen.begin_path()
+  pen.arc(0, 0, radius + 1.0, 0, tau)
   pen.fill_style = night
-  pen.fill_rect(-radius, -radius, radius * 2.0, radius * 2.0)
-  pen.restore()
+  pen.fill()
 
   draw_ring(pen, radius, from: 0.0)
   pen.restore()

@@ -19,11 +19,15 @@ pub data Pad { x: F64, y: F64 }
 
 pub fn Pad.covers(self, x: F64) -> Bool { (x - @x).abs() <= pad_width / 2.0 }
 
+// A stretch of the canyon that has a roof over it.
+pub data Tunnel { from: F64, to: F64 }
+
 pub type Canyon {
   pub readonly floor: List<F64>,
   pub readonly roof: List<F64>,
   pub readonly digs: List<Pad>,
   pub readonly depot: Pad,
+  pub readonly tunnels: List<Tunnel>,
   pub readonly sack_spots: List<F64>,
 }
 
@@ -52,7 +56,7 @@ pub fn Canyon.new(seed: Seed) -> Canyon {
 
   depot = rock.add_pad(level)
   for rise in cliff { rock.add(level + rise) }
-  Canyon { floor: rock.floor, roof: rock.roof, digs, depot, sack_spots }
+  Canyon { floor: rock.floor, roof: rock.roof, digs, depot, tunnels: rock.tunnels, sack_spots }
 }
 
 pub fn Canyon.floor_at(self, x: F64) -> F64 { height_at(@floor, x) }
@@ -90,7 +94,7 @@ const cliff: List<F64> = [
   sky,
 ]
 
-data Rock { floor: List<F64> = [], roof: List<F64> = [] }
+data Rock { floor: List<F64> = [], roof: List<F64> = [], tunnels: List<Tunnel> = [] }
 
 fn Rock.add(edit self, floor: F64, roof: F64 = sky) {
   @floor.push(floor)
@@ -120,6 +124,8 @@ fn Rock.add_ridge(edit self, edit rng: Rng, from: F64, to: F64, height: F64) {
 fn Rock.add_tunnel(edit self, edit rng: Rng, from: F64, to: F64) {
   columns = rng.between(28, 32)
   depth = between(edit rng, 8.0, 16.0)
+  start = F64(@floor.size - 1) * column_width
+  @tunnels.push(Tunnel { from: start, to: start + F64(columns) * column_width })
   for column in 1..columns {
     along = F64(column) / F64(columns)
     level = mix(from, to, along) - depth * bump(along, 0.5, 0.5)
