@@ -1,5 +1,6 @@
 import test_tabs { css, wait }
 import ./playing { BlankEasel, SilentSpeaker, gauge, open_canyon }
+import ./rules/canyon { Canyon }
 
 with test_tabs, Easel = BlankEasel {}, Speaker = SilentSpeaker {}
 
@@ -43,4 +44,19 @@ test "letting go of one of two lift keys keeps the engines on" {
   tab.key_up("up")
   wait(2s)
   expect gauge(tab, "fuel") == 97.0
+}
+
+test "the route map has the pads and the lander where they are" {
+  tab = open_canyon(2)
+  canyon = Canyon(2)
+  expect tab.count(css(".route .dig")) == 2 and gauge(tab, "to-go") == canyon.depot.x - 72.0
+  expect tab.attribute(css(".route .depot"), "d")
+    == "M{canyon.depot.x - 14.0} {-canyon.depot.y} h28"
+  expect tab.attribute(css(".route .craft"), "d") == "M72 -6.51 h0"
+}
+
+test "no run of clicks and keys breaks the page" {
+  set_time_limit(120s)
+  tab = open_canyon(3)
+  tab.run_random_steps(80)
 }

@@ -1,5 +1,7 @@
 import test_tabs { css, wait }
 import ./playing { BlankEasel, Player, SilentSpeaker, gauge, hooks, open_canyon }
+import ./rules/craft { Controls }
+import ./rules/pilot { controls_toward }
 import ./sound { Speaker }
 import ./stage { Easel }
 
@@ -41,4 +43,26 @@ test "a tow keeps the sacks and fills the tank, and is charged at the assay" {
   player.fly_to(player.trip.canyon.depot)
   wait(2s)
   expect tab.is_visible("All the gold is home") and tab.texts(css(".ledger dd"))[3] == "−$250"
+}
+
+test "a lander that's down safely with a dry tank is offered a tow" {
+  set_time_limit(120s)
+  var player = Player(1)
+  player.hang(1, :inner_left)
+  player.hang(0, :inner_right)
+
+  // It hovers just over the pad until the fuel is gone.
+  while player.trip.fuel > 0 or player.trip.phase == :flying {
+    expect player.trip.phase != :wrecked
+    craft = player.trip.craft
+    toward_pad = controls_toward(player.trip.canyon.digs[0], craft, player.trip.canyon)
+    player.hold(
+      Controls { ..toward_pad, is_lifting: craft.position.y + craft.velocity.y < 3.3 },
+      100ms,
+    )
+  }
+
+  expect player.tab.is_visible("Out of fuel") and gauge(player.tab, "fuel") == 0.0
+  player.tab.click("Call a tow for $250")
+  expect not player.tab.is_visible("Out of fuel") and gauge(player.tab, "fuel") == 100.0
 }

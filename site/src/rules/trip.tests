@@ -20,6 +20,20 @@ test "a canyon can be flown from dig to dig on one tank, with a sack from each" 
   expect trip.places().count(place => place == :delivered) == trip.canyon.digs.size
 }
 
+test "a pilot who knew which sacks were gold could earn three stars in any canyon" (seed: Seed) {
+  var trip = Trip(seed)
+  var free: List<Hook> = [:outer_right, :outer_left, :inner_right, :inner_left]
+  for pad in trip.canyon.digs[1..] + [trip.canyon.depot] {
+    for sack in trip.sacks_in_reach().filter(sack => contents_for(seed)[sack] == :gold) {
+      trip.hang(sack, free.pop() else panic("there's more gold than hooks"))
+    }
+
+    fly_to(edit trip, pad)
+  }
+
+  expect trip.assay()?.stars() == 3
+}
+
 test "it stays on the ground, and burns nothing, until it's told to lift" {
   var trip = Trip(1)
   hold(edit trip, Controls { steering: :left }, 2s)

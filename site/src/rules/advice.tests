@@ -1,0 +1,22 @@
+import ./craft { Controls }
+import ./pilot { controls_toward, fly_to, hold }
+
+test "each stretch of a lesson gets its own advice, in order" {
+  var trip = Trip(2), heard = List<Advice>()
+  trip.hang(0, :inner_left)
+  hold(edit trip, Controls { is_lifting: true }, 1s)
+  while trip.phase == :flying {
+    if advice_for(trip, none) is some(advice) and heard.last() != advice { heard.push(advice) }
+    hold(edit trip, controls_toward(trip.canyon.depot, trip.craft, trip.canyon), 100ms)
+  }
+
+  expect heard == [:feel_weight, :steer, :land_at_dig, :steer, :land_at_depot]
+}
+
+test "with every hook full and a sack still waiting, it says to make room" {
+  var trip = Trip(5)
+  for sack in 0..3 { trip.hang(sack, Hook.all[sack]) }
+  fly_to(edit trip, trip.canyon.digs[1])
+  trip.hang(3, :outer_right)
+  expect advice_for(trip, none) == :make_room
+}

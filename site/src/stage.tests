@@ -1,0 +1,80 @@
+// These tests use the real canvas and the real sound, so they run in Chromium and keep to few
+// frames.
+import test_tabs { BrowserTab, css, wait }
+import ./picture/camera { Camera }
+import ./playing { Player, open_canyon }
+import ./rules/craft { Controls }
+import ./rules/trip { Trip }
+
+with test_tabs
+
+const side = 570
+const burlap = (210, 171, 116)
+const engine_cream = (246, 234, 210)
+
+// The color of a point of the canyon, in a square window.
+fn color_of(tab: BrowserTab, camera: Camera, x: F64, y: F64) -> (Int, Int, Int) {
+  across = F64(side) * (0.5 + (x - camera.center.x) / camera.span)
+  down = F64(side) * (0.5 - (y - camera.center.y) / camera.span)
+  color = tab.color_at(css("canvas"), across, down)
+  (color.r, color.g, color.b)
+}
+
+// The first dig's middle is at x = 72, and its sacks lie at 79.5 and 81.7. Each is looked for just
+// above its letter, which is 1.05 m off the ground, or 1.9 m if it's on a hook.
+fn sacks_shown(tab: BrowserTab) -> List<Bool> {
+  spots = [(79.5, 1.05), (81.7, 1.05), (69.0, 1.9), (73.5, 1.9), (75.0, 1.05)]
+  spots.map(((x, y)) => color_of(tab, Camera.following(Trip(1)), x, y) == burlap)
+}
+
+test "a sack is drawn on the ground, on its hook, or where it was dropped" {
+  set_time_limit(120s)
+  tab = open_canyon(1)
+  tab.resize(side, side)
+  wait(200ms)
+  expect sacks_shown(tab) == [true, true, false, false, false]
+
+  tab.click("Hook sack B")
+  wait(1500ms)
+  expect sacks_shown(tab) == [true, false, true, false, false]
+
+  for key in ["1", "3"] { tab.press(key) }
+  wait(1500ms)
+  expect sacks_shown(tab) == [true, false, false, true, false]
+
+  for key in ["3", "4", "4", "x"] { tab.press(key) }
+  wait(1500ms)
+  expect sacks_shown(tab) == [true, false, false, false, true]
+}
+
+test "the lander is drawn with its heavy side low" {
+  set_time_limit(120s)
+  var player = Player(1), camera = Camera.following(Trip(1))
+  player.tab.resize(side, side)
+  player.hang(1, :outer_right)
+  for _ in 0..15 {
+    player.hold(Controls { is_lifting: true }, 100ms)
+    camera.ease_toward(Camera.following(player.trip), 0.1)
+  }
+
+  // At a lean of 19°, the tops of the engines have swung from (±4.2, 0.85) to these two places.
+  expect player.tab.texts(css("#lean")) == ["19° right"]
+  middle = player.trip.craft.position
+  expect color_of(player.tab, camera, middle.x + 4.25, middle.y - 0.56) == engine_cream
+  expect color_of(player.tab, camera, middle.x - 3.69, middle.y + 2.17) == engine_cream
+  expect color_of(player.tab, camera, middle.x + 3.69, middle.y + 2.17) != engine_cream
+}
+
+test "on a phone, either way up, every control is on the screen and clear of the others" {
+  set_time_limit(120s)
+  (width, height) = each((360, 640), (740, 360))
+  tab = open_canyon(5)
+  tab.resize(width, height)
+  tab.press("e")
+  boxes = tab.bounding_boxes(css(".cockpit button, .gauges, .route, .heading, .advice"))
+  for i, box in boxes {
+    expect box.x >= 0.0 and box.x + box.width <= F64(width)
+    expect box.y >= 0.0 and box.y + box.height <= F64(height)
+    expect boxes[..i].all(other => not other.overlaps(box))
+  }
+}
