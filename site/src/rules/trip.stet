@@ -74,6 +74,21 @@ pub fn Trip.step(edit self, controls: Controls) {
     identical(@cargo.places[sack], if is_handed_over { Place.delivered } else { place })
   }
 
+  // The sacks act on the flight only through their load, and the first touch ends the flight. It's
+  // judged as the lander arrived, before the ground has slowed or straightened it.
+  spec throttle = if old @fuel > 0 { old @craft.throttle_for(controls) } else { Throttle {} }
+  spec arriving = old @craft.flown(old @cargo.load(), throttle)
+  claim if old @phase == :flying {
+    match contact(arriving, old @canyon) {
+      none => @phase == :flying and identical(@craft, arriving)
+      some(touch) => @phase != :flying
+        and @last_contact == touch
+        and (@phase == :wrecked) == (touch.verdict() != :gentle)
+        and (@phase == :home)
+          == (touch.verdict() == :gentle and @canyon.depot.covers(arriving.position.x))
+    }
+  }
+
   match @phase {
     :flying => @fly(controls)
     :landed(settling) if settling > 0 => @phase = :landed(settling - 1)
@@ -87,19 +102,6 @@ pub fn Trip.step(edit self, controls: Controls) {
 
 fn Trip.fly(edit self, controls: Controls) {
   require @phase == :flying
-  spec throttle = if old @fuel > 0 { old @craft.throttle_for(controls) } else { Throttle {} }
-  spec arriving = old @craft.flown(old @cargo.load(), throttle)
-
-  // The sacks act on the flight only through their load, and the first touch ends the flight. It's
-  // judged as the lander arrived, before the ground has slowed or straightened it.
-  claim match contact(arriving, old @canyon) {
-    none => @phase == :flying and identical(@craft, arriving)
-    some(touch) => @phase != :flying
-      and @last_contact == touch
-      and (@phase == :wrecked) == (touch.verdict() != :gentle)
-      and (@phase == :home)
-        == (touch.verdict() == :gentle and @canyon.depot.covers(arriving.position.x))
-  }
 
   @throttle = if @fuel > 0 { @craft.throttle_for(controls) } else { Throttle {} }
   burn = ((@throttle.left + @throttle.right) * burn_per_step).round().to_int_clamped(0, @fuel)
@@ -143,15 +145,32 @@ fn Trip.can_reach(self, sack: Int) -> Bool {
 }
 
 pub fn Trip.hang(edit self, sack: Int, hook: Hook) {
+  claim identical(self, Trip { ..old self, cargo: @cargo })
+  claim old @phase is :landed(_) or identical(self, old self)
+
   if @can_reach(sack) { @cargo.hang(sack, hook) }
 }
 
 pub fn Trip.swap(edit self, a: Hook, b: Hook) {
+  claim identical(self, Trip { ..old self, cargo: @cargo })
+  claim if @is_under_way() {
+    @sack_on(a) == old @sack_on(b) and @sack_on(b) == old @sack_on(a)
+  }
+
   if @is_under_way() { @cargo.swap(a, b) }
 }
 
 // The sack belongs to the ground from the moment that it's let go, at the spot where it will land.
 pub fn Trip.drop(edit self, hook: Hook) {
+  claim identical(self, Trip { ..old self, cargo: @cargo })
+  claim every sack, place in old @cargo.places {
+    if @is_under_way() and place == :hook(hook) {
+      @cargo.places[sack] is :ground(_, true)
+    } else {
+      identical(@cargo.places[sack], place)
+    }
+  }
+
   if not @is_under_way() { return }
   end = @fall_from(hook).last() else panic("a fall has a start")
   @cargo.drop(hook, end.x)
