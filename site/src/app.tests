@@ -31,6 +31,7 @@ test "steering leans the lander, and it comes level when the key is let go" {
   tab.key_down("right")
   wait(3s)
   expect tab.texts(css("#lean")) == ["31° right"]
+  expect tab.texts(css(".gauges .over dt")) == ["Speed", "Lean"]
   expect gauge(tab, "to-go") < before - 5.0
   tab.key_up("right")
   wait(3s)
@@ -53,6 +54,9 @@ test "the route map has the pads and the lander where they are" {
   expect tab.attribute(css(".route .depot"), "d")
     == "M{canyon.depot.x - 14.0} {-canyon.depot.y} h28"
   expect tab.attribute(css(".route .craft"), "d") == "M72 -6.51 h0"
+
+  floor = tab.attribute(css(".route .floor"), "points") else ""
+  expect floor.contains(" {canyon.depot.x},{(-canyon.depot.y).to_fixed(1)} ")
 }
 
 test "no run of clicks and keys breaks the page" {

@@ -42,6 +42,8 @@ test "a fool who brings home the pyrite pays for it, and sees the gold that was 
   expect tab.is_visible("Not a speck of gold") and tab.texts(css(".fates em")) == ["Fooled"]
   expect tab.texts(css("#left_behind strong")) == ["B: gold"]
   expect tab.texts(css("#thrown_away p")) == ["Nothing"]
+  expect tab.texts(css(".ledger small")).map(text => Text(text.trim()))
+    == ["0 × $1,000", "1 × $200", "{liters} L × $3", "0 × $250"]
   expect tab.texts(css(".total dd")) == ["−${200 + liters * 3}"]
 
   tab.click("Fly it again")

@@ -45,7 +45,7 @@ pub view RouteMap() {
       role="img"
       aria-label="Route"
     >
-      <polygon points={@floor}/>
+      <polygon class="floor" points={@floor}/>
       <polygon points={@roof}/>
       for i, dig in @canyon.digs key i { <path class="dig" d="M{dig.x - 14.0} {-dig.y} h28"/> }
       <path class="depot" d="M{@canyon.depot.x - 14.0} {-@canyon.depot.y} h28"/>

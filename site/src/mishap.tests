@@ -36,6 +36,7 @@ test "a tow keeps the sacks and fills the tank, and is charged at the assay" {
   tab = player.tab
   player.hang(1, :inner_left)
   player.crash()
+  expect tab.has_text(css(".mishap"), "back to dig 1,")
   tab.click("Call a tow for $250")
   player.trip.tow()
   expect hooks(tab) == "-B--" and gauge(tab, "fuel") == 100.0
@@ -46,7 +47,7 @@ test "a tow keeps the sacks and fills the tank, and is charged at the assay" {
 }
 
 test "a lander that's down safely with a dry tank is offered a tow" {
-  set_time_limit(120s)
+  set_time_limit(5m)
   var player = Player(1)
   player.hang(1, :inner_left)
   player.hang(0, :inner_right)

@@ -2,9 +2,10 @@
 // frames.
 import test_tabs { BrowserTab, css, wait }
 import ./picture/camera { Camera }
-import ./playing { Player, open_canyon }
+import ./playing { Player, gauge, open_canyon }
 import ./rules/craft { Controls }
 import ./rules/trip { Trip }
+import ./rules/vector { Vector }
 
 with test_tabs
 
@@ -47,15 +48,40 @@ test "a sack is drawn on the ground, on its hook, or where it was dropped" {
   expect sacks_shown(tab) == [true, false, false, false, true]
 }
 
-test "the lander is drawn with its heavy side low" {
+// Flies on, with a camera that keeps in step with the page's.
+fn follow(edit player: Player, edit camera: Camera, controls: Controls, frames: Int) {
+  for _ in 0..frames {
+    player.hold(controls, 100ms)
+    camera.ease_toward(Camera.following(player.trip), 0.1)
+  }
+}
+
+// The color of a point in the lander's own frame.
+fn color_on_lander(player: Player, camera: Camera, x: F64, y: F64) -> (Int, Int, Int) {
+  at = player.trip.craft.locate(Vector { x, y })
+  color_of(player.tab, camera, at.x, at.y)
+}
+
+test "the pointers are green while a landing would be gentle, and red once it's too fast" {
+  set_time_limit(120s)
+  var player = Player(1), camera = Camera.following(Trip(1))
+  player.tab.resize(side, side)
+  follow(edit player, edit camera, Controls { is_lifting: true }, frames: 5)
+  follow(edit player, edit camera, Controls {}, frames: 20)
+  slow = color_on_lander(player, camera, 7.3, 0.0)
+  expect gauge(player.tab, "speed") < 3.5 and slow.1 > slow.0 + 40
+
+  follow(edit player, edit camera, Controls {}, frames: 10)
+  fast = color_on_lander(player, camera, 7.3, 0.0)
+  expect gauge(player.tab, "speed") > 3.5 and fast.0 > fast.1 + 90
+}
+
+test "the heavy side is drawn low, with the longer flame, and its sack is seen to fall" {
   set_time_limit(120s)
   var player = Player(1), camera = Camera.following(Trip(1))
   player.tab.resize(side, side)
   player.hang(1, :outer_right)
-  for _ in 0..15 {
-    player.hold(Controls { is_lifting: true }, 100ms)
-    camera.ease_toward(Camera.following(player.trip), 0.1)
-  }
+  follow(edit player, edit camera, Controls { is_lifting: true }, frames: 15)
 
   // At a lean of 19°, the tops of the engines have swung from (±4.2, 0.85) to these two places.
   expect player.tab.texts(css("#lean")) == ["19° right"]
@@ -63,6 +89,15 @@ test "the lander is drawn with its heavy side low" {
   expect color_of(player.tab, camera, middle.x + 4.25, middle.y - 0.56) == engine_cream
   expect color_of(player.tab, camera, middle.x - 3.69, middle.y + 2.17) == engine_cream
   expect color_of(player.tab, camera, middle.x + 3.69, middle.y + 2.17) != engine_cream
+
+  // Only the longer flame reaches this far, and a flame has all the red that there is.
+  expect color_on_lander(player, camera, 4.2, -4.6).0 == 255
+  expect color_on_lander(player, camera, -4.2, -4.6).0 < 255
+
+  base = player.trip.fall_from(:outer_right)[50]
+  player.drop(:outer_right)
+  follow(edit player, edit camera, Controls { is_lifting: true }, frames: 5)
+  expect color_of(player.tab, camera, base.x, base.y + 1.05) == burlap
 }
 
 test "on a phone, either way up, every control is on the screen and clear of the others" {

@@ -157,6 +157,10 @@ pub fn Trip.swap(edit self, a: Hook, b: Hook) {
     @sack_on(a) == old @sack_on(b) and @sack_on(b) == old @sack_on(a)
   }
 
+  claim every sack, place in old @cargo.places {
+    place == :hook(a) or place == :hook(b) or identical(@cargo.places[sack], place)
+  }
+
   if @is_under_way() { @cargo.swap(a, b) }
 }
 
