@@ -2,7 +2,7 @@
 
 header { display: flex; justify-content: space-between; align-items: center; gap: 1rem }
 hgroup p { margin: 0; font-size: 0.9rem; color: var(--dim) }
-h2 { margin: 0; font-size: clamp(1.4rem, 5vw, 2.1rem); color: var(--brass) }
+h2 { margin: 0; outline: none; font-size: clamp(1.4rem, 5vw, 2.1rem); color: var(--brass) }
 h3 { margin: 0 0 0.4rem; font: 600 0.72rem var(--font-sans); letter-spacing: 0.12em; text-transform: uppercase; color: var(--dim) }
 
 .stars { display: inline-flex; color: #6b5c7c }

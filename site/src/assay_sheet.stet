@@ -35,7 +35,8 @@ pub view AssaySheet(assay: Assay) {
       <header>
         <hgroup>
           <p>"Assay · {canyon_name(@seed)}"</p>
-          <h2>{headline(assay.stars())}</h2>
+          // The focus starts here, so that a small screen shows the top of the sheet first.
+          <h2 tabindex="-1" autofocus>{headline(assay.stars())}</h2>
           <p>{next_star(assay.stars())}</p>
         </hgroup>
         <StarRow stars={assay.stars()}/>
@@ -47,7 +48,7 @@ pub view AssaySheet(assay: Assay) {
       <footer>
         <button on.click={game.leave()}>"Choose a canyon"</button>
         <button on.click={game.start(@seed)}>"Fly it again"</button>
-        <button class="primary" autofocus on.click={game.start(Seed.of(@seed + 1) else 1)}>
+        <button class="primary" on.click={game.start(Seed.of(@seed + 1) else 1)}>
           "Next canyon"
         </button>
       </footer>

@@ -25,6 +25,8 @@ test "a prospector who drops the pyrite and lands the gold gets three stars" {
   expect tab.texts(css(".ledger dd"))
     == ["$1,000", "$0", "−${liters * 3}", "$0", "${1000 - liters * 3}"]
 
+  expect tab.is_focused(css(".assay h2"))
+
   tab.click("Next canyon")
   expect tab.texts(css("h1")) == ["Two-Bit Draw"] and gauge(tab, "fuel") == 150.0
 }
