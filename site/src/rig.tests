@@ -86,3 +86,18 @@ test "time slows to a quarter while a hook is picked in flight" {
   wait(4s)
   expect gauge(tab, "speed") == 13.9
 }
+
+// In canyon 5 sacks A and B are pyrite and C is gold, and in canyon 7 only A is gold.
+test "until the lander lifts, the panels say the same whatever is in the sacks" {
+  panels = [5, 7].map(seed => {
+    tab = open_canyon(seed)
+    for key in ["e", "e", "e", "4", "x", "1", "g"] { tab.press(key) }
+    wait(1s)
+    expect hooks(tab) == "AC--"
+    shown = tab.texts(css(".gauges, .coach, .rig"))
+    tab.close()
+    shown
+  })
+
+  expect panels[0] == panels[1]
+}

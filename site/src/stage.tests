@@ -48,6 +48,54 @@ test "a sack is drawn on the ground, on its hook, or where it was dropped" {
   expect sacks_shown(tab) == [true, false, false, false, true]
 }
 
+// The colors at these offsets from a sack's base, while the lander stands on the first dig.
+fn colors_around(tab: BrowserTab, base: Vector, offsets: [(F64, F64)]) -> List<(Int, Int, Int)> {
+  camera = Camera.following(Trip(1))
+  offsets.map(((x, y)) => color_of(tab, camera, base.x + x, base.y + y))
+}
+
+// Each pixel up a sack's middle and across its letter. The sky, which varies, is behind none of
+// them.
+fn inside_sack() -> List<(F64, F64)> {
+  List.filled_by(22, i => (0.0, 0.1 + F64(i) / 15.0))
+    + List.filled_by(11, i => (F64(i - 5) / 15.0, 0.5))
+}
+
+// In canyon 1, sack A is pyrite and sack B is gold. In canyon 7 it's the other way round.
+test "a sack is drawn the same whichever mineral it holds" {
+  set_time_limit(120s)
+  looks = [1, 7].map(seed => {
+    tab = open_canyon(seed)
+    tab.resize(side, side)
+    tab.click("Hook sack B")
+    wait(8s)
+    lying = colors_around(tab, Vector { x: 79.5 }, inside_sack())
+    hanging = colors_around(tab, Vector { x: 69.0, y: 0.86 }, inside_sack())
+    tab.close()
+    expect lying.has(burlap) and hanging.has(burlap)
+    lying + hanging
+  })
+
+  expect looks[0] == looks[1]
+}
+
+test "nothing around a sack tells gold from pyrite, such as its size or a glint" {
+  set_time_limit(120s)
+  grid = List.filled_by(99, i => (F64(i % 9 - 4) * 0.2, F64(i / 9) * 0.2))
+  beside_letter = grid.filter(((x, y)) => x.abs() > 0.5 or y > 0.9)
+  looks = ["A", "B"].map(letter => {
+    tab = open_canyon(1)
+    tab.resize(side, side)
+    tab.click("Hook sack {letter}")
+    wait(3s)
+    colors = colors_around(tab, Vector { x: 69.0, y: 0.86 }, beside_letter)
+    tab.close()
+    colors
+  })
+
+  expect looks[0].has(burlap) and looks[0] == looks[1]
+}
+
 // Flies on, with a camera that keeps in step with the page's.
 fn follow(edit player: Player, edit camera: Camera, controls: Controls, frames: Int) {
   for _ in 0..frames {

@@ -1,4 +1,5 @@
-// The sacks, which all look and swing alike. Nothing here can find out what's in them.
+// The sacks, which all look and swing alike. The limits in package.stet keep the picture from
+// looking up what's in them.
 import browser
 import ../rules/cargo { Hook, letter_of }
 import ../rules/craft { Craft, step_seconds }
