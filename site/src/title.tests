@@ -1,5 +1,6 @@
 import test_tabs { css, open_tab, wait }
-import ./playing { BlankEasel, SilentSpeaker, gauge, hooks }
+import ./playing { BlankEasel, SilentSpeaker, gauge, hooks, open_canyon }
+import ./rules/canyon { Canyon }
 import ./sound { Speaker }
 import ./stage { Easel }
 
@@ -16,6 +17,21 @@ test "a canyon is chosen by its number, which goes in the address" {
 
   tab.reload()
   expect tab.value("Canyon") == "4"
+}
+
+// The page runs as JavaScript, so this also shows that it draws the numbers that other tests do.
+test "a link gives the canyon's own rock and sacks" {
+  (seed, gold) = each((7, "A"), (4242, "A"), (999_999, "C"))
+  tab = open_canyon(seed)
+  points = tab.attribute(css(".route .floor"), "points") else ""
+  for column, height in Canyon(seed).floor {
+    expect points.contains(" {column * 4},{(-height).to_fixed(1)} ")
+  }
+
+  for letter in [gold, "B"] { tab.click("Hook sack {letter}") }
+  tab.key_down("up")
+  wait(2s)
+  expect tab.has_text(css("#lean"), "left") and gauge(tab, "lean") > 12.0
 }
 
 test "a number that isn't a canyon's can't be flown, and is ignored in a link" {

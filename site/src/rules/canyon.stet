@@ -31,6 +31,7 @@ pub type Canyon {
   pub readonly sack_spots: List<F64>,
 }
 
+// Links and logbooks rely on this never changing, so seeds.tests has a record of it.
 pub fn Canyon.new(seed: Seed) -> Canyon {
   plan = survey(seed)
   var rng = random.stream(seed, 0)

@@ -40,10 +40,15 @@ pub type Cargo {
     every b, second in @places { a == b or first is not :hook(_) or first != second }
   }
 
+// Links and logbooks rely on this never changing, so seeds.tests has a record of it.
 pub fn contents_for(seed: Seed) -> List<Mineral> {
+  // There are as many sacks, and as much gold, as the player is told.
+  claim result.size == survey(seed).sacks()
+  claim result.count(mineral => mineral == :gold) == survey(seed).gold
+
   plan = survey(seed)
   var contents =
-    List.filled_by(plan.sacks(), i => if i < plan.gold { Mineral.gold } else { :pyrite })
+    List.filled(plan.gold, Mineral.gold) + List.filled(plan.sacks() - plan.gold, Mineral.pyrite)
 
   // The rock is made from another stream, so that its shape gives nothing away.
   var rng = random.stream(seed, 1)

@@ -45,13 +45,14 @@ pub type Trip {
     if @phase == :home { place is not :hook(_) } else { place is not :delivered }
   }
   claim 0 <= @fuel <= @tank and @tank > 0 and @burned >= 0 and @tows >= 0
-  // The seed never changes, and so nor do the sacks' contents.
+  // The seed never changes, and so nor do the sacks' contents. Nor do the rock and the tank's size.
   claim every method { @cargo.seed == old @cargo.seed }
+  claim every method { identical(@canyon, old @canyon) and @tank == old @tank }
   // Once the sacks have been opened, it's too late to change anything.
   claim every method { old @phase != :home or identical(self, old self) }
 
 pub fn Trip.new(seed: Seed) -> Trip {
-  claim result.seed() == seed
+  claim result.seed() == seed and identical(result.canyon, Canyon(seed))
 
   canyon = Canyon(seed)
   tank = 50_000 * (1 + survey(seed).digs.size)
