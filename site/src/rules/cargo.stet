@@ -131,6 +131,14 @@ fn Cargo.kilos_on(self, hook: Hook) -> Int {
 }
 
 pub fn Cargo.load(self) -> Load {
+  spec far_left = @kilos_on(:outer_left)
+  spec left = @kilos_on(:inner_left)
+  spec right = @kilos_on(:inner_right)
+  spec far_right = @kilos_on(:outer_right)
+  claim result.kilos == far_left + left + right + far_right
+  claim result.moment == 30 * (far_right - far_left) + 15 * (right - left)
+  claim result.inertia == 900 * (far_left + far_right) + 225 * (left + right)
+
   Load {
     kilos: Hook.all.sum(hook => @kilos_on(hook)),
     moment: Hook.all.sum(hook => @kilos_on(hook) * hook.arm),
@@ -138,9 +146,13 @@ pub fn Cargo.load(self) -> Load {
   }
 }
 
+pub spec fn Cargo.weighs_same_as(self, other: Cargo) -> Bool {
+  every hook: Hook { @kilos_on(hook) == other.kilos_on(hook) }
+}
+
 // Nothing about a sack reaches the flight but its weight and its hook: not its letter, its canyon
 // or where it has been. The sacks that aren't on hooks don't matter at all.
 pub proof fn only_weight_and_hook_matter(a: Cargo, b: Cargo) {
-  require every hook: Hook { a.kilos_on(hook) == b.kilos_on(hook) }
+  require a.weighs_same_as(b)
   claim a.load() == b.load()
 }

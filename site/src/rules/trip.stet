@@ -87,8 +87,31 @@ pub fn Trip.step(edit self, controls: Controls) {
         and (@phase == :wrecked) == (touch.verdict() != :gentle)
         and (@phase == :home)
           == (touch.verdict() == :gentle and @canyon.depot.covers(arriving.position.x))
+        and identical(
+          @craft,
+          if @phase == :wrecked { arriving } else { at_rest(@canyon, arriving.position.x) },
+        )
     }
   }
+
+  // On the ground, nothing moves or burns. The hop is the same whatever is on the hooks.
+  claim if old @phase is :landed(settling) {
+    if settling <= 0 and controls.is_lifting and old @fuel > 0 {
+      hop = Vector { y: hop_speed }.turned(old @craft.angle)
+      identical(self, Trip {
+        ..old self,
+        phase: :flying,
+        craft: Craft { ..old @craft, velocity: hop },
+      })
+    } else {
+      @phase == :landed(if settling > 0 { settling - 1 } else { settling })
+        and identical(self, Trip { ..old self, phase: @phase })
+    }
+  }
+
+  // A wreck stays as it is until it's towed, and only a tow counts as one.
+  claim if old @phase == :wrecked { identical(self, old self) }
+  claim @tows == old @tows
 
   match @phase {
     :flying => @fly(controls)
@@ -99,6 +122,21 @@ pub fn Trip.step(edit self, controls: Controls) {
     }
     else => {}
   }
+}
+
+// Two landers that are alike, and have the same weight on each hook, are still alike after any
+// step. So nothing else about their sacks has any effect: in the air, on the ground, or between the
+// two.
+pub fn handles_alike(edit a: Trip, edit b: Trip, controls: Controls) {
+  spec were_alike = differ_only_in_cargo(old a, old b) and (old a.cargo).weighs_same_as(old b.cargo)
+  claim if were_alike { differ_only_in_cargo(a, b) }
+
+  a.step(controls)
+  b.step(controls)
+}
+
+spec fn differ_only_in_cargo(a: Trip, b: Trip) -> Bool {
+  identical(b, Trip { ..a, cargo: b.cargo })
 }
 
 fn Trip.fly(edit self, controls: Controls) {

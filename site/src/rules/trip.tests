@@ -1,3 +1,5 @@
+import ./cargo { Mineral }
+import ./craft { Steering }
 import ./pilot { fly_to, hold }
 
 const lift = Controls { is_lifting: true }
@@ -40,13 +42,38 @@ test "it stays on the ground, and burns nothing, until it's told to lift" {
   expect trip == Trip(1)
 }
 
+// Hangs a sack of each mineral from left to right, from whichever dig has one.
+fn loaded(minerals: [Mineral?]) -> Trip {
+  var trip = Trip(5)
+  for i, wanted in minerals {
+    mineral = wanted else continue
+    sack = List.filled_by(9, sack => sack).first_where(sack => {
+      contents_for(5)[sack] == mineral and trip.places()[sack] is :ground(_, _)
+    })
+
+    trip.cargo.hang(sack else panic("canyon 5 has four of each"), Hook.all[i])
+  }
+
+  trip
+}
+
 test "the most lopsided load still gets off the ground" {
-  for first in 0..3 {
-    var trip = Trip(5)
-    trip.hang(first, :outer_left)
-    trip.hang((first + 1) % 3, :inner_left)
-    hold(edit trip, lift, 2s)
-    expect trip.phase == :flying and trip.last_contact is none
+  var trip = loaded([:gold, :gold, none, none])
+  expect trip.cargo.load().moment == -96 * 45
+  hold(edit trip, lift, 2s)
+  expect trip.phase == :flying and trip.last_contact is none
+}
+
+test "every load hops at the same speed, and gets off the ground however it's steered" {
+  choices: List<Mineral?> = [none, :gold, :pyrite]
+  for load in 0..81 {
+    for steering in Steering.all {
+      var trip = loaded(List.filled_by(4, hook => choices[load / 3.pow(hook) % 3]))
+      trip.step(lift)
+      expect trip.craft.velocity == Vector { y: 1.6 }
+      hold(edit trip, Controls { is_lifting: true, steering }, 2s)
+      expect (load, steering, trip.phase, trip.last_contact) == (load, steering, :flying, none)
+    }
   }
 }
 
