@@ -53,6 +53,8 @@ pub type Trip {
 
 pub fn Trip.new(seed: Seed) -> Trip {
   claim result.seed() == seed and identical(result.canyon, Canyon(seed))
+  claim result.fuel == result.tank and result.burned == 0 and result.tows == 0
+  claim every place in result.cargo.places { place is :ground(_, false) }
 
   canyon = Canyon(seed)
   tank = 50_000 * (1 + survey(seed).digs.size)
@@ -63,7 +65,12 @@ pub fn Trip.new(seed: Seed) -> Trip {
 pub fn Trip.seed(self) -> Seed { @cargo.seed }
 pub fn Trip.places(self) -> [Place] { @cargo.places }
 pub fn Trip.sack_on(self, hook: Hook) -> Int? { @cargo.sack_on(hook) }
-pub fn Trip.is_under_way(self) -> Bool { @phase is :landed(_) | :flying }
+
+pub fn Trip.is_under_way(self) -> Bool {
+  claim result == (@phase != :wrecked and @phase != :home)
+
+  @phase is :landed(_) | :flying
+}
 
 // Advances the trip by one step of time.
 pub fn Trip.step(edit self, controls: Controls) {
@@ -112,6 +119,13 @@ pub fn Trip.step(edit self, controls: Controls) {
   // A wreck stays as it is until it's towed, and only a tow counts as one.
   claim if old @phase == :wrecked { identical(self, old self) }
   claim @tows == old @tows
+
+  // Only a gentle landing at a dig changes where a tow would go.
+  claim if old @phase == :flying and @phase is :landed(_) {
+    @last_dig == (@canyon.dig_at(arriving.position.x) else old @last_dig)
+  } else {
+    @last_dig == old @last_dig
+  }
 
   match @phase {
     :flying => @fly(controls)
@@ -173,10 +187,19 @@ fn Trip.touch_down(edit self, touch: Contact) {
 
 // The sacks that could be hooked now.
 pub fn Trip.sacks_in_reach(self) -> List<Int> {
+  claim every sack: Int { result.has(sack) == @can_reach(sack) }
+
   List.filled_by(@cargo.places.size, sack => sack).filter(sack => @can_reach(sack))
 }
 
 fn Trip.can_reach(self, sack: Int) -> Bool {
+  spec lander = @craft.position.x
+  claim result
+    == (@phase is :landed(_)
+      and @cargo.places.get(sack) is some(:ground(spot, _))
+      and ((spot - lander).abs() <= 9.0
+        or any dig in @canyon.digs { dig.covers(spot) and dig.covers(lander) }))
+
   if @phase is not :landed(_) { return false }
   some(:ground(x, _)) = @cargo.places.get(sack) else return false
   here = @craft.position.x
@@ -187,6 +210,13 @@ pub fn Trip.hang(edit self, sack: Int, hook: Hook) {
   claim identical(self, Trip { ..old self, cargo: @cargo })
   claim old @phase is :landed(_) or identical(self, old self)
 
+  // The named sack goes to the named hook if it's in reach and that's free, and no other moves.
+  spec is_allowed = old @can_reach(sack) and old @sack_on(hook) is none
+  claim if is_allowed { @sack_on(hook) == sack } else { identical(self, old self) }
+  claim every other, place in old @cargo.places {
+    other == sack or identical(@cargo.places[other], place)
+  }
+
   if @can_reach(sack) { @cargo.hang(sack, hook) }
 }
 
@@ -194,6 +224,8 @@ pub fn Trip.swap(edit self, a: Hook, b: Hook) {
   claim identical(self, Trip { ..old self, cargo: @cargo })
   claim if @is_under_way() {
     @sack_on(a) == old @sack_on(b) and @sack_on(b) == old @sack_on(a)
+  } else {
+    identical(self, old self)
   }
 
   claim every sack, place in old @cargo.places {
@@ -244,6 +276,11 @@ pub fn Trip.tow(edit self) {
   claim identical(@cargo, old @cargo) and @burned == old @burned
   claim if old @needs_tow() { @tows == old @tows + 1 } else { identical(self, old self) }
   claim not @needs_tow()
+  claim if old @needs_tow() {
+    @fuel == @tank
+      and @last_dig == old @last_dig
+      and identical(@craft, at_rest(@canyon, @canyon.digs[@last_dig].x))
+  }
 
   if not @needs_tow() { return }
   @craft = at_rest(@canyon, @canyon.digs[@last_dig].x)
@@ -256,6 +293,9 @@ pub fn Trip.tow(edit self) {
 // This is the only way to learn from a trip what's in its sacks.
 pub fn Trip.assay(self) -> Assay? {
   claim (result is none) == (@phase != :home)
+  claim if result is some(assay) {
+    assay.tows == @tows and assay.liters * 1000 <= @burned < (assay.liters + 1) * 1000
+  }
 
   // Every sack is listed once, with what the seed put in it, and with where it ended up.
   claim if result is some(assay) {

@@ -86,6 +86,32 @@ test "only the sacks at this dig can be hooked, and only from the ground" {
   expect trip.sacks_in_reach().is_empty() and trip.places() == Trip(2).places()
 }
 
+// The first dig runs from x = 56 to 88, and its sacks lie at 79.5 and 81.7.
+fn in_reach_from(x: F64) -> List<Int> {
+  var trip = Trip(2)
+  trip.craft = at_rest(trip.canyon, x)
+  trip.sacks_in_reach()
+}
+
+test in_reach_from {
+  55.9 => []
+  56.1 => [0, 1]
+  88.4 => [0, 1]
+  88.6 => [1]
+  90.8 => []
+}
+
+test "a dropped sack lands where a thrown stone would, whichever mineral it holds" {
+  var trip = loaded([none, none, none, each(Mineral.gold, Mineral.pyrite)])
+  sack = trip.sack_on(:outer_right) else panic("it wasn't hung")
+  trip.craft = Craft { position: Vector { x: 60.0, y: 7.65 }, velocity: Vector { x: 5.0 } }
+  trip.phase = :flying
+  trip.drop(:outer_right)
+
+  // Its base starts at (63, 6), and takes 2 s to fall.
+  expect trip.places()[sack] is :ground(x, true) and x.is_near(73.0, 0.06)
+}
+
 test "a sack that's dropped in flight keeps the lander's speed, and lands ahead" {
   var trip = Trip(1)
   trip.hang(0, :inner_left)
@@ -121,6 +147,28 @@ test "a hard landing at the depot delivers nothing" {
   hold(edit trip, Controls {}, 5s)
   expect trip.phase == :wrecked and trip.last_contact?.verdict() == :too_fast
   expect trip.sack_on(:inner_left) == 0
+}
+
+test "a gentle landing is home only if the lander's middle is over the depot" {
+  (offset, phase) =
+    each((-16.1, Phase.landed(0)), (-15.9, :home), (15.9, :home), (16.1, :landed(0)))
+  var trip = Trip(1)
+  position = at_rest(trip.canyon, trip.canyon.depot.x + offset).position + Vector { y: 0.5 }
+  trip.craft = Craft { position }
+  trip.phase = :flying
+  hold(edit trip, Controls {}, 2s)
+  expect trip.phase == phase
+}
+
+test "the assay charges for the fuel that was burned before a tow, as well as after it" {
+  var trip = Trip(1)
+  wreck(edit trip)
+  before_tow = trip.tank - trip.fuel
+  trip.tow()
+  fly_to(edit trip, trip.canyon.depot)
+  assay = trip.assay() else panic("it isn't home")
+  expect before_tow == 3980 and assay.tows == 1
+  expect assay.liters == (before_tow + trip.tank - trip.fuel) / 1000
 }
 
 test "with a dry tank the engines stop, and a lander that's down safely needs a tow" {
