@@ -29,10 +29,16 @@ pub data Finding { key sack: Int, mineral: Mineral, fate: Fate }
 pub data Assay { findings: List<Finding>, liters: Int, tows: Int }
 
 pub fn Assay.with_fate(self, fate: Fate) -> List<Finding> {
+  claim result.size == @findings.count(finding => finding.fate == fate)
+  claim every finding in @findings { result.has(finding) == (finding.fate == fate) }
+
   @findings.filter(finding => finding.fate == fate)
 }
 
 pub fn Assay.brought_home(self, mineral: Mineral) -> Int {
+  claim result
+    == @findings.sum(finding => Int((finding.mineral, finding.fate) == (mineral, :brought_home)))
+
   @findings.count(finding => finding.fate == :brought_home and finding.mineral == mineral)
 }
 
@@ -80,6 +86,16 @@ pub type Stars = Int where 0 <= it <= 3
 
 // One star is for any gold, two are for all of it, and three are for that with no pyrite or tow.
 pub fn Assay.stars(self) -> Stars {
+  spec has_gold = any sack in @findings { sack.mineral == :gold and sack.fate == :brought_home }
+  spec has_all_gold = every sack in @findings {
+    sack.mineral != :gold or sack.fate == :brought_home
+  }
+
+  spec has_pyrite = any sack in @findings { sack.mineral == :pyrite and sack.fate == :brought_home }
+  claim (result >= 1) == has_gold
+  claim (result >= 2) == (has_gold and has_all_gold)
+  claim (result == 3) == (has_gold and has_all_gold and not has_pyrite and @tows <= 0)
+
   if @brought_home(:gold) == 0 { return 0 }
   if @gold_missed() > 0 { return 1 }
   if @brought_home(:pyrite) > 0 or @tows > 0 { 2 } else { 3 }

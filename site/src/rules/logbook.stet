@@ -24,6 +24,17 @@ pub fn Logbook.record(edit self, seed: Seed, score: Score) {
     @best.get(other) is some(now) and now.stars >= was.stars and (other == seed or now == was)
   }
 
+  // Nor does it lower the pay without adding a star, or log a canyon that wasn't flown.
+  claim if old @best.get(seed) is some(was) {
+    @best.get(seed) is some(now) and (now.stars > was.stars or now.pay >= was.pay)
+  }
+
+  claim every other, _ in @best { other == seed or (old @best).has(other) }
+
+  // The new trip's stars are never lost, and nor is its pay if the stars are level.
+  claim @best.get(seed) is some(now)
+    and (now.stars > score.stars or (now.stars == score.stars and now.pay >= score.pay))
+
   if @best.get(seed) is some(kept) and not score.beats(kept) { return }
   @best[seed] = score
 }
