@@ -68,6 +68,33 @@ pub fn Canyon.is_rock(self, point: Vector) -> Bool {
   point.y <= @floor_at(point.x) or point.y >= @roof_at(point.x)
 }
 
+// Whether any point of a straight line is in the rock.
+pub fn Canyon.meets(self, from: Vector, to: Vector) -> Bool {
+  claim if @is_rock(from) or @is_rock(to) { result }
+
+  @is_rock(from) or @is_rock(to) or column_crossings(from, to).any(point => @is_rock(point))
+}
+
+// How far a straight line could sink before it touched the floor.
+pub fn Canyon.gap_under(self, from: Vector, to: Vector) -> F64 {
+  var gap = min(from.y - @floor_at(from.x), to.y - @floor_at(to.x))
+  for point in column_crossings(from, to) { gap = min(gap, point.y - @floor_at(point.x)) }
+  gap
+}
+
+// The rock has corners only at its columns. So a line comes nearest to it at an end, or at these.
+fn column_crossings(from: Vector, to: Vector) -> List<Vector> {
+  var points = List<Vector>()
+  first = (min(from.x, to.x) / column_width).floor().to_int_clamped() + 1
+  end = (max(from.x, to.x) / column_width).ceil().to_int_clamped()
+  for column in first..end {
+    x = F64(column) * column_width
+    points.push(Vector { x, y: mix(from.y, to.y, (x - from.x) / (to.x - from.x)) })
+  }
+
+  points
+}
+
 pub fn Canyon.dig_at(self, x: F64) -> Int? { @digs.find_where(dig => dig.covers(x)) }
 
 // The heights at the two ends carry on for ever.

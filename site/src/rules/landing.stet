@@ -9,17 +9,24 @@ pub const fastest_landing = 35
 pub const steepest_landing = 15
 
 pub const foot = Vector { x: 2.3, y: -2.5 }
-const feet: List<Vector> = [mirrored(foot), foot]
+const ankle = Vector { x: 1.9, y: -2.1 }
 
-// The engines' corners, the belly and the mast. The sacks hang inside this outline.
-const hull: List<Vector> = [
-  Vector { x: -4.6, y: -0.5 },
-  Vector { x: -4.6, y: 1.1 },
-  Vector { x: 4.6, y: -0.5 },
-  Vector { x: 4.6, y: 1.1 },
-  Vector { y: -1.4 },
-  Vector { y: 2.3 },
-]
+// A straight piece of the lander's outline.
+data Edge { from: Vector, to: Vector }
+
+const feet = on_both_sides([Edge { from: ankle, to: foot }])
+
+// From the mast round an engine, and from the belly to an ankle. The sacks hang in the gap between.
+const hull = on_both_sides([
+  Edge { from: Vector { y: 2.3 }, to: Vector { x: 4.6, y: 1.1 } },
+  Edge { from: Vector { x: 4.6, y: 1.1 }, to: Vector { x: 4.6, y: -0.5 } },
+  Edge { from: Vector { x: 4.6, y: -0.5 }, to: Vector { x: 3.8, y: -0.5 } },
+  Edge { from: Vector { y: -1.4 }, to: ankle },
+])
+
+fn on_both_sides(edges: [Edge]) -> List<Edge> {
+  edges + edges.map(edge => Edge { from: mirrored(edge.from), to: mirrored(edge.to) })
+}
 
 fn mirrored(point: Vector) -> Vector { Vector { x: -point.x, y: point.y } }
 
@@ -32,6 +39,7 @@ pub fn Contact.verdict(self) -> Verdict {
   claim (result == :gentle) == (@is_feet_first and @speed <= 35 and @tilt <= 15)
   claim if result == :too_fast { @speed > 35 }
   claim if result == :too_tilted { @tilt > 15 }
+  claim (result == :struck_rock) == not @is_feet_first
 
   if not @is_feet_first { return :struck_rock }
   if @speed > fastest_landing { return :too_fast }
@@ -62,15 +70,32 @@ pub fn contact(craft: Craft, canyon: Canyon) -> Contact? {
     touch.speed == speed_of(craft) and touch.tilt == tilt_of(craft, canyon)
   }
 
-  is_hull_hit = hull.any(point => canyon.is_rock(craft.locate(point)))
-  is_foot_down = feet.any(point => canyon.is_rock(craft.locate(point)))
+  // A foot in the rock is always a contact. The belly, the mast or an engine's corner is a wreck.
+  claim if has_in_rock(craft, canyon, 2.3, -2.5) or has_in_rock(craft, canyon, -2.3, -2.5) {
+    result is not none
+  }
+
+  claim every (x, y) in [
+    (0.0, -1.4), (0.0, 2.3), (4.6, -0.5), (4.6, 1.1), (-4.6, -0.5), (-4.6, 1.1),
+  ] {
+    if has_in_rock(craft, canyon, x, y) {
+      result is some(touch) and touch.verdict() == :struck_rock
+    }
+  }
+
+  is_hull_hit = hull.any(edge => canyon.meets(craft.locate(edge.from), craft.locate(edge.to)))
+  is_foot_down = feet.any(edge => canyon.meets(craft.locate(edge.from), craft.locate(edge.to)))
   if not is_hull_hit and not is_foot_down { return none }
   Contact { speed: speed_of(craft), tilt: tilt_of(craft, canyon), is_feet_first: not is_hull_hit }
 }
 
+spec fn has_in_rock(craft: Craft, canyon: Canyon, x: F64, y: F64) -> Bool {
+  canyon.is_rock(craft.locate(Vector { x, y }))
+}
+
 // How far the lander could sink before some part of it touched the floor.
 pub fn clearance(craft: Craft, canyon: Canyon) -> F64 {
-  gaps = (feet + hull).map(point => craft.locate(point)).map(at => at.y - canyon.floor_at(at.x))
+  gaps = (feet + hull).map(edge => canyon.gap_under(craft.locate(edge.from), craft.locate(edge.to)))
   gaps.min() else panic("the lander has feet")
 }
 

@@ -37,6 +37,22 @@ test "the roof of a tunnel is rock too" {
   expect contact(Craft { position: Vector { x, y: lowest - 3.0 } }, canyon) is none
 }
 
+// Canyon 14 has a peak at (272, 31.56), which is narrow enough to fit between the feet.
+test "a peak that touches the belly is a wreck, however slowly it's met" {
+  canyon = Canyon(14)
+  expect contact(Craft { position: Vector { x: 272.0, y: 32.98 } }, canyon) is none
+  expect contact(Craft { position: Vector { x: 272.0, y: 32.94 } }, canyon)?.verdict()
+    == :struck_rock
+}
+
+// Canyon 22's roof comes to a point at (420, 13.3). The lander's outline is 1.7 m high under it.
+test "a point of rock can't pass between the mast and an engine" {
+  canyon = Canyon(22)
+  expect contact(Craft { position: Vector { x: 422.3, y: 11.58 } }, canyon) is none
+  expect contact(Craft { position: Vector { x: 422.3, y: 11.62 } }, canyon)?.verdict()
+    == :struck_rock
+}
+
 test "a lander at rest lies along the ground, and just clear of it" (seed: Seed, share: u8) {
   canyon = Canyon(seed)
   craft =
@@ -50,4 +66,88 @@ test "a lander at rest lies along the ground, and just clear of it" (seed: Seed,
 test "ground that rises to the right tips the lander to the left" {
   canyon = Canyon(1)
   expect at_rest(canyon, canyon.length() - 30.0).angle < -0.5
+}
+
+// A slow model of the lander: a point for each centimeter of these lines and their mirror images.
+fn dotted(lines: [[(F64, F64)]]) -> List<Vector> {
+  var points = List<Vector>()
+  for line in lines {
+    for i in 1..line.size {
+      from = Vector { x: line[i - 1].0, y: line[i - 1].1 }
+      to = Vector { x: line[i].0, y: line[i].1 }
+      dots = ((to - from).length() * 100.0).to_int_clamped(1, 1000)
+      for dot in 0..=dots {
+        point = from + (to - from) * (F64(dot) / F64(dots))
+        points.extend([point, Vector { x: -point.x, y: point.y }])
+      }
+    }
+  }
+
+  points
+}
+
+fn model_feet() -> List<Vector> { dotted([[(1.9, -2.1), (2.3, -2.5)]]) }
+
+// The stay, the engine, the boom, the cabin, the leg and the strut from the belly.
+fn model_hull() -> List<Vector> {
+  dotted([
+    [(0.0, 2.3), (4.6, 1.1), (4.6, -0.5), (3.8, -0.5), (3.8, 0.45), (1.0, 0.45), (1.0, -0.7)],
+    [(0.6, -0.9), (1.9, -2.1), (0.0, -1.4)],
+  ])
+}
+
+fn is_in_rock(points: [Vector], craft: Craft, canyon: Canyon) -> Bool {
+  points.any(point => canyon.is_rock(craft.locate(point)))
+}
+
+fn raised(craft: Craft, meters: F64) -> Craft {
+  Craft { ..craft, position: craft.position + Vector { y: meters } }
+}
+
+// Moves a lander up or down to within a millimeter of its first contact, if there's one that near.
+fn before_contact(craft: Craft, canyon: Canyon, meters: F64) -> Craft? {
+  if contact(craft, canyon) is not none or contact(raised(craft, meters), canyon) is none {
+    return none
+  }
+
+  var clear = copy craft, step = meters
+  while step.abs() > 0.0005 {
+    step /= 2.0
+    if contact(raised(clear, step), canyon) is none { clear = raised(clear, step) }
+  }
+
+  clear
+}
+
+test "contact comes when any part of the lander reaches rock, and only a foot makes it a landing" {
+  set_time_limit(120s)
+  canyon = Canyon(each(7, 14, 22))
+  degrees = each(0.0, 12.0, -20.0, 45.0, -90.0, 170.0)
+  (sole, body) = (model_feet(), model_hull())
+  var touches = 0
+  for meter in 0..canyon.length().to_int_clamped() {
+    x = F64(meter) + 0.3
+    start = Craft {
+      position: Vector { x, y: canyon.floor_at(x) + 13.0 },
+      angle: degrees.to_radians(),
+    }
+
+    for way in [-1.0, 1.0] {
+      clear = before_contact(start, canyon, way * 30.0) else continue
+      expect not is_in_rock(sole + body, clear, canyon)
+
+      // A sharp point of rock has to go in a little way before it meets one of the model's dots.
+      touching = raised(clear, way * 0.002)
+      deeper = raised(clear, way * 0.1)
+      if contact(touching, canyon)?.is_feet_first == true {
+        expect is_in_rock(sole, deeper, canyon) and not is_in_rock(body, touching, canyon)
+      } else {
+        expect is_in_rock(body, deeper, canyon)
+      }
+
+      touches += 1
+    }
+  }
+
+  expect touches > 500
 }
