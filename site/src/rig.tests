@@ -101,3 +101,24 @@ test "until the lander lifts, the panels say the same whatever is in the sacks" 
 
   expect panels[0] == panels[1]
 }
+
+test "the same weights fly the same, whatever their letters, their marks or their canyon" {
+  setups = [(5, ["C", "A"], 0), (5, ["C", "B"], 1), (7, ["A", "C"], 2)]
+  readings = setups.map(((seed, letters, marks)) => {
+    tab = open_canyon(seed)
+    for letter in letters { tab.click("Hook sack {letter}") }
+    tab.press("1")
+    for _ in 0..marks { tab.press("g") }
+    tab.key_down("up")
+    wait(2s)
+    expect tab.has_text(css("#lean"), "left")
+    shown = tab.texts(css("#speed, #lean, #fuel"))
+
+    // A closing tab would try to quiet the engines, and by then it can't reach the fake speaker.
+    tab.press("p")
+    tab.close()
+    shown
+  })
+
+  expect readings.all(reading => reading == readings[0])
+}

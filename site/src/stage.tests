@@ -161,3 +161,13 @@ test "on a phone, either way up, every control is on the screen and clear of the
     expect boxes[..i].all(other => not other.overlaps(box))
   }
 }
+
+test "a tab can be closed in flight, with the real engines sounding" {
+  set_time_limit(120s)
+  tab = open_canyon(1)
+  tab.key_down("up")
+  wait(500ms)
+  expect gauge(tab, "speed") > 0.0
+  tab.close()
+  wait(1s)
+}

@@ -46,15 +46,33 @@ test "in free fall nothing has any weight, so it doesn't lean" {
   expect after(3s, load_of([(:gold, :outer_left)]), Controls {}).angle == 0.0
 }
 
-test "whatever is on the hooks, it can climb while steering either way" {
-  for choice in 0..81 {
+// The 81 ways to leave each hook empty, or hang gold or pyrite on it.
+fn every_load() -> List<Load> {
+  List.filled_by(81, choice => {
     var sacks = List<(Mineral, Hook)>()
     for i, hook in Hook.all {
       if Mineral.all.get(choice / 3.pow(i) % 3) is some(mineral) { sacks.push((mineral, hook)) }
     }
 
+    load_of(sacks)
+  })
+}
+
+test "no load leans away from its heavy side, and neither side is favored" {
+  for load in every_load() {
+    craft = after(10s, load, lift)
+    expect (craft.angle > 0.0, craft.angle < 0.0) == (load.moment > 0, load.moment < 0)
+
+    mirror = after(10s, Load { ..load, moment: -load.moment }, lift)
+    expect mirror.angle.is_near(-craft.angle, 1e-9)
+    expect mirror.position.x.is_near(-craft.position.x, 1e-6)
+  }
+}
+
+test "whatever is on the hooks, it can climb while steering either way" {
+  for load in every_load() {
     for steering in [Steering.left, Steering.right] {
-      craft = after(10s, load_of(sacks), Controls { is_lifting: true, steering })
+      craft = after(10s, load, Controls { is_lifting: true, steering })
       expect craft.velocity.y > 1.0
       expect craft.velocity.x * steering.sign > 1.0
     }

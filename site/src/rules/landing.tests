@@ -23,6 +23,28 @@ test "a tilt either way is judged as it would be shown" {
   expect over_pad(2.9, degrees: side * 15.6)?.verdict() == :too_tilted
 }
 
+test "a speed is judged as it would be shown" {
+  expect over_pad(2.4, velocity: Vector { y: -3.54 })?.verdict() == :gentle
+  expect over_pad(2.4, velocity: Vector { y: -3.56 })?.verdict() == :too_fast
+}
+
+// Here the end cliff is 4.775 m up under the left foot and 7.1375 m under the right, which is 27°.
+fn tilt_on_slope(degrees: F64) -> Int {
+  canyon = Canyon(1)
+  tilt_of(
+    Craft { position: Vector { x: canyon.length() - 34.0 }, angle: degrees.to_radians() },
+    canyon,
+  )
+}
+
+test tilt_on_slope {
+  0.0   => 27
+  -20.0 => 7
+  -40.0 => 13
+  10.0  => 37
+  170.0 => 163
+}
+
 test "touching with an engine or the mast is never a landing" {
   expect over_pad(4.5, degrees: 90.0)?.verdict() == :struck_rock
   expect over_pad(2.2, degrees: 180.0)?.verdict() == :struck_rock
