@@ -11,5 +11,6 @@ limits site
 
   // Nor may a view or the picture weigh a sack by flying a copy of the trip.
   only site/src/game may use site/src/rules/trip.Trip.step
+  nobody may use site/src/rules/trip.handles_alike
 
 ui site/

@@ -95,7 +95,12 @@ fn column_crossings(from: Vector, to: Vector) -> List<Vector> {
   points
 }
 
-pub fn Canyon.dig_at(self, x: F64) -> Int? { @digs.find_where(dig => dig.covers(x)) }
+pub fn Canyon.dig_at(self, x: F64) -> Int? {
+  claim if result is some(dig) { 0 <= dig < @digs.size and @digs[dig].covers(x) }
+  claim (result is none) == (every dig in @digs { not dig.covers(x) })
+
+  @digs.find_where(dig => dig.covers(x))
+}
 
 // The heights at the two ends carry on for ever.
 fn height_at(heights: [F64], x: F64) -> F64 {
