@@ -28,8 +28,11 @@ These were left open by SPEC.md, and decided here:
 
 - A landing is gentle at up to 3.5 m/s and 15° to the ground, rounded to a tenth and a degree as
   they're shown. Anything harder is a wreck, and so is touching rock with anything but the feet.
+  The lander's whole outline counts, but the sacks that hang under it don't. Only the first touch is
+  judged, so after a gentle one the lander may settle against a rock unharmed.
 - After a wreck or a dry tank, a tow takes you back to the last dig that you landed at, with the
   sacks on your hooks and a full tank. The sacks stay sealed.
+- The winch reaches 9 m, or the whole pad at a dig. The lander is on a pad if its middle is.
 - The depot pays $1,000 for a sack of gold. It charges $200 for one of pyrite, $3 for each whole
   liter burned and $250 for a tow. One star is for any gold, two are for all of it, and three are for
   that with no pyrite and no tow.
@@ -42,30 +45,51 @@ These were left open by SPEC.md, and decided here:
 The rules are in site/src/rules/, which has no vars or views. site/src/picture/ draws on the canvas,
 site/src/game.stet has the state, and the files beside it are the panels, the keys and the sound.
 
-**A sack's contents are fixed by the seed.** It's proved that nothing during a trip changes them,
-that there's no assay until the lander is home, and that the assay lists each sack once, with what
-the seed put in it. That the gold is fairly shuffled, and is as much as the page says, is only
-tested.
+The proofs are about the rules' files, and about calls that return: it isn't proved that nothing
+panics. That the page passes the player's moves on to the rules is only tested.
 
-**Only a sack's weight and hook affect the handling.** It's proved that two cargos with the same
-weight on each hook make the same load, and that each step in the air follows from the load, the
-controls, the lander's motion and whether there's fuel. The physics itself is only tested: that it
-leans toward the gold, lags when it's heavy, and can climb and steer with any load.
+**A sack's contents are fixed by the seed.** It's proved that a trip has its seed's sacks and rock,
+that nothing during it changes them, and that there are as many sacks and as much gold as the
+canyon's survey says. That the gold is fairly shuffled is only tested.
+
+A number has to give the same canyon in every version, or links and logbooks would go wrong. That's
+only tested, against the record in rules/seeds.tests, which covers the sacks of all 999,999 canyons
+and the rock of about 15,000. Don't update that record to make a change pass.
+
+**Sealed sacks look alike.** It's proved that there's no assay until the lander is home. The compiler
+enforces the limits in package.stet, by which only the trip can look up or weigh a sack, nothing
+outside the rules can draw from the seed's random streams, and only game.stet can fly a trip. Those
+wouldn't stop someone from giving Trip a method that tells. So page tests compare gold with pyrite,
+by the panels' text and by pixels in and around a sack, though only while the lander is on the ground.
+
+**Only a sack's weight and hook affect the handling.** It's proved that two landers that are alike,
+with the same weight on each hook, are still alike after any step: on the ground, at take-off, in
+the air or at touchdown, and in their fuel too. It's also proved that the load is the sum of what's
+on the hooks, that the take-off's hop is the same for every load, and that hooking, swapping and
+dropping change nothing but the sacks. The physics itself is only tested: that it lags when it's
+heavy, and that with each of the 81 loads it takes off, climbs, steers and leans to the heavy side.
 
 **Every sack is on the ground, on a hook or delivered.** A sack's place is one value with those three
-cases. It's proved that no sack is lost or made, that a hook never holds two, that none is hooked in
-flight, that a swap or a drop moves just the sacks that it should, and that arriving home delivers
-those on hooks and no others. Which sacks are in reach, and where a dropped one lands, are only
-tested.
+cases. It's proved that no sack is lost or made, and that a hook never holds two. Hooking puts the
+named sack on the named hook, just when the lander has landed, the sack is in reach and the hook is
+free. Hooking, swapping and dropping move no other sack, a tow moves none, and arriving home delivers
+those on hooks and no others. Where a pad ends, and where a dropped sack lands, are only tested.
 
 **Landings are judged by speed and tilt at first contact.** It's proved that the first step that
 finds a contact ends the flight, that it's judged on the speed and tilt that the lander arrived with,
-against the limits above, and that the only way home is a gentle landing on the depot. Finding the
-contact, and measuring the speed and the tilt, are only tested.
+against the limits above, and that the only way home is a gentle landing on the depot. It's proved
+too that a step which ends with a foot's tip in the rock is a contact, and that one which ends with
+the belly, the mast or an engine's outer corner there is a wreck. The rest of the outline is only
+tested, against a model with a dot for each centimeter. So are telling rock from air, and measuring
+the speed and the tilt.
 
-It's also proved that the tank never goes below empty or above full, that the pay follows the prices
-above from the assay's figures and is never positive without gold, and that recording a trip never
-lowers a canyon's stars.
+**The assay.** It's proved that it lists each sack once, with what the seed put in it and where it
+ended up, and that its liters and tows are the trip's. The pay and the stars are proved to follow the
+rules above, and the pay is never positive without gold. How much fuel a step burns is only tested.
+
+It's also proved that the tank never goes below empty or above full, that a tow fills it and goes to
+the last dig that was landed at, and that recording a trip keeps the better score, by stars and then
+by pay, and touches no other canyon's. Saving the logbook is only tested.
 
 Everything on the screen is only tested. A test pilot with the player's three keys earns three stars
 in a sample of canyons, and flies the first one through the page itself. Page tests read back the
