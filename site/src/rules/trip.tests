@@ -1,5 +1,6 @@
 import ./cargo { Mineral }
 import ./craft { Steering }
+import ./landing { Verdict, clearance }
 import ./pilot { fly_to, hold }
 
 const lift = Controls { is_lifting: true }
@@ -158,6 +159,45 @@ test "a gentle landing is home only if the lander's middle is over the depot" {
   trip.phase = :flying
   hold(edit trip, Controls {}, 2s)
   expect trip.phase == phase
+}
+
+// A lander that's sinking at 1 m/s, and will touch the floor in the next step.
+fn coming_down(canyon: Canyon, x: F64, degrees: F64) -> Craft {
+  craft = Craft {
+    position: Vector { x },
+    velocity: Vector { y: -1.0 },
+    angle: degrees.to_radians(),
+  }
+
+  Craft { ..craft, position: Vector { x, y: 0.005 - clearance(craft, canyon) } }
+}
+
+fn after_touching(start: Trip, craft: Craft) -> Trip {
+  var trip = Trip { ..start, craft, phase: :flying }
+  trip.step(Controls {})
+  trip
+}
+
+// How far each foot's tip is above the floor, with the nearer first.
+fn foot_heights(craft: Craft, canyon: Canyon) -> List<F64> {
+  tips = [-2.3, 2.3].map(x => craft.locate(Vector { x, y: -2.5 }))
+  tips.map(tip => tip.y - canyon.floor_at(tip.x)).sorted()
+}
+
+test "on a slope, it's gentle to touch with both feet, and not with one high in the air" {
+  (seed, x, degrees, higher_foot, verdict) =
+    each((15, 149.1, 27.0, 0.1, Verdict.gentle), (3, 268.6, -30.0, 3.5, :too_tilted))
+  start = Trip(seed)
+  craft = coming_down(start.canyon, x, degrees)
+  expect foot_heights(craft, start.canyon)[1].is_near(higher_foot, 0.05)
+  expect after_touching(start, craft).last_contact?.verdict() == verdict
+}
+
+test "a gentle landing beside a rock doesn't lift the lander off its feet" {
+  start = Trip(8)
+  trip = after_touching(start, coming_down(start.canyon, 265.6, 0.0))
+  expect trip.phase is :landed(_)
+  expect foot_heights(trip.craft, trip.canyon)[0] < 0.02
 }
 
 test "the assay charges for the fuel that was burned before a tow, as well as after it" {
