@@ -200,6 +200,64 @@ test "a gentle landing beside a rock doesn't lift the lander off its feet" {
   expect foot_heights(trip.craft, trip.canyon)[0] < 0.02
 }
 
+// A slow descent onto each meter of a canyon, at each lean that steering can hold.
+fn descents(canyon: Canyon) -> List<Craft> {
+  var crafts = List<Craft>()
+  for meter in 20..canyon.length().to_int_clamped() - 20 {
+    for degrees in -30..=30 by 15 {
+      crafts.push(coming_down(canyon, F64(meter) + 0.3, F64(degrees)))
+    }
+  }
+
+  crafts
+}
+
+// The feet are 4.6 m apart. So a tilt raises one by 4.6 m times its sine, or by more on a slope.
+test "anywhere in a canyon, the tilt that's judged shows in how far one foot is left in the air" {
+  set_time_limit(120s)
+  start = Trip(each(3, 8, 14, 22))
+  var judged = 0
+  for craft in descents(start.canyon) {
+    touch = after_touching(start, craft).last_contact else panic("it never touched")
+    if not touch.is_feet_first { continue }
+    heights = foot_heights(craft, start.canyon)
+    (least, most) = ((F64(touch.tilt) - 0.6).to_radians(), (F64(touch.tilt) + 0.6).to_radians())
+    expect heights[1] - heights[0] >= 4.6 * least.sin()
+    if touch.tilt <= 30 {
+      expect heights[1] - heights[0] <= 4.6 * most.sin() / (craft.angle.abs() + most).cos()
+    }
+
+    judged += 1
+  }
+
+  expect judged > 1000
+}
+
+fn contact_if_sunk(trip: Trip, meters: F64) -> Contact? {
+  contact(Craft { ..trip.craft, position: trip.craft.position - Vector { y: meters } }, trip.canyon)
+}
+
+test "a gentle landing leaves the lander on both feet, or on one if its hull is against a rock" {
+  set_time_limit(120s)
+  start = Trip(each(3, 8, 14, 22))
+  var landings = 0
+  for craft in descents(start.canyon) {
+    trip = after_touching(start, craft)
+    if trip.phase == :wrecked { continue }
+    expect trip.craft.position.x.is_near(craft.position.x, 0.001)
+      and trip.craft.velocity == Vector {}
+    expect contact_if_sunk(trip, 0.0) is none
+    expect contact_if_sunk(trip, 0.010001)?.is_feet_first == true
+
+    heights = foot_heights(trip.craft, trip.canyon)
+    is_against_rock = contact_if_sunk(trip, 0.2)?.is_feet_first == false
+    expect heights[1] - heights[0] < 0.01 or is_against_rock
+    landings += 1
+  }
+
+  expect landings > 300
+}
+
 test "the assay charges for the fuel that was burned before a tow, as well as after it" {
   var trip = Trip(1)
   wreck(edit trip)
