@@ -28,8 +28,10 @@ These were left open by SPEC.md, and decided here:
 
 - A landing is gentle at up to 3.5 m/s and 15° to the ground, rounded to a tenth and a degree as
   they're shown. Anything harder is a wreck, and so is touching rock with anything but the feet.
-  The lander's whole outline counts, but the sacks that hang under it don't. Only the first touch is
-  judged, so after a gentle one the lander may settle against a rock unharmed.
+  The ground's slope is taken from the points under the two feet. The lander's whole outline counts,
+  but the sacks that hang under it don't.
+- Only the first touch is judged. After a gentle one, the lander tips until both feet are down, or
+  until its hull rests unharmed against a rock.
 - After a wreck or a dry tank, a tow takes you back to the last dig that you landed at, with the
   sacks on your hooks and a full tank. The sacks stay sealed.
 - The winch reaches 9 m, or the whole pad at a dig. The lander is on a pad if its middle is.

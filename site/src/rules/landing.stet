@@ -60,8 +60,15 @@ pub fn speed_text(tenths: Int) -> Text { "{tenths / 10}.{tenths % 10} m/s" }
 
 pub fn whole_degrees(angle: F64) -> Int { angle.abs().to_degrees().round().to_int_clamped() }
 
-pub fn tilt_of(craft: Craft, canyon: Canyon) -> Int {
-  whole_degrees(within_half_turn(craft.angle - ground_angle(canyon, craft.position.x)))
+pub fn tilt_of(craft: Craft, canyon: Canyon) -> Int { whole_degrees(lean_to_ground(craft, canyon)) }
+
+// The lean against a line through the ground under each foot. A lean swings the feet to one side,
+// so that isn't the ground under the lander's middle.
+fn lean_to_ground(craft: Craft, canyon: Canyon) -> F64 {
+  (a, b) = (craft.locate(mirrored(foot)).x, craft.locate(foot).x)
+  (left, right) = (min(a, b), max(a, b))
+  slope = (canyon.floor_at(left) - canyon.floor_at(right)).atan2(right - left)
+  within_half_turn(craft.angle - slope)
 }
 
 // This is none while the lander is clear of the rock.
@@ -94,18 +101,36 @@ spec fn has_in_rock(craft: Craft, canyon: Canyon, x: F64, y: F64) -> Bool {
 }
 
 // How far the lander could sink before some part of it touched the floor.
-pub fn clearance(craft: Craft, canyon: Canyon) -> F64 {
-  gaps = (feet + hull).map(edge => canyon.gap_under(craft.locate(edge.from), craft.locate(edge.to)))
-  gaps.min() else panic("the lander has feet")
+pub fn clearance(craft: Craft, canyon: Canyon) -> F64 { gap_under(feet + hull, craft, canyon) }
+
+fn gap_under(edges: [Edge], craft: Craft, canyon: Canyon) -> F64 {
+  gaps = edges.map(edge => canyon.gap_under(craft.locate(edge.from), craft.locate(edge.to)))
+  gaps.min() else panic("there are no edges")
 }
 
-// The lander standing at `x`, just clear of the ground.
+// Where a lander comes to rest, just clear of the ground. It tips a little at a time, until both
+// feet are down or its hull is against a rock.
+pub fn settled(craft: Craft, canyon: Canyon) -> Craft {
+  claim identical(result.position.x, craft.position.x)
+
+  x = craft.position.x
+  var angle = craft.angle, most = 0.01
+  for _ in 0..600 {
+    turn = lean_to_ground(Craft { position: Vector { x }, angle }, canyon).clamp(-most, most)
+    next = Craft { position: Vector { x }, angle: angle - turn }
+    if turn.abs() < 1e-9 or gap_under(hull, next, canyon) <= gap_under(feet, next, canyon) { break }
+    angle = next.angle
+
+    // With turns of one size, it would rock to and fro astride a sharp peak. These still add up to
+    // more than a right angle.
+    most *= 0.995
+  }
+
+  height = 0.01 - clearance(Craft { position: Vector { x }, angle }, canyon)
+  Craft { position: Vector { x, y: height }, angle }
+}
+
+// The lander once it has been set down level at `x`, as it is on a pad.
 pub fn at_rest(canyon: Canyon, x: F64) -> Craft {
-  tilted = Craft { position: Vector { x }, angle: ground_angle(canyon, x) }
-  Craft { ..tilted, position: Vector { x, y: 0.01 - clearance(tilted, canyon) } }
-}
-
-// The lean of a lander that has both feet on the ground at `x`.
-fn ground_angle(canyon: Canyon, x: F64) -> F64 {
-  (canyon.floor_at(x - foot.x) - canyon.floor_at(x + foot.x)).atan2(2.0 * foot.x)
+  settled(Craft { position: Vector { x } }, canyon)
 }

@@ -29,6 +29,7 @@ test "a speed is judged as it would be shown" {
 }
 
 // Here the end cliff is 4.775 m up under the left foot and 7.1375 m under the right, which is 27°.
+// A lean of 20° to the left swings the feet over steeper ground, 5.26 m and 8.66 m up, or 38°.
 fn tilt_on_slope(degrees: F64) -> Int {
   canyon = Canyon(1)
   tilt_of(
@@ -39,10 +40,10 @@ fn tilt_on_slope(degrees: F64) -> Int {
 
 test tilt_on_slope {
   0.0   => 27
-  -20.0 => 7
-  -40.0 => 13
-  10.0  => 37
-  170.0 => 163
+  -20.0 => 18
+  -40.0 => 7
+  10.0  => 33
+  170.0 => 167
 }
 
 test "touching with an engine or the mast is never a landing" {
@@ -75,19 +76,34 @@ test "a point of rock can't pass between the mast and an engine" {
     == :struck_rock
 }
 
-test "a lander at rest lies along the ground, and just clear of it" (seed: Seed, share: u8) {
+fn is_settled(craft: Craft, canyon: Canyon) -> Bool {
+  tilt_of(craft, canyon) == 0 or contact(raised(craft, -0.2), canyon)?.is_feet_first == false
+}
+
+test "a lander at rest is just clear of the ground, and lies along it if its hull has room" (
+  seed: Seed,
+  share: u8,
+) {
   canyon = Canyon(seed)
   craft =
     at_rest(canyon, canyon.digs[0].x + (canyon.depot.x - canyon.digs[0].x) * F64(share) / 255.0)
-  expect tilt_of(craft, canyon) == 0
+  expect is_settled(craft, canyon)
   expect contact(craft, canyon) is none
   expect contact(Craft { ..craft, position: craft.position - Vector { y: 0.02 } }, canyon)
     is not none
 }
 
+// Both feet end up on a stretch of the end cliff that rises 3 m in 4, which is 36.87°.
 test "ground that rises to the right tips the lander to the left" {
   canyon = Canyon(1)
-  expect at_rest(canyon, canyon.length() - 30.0).angle < -0.5
+  craft = Craft { position: Vector { x: canyon.length() - 39.5 }, angle: -0.5 }
+  expect settled(craft, canyon).angle.to_degrees().is_near(-36.87, 0.01)
+}
+
+test "it settles all the way onto the steepest slopes" {
+  canyon = Canyon(465_284)
+  craft = at_rest(canyon, 133.05)
+  expect craft.angle.to_degrees() < -60.0 and is_settled(craft, canyon)
 }
 
 // A slow model of the lander: a point for each centimeter of these lines and their mirror images.

@@ -4,7 +4,7 @@ import ./assay { Assay, Finding, fate_of }
 import ./canyon { Canyon }
 import ./cargo { Cargo, Hook, Place, contents_for }
 import ./craft { Controls, Craft, Throttle, gravity, step_seconds }
-import ./landing { Contact, at_rest, contact }
+import ./landing { Contact, at_rest, contact, settled }
 import ./survey { Seed, survey }
 import ./vector { Vector }
 
@@ -96,7 +96,7 @@ pub fn Trip.step(edit self, controls: Controls) {
           == (touch.verdict() == :gentle and @canyon.depot.covers(arriving.position.x))
         and identical(
           @craft,
-          if @phase == :wrecked { arriving } else { at_rest(@canyon, arriving.position.x) },
+          if @phase == :wrecked { arriving } else { settled(arriving, @canyon) },
         )
     }
   }
@@ -175,7 +175,7 @@ fn Trip.touch_down(edit self, touch: Contact) {
   }
 
   x = @craft.position.x
-  @craft = at_rest(@canyon, x)
+  @craft = settled(@craft, @canyon)
   if @canyon.depot.covers(x) {
     @cargo.deliver()
     @phase = :home
