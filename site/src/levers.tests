@@ -1,5 +1,5 @@
 import test_tabs { css, wait }
-import ./playing { BlankEasel, SilentSpeaker, gauge, open_canyon }
+import ./playing { BlankEasel, SilentSpeaker, gauge, hooks, open_canyon }
 import ./sound { Speaker }
 import ./stage { Easel }
 
@@ -27,4 +27,14 @@ test "a mouse that's let go away from the button still lets go" {
   tab.hover(css(".route"))
   tab.pointer_up()
   expect tab.attribute("Lift", "aria-pressed") == "false"
+}
+
+test "a sack can be dropped with one thumb while the other holds the lander up" {
+  tab = open_canyon(1, has_touch_screen: true)
+  tab.tap("Hook sack A")
+  tab.finger_down("Lift", 10.0, 10.0, finger: 1)
+  wait(1s)
+  tab.finger_down("Drop sack A", 10.0, 10.0, finger: 2)
+  tab.finger_up(finger: 2)
+  expect hooks(tab) == "----" and tab.attribute("Lift", "aria-pressed") == "true"
 }
