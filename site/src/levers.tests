@@ -1,4 +1,4 @@
-import test_tabs { css, wait }
+import test_tabs { BoundingBox, BrowserTab, css, wait }
 import ./playing { BlankEasel, SilentSpeaker, gauge, hooks, open_canyon }
 import ./sound { Speaker }
 import ./stage { Easel }
@@ -37,4 +37,67 @@ test "a sack can be dropped with one thumb while the other holds the lander up" 
   tab.finger_down("Drop sack A", 10.0, 10.0, finger: 2)
   tab.finger_up(finger: 2)
   expect hooks(tab) == "----" and tab.attribute("Lift", "aria-pressed") == "true"
+}
+
+type Press = click | tap | tap_beside_lever
+
+// Starts canyon 1 again with one sack hooked, so that every kind of button shows.
+fn set_up(tab: BrowserTab, is_wrecked: Bool) {
+  tab.store(:local, "muted", none)
+  tab.reload()
+  tab.set_frame_rate(10)
+  tab.click("Go prospecting")
+  tab.press("e")
+  if is_wrecked {
+    tab.key_down("up")
+    wait(600ms)
+    tab.key_up("up")
+    wait(6s)
+    expect tab.is_visible("Wrecked")
+  }
+}
+
+fn press(tab: BrowserTab, button: BoundingBox, how: Press) {
+  (x, y) = (button.x + button.width / 2.0, button.y + button.height / 2.0)
+  if how == :tap_beside_lever { tab.finger_down("Lean left", 10.0, 10.0, finger: 2) }
+  if how == :click {
+    tab.point_at(css(".cockpit"), x, y)
+    tab.pointer_down()
+    tab.pointer_up()
+  } else {
+    tab.finger_down(css(".cockpit"), x, y)
+    tab.finger_up()
+  }
+
+  if how == :tap_beside_lever { tab.finger_up(finger: 2) }
+  wait(400ms)
+}
+
+test "a tap on any of the cockpit's buttons does just what a click does, even with a lever held" {
+  set_time_limit(5m)
+  is_wrecked = each(false, true)
+  tab = open_canyon(1, has_touch_screen: true)
+  set_up(tab, is_wrecked)
+  untouched = tab.screen()
+  for button in tab.bounding_boxes(css(".cockpit button:not(.levers *)")) {
+    screens = Press.all.map(how => {
+      set_up(tab, is_wrecked)
+      press(tab, button, how)
+      tab.screen()
+    })
+
+    expect screens[0] != untouched
+    expect screens[1] == screens[0]
+    expect screens[2] == screens[0]
+  }
+}
+
+test "a finger that slides off a button doesn't press it" {
+  tab = open_canyon(1, has_touch_screen: true)
+  tab.tap("Hook sack A")
+  tab.finger_down("Lean left", 10.0, 10.0, finger: 1)
+  tab.finger_down("Drop sack A", 10.0, 10.0, finger: 2)
+  tab.finger_move("Drop sack A", 10.0, -200.0, finger: 2)
+  tab.finger_up(finger: 2)
+  expect hooks(tab) == "A---"
 }
