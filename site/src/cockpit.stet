@@ -1,4 +1,5 @@
 // Everything that lies over the canvas during a trip.
+import browser
 import icons { Icon }
 import ./assay_sheet { AssaySheet }
 import ./coach { Coach }
@@ -10,9 +11,10 @@ import ./rig { Rig }
 import ./rules/survey { canyon_name, survey }
 import ./saved
 import ./sound
+import ./taps { click_on_tap }
 
 pub view Cockpit() {
-  <div class="cockpit">
+  <div class="cockpit" on.mount={click_on_tap(element)}>
     <Heading/>
     <RouteMap/>
     <div class="tools">
