@@ -51,6 +51,16 @@ pub fn hooks(tab: BrowserTab) -> Text {
     .join("")
 }
 
+// Every control is inside a window of this size, and clear of the others.
+pub fn expect_controls_fit(tab: BrowserTab, width: Int, height: Int) {
+  boxes = tab.bounding_boxes(css(".cockpit button, .gauges, .route, .heading, .advice"))
+  for i, box in boxes {
+    expect box.x >= 0.0 and box.x + box.width <= F64(width)
+    expect box.y >= 0.0 and box.y + box.height <= F64(height)
+    expect boxes[..i].all(other => not other.overlaps(box))
+  }
+}
+
 // Plays the page by its keys. `trip` is a copy that's given the same moves, for the pilot to read.
 pub data Player { tab: BrowserTab, trip: Trip, keys_down: List<Text> = [] }
 

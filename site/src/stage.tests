@@ -2,7 +2,7 @@
 // frames.
 import test_tabs { BrowserTab, css, wait }
 import ./picture/camera { Camera }
-import ./playing { Player, gauge, open_canyon }
+import ./playing { Player, expect_controls_fit, gauge, open_canyon }
 import ./rules/craft { Controls }
 import ./rules/trip { Trip }
 import ./rules/vector { Vector }
@@ -154,12 +154,7 @@ test "on a phone, either way up, every control is on the screen and clear of the
   tab = open_canyon(5)
   tab.resize(width, height)
   tab.press("e")
-  boxes = tab.bounding_boxes(css(".cockpit button, .gauges, .route, .heading, .advice"))
-  for i, box in boxes {
-    expect box.x >= 0.0 and box.x + box.width <= F64(width)
-    expect box.y >= 0.0 and box.y + box.height <= F64(height)
-    expect boxes[..i].all(other => not other.overlaps(box))
-  }
+  expect_controls_fit(tab, width, height)
 }
 
 test "a tab can be closed in flight, with the real engines sounding" {
