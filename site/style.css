@@ -41,7 +41,7 @@ body { background: #0a0a22 }
   display: grid;
   grid-template:
     "heading route  tools" auto
-    "gauges  .      ." 1fr
+    "gauges  gauges ." 1fr
     "coach   coach  coach" auto
     "steer   rig    lift" auto
     / 1fr minmax(0, 30rem) 1fr;

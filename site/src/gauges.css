@@ -31,6 +31,9 @@ dd { margin: 0; font-size: 1.25rem; font-weight: 700; line-height: 1.2; font-var
 .route figcaption { display: grid; align-content: center; margin: 0; font-size: 0.68rem; line-height: 1.2; text-align: center; color: var(--dim) }
 .route strong { font-size: 0.85rem; color: var(--cream); font-variant-numeric: tabular-nums }
 
+/* In a short window, a tall column would push the hooks off the bottom. */
+@media (max-height: 640px) { .gauges { grid-template-columns: 5.5rem 5.5rem } }
+
 @media (max-width: 700px) {
   .gauges { place-self: stretch; grid-template-columns: repeat(4, 1fr); padding: 0.35rem 0.7rem }
   dd { font-size: 1rem }
