@@ -20,3 +20,19 @@ test "with every hook full and a sack still waiting, it says to make room" {
   trip.hang(3, :outer_right)
   expect advice_for(trip, none) == :make_room
 }
+
+test "a dig that has been emptied isn't said to have more sacks" {
+  var trip = Trip(2)
+  trip.hang(0, :inner_left)
+  trip.hang(1, :inner_right)
+  fly_to(edit trip, trip.canyon.digs[1])
+  hold(edit trip, Controls { is_lifting: true }, 3s)
+  while trip.craft.position.x > trip.canyon.digs[0].x + 20.0 {
+    expect trip.phase == :flying
+    toward = controls_toward(trip.canyon.digs[0], trip.craft, trip.canyon)
+    is_lifting = trip.craft.position.y + 2.0 * trip.craft.velocity.y < 50.0
+    hold(edit trip, Controls { ..toward, is_lifting }, 100ms)
+  }
+
+  expect advice_for(trip, none) != :land_at_dig
+}
