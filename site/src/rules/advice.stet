@@ -22,6 +22,16 @@ pub table Advice | words: Str {
 const last_lesson = 2
 
 pub fn advice_for(trip: Trip, picked: Hook?) -> Advice? {
+  // It never sends the player after sacks that aren't there, or calls a tank dry that isn't.
+  claim if result == :land_at_dig {
+    any dig in trip.canyon.digs {
+      is_near(trip, dig) and any place in trip.places() { place is :ground(x, _) and dig.covers(x) }
+    }
+  }
+
+  claim if result == :hook_sacks or result == :make_room { not trip.sacks_in_reach().is_empty() }
+  claim if result == :no_fuel { trip.fuel == 0 }
+
   if not trip.is_under_way() or trip.needs_tow() { return none }
   if picked is some(hook) {
     return if trip.sack_on(hook) is none { :fill_hook } else { :move_sack }
