@@ -54,7 +54,7 @@ fn advice_in_flight(trip: Trip) -> Advice? {
   if trip.craft.position.y >= highest_lift { return :too_high }
   if is_near(trip, trip.canyon.depot) { return :land_at_depot }
   if trip.canyon.digs.find_where(dig => is_near(trip, dig)) is some(dig) {
-    if dig != trip.last_dig { return :land_at_dig }
+    if dig != trip.last_dig and has_sacks(trip, trip.canyon.digs[dig]) { return :land_at_dig }
     if sacks_aboard(trip) > 0 { return :feel_weight }
   }
 
@@ -62,5 +62,9 @@ fn advice_in_flight(trip: Trip) -> Advice? {
 }
 
 fn is_near(trip: Trip, pad: Pad) -> Bool { (trip.craft.position.x - pad.x).abs() < 30.0 }
+
+fn has_sacks(trip: Trip, dig: Pad) -> Bool {
+  trip.places().any(place => place is :ground(x, _) and dig.covers(x))
+}
 
 fn sacks_aboard(trip: Trip) -> Int { trip.places().count(place => place is :hook(_)) }
