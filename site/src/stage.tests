@@ -79,6 +79,31 @@ test "a sack is drawn the same whichever mineral it holds" {
   expect looks[0] == looks[1]
 }
 
+// The hop is the same for every load, so the first step of a flight has to look the same too.
+test "a sack is drawn the same in flight, whichever mineral it holds" {
+  set_time_limit(120s)
+  var hopping = Trip(1), camera = Camera.following(Trip(1))
+  hopping.step(Controls { is_lifting: true })
+  camera.ease_toward(Camera.following(hopping), 0.01)
+
+  looks = [1, 7].map(seed => {
+    tab = open_canyon(seed)
+    tab.resize(side, side)
+    tab.click("Hook sack B")
+    wait(8s)
+    tab.set_frame_rate(100)
+    wait(100ms)
+    tab.key_down("up")
+    wait(10ms)
+    expect gauge(tab, "speed") == 1.6
+    colors = inside_sack().map(((x, y)) => color_of(tab, camera, 69.0 + x, 0.86 + y))
+    tab.close()
+    colors
+  })
+
+  expect looks[0].has(burlap) and looks[0] == looks[1]
+}
+
 test "nothing around a sack tells gold from pyrite, such as its size or a glint" {
   set_time_limit(120s)
   grid = List.filled_by(99, i => (F64(i % 9 - 4) * 0.2, F64(i / 9) * 0.2))
