@@ -12,6 +12,19 @@ It's written in Stet, whose pages are experimental. It has been tried only in Ch
     stet prove --thorough              # proves the claims
     stet test --thorough --scripts     # runs the tests, some of them in Chromium
 
+## Open questions for the owner
+
+- **Should a trip that's under way be kept?** A reload loses it. So do "Choose a canyon" and starting
+  over, and neither asks first. It could be saved, or the game could ask.
+- **Should a gentle landing promise a safe take-off?** On a steep slope with an engine beside a rock,
+  lifting off can be a wreck whichever way you steer. That's about 1 in 13,000 of the possible gentle
+  landings, and none of those found was on a pad. The legs could hop higher on a slope.
+- **Should the tapped keys go by their places, as W, A and D do?** They go by their letters. So on a
+  Dvorak keyboard E steers and doesn't hook, on a Russian one it does nothing, and on a French one
+  1 to 4 need Shift. The buttons still work.
+- **Should hanging sacks hit rock, and should the winch mind height?** A sack passes through a peak,
+  and the winch can fetch one from 16 m up or down a slope. Both only help the player.
+
 ## How to play
 
 - **Fly** with ↑ to lift and ← → to lean, or with W, A and D.
@@ -34,7 +47,8 @@ These were left open by SPEC.md, and decided here:
   until its hull rests unharmed against a rock.
 - After a wreck or a dry tank, a tow takes you back to the last dig that you landed at, with the
   sacks on your hooks and a full tank. The sacks stay sealed.
-- The winch reaches 9 m, or the whole pad at a dig. The lander is on a pad if its middle is.
+- The winch reaches 9 m to either side at any height, or the whole pad at a dig. The lander is on a
+  pad if its middle is.
 - The depot pays $1,000 for a sack of gold. It charges $200 for one of pyrite, $3 for each whole
   liter burned and $250 for a tow. One star is for any gold, two are for all of it, and three are for
   that with no pyrite and no tow.
@@ -62,7 +76,8 @@ and the rock of about 15,000. Don't update that record to make a change pass.
 enforces the limits in package.stet, by which only the trip can look up or weigh a sack, nothing
 outside the rules can draw from the seed's random streams, and only game.stet can fly a trip. Those
 wouldn't stop someone from giving Trip a method that tells. So page tests compare gold with pyrite,
-by the panels' text and by pixels in and around a sack, though only while the lander is on the ground.
+by the panels' text and by pixels in and around a sack. In flight, they compare only a hanging sack's
+own pixels, at take-off.
 
 **Only a sack's weight and hook affect the handling.** It's proved that two landers that are alike,
 with the same weight on each hook, are still alike after any step: on the ground, at take-off, in
@@ -81,9 +96,9 @@ those on hooks and no others. Where a pad ends, and where a dropped sack lands, 
 finds a contact ends the flight, that it's judged on the speed and tilt that the lander arrived with,
 against the limits above, and that the only way home is a gentle landing on the depot. It's proved
 too that a step which ends with a foot's tip in the rock is a contact, and that one which ends with
-the belly, the mast or an engine's outer corner there is a wreck. The rest of the outline is only
-tested, against a model with a dot for each centimeter. So are telling rock from air, and measuring
-the speed and the tilt.
+the belly, the mast or an engine's outer corner there is a wreck. The rest is only tested: the other
+parts of the outline, that clear air is never a contact, that touching with just the feet counts as
+a landing, measuring the speed and the tilt, and how the lander settles.
 
 **The assay.** It's proved that it lists each sack once, with what the seed put in it and where it
 ended up, and that its liters and tows are the trip's. The pay and the stars are proved to follow the
@@ -91,12 +106,16 @@ rules above, and the pay is never positive without gold. How much fuel a step bu
 
 It's also proved that the tank never goes below empty or above full, that a tow fills it and goes to
 the last dig that was landed at, and that recording a trip keeps the better score, by stars and then
-by pay, and touches no other canyon's. Saving the logbook is only tested.
+by pay, and touches no other canyon's. That a trip starts at the first dig, which is where a tow goes
+until you land at another, is only tested. So is saving the logbook.
+
+The advice is proved never to send you after sacks that aren't there.
 
 Everything on the screen is only tested. A test pilot with the player's three keys earns three stars
 in a sample of canyons, and flies the first one through the page itself. Page tests read back the
-gauges, the assay, the logbook and some of the canvas's pixels. Tests check when a sound is asked
-for, but nobody has listened to it.
+gauges, the assay, the logbook and some of the canvas's pixels. They check that the controls fit in
+windows of many sizes, and that the buttons take a tap while a lever is held, though no real phone
+has been tried. Tests check when a sound is asked for, but nobody has listened to it.
 
 ## Stet's parts
 
