@@ -16,14 +16,9 @@ It's written in Stet, whose pages are experimental. It has been tried only in Ch
 
 - **Should a trip that's under way be kept?** A reload loses it. So do "Choose a canyon" and starting
   over, and neither asks first. It could be saved, or the game could ask.
-- **Should a gentle landing promise a safe take-off?** On a steep slope with an engine beside a rock,
-  lifting off can be a wreck whichever way you steer. That's about 1 in 13,000 of the possible gentle
-  landings, and none of those found was on a pad. The legs could hop higher on a slope.
 - **Should the tapped keys go by their places, as W, A and D do?** They go by their letters. So on a
   Dvorak keyboard E steers and doesn't hook, on a Russian one it does nothing, and on a French one
   1 to 4 need Shift. The buttons still work.
-- **Should hanging sacks hit rock, and should the winch mind height?** A sack passes through a peak,
-  and the winch can fetch one from 16 m up or down a slope. Both only help the player.
 
 ## How to play
 
@@ -42,13 +37,14 @@ These were left open by SPEC.md, and decided here:
 - A landing is gentle at up to 3.5 m/s and 15° to the ground, rounded to a tenth and a degree as
   they're shown. Anything harder is a wreck, and so is touching rock with anything but the feet.
   The ground's slope is taken from the points under the two feet. The lander's whole outline counts,
-  but the sacks that hang under it don't.
+  but hanging sacks pass through rock.
 - Only the first touch is judged. After a gentle one, the lander tips until both feet are down, or
-  until its hull rests unharmed against a rock.
+  until its hull rests unharmed against a rock. A gentle landing off a pad doesn't promise a safe
+  take-off, since the tow covers that.
 - After a wreck or a dry tank, a tow takes you back to the last dig that you landed at, with the
   sacks on your hooks and a full tank. The sacks stay sealed.
-- The winch reaches 9 m to either side at any height, or the whole pad at a dig. The lander is on a
-  pad if its middle is.
+- The winch ignores height. It reaches 9 m to either side, or the whole pad at a dig. The lander is
+  on a pad if its middle is.
 - The depot pays $1,000 for a sack of gold. It charges $200 for one of pyrite, $3 for each whole
   liter burned and $250 for a tow. One star is for any gold, two are for all of it, and three are for
   that with no pyrite and no tow.
