@@ -20,16 +20,20 @@ pub const commands: List<Command<Order>> = [
   Command { id: Order.mute, label: "Sound on or off", keys: "m" },
 ]
 
-var listener = shortcuts.Listener()
-
 pub fn press(event: KeyEvent) {
   if game.screen != :playing or event.ctrl or event.meta or event.alt { return }
   if controls.lever_for(event.code) is some(lever) {
     event.prevent_default()
     controls.hold(event.code, lever)
-  } else if not event.repeat and @listener.press(event, commands) is some(order) {
+  } else if not event.repeat and order_for(event) is some(order) {
     obey(order)
   }
+}
+
+fn order_for(event: KeyEvent) -> Order? {
+  // No command is a sequence of keys, so there's nothing for a listener to remember.
+  var listener = shortcuts.Listener()
+  listener.press(event, commands)
 }
 
 fn obey(order: Order) {
