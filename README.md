@@ -16,9 +16,6 @@ It's written in Stet, whose pages are experimental. It has been tried only in Ch
 
 - **Should a trip that's under way be kept?** A reload loses it. So do "Choose a canyon" and starting
   over, and neither asks first. It could be saved, or the game could ask.
-- **Should the tapped keys go by their places, as W, A and D do?** They go by their letters. So on a
-  Dvorak keyboard E steers and doesn't hook, on a Russian one it does nothing, and on a French one
-  1 to 4 need Shift. The buttons still work.
 
 ## How to play
 
@@ -27,6 +24,8 @@ It's written in Stet, whose pages are experimental. It has been tried only in Ch
 - **Pick** a hook with 1 to 4. Pick a second to swap the two, or press X to drop its sack, or G to
   mark it with your hunch. In flight, time slows while a hook is picked.
 - P pauses and shows the help, and M turns the sound off. Everything has a button too.
+
+Letter and digit keys go by their places on a US keyboard, whatever they type, with or without Shift.
 
 A canyon's number is its seed, and is in the address, so a link gives a friend the same canyon.
 Canyons 1 to 4 are short, and the rest have nine sacks. Your best trip through each is kept in the
@@ -111,7 +110,8 @@ Everything on the screen is only tested. A test pilot with the player's three ke
 in a sample of canyons, and flies the first one through the page itself. Page tests read back the
 gauges, the assay, the logbook and some of the canvas's pixels. They check that the controls fit in
 windows of many sizes, and that the buttons take a tap while a lever is held, though no real phone
-has been tried. Tests check when a sound is asked for, but nobody has listened to it.
+has been tried. site/test/keyboards.py, which needs Python, sends the page the keys of other
+keyboards. Tests check when a sound is asked for, but nobody has listened to it.
 
 ## Stet's parts
 

@@ -31,9 +31,22 @@ pub fn press(event: KeyEvent) {
 }
 
 fn order_for(event: KeyEvent) -> Order? {
+  // Escape goes by its name, and so does a key that has no place, as on some on-screen keyboards.
+  pressed = if event.key == "Escape" or event.code.is_empty() {
+    event
+  } else {
+    KeyEvent { ..event, key: try us_key(event.code), shift: false }
+  }
+
   // No command is a sequence of keys, so there's nothing for a listener to remember.
   var listener = shortcuts.Listener()
-  listener.press(event, commands)
+  listener.press(pressed, commands)
+}
+
+// The letter or digit that a US keyboard has in this place.
+fn us_key(code: Str) -> Text? {
+  name = try ["Key", "Digit", "Numpad"].filter_map(kind => code.strip_prefix(kind)).first()
+  if name.size == 1 { name.lower_ascii() } else { none }
 }
 
 fn obey(order: Order) {

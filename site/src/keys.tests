@@ -34,3 +34,5 @@ test "what a key does depends on its place alone, whatever it types, with or wit
 test "Escape goes by its name" {
   expect order_for(KeyEvent { code: each("Escape", "CapsLock"), key: "Escape" }) == some(Order.back)
 }
+
+expect order_for(KeyEvent { code: "", key: "e" }) == some(Order.hang)

@@ -45,6 +45,9 @@ pub view PauseMenu() {
       <div class="for-keys">
         <h3>"Keys"</h3>
         <shortcuts.Sheet commands={keys.commands}/>
+        <p class="muted">
+          "Letter and digit keys go by their places on a US keyboard, whatever they type on yours."
+        </p>
       </div>
     </div>
   </dialog.Dialog>

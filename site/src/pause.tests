@@ -42,3 +42,9 @@ test "the menu starts the canyon over, or leaves it" {
   tab.click("Choose a canyon")
   expect tab.value("Canyon") == "2"
 }
+
+test "the help says that the keys go by their places" {
+  tab = open_canyon(1)
+  tab.press("p")
+  expect tab.has_text(css(".help"), "Letter and digit keys go by their places on a US keyboard")
+}
