@@ -24,8 +24,8 @@ pub SilentSpeaker is Speaker {
 }
 
 // Few frames make for quick tests.
-pub fn open_canyon(seed: Int, has_touch_screen: Bool = false) -> BrowserTab {
-  tab = open_blank_tab()
+pub fn open_canyon(seed: Int, has_touch_screen: Bool = false, browser: Str = "tab") -> BrowserTab {
+  tab = open_blank_tab(browser: browser)
   if has_touch_screen { tab.add_touch_screen() }
   tab.visit("/?canyon={seed}")
   tab.set_frame_rate(10)
