@@ -1,4 +1,5 @@
 // The sacks: what's in them, where they are, and what they add to the lander.
+import json { Json }
 import random
 import ./survey { Seed, survey }
 
@@ -16,8 +17,11 @@ pub table Hook | arm: Int | label: Str {
   outer_right  | 30       | "outer right"
 }
 
+pub Hook is Json
+
 // A sack has exactly one of these. `x` is in meters along the canyon.
 pub type Place = ground(x: F64, was_dropped: Bool) | hook(Hook) | delivered
+pub Place is Json
 
 pub fn letter_of(sack: Int) -> Text { "{Char(u8(65 + sack))}" }
 
@@ -63,6 +67,21 @@ pub fn Cargo.new(seed: Seed, spots: [F64]) -> Cargo {
 
   contents = contents_for(seed)
   places = List.filled_by(contents.size, sack => Place.ground(spots[sack], false))
+  Cargo { seed, contents, places }
+}
+
+// This is none unless there's one place for each sack, and no two are the same hook.
+pub fn Cargo.placed(seed: Seed, places: [Place]) -> Cargo? {
+  claim if result is some(cargo) { cargo.seed == seed and identical(cargo.places[..], places) }
+
+  contents = contents_for(seed)
+  if places.size != contents.size { return none }
+  for a, first in places {
+    for b, second in places {
+      if a != b and first is :hook(_) and first == second { return none }
+    }
+  }
+
   Cargo { seed, contents, places }
 }
 

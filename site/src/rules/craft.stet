@@ -3,6 +3,7 @@
 // There's no gyroscope. The lander holds its attitude by running one engine harder than the other,
 // in proportion to how far it has tipped. So an uneven load shows as a steady lean, as on a
 // balance.
+import json { Json }
 import math { pi, tau }
 import ./cargo { Load }
 import ./vector { Vector }
@@ -19,6 +20,9 @@ const engine_newtons = 1800.0
 
 // A moon has no air, but a little drag makes the lander much kinder to fly.
 const drag = 0.1
+
+// At this speed the drag would cancel gravity and both engines together.
+pub const top_speed = (gravity + 2.0 * engine_newtons / empty_kilos) / drag
 
 // The lean that steering asks for, and how hard the engines answer a wrong lean and a spin.
 const steering_lean = 0.55
@@ -38,8 +42,10 @@ pub data Controls { is_lifting: Bool = false, steering: Steering = :straight }
 
 // How hard each engine is firing, from 0 to 1.
 pub data Throttle { left: F64 = 0.0, right: F64 = 0.0 }
+pub Throttle is Json
 
 pub data Craft { position: Vector, velocity: Vector = Vector {}, angle: F64 = 0.0, spin: F64 = 0.0 }
+pub Craft is Json
 
 // Where a point of the lander's own frame is in the canyon.
 pub fn Craft.locate(self, point: Vector) -> Vector { @position + point.turned(@angle) }

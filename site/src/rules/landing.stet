@@ -1,4 +1,5 @@
 // When the lander touches rock, and how that's judged.
+import json { Json }
 import ./canyon { Canyon }
 import ./craft { Craft, within_half_turn }
 import ./vector { Vector }
@@ -32,6 +33,7 @@ fn mirrored(point: Vector) -> Vector { Vector { x: -point.x, y: point.y } }
 
 // The lander's state at the moment that it touched. The tilt is against the ground under its feet.
 pub data Contact { speed: Int, tilt: Int, is_feet_first: Bool }
+pub Contact is Json
 
 pub type Verdict = gentle | too_fast | too_tilted | struck_rock
 

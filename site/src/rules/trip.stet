@@ -1,10 +1,12 @@
 // One trip through a canyon, from the first dig to the depot. Everything that the player does goes
 // through here, and the sacks' contents stay hidden inside until the lander is home.
+import json { Json }
 import ./assay { Assay, Finding, fate_of }
 import ./canyon { Canyon }
 import ./cargo { Cargo, Hook, Place, contents_for }
 import ./craft { Controls, Craft, Throttle, gravity, step_seconds }
 import ./landing { Contact, at_rest, contact, settled }
+import ./snapshot { Snapshot }
 import ./survey { Seed, survey }
 import ./vector { Vector }
 
@@ -12,7 +14,7 @@ import ./vector { Vector }
 const burn_per_step = 10.0
 
 // The engines cut out for this many steps after a touchdown, so that a held key doesn't undo it.
-const settling_steps = 50
+pub const settling_steps = 50
 
 // The legs push off at this speed. Without it, an uneven load would trip on its lower foot.
 const hop_speed = 1.6
@@ -21,6 +23,7 @@ const hop_speed = 1.6
 const reach = 9.0
 
 pub type Phase = landed(settling: Int) | flying | wrecked | home
+pub Phase is Json
 
 pub type Trip {
   pub readonly canyon: Canyon,
@@ -45,6 +48,7 @@ pub type Trip {
     if @phase == :home { place is not :hook(_) } else { place is not :delivered }
   }
   claim 0 <= @fuel <= @tank and @tank > 0 and @burned >= 0 and @tows >= 0
+  claim identical(@canyon, Canyon(@cargo.seed)) and @tank == tank_for(@cargo.seed)
   // The seed never changes, and so nor do the sacks' contents. Nor do the rock and the tank's size.
   claim every method { @cargo.seed == old @cargo.seed }
   claim every method { identical(@canyon, old @canyon) and @tank == old @tank }
@@ -57,9 +61,53 @@ pub fn Trip.new(seed: Seed) -> Trip {
   claim every place in result.cargo.places { place is :ground(_, false) }
 
   canyon = Canyon(seed)
-  tank = 50_000 * (1 + survey(seed).digs.size)
+  tank = tank_for(seed)
   craft = at_rest(canyon, canyon.digs[0].x)
   Trip { cargo: Cargo(seed, canyon.sack_spots), canyon, craft, tank, fuel: tank }
+}
+
+fn tank_for(seed: Seed) -> Int { 50_000 * (1 + survey(seed).digs.size) }
+
+pub fn Trip.snapshot(self) -> Snapshot {
+  Snapshot {
+    seed: @cargo.seed,
+    places: @cargo.places,
+    craft: @craft,
+    throttle: @throttle,
+    phase: @phase,
+    last_contact: @last_contact,
+    last_dig: @last_dig,
+    fuel: @fuel,
+    burned: @burned,
+    tows: @tows,
+  }
+}
+
+// This is none if the snapshot breaks a rule of the game, or its trip is over.
+pub fn Trip.restored(snapshot: Snapshot) -> Trip? {
+  claim if result is some(trip) { trip.phase != :home and identical(trip.snapshot(), snapshot) }
+
+  cargo = try Cargo.placed(snapshot.seed, snapshot.places)
+  (canyon, tank) = (Canyon(snapshot.seed), tank_for(snapshot.seed))
+  if not snapshot.is_possible(canyon, tank) { return none }
+  Trip {
+    canyon,
+    cargo,
+    craft: snapshot.craft,
+    throttle: snapshot.throttle,
+    phase: snapshot.phase,
+    last_contact: snapshot.last_contact,
+    last_dig: snapshot.last_dig,
+    tank,
+    fuel: snapshot.fuel,
+    burned: snapshot.burned,
+    tows: snapshot.tows,
+  }
+}
+
+// A trip that's restored is the very same trip, so it flies and scores as it would have.
+pub proof fn nothing_is_left_out(trip: Trip) {
+  claim if Trip.restored(trip.snapshot()) is some(restored) { identical(restored, trip) }
 }
 
 pub fn Trip.seed(self) -> Seed { @cargo.seed }

@@ -312,3 +312,57 @@ test "whatever the player does, a lander that isn't wrecked is never in the rock
     expect trip.places().all(place => place is not :ground(x, _) or 0.0 < x < trip.canyon.length())
   }
 }
+
+fn expect_restored(trip: Trip) {
+  snapshot = json.decode<Snapshot>(json.encode(trip.snapshot()))
+  expect Trip.restored(snapshot) == if trip.phase == :home { none } else { some(trip) }
+}
+
+fn hold_with_breaks(edit trip: Trip, controls: Controls, time: Duration) {
+  for _ in 0..time.ms() / 100 {
+    hold(edit trip, controls, 100ms)
+    expect_restored(trip)
+  }
+}
+
+test "whatever the player does, the trip can be restored" (seed: Seed, moves: List<Move>) {
+  var trip = Trip(seed)
+  for move in moves {
+    match move {
+      :fly(controls) => hold_with_breaks(edit trip, controls, 1500ms)
+      :hang(sack, hook) => trip.hang(sack % 4, hook)
+      :swap(a, b) => trip.swap(a, b)
+      :drop(hook) => trip.drop(hook)
+      :tow => trip.tow()
+    }
+
+    expect_restored(trip)
+  }
+}
+
+test "so can the highest and fastest flights, with sacks thrown at the cliffs and a dry tank" {
+  var trip = loaded([:gold, :gold, :pyrite, :pyrite])
+  trip.craft = at_rest(trip.canyon, each(72.0, trip.canyon.depot.x - 17.0))
+  steering = each(Steering.left, :straight, :right)
+  trip.burned = each(0, trip.tank - 9000)
+  trip.fuel -= trip.burned
+  for hook in Hook.all {
+    hold_with_breaks(edit trip, Controls { is_lifting: true, steering }, 2s)
+    trip.drop(hook)
+  }
+
+  hold_with_breaks(edit trip, Controls { is_lifting: true, steering }, 60s)
+  trip.tow()
+  expect_restored(trip)
+}
+
+test "so can a landing or a wreck on any meter of a canyon, and the take-off after it" {
+  set_time_limit(120s)
+  start = Trip(each(3, 8))
+  for craft in descents(start.canyon) {
+    var trip = after_touching(start, craft)
+    expect_restored(trip)
+    hold(edit trip, lift, 510ms)
+    expect_restored(trip)
+  }
+}

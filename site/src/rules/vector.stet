@@ -1,6 +1,9 @@
+import json { Json }
+
 // A position or a velocity in meters, with y pointing up.
 pub data Vector { x: F64 = 0.0, y: F64 = 0.0 }
 pub Vector is vector
+pub Vector is Json
 
 pub fn Vector.length(self) -> F64 { @x.hypot(@y) }
 
