@@ -6,6 +6,7 @@ import ./picture/particles { Particles }
 import ./picture/sacks { SackMotion }
 import ./rules/cargo { Hook, Mineral }
 import ./rules/craft { Throttle, step_ms }
+import ./rules/kept { Kept }
 import ./rules/survey { Seed }
 import ./rules/trip { Trip }
 import ./saved
@@ -13,6 +14,9 @@ import ./sound
 
 // Time runs at this rate while a hook is picked in flight, to leave a moment to think.
 const slow_motion = 0.25
+
+// How often a trip is saved in flight, by the clock.
+const save_interval = 1s
 
 // Sacks go on in this order, so that the first two are weighed against each other.
 const hanging_order: List<Hook> = [:outer_left, :outer_right, :inner_left, :inner_right]
@@ -51,17 +55,65 @@ pub fn load(seed: Seed) {
 }
 
 pub fn start(seed: Seed) {
+  saved.forget_trip()
   load(seed)
-  @screen = :playing
-  sound.wake()
-  router.replace("?canyon={seed}")
+  enter()
 }
 
-pub fn leave() { @screen = :title }
+pub fn carry_on() {
+  kept = saved.kept else return
+  @trip = kept.trip() else return
+  @hunches = kept.hunches()
+  settle_in()
+  enter()
+  if @trip.phase == :flying { pause() }
+}
+
+fn enter() {
+  @screen = :playing
+  sound.wake()
+  router.replace("?canyon={@trip.seed()}")
+}
+
+pub fn leave() {
+  save()
+  @screen = :title
+}
+
+// A tab that has no trip under way leaves the kept one alone, since that may be another tab's.
+fn save() {
+  if @screen == :title or not @trip.has_begun() or @trip.phase == :home { return }
+  saved.keep(Kept(@trip, @hunches))
+}
+
+task save_in_flight {
+  run while @screen == :playing and @trip.phase == :flying
+
+  loop {
+    save()
+    await sleep(save_interval)
+  }
+}
+
+// A phone may end a hidden page without telling it.
+task save_when_hidden {
+  loop {
+    await Window.wait_for(["visibilitychange"])
+    if not Window.is_visible() { save() }
+  }
+}
+
+task save_when_closed {
+  loop {
+    await Window.wait_for(["pagehide"])
+    save()
+  }
+}
 
 pub fn pause() {
   if @screen != :playing or @trip.phase == :home { return }
   @screen = :paused
+  save()
 
   // A hidden tab gets no more frames in which to do this.
   sound.set_engines(Throttle {})
@@ -82,6 +134,7 @@ task pause_when_away {
 pub fn tow() {
   @trip.tow()
   settle_in()
+  save()
 }
 
 // Clears away whatever belonged to where the lander was before.
@@ -126,7 +179,9 @@ fn touch_down() {
     else => :land
   })
 
-  if @trip.assay() is some(assay) { saved.record(@trip.seed(), assay) }
+  assay = @trip.assay() else return save()
+  saved.record(@trip.seed(), assay)
+  saved.forget_trip()
 }
 
 pub fn hang(sack: Int) {
@@ -151,8 +206,10 @@ pub fn pick(hook: Hook) {
 
 fn show_move(before: Trip) {
   @sack_motion.glide(before, @trip)
-  if @trip.places() != before.places() { sound.play(:hook) }
   unpick()
+  if @trip.places() == before.places() { return }
+  sound.play(:hook)
+  save()
 }
 
 pub fn unpick() { @picked = none }
@@ -164,6 +221,7 @@ pub fn drop(hook: Hook) {
   @trip.drop(hook)
   sound.play(:drop)
   unpick()
+  save()
 }
 
 pub fn change_hunch(hook: Hook) {
@@ -174,4 +232,6 @@ pub fn change_hunch(hook: Hook) {
     some(:gold) => @hunches[sack] = :pyrite
     some(:pyrite) => _ = @hunches.swap_remove(sack)
   }
+
+  save()
 }

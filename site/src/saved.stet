@@ -1,14 +1,23 @@
 // What the browser keeps between visits.
 import storage
 import ./rules/assay { Assay }
+import ./rules/kept { Kept }
 import ./rules/logbook { Logbook, Score }
 import ./rules/survey { Seed }
 
 live logbook_slot = storage.slot("logbook", Logbook {})
 live muted_slot = storage.slot("muted", false)
+live trip_slot = storage.slot<Kept?>("trip", none)
 
 pub live logbook = @logbook_slot.value
 pub live is_muted = @muted_slot.value
+pub live kept = @trip_slot.value
+
+// The canyon in which there's a trip to carry on.
+pub live kept_canyon: Seed? = @kept?.trip()?.seed()
+
+pub fn keep(take trip: Kept) { @trip_slot.set(trip) }
+pub fn forget_trip() { @trip_slot.set(none) }
 
 pub fn set_muted(value: Bool) { @muted_slot.set(value) }
 

@@ -1,8 +1,10 @@
 // The trip that the browser keeps.
-import test_tabs { BrowserTab, css, open_tab, wait }
-import ./playing { BlankEasel, SilentSpeaker, hooks, open_canyon }
+import json
+import random { Rng }
+import test_tabs { BrowserTab, css, open_tab, role, wait }
+import ./playing { BlankEasel, Player, SilentSpeaker, gauge, hooks, open_canyon }
 import ./rules/cargo { Hook }
-import ./rules/craft { Steering }
+import ./rules/craft { Controls, Steering }
 import ./sound { Speaker }
 import ./stage { Easel }
 
@@ -53,33 +55,240 @@ test "a trip outlasts choosing a canyon, and looking at others" {
   expect_back_over_canyon_5(tab)
 }
 
+// The page's frames then fall just as they did before.
+fn reload_and_carry_on(tab: BrowserTab, canyon: Seed = 1) {
+  tab.reload()
+  tab.set_frame_rate(10)
+  wait(300ms)
+  tab.click("Carry on in canyon {canyon}")
+}
+
+test "a wreck is still a wreck, and the tow and both flights are charged for" {
+  set_time_limit(120s)
+  var player = Player(1)
+  tab = player.tab
+  player.crash()
+  expect tab.has_text(css("#cause"), "You touched at 10.8 m/s")
+  reload_and_carry_on(tab)
+  expect tab.has_text(css("#cause"), "You touched at 10.8 m/s") and not is_paused(tab)
+
+  tab.click("Call a tow for $250")
+  player.trip.tow()
+  reload_and_carry_on(tab)
+  player.fly_to(player.trip.canyon.depot)
+  wait(2s)
+
+  // The first flight burned 20 mL in each of 149 steps.
+  liters = (2980 + 100_000 - player.trip.fuel) / 1000
+  expect tab.texts(css(".ledger small"))[2..].map(text => Text(text.trim()))
+    == ["{liters} L × $3", "1 × $250"]
+}
+
+test "a dropped sack lies where it fell, and getting home ends the kept trip" {
+  set_time_limit(120s)
+  var player = Player(1)
+  tab = player.tab
+  player.hang(0, :outer_left)
+  player.hang(1, :outer_right)
+  player.drop(:outer_left)
+  reload_and_carry_on(tab)
+  expect hooks(tab) == "---B" and tab.is_visible("Hook sack A") and not is_paused(tab)
+  tab.press("p")
+  expect kept_in(tab)?.trip()?.places().first() == some(:ground(69.0, true))
+  tab.click("Carry on")
+
+  player.swap(:outer_right, :inner_right)
+  player.fly_to(player.trip.canyon.depot)
+  wait(2s)
+  expect tab.texts(css("#brought_home strong")) == ["B: gold"]
+  expect tab.texts(css("#thrown_away strong")) == ["A: pyrite"]
+  expect tab.is_visible(role(:img, "3 of 3 stars"))
+
+  tab.reload()
+  expect main_button(tab) == ["Go prospecting"]
+  expect json.decode<Logbook>(tab.stored(:local, "logbook") else "").best.get(1)?.stars == 3
+}
+
+test "a trip that hasn't begun isn't kept" {
+  tab = open_canyon(5)
+  tab.reload()
+  expect main_button(tab) == ["Go prospecting"]
+  tab.click("Go prospecting")
+  expect hooks(tab) == "----" and tab.count(css("dialog")) == 0
+}
+
+test "the kept trip is offered whichever canyon the address names" {
+  tab = paused_over_canyon_5()
+  tab.visit(each("/", "/?canyon=7"))
+  expect tab.is_focused("Carry on in canyon 5")
+  expect_back_over_canyon_5(tab)
+}
+
+test "a kept trip that's spoiled is passed over, and the logbook still opens" {
+  tab = paused_over_canyon_5()
+  tab.reload()
+  text = tab.stored(:local, "trip") else panic("nothing was kept")
+  spoiled = each(
+    "means nothing",
+    text.replace("outer_right", "outer_left"),
+    text.replace(`[0,"trusted"]`, `[9,"trusted"]`),
+  )
+  tab.store(:local, "trip", spoiled)
+  tab.store(:local, "logbook", `{"best":[[1,{"stars":3,"pay":900}]]}`)
+  tab.reload()
+  expect main_button(tab) == ["Go prospecting"]
+  tab.click("Logbook")
+  expect tab.is_visible(role(:img, "3 of 3 stars"))
+  tab.click("Close")
+
+  tab.click("Go prospecting")
+  expect hooks(tab) == "----" and gauge(tab, "fuel") == 250.0
+  tab.press("e")
+  tab.reload()
+  expect main_button(tab) == ["Carry on in canyon 5"]
+}
+
+// What would be left if the browser were killed now.
+fn kept_in(tab: BrowserTab) -> Kept? { json.decode<Kept?>(try tab.stored(:local, "trip")) }
+
+fn is_saved(player: Player) -> Bool { kept_in(player.tab)?.trip() == player.trip }
+
+test "it's saved at each move of a sack, mark, touchdown and tow, and on pausing" {
+  set_time_limit(120s)
+  var player = Player(2)
+  tab = player.tab
+  player.hang(0, :outer_left)
+  expect is_saved(player)
+  player.hang(1, :inner_right)
+  player.swap(:outer_left, :inner_left)
+  expect is_saved(player)
+  for label in ["A: Mark", "B: Mark", "B: Gold?"] { tab.click("Hunch for sack {label}") }
+  expect kept_in(tab)?.hunches().values() == some([:gold, :pyrite])
+
+  player.hold(Controls { is_lifting: true }, 300ms)
+  player.hold(Controls {}, 200ms)
+  tab.press("p")
+  expect is_saved(player)
+  tab.click("Carry on")
+
+  player.fly_to(player.trip.canyon.digs[1])
+  expect kept_in(tab)?.trip()?.craft == player.trip.craft and kept_in(tab)?.trip()?.last_dig == 1
+  player.drop(:inner_left)
+  expect is_saved(player)
+
+  player.crash()
+  expect is_saved(player)
+  reload_and_carry_on(tab, canyon: 2)
+  tab.click("Call a tow for $250")
+  player.trip.tow()
+  expect is_saved(player) and player.trip.craft.position.x == player.trip.canyon.digs[1].x
+}
+
+test "it's saved from take-off, and at least every two seconds, even while time is slowed" {
+  tab = open_canyon(1)
+  tab.key_down("up")
+  wait(100ms)
+  expect kept_in(tab)?.trip()?.phase == some(:flying)
+  if each(false, true) { tab.press("1") }
+  for _ in 0..5 {
+    before = kept_in(tab)
+    wait(2s)
+    expect kept_in(tab) != before
+  }
+}
+
+test "with two tabs the later save wins, and a tab with no trip under way saves nothing" {
+  (first, second, idle) = (open_canyon(5), open_canyon(7), open_canyon(9))
+  watching = open_tab("/")
+  first.press("e")
+  expect main_button(watching) == ["Carry on in canyon 5"]
+  second.press("e")
+  expect main_button(watching) == ["Carry on in canyon 7"]
+  first.hide()
+  expect main_button(watching) == ["Carry on in canyon 5"]
+  second.close()
+  expect main_button(watching) == ["Carry on in canyon 7"]
+
+  idle.press("p")
+  idle.reload()
+  idle.close()
+  expect main_button(watching) == ["Carry on in canyon 7"]
+}
+
+test "with storage full, the player is told, and the trip still outlasts choosing a canyon" {
+  tab = open_canyon(5)
+  tab.set_storage_full(true)
+  tab.press("e")
+  expect tab.is_visible("Your changes couldn't be saved on this device.")
+  tab.press("p")
+  tab.click("Choose a canyon")
+  tab.click("Carry on in canyon 5")
+  expect hooks(tab) == "A---"
+}
+
+// In canyon 5 sacks A and B are pyrite and C is gold, and in canyon 7 only A is gold.
+test "what's stored is the same whatever is in the sacks, and names no mineral" {
+  texts = [5, 7].map(seed => {
+    tab = open_canyon(seed, browser: "browser {seed}")
+    for key in ["e", "e", "e", "1", "g", "x", "4", "g", "g"] { tab.press(key) }
+    expect tab.stored_keys(:local) == ["trip"]
+    text = tab.stored(:local, "trip") else panic("nothing was kept")
+    expect ["gold", "pyrite", "kilos"].all(word => not text.contains(word))
+
+    // The sacks at the later digs lie where each canyon's rock puts them.
+    trip = kept_in(tab)?.trip() else panic("it can't be read")
+    var masked = text.replace(`"seed":` + "{seed}", "")
+    for spot in trip.canyon.sack_spots[3..] { masked = masked.replace("{spot}", "") }
+    masked
+  })
+
+  expect texts[0] == texts[1]
+}
+
 type Break = reload | close_tab | choose_canyon
 type Move = lift(Steering) | coast | hang | swap(Hook, Hook) | drop(Hook) | mark(Hook) | tow
-type Turns = List<(Move, Break?)> where it.size <= 14
+
+fn any_move(edit rng: Rng) -> Move {
+  (a, b) = (Hook.all[rng.below(4)], Hook.all[rng.below(4)])
+  match rng.below(10) {
+    0 | 1 => :lift(Steering.all[rng.below(3)])
+    2 | 3 => :coast
+    4 | 5 => :hang
+    6 => :swap(a, b)
+    7 => :drop(a)
+    8 => :mark(a)
+    else => :tow
+  }
+}
 
 fn key_of(hook: Hook) -> Text { "{Int(hook) + 1}" }
 
 // The tabs share a clock, so they have to move together.
 fn play(tabs: [BrowserTab], move: Move) {
-  keys: List<Text> = match move {
+  held: List<Text> = match move {
     :lift(:straight) => ["up"]
     :lift(steering) => ["up", steering.name]
+    else => []
+  }
+
+  tapped: List<Text> = match move {
     :hang => ["e"]
     :swap(a, b) => [key_of(a), key_of(b)]
     :drop(hook) => [key_of(hook), "x"]
     :mark(hook) => [key_of(hook), "g"]
-    :coast | :tow => []
+    else => []
   }
 
   for tab in tabs {
-    for key in keys { tab.key_down(key) }
+    for key in held { tab.key_down(key) }
+    for key in tapped { tab.press(key) }
     if tab.count(css(".peg[aria-pressed=true]")) > 0 { tab.press("escape") }
     if move == :tow and tab.count(css(".mishap")) > 0 { tab.click("Call a tow for $250") }
   }
 
   wait(if move == :coast { 3s } else { 300ms })
   for tab in tabs {
-    for key in keys { tab.key_up(key) }
+    for key in held { tab.key_up(key) }
   }
 }
 
@@ -104,18 +313,17 @@ fn interrupt(edit tab: BrowserTab, how: Break) {
   if is_paused(tab) { tab.click("Carry on") }
 }
 
-test "whatever the player does, and wherever the breaks come, it goes as it does with none" (
-  seed: Seed,
-  turns: Turns,
-) {
+// Opening a tab is slow, so this has a few long runs. rules/trip.tests has many short ones.
+test "whatever the player does, and wherever the breaks come, it goes as it does with none" {
   set_time_limit(120s)
-  var tab = open_muted(seed)
+  seed = each(1..=8)
+  var tab = open_muted(seed), rng = random.new(seed)
   unbroken = open_muted(seed, browser: "another")
-  for (move, how) in turns {
-    play([tab, unbroken], move)
-    if how is some(kind) {
+  for _ in 0..40 {
+    play([tab, unbroken], any_move(edit rng))
+    if rng.chance(0.3) {
       unbroken.press("p")
-      interrupt(edit tab, kind)
+      interrupt(edit tab, Break.all[rng.below(3)])
       unbroken.click("Carry on")
     }
 

@@ -19,7 +19,8 @@ form { display: grid; gap: 0.8rem; max-width: none; padding: 1rem }
 .choice p { display: grid; margin: 0 }
 .choice strong { font: bold 1.35rem / 1.2 var(--font-heading) }
 .choice small { font-size: 0.9rem; color: var(--dim) }
-form .primary { width: 100%; height: 3rem; font-size: 1.1rem; font-weight: 700 }
+form > button { width: 100% }
+form .primary { height: 3rem; font-size: 1.1rem; font-weight: 700 }
 .extras { display: flex; flex-wrap: wrap; justify-content: center; gap: 0.2rem }
 
 @media (orientation: portrait) {

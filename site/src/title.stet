@@ -3,10 +3,12 @@ import icons { Icon }
 import ./game
 import ./logbook_sheet { LogbookSheet }
 import ./rules/survey { Seed, canyon_name, max_seed, survey }
+import ./saved
 
 pub view Title() {
   var seed: Seed? = game.trip.seed()
   var shows_logbook = false
+  live is_fresh = saved.kept_canyon is none
 
   task show_canyon {
     restart on @seed
@@ -22,6 +24,11 @@ pub view Title() {
       </p>
     </hgroup>
     <form class="panel" on.submit={if @seed is some(chosen) { game.start(chosen) }}>
+      if saved.kept_canyon is some(kept) {
+        <button type="button" class="primary" autofocus on.click={game.carry_on()}>
+          "Carry on in canyon {kept}"
+        </button>
+      }
       <div class="choice">
         <label>"Canyon" <input inputmode="numeric" value={edit @seed}/></label>
         <p id="survey" role="status">
@@ -33,7 +40,9 @@ pub view Title() {
           }
         </p>
       </div>
-      <button class="primary" autofocus disabled={@seed is none}>"Go prospecting"</button>
+      <button class.primary={@is_fresh} autofocus={@is_fresh} disabled={@seed is none}>
+        "Go prospecting"
+      </button>
       <div class="extras">
         <button type="button" class="ghost" on.click={@seed = Seed.of(1 + Random.below(max_seed))}>
           <Icon name={icons.dices}/>

@@ -52,6 +52,8 @@ pub type Trip {
   // The seed never changes, and so nor do the sacks' contents. Nor do the rock and the tank's size.
   claim every method { @cargo.seed == old @cargo.seed }
   claim every method { identical(@canyon, old @canyon) and @tank == old @tank }
+  // Nothing makes a trip that has begun look like a new one.
+  claim every method { not old @has_begun() or @has_begun() }
   // Once the sacks have been opened, it's too late to change anything.
   claim every method { old @phase != :home or identical(self, old self) }
 
@@ -59,6 +61,7 @@ pub fn Trip.new(seed: Seed) -> Trip {
   claim result.seed() == seed and identical(result.canyon, Canyon(seed))
   claim result.fuel == result.tank and result.burned == 0 and result.tows == 0
   claim every place in result.cargo.places { place is :ground(_, false) }
+  claim not result.has_begun()
 
   canyon = Canyon(seed)
   tank = tank_for(seed)
@@ -118,6 +121,14 @@ pub fn Trip.is_under_way(self) -> Bool {
   claim result == (@phase != :wrecked and @phase != :home)
 
   @phase is :landed(_) | :flying
+}
+
+// Whether a sack has been hooked or the lander has taken off.
+pub fn Trip.has_begun(self) -> Bool {
+  @phase == :flying
+    or @last_contact is not none
+    or @tows > 0
+    or @cargo.places.any(place => place is not :ground(_, false))
 }
 
 // Advances the trip by one step of time.

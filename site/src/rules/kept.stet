@@ -1,0 +1,46 @@
+// A trip that can be carried on, with what the player has chalked on its sacks.
+import json { Json }
+import ./cargo { Mineral }
+import ./snapshot { Snapshot }
+import ./trip { Trip }
+
+// A mark is only a guess, but it has words of its own so that nothing that's stored names a
+// mineral.
+type Mark = trusted | doubted
+Mark is Json
+
+pub type Kept { snapshot: Snapshot, marks: Map<Int, Mark> }
+pub Kept is Json
+
+pub fn Kept.new(trip: Trip, hunches: Map<Int, Mineral>) -> Kept {
+  var marks = Map<Int, Mark>()
+  for sack, hunch in hunches {
+    marks[sack] = if hunch == :gold { :trusted } else { :doubted }
+  }
+
+  Kept { snapshot: trip.snapshot(), marks }
+}
+
+// This is none if what was kept breaks a rule of the game.
+pub fn Kept.trip(self) -> Trip? {
+  if not @marks.all((sack, _) => 0 <= sack < @snapshot.places.size) { return none }
+  Trip.restored(@snapshot)
+}
+
+pub fn Kept.hunches(self) -> Map<Int, Mineral> {
+  var hunches = Map<Int, Mineral>()
+  for sack, mark in @marks {
+    hunches[sack] = if mark == :trusted { :gold } else { :pyrite }
+  }
+
+  hunches
+}
+
+// What's written to the browser reads back as it was, to the last digit.
+pub proof fn reads_back(kept: Kept) {
+  claim if json.encode(kept) returns text {
+    if json.try_decode<Kept>(text) returns back { identical(back, some(kept)) }
+  }
+
+  maps_go_by_entries()
+}
