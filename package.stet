@@ -13,4 +13,8 @@ limits site
   only site/src/game may use site/src/rules/trip.Trip.step
   nobody may use site/src/rules/trip.handles_alike
 
+  // A kept trip is given up without a question only by a button that says so.
+  only site/src/pause, site/src/mishap may use site/src/game.start_over
+  only site/src/game may use site/src/saved.keep, site/src/saved.forget_trip
+
 ui site/

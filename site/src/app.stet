@@ -1,3 +1,4 @@
+import widgets/dialog
 import ./cockpit { Cockpit }
 import ./controls
 import ./game
@@ -13,5 +14,6 @@ view Page() {
   <main class="game dark" on.keydown={keys.press(event)} on.keyup={controls.release(event.code)}>
     <Stage/>
     if game.screen == :title { <Title/> } else { <Cockpit/> }
+    <dialog.ConfirmDialog/>
   </main>
 }

@@ -1,5 +1,6 @@
 // The state of the game, and all the ways in which the page changes it.
 import router
+import widgets/dialog
 import ./controls
 import ./picture/camera { Camera }
 import ./picture/particles { Particles }
@@ -54,7 +55,29 @@ pub fn load(seed: Seed) {
   settle_in()
 }
 
-pub fn start(seed: Seed) {
+// Starts a new trip, once the player has agreed to give up any that's kept.
+pub action start(seed: Seed) {
+  skip if running
+
+  if saved.kept_canyon is some(kept) {
+    is_agreed = await dialog.confirm(
+      "Give up your trip in canyon {kept}?",
+      detail: "Only one trip is kept, and a new one in canyon {seed} would replace it.",
+      accept: "Start a new trip",
+      decline: "Keep it",
+      is_destructive: true,
+    )
+
+    if not is_agreed { return }
+  }
+
+  replace_trip(seed)
+}
+
+// This is for the buttons that say they start over, and so needn't ask.
+pub fn start_over() { replace_trip(@trip.seed()) }
+
+fn replace_trip(seed: Seed) {
   saved.forget_trip()
   load(seed)
   enter()

@@ -45,6 +45,7 @@ type Press = click | tap | tap_beside_lever
 fn set_up(tab: BrowserTab, is_wrecked: Bool) {
   tab.store(:local, "muted", none)
   tab.reload()
+  tab.store(:local, "trip", none)
   tab.set_frame_rate(10)
   tab.click("Go prospecting")
   tab.press("e")

@@ -18,7 +18,7 @@ pub view Mishap() {
     </p>
     <div class="row">
       <button class="primary" autofocus on.click={game.tow()}>"Call a tow for ${tow_fee}"</button>
-      <button on.click={game.start(game.trip.seed())}>"Start over"</button>
+      <button on.click={game.start_over()}>"Start over"</button>
     </div>
   </section>
 }

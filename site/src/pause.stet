@@ -12,7 +12,7 @@ pub view PauseMenu() {
     <h2>"Paused"</h2>
     <div class="row">
       <button class="primary" autofocus on.click={game.resume()}>"Carry on"</button>
-      <button on.click={game.start(game.trip.seed())}>"Start this canyon over"</button>
+      <button on.click={game.start_over()}>"Start this canyon over"</button>
       <button on.click={game.leave()}>"Choose a canyon"</button>
     </div>
     <div class="help">

@@ -23,10 +23,11 @@ pub SilentSpeaker is Speaker {
   fn play(self, _cue: Cue) {}
 }
 
-// Few frames make for quick tests.
+// Starts a new trip, whatever an earlier tab has kept. Few frames make for quick tests.
 pub fn open_canyon(seed: Int, has_touch_screen: Bool = false, browser: Str = "tab") -> BrowserTab {
   tab = open_blank_tab(browser: browser)
   if has_touch_screen { tab.add_touch_screen() }
+  tab.store(:local, "trip", none)
   tab.visit("/?canyon={seed}")
   tab.set_frame_rate(10)
   tab.click("Go prospecting")

@@ -55,6 +55,65 @@ test "a trip outlasts choosing a canyon, and looking at others" {
   expect_back_over_canyon_5(tab)
 }
 
+test "going prospecting asks before it replaces the kept trip, and declining changes nothing" {
+  tab = paused_over_canyon_5()
+  tab.click("Choose a canyon")
+  before = tab.stored(:local, "trip")
+  tab.type("Canyon", each("7", "5"))
+  if each(false, true) { tab.press_in("Canyon", "enter") } else { tab.click("Go prospecting") }
+  expect tab.is_visible("Give up your trip in canyon 5?")
+  if each(false, true) { tab.press("escape") } else { tab.click("Keep it") }
+  expect tab.stored(:local, "trip") == before and tab.address() == "/?canyon=5"
+  expect_back_over_canyon_5(tab)
+}
+
+test "accepting starts the new canyon afresh, and the old trip is gone" {
+  tab = paused_over_canyon_5()
+  tab.click("Choose a canyon")
+  tab.type("Canyon", "7")
+  tab.click("Go prospecting")
+  tab.click("Start a new trip")
+  expect tab.has_text(css(".heading"), "Canyon 7 ·") and tab.count(css("dialog")) == 0
+  expect hooks(tab) == "----" and gauge(tab, "fuel") == 250.0
+  tab.reload()
+  expect main_button(tab) == ["Go prospecting"]
+}
+
+test "a canyon in the logbook asks too" {
+  tab = paused_over_canyon_5()
+  tab.store(:local, "logbook", `{"best":[[1,{"stars":3,"pay":900}]]}`)
+  tab.click("Choose a canyon")
+  tab.click("Logbook")
+  tab.click(role(:button, "Greenhorn Gulch"))
+  tab.click("Keep it")
+  tab.click("Close")
+  expect_back_over_canyon_5(tab)
+}
+
+test "so does the assay, if another tab has kept a trip since" {
+  set_time_limit(120s)
+  var player = Player(1)
+  player.fly_to(player.trip.canyon.depot)
+  wait(2s)
+  open_canyon(5).press("e")
+  player.tab.click(each("Fly it again", "Next canyon"))
+  player.tab.click("Keep it")
+  player.tab.click("Choose a canyon")
+  expect main_button(player.tab) == ["Carry on in canyon 5"]
+}
+
+test "starting over doesn't ask, and ends the kept trip" {
+  var player = Player(1)
+  tab = player.tab
+  player.crash()
+  button = each("Start over", "Start this canyon over")
+  if button != "Start over" { tab.press("p") }
+  tab.click(button)
+  expect gauge(tab, "fuel") == 100.0 and tab.count(css("dialog")) == 0
+  tab.reload()
+  expect main_button(tab) == ["Go prospecting"]
+}
+
 // The page's frames then fall just as they did before.
 fn reload_and_carry_on(tab: BrowserTab, canyon: Seed = 1) {
   tab.reload()

@@ -25,6 +25,7 @@ test "the sound stays off once it has been turned off" {
   tab.press("m")
   tab.reload()
   tab.click("Go prospecting")
+  tab.click("Start a new trip")
   tab.press("e")
   tab.key_down("up")
   wait(500ms)
