@@ -104,6 +104,28 @@ test "a sack is drawn the same in flight, whichever mineral it holds" {
   expect looks[0].has(burlap) and looks[0] == looks[1]
 }
 
+test "a sack is drawn the same after a wreck and a tow, and when it's dropped, cord and all" {
+  set_time_limit(120s)
+  looks = [1, 7].map(seed => {
+    var player = Player(seed)
+    tab = player.tab
+    tab.resize(side, side)
+    player.hang(1, :outer_left)
+    player.crash()
+    tab.click("Call a tow for $250")
+    wait(200ms)
+    hanging = colors_around(tab, Vector { x: 69.0, y: 0.86 }, inside_sack())
+    tab.click("Drop sack B")
+    wait(2s)
+    dropped = colors_around(tab, Vector { x: 69.0 }, inside_sack())
+    tab.close()
+    expect hanging.has(burlap) and dropped.has(burlap)
+    hanging + dropped
+  })
+
+  expect looks[0] == looks[1]
+}
+
 test "nothing around a sack tells gold from pyrite, such as its size or a glint" {
   set_time_limit(120s)
   grid = List.filled_by(99, i => (F64(i % 9 - 4) * 0.2, F64(i / 9) * 0.2))
