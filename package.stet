@@ -9,7 +9,11 @@ limits site
   only site/src/rules/trip may use site/src/rules/cargo.stet except site/src/rules/cargo.letter_of
   only site/src/rules/cargo, site/src/rules/canyon may use random.stream
 
-  // Nor may a view or the picture weigh a sack by flying a copy of the trip.
+  // These are all that the cargo offers the trip, so a new way to look inside can't be called. The
+  // claims in site/src/app.stet say where the last two may be.
+  only site/src/rules/cargo may use site/src/rules/cargo.stet except site/src/rules/cargo.letter_of, site/src/rules/cargo.Cargo.new, site/src/rules/cargo.Cargo.placed, site/src/rules/cargo.Cargo.sack_on, site/src/rules/cargo.Cargo.hang, site/src/rules/cargo.Cargo.swap, site/src/rules/cargo.Cargo.drop, site/src/rules/cargo.Cargo.deliver, site/src/rules/cargo.Cargo.load, site/src/rules/cargo.Cargo.open
+
+  // No view or picture may weigh a sack by flying a copy of the trip.
   only site/src/game may use site/src/rules/trip.Trip.step
   nobody may use site/src/rules/trip.handles_alike
 

@@ -3,12 +3,20 @@ import ./cockpit { Cockpit }
 import ./controls
 import ./game
 import ./keys
+import ./rules/cargo { Cargo }
+import ./rules/trip { Trip }
 import ./sound { Speaker }
 import ./stage { CanvasEasel, Easel, Stage }
 import ./synth { Synth }
 import ./title { Title }
 
 with Easel = CanvasEasel {}, Speaker = Synth {}
+
+// Sealed sacks look alike. Whatever the page does, draws or saves, only the assay opens a sack, and
+// only the lander's own flight weighs one.
+claim never uses Cargo.open except [Trip.assay]
+claim never uses Cargo.load except [Trip.step]
+claim never uses Trip.step except [game.advance]
 
 view Page() {
   <main class="game dark" on.keydown={keys.press(event)} on.keyup={controls.release(event.code)}>
