@@ -1,10 +1,14 @@
 // These tests use the real canvas and the real sound, so they run in Chromium and keep to few
 // frames.
-import test_tabs { BrowserTab, css, wait }
+import json
+import test_tabs { BrowserTab, css, open_blank_tab, wait }
 import ./picture/camera { Camera }
 import ./playing { Player, expect_controls_fit, gauge, open_canyon }
+import ./rules/cargo { Mineral }
 import ./rules/craft { Controls }
-import ./rules/trip { Trip }
+import ./rules/kept { Kept }
+import ./rules/pilot { fly_to, hold }
+import ./rules/trip { Trip, hook_point }
 import ./rules/vector { Vector }
 
 with test_tabs
@@ -126,21 +130,71 @@ test "a sack is drawn the same after a wreck and a tow, and when it's dropped, c
   expect looks[0] == looks[1]
 }
 
+// A grid over a sack and what's around it, but for its letter.
+fn beside_letter() -> List<(F64, F64)> {
+  grid = List.filled_by(99, i => (F64(i % 9 - 4) * 0.2, F64(i / 9) * 0.2))
+  grid.filter(((x, y)) => x.abs() > 0.5 or y > 0.9)
+}
+
 test "nothing around a sack tells gold from pyrite, such as its size or a glint" {
   set_time_limit(120s)
-  grid = List.filled_by(99, i => (F64(i % 9 - 4) * 0.2, F64(i / 9) * 0.2))
-  beside_letter = grid.filter(((x, y)) => x.abs() > 0.5 or y > 0.9)
   looks = ["A", "B"].map(letter => {
     tab = open_canyon(1)
     tab.resize(side, side)
     tab.click("Hook sack {letter}")
     wait(3s)
-    colors = colors_around(tab, Vector { x: 69.0, y: 0.86 }, beside_letter)
+    colors = colors_around(tab, Vector { x: 69.0, y: 0.86 }, beside_letter())
     tab.close()
     colors
   })
 
   expect looks[0].has(burlap) and looks[0] == looks[1]
+}
+
+type Point = at_last_dig | towed | in_flight | wrecked
+
+// Late in a trip through canyon 5, with sack A on a hook and sack C dropped at the last dig.
+fn late_trip(point: Point) -> Trip {
+  var trip = Trip(5)
+  trip.hang(0, :inner_left)
+  trip.hang(2, :inner_right)
+  for dig in copy trip.canyon.digs[1..] { fly_to(edit trip, dig) }
+  trip.swap(:inner_right, :outer_right)
+  trip.drop(:outer_right)
+  if point != :at_last_dig { hold(edit trip, Controls { is_lifting: true }, 2s) }
+  if point is :towed | :wrecked { hold(edit trip, Controls {}, 20s) }
+  if point == :towed { trip.tow() }
+  expect trip.last_dig == 3 and (trip.phase == :wrecked) == (point == :wrecked)
+  trip
+}
+
+// Sack A is pyrite and sack C is gold. Two tabs carry on trips that differ only in which is where.
+test "late in a trip, gold and pyrite could change places without it showing" {
+  set_time_limit(120s)
+  trip = late_trip(each(Point.at_last_dig, :towed, :in_flight, :wrecked))
+  var exchanged = trip.snapshot()
+  exchanged.places.swap(0, 2)
+  tabs = [trip, Trip.restored(exchanged) else panic("it's a fair trip")].map(version => {
+    tab = open_blank_tab(browser: "with sack {version.sack_on(:inner_left) else -1}")
+    marks = Map.of([0, 2], sack => (sack, Mineral.gold))
+    tab.store(:local, "trip", json.encode(Kept(version, marks)))
+    tab.visit("/")
+    tab.set_frame_rate(10)
+    tab.resize(side, side)
+    tab.click("Carry on in canyon 5")
+    tab
+  })
+
+  wait(300ms)
+  :ground(x, _) = trip.places()[2] else panic("it was dropped")
+  hanging = trip.craft.locate(hook_point(:inner_left)) - Vector { y: 2.0 }
+  for base in [hanging, Vector { x, y: trip.canyon.floor_at(x) }] {
+    looks = tabs.map(tab => beside_letter().map(((across, up)) => {
+      color_of(tab, Camera.following(trip), base.x + across, base.y + up)
+    }))
+
+    expect looks[0].has(burlap) and looks[0] == looks[1]
+  }
 }
 
 // Flies on, with a camera that keeps in step with the page's.
