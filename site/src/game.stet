@@ -118,18 +118,13 @@ task save_in_flight {
   }
 }
 
-// A phone may end a hidden page without telling it.
-task save_when_hidden {
+// Hiding the page counts as leaving it, since a phone may then end it without a word. Closing it
+// later doesn't count again, or its trip would replace a newer one from another tab.
+task save_on_leaving {
   loop {
-    await Window.wait_for(["visibilitychange"])
-    if not Window.is_visible() { save() }
-  }
-}
-
-task save_when_closed {
-  loop {
-    await Window.wait_for(["pagehide"])
-    save()
+    was_visible = Window.is_visible()
+    await Window.wait_for(["visibilitychange", "pagehide"])
+    if was_visible { save() }
   }
 }
 

@@ -274,6 +274,15 @@ test "with two tabs the later save wins, and a tab with no trip under way saves 
   expect main_button(watching) == ["Carry on in canyon 7"]
 }
 
+test "closing a tab that was left long ago doesn't bring its trip back" {
+  (forgotten, current) = (open_canyon(5), open_canyon(7))
+  forgotten.press("e")
+  forgotten.hide()
+  current.press("e")
+  forgotten.close()
+  expect kept_in(current)?.trip()?.seed() == 7
+}
+
 test "with storage full, the player is told, and the trip still outlasts choosing a canyon" {
   tab = open_canyon(5)
   tab.set_storage_full(true)
