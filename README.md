@@ -12,11 +12,6 @@ It's written in Stet, whose pages are experimental. It has been tried only in Ch
     stet prove --thorough              # proves the claims
     stet test --thorough --scripts     # runs the tests, some of them in Chromium
 
-## Open questions for the owner
-
-- **Should a trip that's under way be kept?** A reload loses it. So do "Choose a canyon" and starting
-  over, and neither asks first. It could be saved, or the game could ask.
-
 ## How to play
 
 - **Fly** with ↑ to lift and ← → to lean, or with W, A and D.
@@ -29,7 +24,21 @@ Letter and digit keys go by their places on a US keyboard, whatever they type, w
 
 A canyon's number is its seed, and is in the address, so a link gives a friend the same canyon.
 Canyons 1 to 4 are short, and the rest have nine sacks. Your best trip through each is kept in the
-browser, but a trip that's under way is lost on a reload.
+browser.
+
+The browser also keeps one trip that's under way, once a sack has been hooked or the lander has taken
+off:
+
+- It outlasts a reload, a closed tab and "Choose a canyon", and the first screen's main button carries
+  it on. A lander in the air comes back paused, and a wreck is still a wreck. No hook is picked.
+- It's saved at each touchdown, tow, mark and move of a sack, on pausing, on hiding or closing the
+  page, and every second in flight.
+- Starting another trip asks first, whether by "Go prospecting", the logbook or the assay. Only the
+  two buttons that say they start over don't. Starting another ends the kept trip at once, and so
+  does getting home.
+- With two tabs, the later save wins. A tab that has no trip under way saves nothing when it's left,
+  and nor does one that's closed while it's hidden.
+- A kept trip that can't be read, or that breaks a rule of the game, is passed over.
 
 These were left open by SPEC.md, and decided here:
 
@@ -68,11 +77,23 @@ only tested, against the record in rules/seeds.tests, which covers the sacks of 
 and the rock of about 15,000. Don't update that record to make a change pass.
 
 **Sealed sacks look alike.** It's proved that there's no assay until the lander is home. The compiler
-enforces the limits in package.stet, by which only the trip can look up or weigh a sack, nothing
-outside the rules can draw from the seed's random streams, and only game.stet can fly a trip. Those
-wouldn't stop someone from giving Trip a method that tells. So page tests compare gold with pyrite,
-by the panels' text and by pixels in and around a sack. In flight, they compare only a hanging sack's
-own pixels, at take-off.
+follows every call that the page can make, and checks that only the assay opens a sack, that only a
+step of the flight weighs one, and that only the game's clock takes such a step. Those claims are in
+app.stet. The limits in package.stet refuse any other call that looks into the cargo or draws from
+the seed's random streams. So a new method of Trip can't tell the picture what's in a sack.
+
+That leaves code which guesses from the handling, or a leak that's written into the cargo's own
+functions or the step. For those, page tests compare gold with pyrite by the panels' text, and by
+pixels in and around a sack: at the first dig and the last, in flight, in a wreck, after a tow and
+once it's dropped.
+
+**A trip that's carried on is the same trip.** It's proved that what's kept reads back as it was
+written, and that if it's accepted, the trip is identical to the one that was left. It's proved too
+that no accepted trip is already home, has a sack too many or too few, has two on a hook, or has
+less fuel than none or more than a tankful. The rest is only tested: that a real trip is never
+refused, the other checks on a spoiled one, that the marks come back, and when the page saves and
+asks. What's stored has the canyon's number, the lander's motion and the player's guesses. That it
+names no mineral or weight is tested, and the claims above cover the code that writes it.
 
 **Only a sack's weight and hook affect the handling.** It's proved that two landers that are alike,
 with the same weight on each hook, are still alike after any step: on the ground, at take-off, in
