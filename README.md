@@ -15,7 +15,8 @@ It's written in Stet, whose pages are experimental. It has been tried only in Ch
 ## How to play
 
 - **Fly** with ↑ to lift and ← → to lean, or with W, A and D.
-- **Hook** a sack with E, once you've landed at its dig or beside it.
+- **Hook** a sack with E, once you've landed at its dig or beside it. E takes the lowest letter in
+  reach that has never been dropped, or else the lowest dropped one. A sack's button shows its mark.
 - **Pick** a hook with 1 to 4. Pick a second to swap the two, or press X to drop its sack, or G to
   mark it with your hunch. In flight, time slows while a hook is picked.
 - P pauses and shows the help, and M turns the sound off. Everything has a button too.
@@ -23,11 +24,35 @@ It's written in Stet, whose pages are experimental. It has been tried only in Ch
 Letter and digit keys go by their places on a US keyboard, whatever they type, with or without Shift.
 
 A canyon's number is its seed, and is in the address, so a link gives a friend the same canyon.
-Canyons 1 to 4 are short, and the rest have nine sacks. Your best trip through each is kept in the
-browser.
+Canyons 1 to 4 are short, and the rest have nine sacks. Your best trip through each, in each ore, is
+kept in the browser. The first screen suggests the first canyon that has no star in pure ore.
 
-The browser also keeps one trip that's under way, once a sack has been hooked or the lander has taken
-off:
+### Mixed ore
+
+In pure ore, a sack is all gold or all pyrite. From canyon 5 on, the first screen also offers mixed
+ore, which has more gold than the hooks can carry. The rock, the sacks' places and their letters are
+the same, but each sack holds 0 to 5 liters of gold, and weighs 25, 39, 53, 68, 82 or 96 kg.
+
+| Canyons | Seam | Liters in its nine sacks | Best haul | Two stars |
+|-|-|-|-|-|
+| 5, 8, 11… | Rich | 5, 5, 4, 4, 3, 3, 2, 1, 0 | 18 L | 14 L |
+| 6, 9, 12… | Patchy | 5, 4, 3, 2, 2, 1, 1, 0, 0 | 14 L | 11 L |
+| 7, 10, 13… | Poor | 4, 3, 2, 1, 1, 0, 0, 0, 0 | 10 L | 8 L |
+
+- The canyon's number fixes which sack is which. The seam, its list and its best haul are shown on
+  the first screen and throughout the trip. The tank holds 300 L.
+- Marking steps from "5?" down to "0?", and then to no mark. Only an exact mark earns "Called it".
+- Gold pays $200 a liter, and the fool's fee is only for a sack with none. One star is for any gold,
+  two are for at least three quarters of the best haul, and three are for the best haul with no tow.
+- The address adds `&ore=mixed`. Any other means pure, as does one that names no canyon from 5 on.
+- Starting over, "Fly it again" and "Next canyon" keep the ore, where that canyon has it. The first
+  screen keeps your choice while you type a number, even if that passes through canyons 1 to 4.
+- Logbooks and kept trips from before there was mixed ore open as pure.
+
+### The kept trip
+
+The browser also keeps one trip that's under way, of either ore, once a sack has been hooked or the
+lander has taken off:
 
 - It outlasts a reload, a closed tab and "Choose a canyon", and the first screen's main button carries
   it on. A lander in the air comes back paused, and a wreck is still a wreck. No hook is picked.
@@ -39,6 +64,8 @@ off:
 - With two tabs, the later save wins. A tab that has no trip under way saves nothing when it's left,
   and nor does one that's closed while it's hidden.
 - A kept trip that can't be read, or that breaks a rule of the game, is passed over.
+
+### Other rules
 
 These were left open by SPEC.md, and decided here:
 
@@ -54,8 +81,8 @@ These were left open by SPEC.md, and decided here:
 - The winch ignores height. It reaches 9 m to either side, or the whole pad at a dig. The lander is
   on a pad if its middle is.
 - The depot pays $1,000 for a sack of gold. It charges $200 for one of pyrite, $3 for each whole
-  liter burned and $250 for a tow. One star is for any gold, two are for all of it, and three are for
-  that with no pyrite and no tow.
+  liter burned and $250 for a tow. In pure ore, one star is for any gold, two are for all of it, and
+  three are for that with no pyrite and no tow.
 - A dropped sack counts as on the ground at once, at the spot where it will land.
 - Sacks carry letters so that you can follow them. Fuel has no weight, and a sack's swing is only
   drawn, so neither affects the handling.
