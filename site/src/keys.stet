@@ -51,7 +51,7 @@ fn us_key(code: Str) -> Text? {
 
 fn obey(order: Order) {
   match order {
-    :hang => if game.trip.sacks_in_reach().first() is some(sack) { game.hang(sack) }
+    :hang => if game.trip.next_sack() is some(sack) { game.hang(sack) }
     :pick(hook) => game.pick(hook)
     :drop => if game.picked is some(hook) { game.drop(hook) }
     :mark => if game.picked is some(hook) { game.change_hunch(hook) }

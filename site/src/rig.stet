@@ -13,9 +13,10 @@ pub view Rig() {
 
 pub view NearbySacks() {
   live sacks = game.trip.sacks_in_reach()
+  live next = game.trip.next_sack()
 
   <div class="nearby">
-    for i, sack in @sacks key sack {
+    for sack in @sacks {
       <button
         class="primary"
         aria-label="Hook sack {letter_of(sack)}"
@@ -23,7 +24,7 @@ pub view NearbySacks() {
         on.click={game.hang(sack)}
       >
         "Hook sack {letter_of(sack)}"
-        if i == 0 { <kbd class="for-keys">"E"</kbd> }
+        if sack == @next { <kbd class="for-keys">"E"</kbd> }
       </button>
     }
   </div>

@@ -1,4 +1,4 @@
-import test_tabs { css, wait }
+import test_tabs { BrowserTab, css, wait }
 import ./playing { BlankEasel, SilentSpeaker, gauge, hooks, open_canyon }
 import ./sound { Speaker }
 import ./stage { Easel }
@@ -76,6 +76,25 @@ test "a sack that's dropped on the pad can be hooked again, and keeps its mark" 
   tab.click("Hunch for sack A: Pyrite?")
   tab.click("Drop sack B")
   expect hooks(tab) == "---A" and tab.texts(css(".hunch")) == ["Mark"]
+}
+
+// Presses E, and returns the label of the button that showed that key.
+fn hook_next(tab: BrowserTab) -> Text? {
+  label = tab.attribute(css(".nearby button:has(kbd)"), "aria-label")
+  tab.press("e")
+  label
+}
+
+test "E takes the sacks that were never dropped first, and the next one's button shows the key" {
+  tab = open_canyon(5)
+  for key in ["e", "1", "g", "x"] { tab.press(key) }
+  expect hook_next(tab) == "Hook sack B" and hooks(tab) == "B---"
+  expect hook_next(tab) == "Hook sack C" and hooks(tab) == "B--C"
+  expect hook_next(tab) == "Hook sack A" and hooks(tab) == "BA-C"
+
+  for letter in ["C", "A", "B"] { tab.click("Drop sack {letter}") }
+  for letter in ["A", "B", "C"] { expect hook_next(tab) == "Hook sack {letter}" }
+  expect hooks(tab) == "AC-B"
 }
 
 test "time slows to a quarter while a hook is picked in flight" {

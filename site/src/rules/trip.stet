@@ -251,6 +251,23 @@ pub fn Trip.sacks_in_reach(self) -> List<Int> {
   List.filled_by(@cargo.places.size, sack => sack).filter(sack => @can_reach(sack))
 }
 
+// The first sack in reach that has never been dropped, or else the first that has.
+pub fn Trip.next_sack(self) -> Int? {
+  claim (result is none) == (every sack: Int { not @can_reach(sack) })
+  claim if result is some(next) {
+    @can_reach(next) and every other in 0..@cargo.places.size {
+      if @can_reach(other) {
+        if @was_dropped(other) == @was_dropped(next) { next <= other } else { @was_dropped(other) }
+      }
+    }
+  }
+
+  sacks = @sacks_in_reach()
+  sacks.filter(sack => not @was_dropped(sack)).min() else sacks.min()
+}
+
+fn Trip.was_dropped(self, sack: Int) -> Bool { @cargo.places[sack] is :ground(_, true) }
+
 fn Trip.can_reach(self, sack: Int) -> Bool {
   spec lander = @craft.position.x
   claim result
