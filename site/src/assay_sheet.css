@@ -28,7 +28,7 @@ li {
   line-height: 1.25;
   animation: open 0.45s backwards;
 }
-li[data-mineral="gold"] { background: rgb(233 180 76 / 0.18); color: #ffd76a }
+li.has-gold { background: rgb(233 180 76 / 0.18); color: #ffd76a }
 li svg { width: 3rem; height: 3rem }
 li text { font: bold 18px var(--font-heading); fill: var(--ink) }
 li strong { font-size: 0.9rem }

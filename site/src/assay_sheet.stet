@@ -3,7 +3,8 @@ import icons { Icon }
 import widgets/dialog
 import ./game
 import ./rules/assay { Assay, Fate, Finding, Stars, dollars }
-import ./rules/cargo { Mineral, letter_of }
+import ./rules/cargo { letter_of }
+import ./rules/ore { Liters, kilos_of }
 import ./rules/survey { Seed, canyon_name }
 
 table headline(stars: Stars) -> Str {
@@ -73,15 +74,16 @@ view Findings(fate: Fate, findings: List<Finding>) {
     if findings.is_empty() { <p class="nothing">"Nothing"</p> }
     <ul>
       for finding in findings {
-        <li data-mineral={finding.mineral.name} style.animation-delay="{finding.sack * 140}ms">
-          <OpenSack sack={finding.sack} mineral={finding.mineral}/>
+        <li class.has-gold={finding.gold > 0} style.animation-delay="{finding.sack * 140}ms">
+          <OpenSack sack={finding.sack} gold={finding.gold}/>
           <strong>
-            <span class="sr-only">"{letter_of(finding.sack)}: "</span>{finding.mineral.name}
+            <span class="sr-only">"{letter_of(finding.sack)}: "</span>
+            if finding.gold > 0 { "gold" } else { "pyrite" }
           </strong>
-          <small>"{finding.mineral.kilos} kg"</small>
+          <small>"{kilos_of(finding.gold)} kg"</small>
           if game.hunches.get(finding.sack) is some(hunch) {
-            <em class.wrong={hunch != finding.mineral}>
-              if hunch == finding.mineral { "Called it" } else { "Fooled" }
+            <em class.wrong={hunch != finding.gold}>
+              if hunch == finding.gold { "Called it" } else { "Fooled" }
             </em>
           }
         </li>
@@ -91,9 +93,9 @@ view Findings(fate: Fate, findings: List<Finding>) {
 }
 
 // Gold comes in soft nuggets, and pyrite in sharp cubes.
-view OpenSack(sack: Int, mineral: Mineral) {
+view OpenSack(sack: Int, gold: Liters) {
   <svg viewBox="-24 0 48 48" aria-hidden="true">
-    if mineral == :gold {
+    if gold > 0 {
       <path d="M-16 21c-2-8 4-12 9-9 0-9 12-11 14-2 7-3 12 4 9 11z" fill="#ffc93c"/>
       <path d="M-7 12c3 2 3 5 2 9M7 10c-2 3-2 7 0 11" fill="none" stroke="#c98a12"/>
       <path d="M13 0l1.2 3.8L18 5l-3.8 1.2L13 10l-1.2-3.8L8 5l3.8-1.2z" fill="white"/>

@@ -5,9 +5,10 @@ import ./controls
 import ./picture/camera { Camera }
 import ./picture/particles { Particles }
 import ./picture/sacks { SackMotion }
-import ./rules/cargo { Hook, Mineral }
+import ./rules/cargo { Hook }
 import ./rules/craft { Throttle, step_ms }
 import ./rules/kept { Kept }
+import ./rules/ore { Liters, sack_liters }
 import ./rules/survey { Seed }
 import ./rules/trip { Trip }
 import ./saved
@@ -36,8 +37,8 @@ pub var spare_ms = 0.0
 // The hook that the next swap, drop or sack applies to.
 pub var picked: Hook? = none
 
-// What the player has chalked on each sack. It's only a note, and changes nothing.
-pub var hunches = Map<Int, Mineral>()
+// The gold that the player has chalked on each sack. It's only a note, and changes nothing.
+pub var hunches = Map<Int, Liters>()
 
 pub live is_slowed = @picked is not none and @trip.phase == :flying
 
@@ -246,9 +247,9 @@ pub fn change_hunch(hook: Hook) {
   if not @trip.is_under_way() { return }
   sack = @trip.sack_on(hook) else return
   match @hunches.get(sack) {
-    none => @hunches[sack] = :gold
-    some(:gold) => @hunches[sack] = :pyrite
-    some(:pyrite) => _ = @hunches.swap_remove(sack)
+    none => @hunches[sack] = sack_liters
+    some(0) => _ = @hunches.swap_remove(sack)
+    some(_) => @hunches[sack] = 0
   }
 
   save()

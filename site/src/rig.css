@@ -37,8 +37,8 @@
 
 .hunch, .drop { min-height: 0; padding: 0 0.3rem; border-radius: 6px; font-size: 0.78rem; text-align: center; justify-content: center; background: rgb(246 234 210 / 0.1) }
 .hunch:hover, .drop:hover { background: rgb(246 234 210 / 0.22) }
-.hunch[data-hunch="gold"] { background: var(--brass); color: var(--ink); font-weight: 700 }
-.hunch[data-hunch="pyrite"] { background: #a9b0a0; color: var(--ink); font-weight: 700 }
+.hunch[data-hunch] { background: var(--brass); color: var(--ink); font-weight: 700 }
+.hunch[data-hunch="0"] { background: #a9b0a0 }
 
 .nearby { display: flex; flex-wrap: wrap; justify-content: center; gap: 0.4rem }
 

@@ -1,7 +1,8 @@
 // The panel for hooking, swapping, marking and dropping sacks.
 import icons { Icon }
 import ./game
-import ./rules/cargo { Hook, Mineral, letter_of }
+import ./rules/cargo { Hook, letter_of }
+import ./rules/ore { Liters }
 
 pub view Rig() {
   <section class="rig panel" aria-label="Hooks">
@@ -52,7 +53,7 @@ view HookControls(hook: Hook) {
     if @sack is some(sack) {
       <button
         class="plain hunch"
-        data-hunch={game.hunches.get(sack)?.name}
+        data-hunch={game.hunches.get(sack)}
         aria-label="Hunch for sack {letter_of(sack)}: {hunch_label(game.hunches.get(sack))}"
         on.click={game.change_hunch(hook)}
       >
@@ -71,10 +72,10 @@ view HookControls(hook: Hook) {
   </div>
 }
 
-table hunch_label(hunch: Mineral?) -> Str {
-  some(:gold)   => "Gold?"
-  some(:pyrite) => "Pyrite?"
-  none          => "Mark"
+table hunch_label(hunch: Liters?) -> Str {
+  some(0) => "Pyrite?"
+  some(_) => "Gold?"
+  none    => "Mark"
 }
 
 pub view Sack(sack: Int) {

@@ -222,7 +222,7 @@ test "it's saved at each move of a sack, mark, touchdown and tow, and on pausing
   player.swap(:outer_left, :inner_left)
   expect is_saved(player)
   for label in ["A: Mark", "B: Mark", "B: Gold?"] { tab.click("Hunch for sack {label}") }
-  expect kept_in(tab)?.hunches().values() == some([:gold, :pyrite])
+  expect kept_in(tab)?.hunches().values() == some([5, 0])
 
   player.hold(Controls { is_lifting: true }, 300ms)
   player.hold(Controls {}, 200ms)

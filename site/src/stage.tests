@@ -176,7 +176,7 @@ test "late in a trip, gold and pyrite could change places without it showing" {
   exchanged.places.swap(0, 2)
   tabs = [trip, Trip.restored(exchanged) else panic("it's a fair trip")].map(version => {
     tab = open_blank_tab(browser: "with sack {version.sack_on(:inner_left) else -1}")
-    marks = Map.of([0, 2], sack => (sack, Mineral.gold))
+    marks = Map.of([0, 2], sack => (sack, Mineral.gold.liters))
     tab.store(:local, "trip", json.encode(Kept(version, marks)))
     tab.visit("/")
     tab.set_frame_rate(10)

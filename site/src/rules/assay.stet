@@ -1,8 +1,10 @@
 // The reckoning at the depot: what was in each sack, where it ended up, and what the trip paid.
 import ./cargo { Mineral, Place }
+import ./ore { Liters, sack_liters }
 
 // These are in dollars.
-pub const gold_price = 1000
+pub const gold_liter_price = 200
+pub const gold_price = sack_liters * gold_liter_price
 pub const pyrite_fee = 200
 pub const liter_price = 3
 pub const tow_fee = 250
@@ -24,8 +26,9 @@ pub fn fate_of(place: Place) -> Fate {
   }
 }
 
-pub data Finding { key sack: Int, mineral: Mineral, fate: Fate }
+pub data Finding { key sack: Int, gold: Liters, fate: Fate }
 
+// `liters` is the fuel that was burned.
 pub data Assay { findings: List<Finding>, liters: Int, tows: Int }
 
 pub fn Assay.with_fate(self, fate: Fate) -> List<Finding> {
@@ -36,14 +39,20 @@ pub fn Assay.with_fate(self, fate: Fate) -> List<Finding> {
 }
 
 pub fn Assay.brought_home(self, mineral: Mineral) -> Int {
-  claim result
-    == @findings.sum(finding => Int((finding.mineral, finding.fate) == (mineral, :brought_home)))
+  claim result == @findings.sum(
+    finding => Int((finding.gold, finding.fate) == (mineral.liters, :brought_home))
+  )
 
-  @findings.count(finding => finding.fate == :brought_home and finding.mineral == mineral)
+  @findings.count(finding => finding.fate == :brought_home and finding.gold == mineral.liters)
+}
+
+// The liters of gold that were brought home.
+pub fn Assay.haul(self) -> Int {
+  @findings.sum(finding => if finding.fate == :brought_home { finding.gold } else { 0 })
 }
 
 pub fn Assay.gold_missed(self) -> Int {
-  @findings.count(finding => finding.fate != :brought_home and finding.mineral == :gold)
+  @findings.count(finding => finding.fate != :brought_home and finding.gold > 0)
 }
 
 pub data Charge { key label: Text, detail: Text, dollars: Int }
@@ -54,7 +63,7 @@ pub fn Assay.ledger(self) -> List<Charge> {
     Charge {
       label: "Gold",
       detail: "{gold} × ${gold_price.with_commas()}",
-      dollars: gold * gold_price,
+      dollars: @haul() * gold_liter_price,
     },
     Charge {
       label: "Fool's fee",
@@ -70,13 +79,18 @@ pub fn Assay.ledger(self) -> List<Charge> {
   ]
 }
 
+pub spec fn Assay.has_pure_sacks(self) -> Bool {
+  every finding in @findings { finding.gold == 0 or finding.gold == 5 }
+}
+
 pub fn Assay.pay(self) -> Int {
-  claim result
-    == 1000 * @brought_home(:gold) - 200 * @brought_home(:pyrite) - 3 * @liters - 250 * @tows
+  spec fees = 200 * @brought_home(:pyrite) + 3 * @liters + 250 * @tows
+  claim result == 200 * @haul() - fees
+  claim if @has_pure_sacks() { result == 1000 * @brought_home(:gold) - fees }
 
   // Nobody is paid for pyrite, or for gold that's still in the canyon.
   claim if @liters >= 0 and @tows >= 0 and result > 0 {
-    any finding in @findings { finding.mineral == :gold and finding.fate == :brought_home }
+    any finding in @findings { finding.gold > 0 and finding.fate == :brought_home }
   }
 
   @ledger().sum(charge => charge.dollars)
@@ -86,17 +100,15 @@ pub type Stars = Int where 0 <= it <= 3
 
 // One star is for any gold, two are for all of it, and three are for that with no pyrite or tow.
 pub fn Assay.stars(self) -> Stars {
-  spec has_gold = any sack in @findings { sack.mineral == :gold and sack.fate == :brought_home }
-  spec has_all_gold = every sack in @findings {
-    sack.mineral != :gold or sack.fate == :brought_home
-  }
+  spec has_gold = any sack in @findings { sack.gold > 0 and sack.fate == :brought_home }
+  spec has_all_gold = every sack in @findings { sack.gold == 0 or sack.fate == :brought_home }
 
-  spec has_pyrite = any sack in @findings { sack.mineral == :pyrite and sack.fate == :brought_home }
+  spec has_pyrite = any sack in @findings { sack.gold == 0 and sack.fate == :brought_home }
   claim (result >= 1) == has_gold
   claim (result >= 2) == (has_gold and has_all_gold)
   claim (result == 3) == (has_gold and has_all_gold and not has_pyrite and @tows <= 0)
 
-  if @brought_home(:gold) == 0 { return 0 }
+  if @haul() == 0 { return 0 }
   if @gold_missed() > 0 { return 1 }
   if @brought_home(:pyrite) > 0 or @tows > 0 { 2 } else { 3 }
 }

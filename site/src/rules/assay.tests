@@ -1,7 +1,7 @@
 fn assay_of(sacks: [(Mineral, Fate)], liters: Int = 0, tows: Int = 0) -> Assay {
   findings = List.filled_by(sacks.size, sack => Finding {
     sack,
-    mineral: sacks[sack].0,
+    gold: sacks[sack].0.liters,
     fate: sacks[sack].1,
   })
 

@@ -1,13 +1,16 @@
 // The sacks: what's in them, where they are, and what they add to the lander.
 import json { Json }
 import random
+import ./ore { Liters, kilos_of }
 import ./survey { Seed, survey }
 
-// A sack holds five liters, so these weights follow from the minerals' real densities.
-pub table Mineral | kilos: Int {
-  gold            | 96
-  pyrite          | 25
+// In pure ore, a sack is all one mineral. `liters` is how much gold that makes.
+pub table Mineral | kilos: Int | liters: Liters {
+  gold            | 96         | 5
+  pyrite          | 25         | 0
 }
+
+claim every mineral: Mineral { kilos_of(mineral.liters) == mineral.kilos }
 
 // `arm` is how far to the right of the lander's middle a hook is, in decimeters.
 pub table Hook | arm: Int | label: Str {
@@ -30,13 +33,9 @@ pub fn letter_of(sack: Int) -> Text { "{Char(u8(65 + sack))}" }
 pub data Load { kilos: Int = 0, moment: Int = 0, inertia: Int = 0 }
 
 // A sack is known by its position in the two lists.
-pub type Cargo {
-  pub readonly seed: Seed,
-  contents: List<Mineral>,
-  pub readonly places: List<Place>,
-}
+pub type Cargo { pub readonly seed: Seed, contents: List<Liters>, pub readonly places: List<Place> }
   // The seed alone says what's in each sack.
-  claim @contents == contents_for(@seed)
+  claim @contents == gold_in_sacks(@seed)
   // No sack is ever lost or made.
   claim @places.size == @contents.size
   // A hook holds one sack at most.
@@ -60,12 +59,16 @@ pub fn contents_for(seed: Seed) -> List<Mineral> {
   contents
 }
 
+pub fn gold_in_sacks(seed: Seed) -> List<Liters> {
+  contents_for(seed).map(mineral => mineral.liters)
+}
+
 // `spots` says where each of the canyon's sacks lies.
 pub fn Cargo.new(seed: Seed, spots: [F64]) -> Cargo {
   claim result.seed == seed
   claim every place in result.places { place is :ground(_, false) }
 
-  contents = contents_for(seed)
+  contents = gold_in_sacks(seed)
   places = List.filled_by(contents.size, sack => Place.ground(spots[sack], false))
   Cargo { seed, contents, places }
 }
@@ -74,7 +77,7 @@ pub fn Cargo.new(seed: Seed, spots: [F64]) -> Cargo {
 pub fn Cargo.placed(seed: Seed, places: [Place]) -> Cargo? {
   claim if result is some(cargo) { cargo.seed == seed and identical(cargo.places[..], places) }
 
-  contents = contents_for(seed)
+  contents = gold_in_sacks(seed)
   if places.size != contents.size { return none }
   for a, first in places {
     for b, second in places {
@@ -139,14 +142,14 @@ pub fn Cargo.deliver(edit self) {
   @places = @places.map(place => if place is :hook(_) { Place.delivered } else { place })
 }
 
-pub fn Cargo.open(self, sack: Int) -> Mineral { @contents[sack] }
+pub fn Cargo.open(self, sack: Int) -> Liters { @contents[sack] }
 
 fn Cargo.kilos_on(self, hook: Hook) -> Int {
-  claim every sack, place in @places { place != :hook(hook) or result == @contents[sack].kilos }
+  claim every sack, place in @places { place != :hook(hook) or result == kilos_of(@contents[sack]) }
   claim (result == 0) == (@sack_on(hook) is none)
 
   sack = @sack_on(hook) else return 0
-  @contents[sack].kilos
+  kilos_of(@contents[sack])
 }
 
 pub fn Cargo.load(self) -> Load {

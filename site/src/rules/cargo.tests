@@ -1,13 +1,13 @@
 fn fresh(seed: Seed) -> Cargo { Cargo(seed, List.filled_by(9, i => F64(i))) }
 
 fn first_sack_of(cargo: Cargo, mineral: Mineral) -> Int {
-  cargo.contents.find(mineral) else panic("every canyon has both minerals")
+  cargo.contents.find(mineral.liters) else panic("every canyon has both minerals")
 }
 
 test "a canyon has the gold that its survey says, and the hooks can take it all" (seed: Seed) {
   contents = fresh(seed).contents
   expect contents.size == survey(seed).sacks()
-  expect contents.count(mineral => mineral == :gold) == survey(seed).gold
+  expect contents.count(gold => gold == 5) == survey(seed).gold
   expect survey(seed).gold <= Hook.all.size
 }
 

@@ -1,6 +1,7 @@
 // A trip that can be carried on, with what the player has chalked on its sacks.
 import json { Json }
 import ./cargo { Mineral }
+import ./ore { Liters }
 import ./snapshot { Snapshot }
 import ./trip { Trip }
 
@@ -12,10 +13,10 @@ Mark is Json
 pub type Kept { snapshot: Snapshot, marks: Map<Int, Mark> }
 pub Kept is Json
 
-pub fn Kept.new(trip: Trip, hunches: Map<Int, Mineral>) -> Kept {
+pub fn Kept.new(trip: Trip, hunches: Map<Int, Liters>) -> Kept {
   var marks = Map<Int, Mark>()
   for sack, hunch in hunches {
-    marks[sack] = if hunch == :gold { :trusted } else { :doubted }
+    marks[sack] = if hunch == Mineral.gold.liters { :trusted } else { :doubted }
   }
 
   Kept { snapshot: trip.snapshot(), marks }
@@ -27,10 +28,10 @@ pub fn Kept.trip(self) -> Trip? {
   Trip.restored(@snapshot)
 }
 
-pub fn Kept.hunches(self) -> Map<Int, Mineral> {
-  var hunches = Map<Int, Mineral>()
+pub fn Kept.hunches(self) -> Map<Int, Liters> {
+  var hunches = Map<Int, Liters>()
   for sack, mark in @marks {
-    hunches[sack] = if mark == :trusted { :gold } else { :pyrite }
+    hunches[sack] = if mark == :trusted { Mineral.gold.liters } else { Mineral.pyrite.liters }
   }
 
   hunches

@@ -3,7 +3,7 @@
 import json { Json }
 import ./assay { Assay, Finding, fate_of }
 import ./canyon { Canyon }
-import ./cargo { Cargo, Hook, Place, contents_for }
+import ./cargo { Cargo, Hook, Place, gold_in_sacks }
 import ./craft { Controls, Craft, Throttle, gravity, step_seconds }
 import ./landing { Contact, at_rest, contact, settled }
 import ./snapshot { Snapshot }
@@ -375,16 +375,16 @@ pub fn Trip.assay(self) -> Assay? {
 
   // Every sack is listed once, with what the seed put in it, and with where it ended up.
   claim if result is some(assay) {
-    assay.findings.size == contents_for(@seed()).size and every sack, finding in assay.findings {
+    assay.findings.size == gold_in_sacks(@seed()).size and every sack, finding in assay.findings {
       finding.sack == sack
-        and finding.mineral == contents_for(@seed())[sack]
+        and finding.gold == gold_in_sacks(@seed())[sack]
         and finding.fate == fate_of(@cargo.places[sack])
     }
   }
 
   if @phase != :home { return none }
   findings = List.filled_by(@cargo.places.size, sack => {
-    Finding { sack, mineral: @cargo.open(sack), fate: fate_of(@cargo.places[sack]) }
+    Finding { sack, gold: @cargo.open(sack), fate: fate_of(@cargo.places[sack]) }
   })
 
   Assay { findings, liters: @burned / 1000, tows: @tows }

@@ -1,4 +1,4 @@
-import ./cargo { Mineral }
+import ./cargo { Mineral, contents_for }
 import ./craft { Steering }
 import ./landing { Verdict, clearance }
 import ./pilot { fly_to, hold }
@@ -288,7 +288,7 @@ test "the assay waits for the depot, and tells the sacks that were dropped from 
   assay = trip.assay() else panic("it isn't home")
   expect assay.findings.map(finding => finding.fate)
     == [:thrown_away, :brought_home, :left_behind, :left_behind]
-  expect assay.findings.map(finding => finding.mineral) == contents_for(2)
+  expect assay.findings.map(finding => finding.gold) == [0, 5, 5, 0]
   expect assay.liters == 150 - trip.fuel.ceil_div(1000)
 }
 
