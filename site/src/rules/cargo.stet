@@ -1,7 +1,7 @@
 // The sacks: what's in them, where they are, and what they add to the lander.
 import json { Json }
 import random
-import ./ore { Liters, kilos_of }
+import ./ore { Liters, Ore, kilos_of, ore_in, seam_of }
 import ./survey { Seed, survey }
 
 // In pure ore, a sack is all one mineral. `liters` is how much gold that makes.
@@ -33,9 +33,15 @@ pub fn letter_of(sack: Int) -> Text { "{Char(u8(65 + sack))}" }
 pub data Load { kilos: Int = 0, moment: Int = 0, inertia: Int = 0 }
 
 // A sack is known by its position in the two lists.
-pub type Cargo { pub readonly seed: Seed, contents: List<Liters>, pub readonly places: List<Place> }
-  // The seed alone says what's in each sack.
-  claim @contents == gold_in_sacks(@seed)
+pub type Cargo {
+  pub readonly seed: Seed,
+  pub readonly ore: Ore,
+  contents: List<Liters>,
+  pub readonly places: List<Place>,
+}
+  // The canyon has this ore, and the two alone say what's in each sack.
+  claim @ore == ore_in(@seed, @ore)
+  claim @contents == gold_in_sacks(@seed, @ore)
   // No sack is ever lost or made.
   claim @places.size == @contents.size
   // A hook holds one sack at most.
@@ -43,7 +49,8 @@ pub type Cargo { pub readonly seed: Seed, contents: List<Liters>, pub readonly p
     every b, second in @places { a == b or first is not :hook(_) or first != second }
   }
 
-// Links and logbooks rely on this never changing, so seeds.tests has a record of it.
+// A canyon's pure ore. Links and logbooks rely on this never changing, so seeds.tests has a record
+// of it.
 pub fn contents_for(seed: Seed) -> List<Mineral> {
   // There are as many sacks, and as much gold, as the player is told.
   claim result.size == survey(seed).sacks()
@@ -59,33 +66,49 @@ pub fn contents_for(seed: Seed) -> List<Mineral> {
   contents
 }
 
-pub fn gold_in_sacks(seed: Seed) -> List<Liters> {
-  contents_for(seed).map(mineral => mineral.liters)
+// This must never change either, and is in the same record.
+pub fn gold_in_sacks(seed: Seed, ore: Ore) -> List<Liters> {
+  claim result.size == survey(seed).sacks()
+  claim match seam_of(seed, ore) {
+    some(seam) => is_permutation(result, seam.sacks)
+    none => result == contents_for(seed).map(mineral => mineral.liters)
+  }
+
+  seam = seam_of(seed, ore) else return contents_for(seed).map(mineral => mineral.liters)
+
+  // With a stream of its own, neither the rock nor the pure ore hints at this.
+  var contents: List<Liters> = seam.sacks, rng = random.stream(seed, 2)
+  rng.shuffle(edit contents)
+  contents
 }
 
 // `spots` says where each of the canyon's sacks lies.
-pub fn Cargo.new(seed: Seed, spots: [F64]) -> Cargo {
-  claim result.seed == seed
+pub fn Cargo.new(seed: Seed, ore: Ore, spots: [F64]) -> Cargo {
+  require ore == ore_in(seed, ore)
+  claim result.seed == seed and result.ore == ore
   claim every place in result.places { place is :ground(_, false) }
 
-  contents = gold_in_sacks(seed)
+  contents = gold_in_sacks(seed, ore)
   places = List.filled_by(contents.size, sack => Place.ground(spots[sack], false))
-  Cargo { seed, contents, places }
+  Cargo { seed, ore, contents, places }
 }
 
-// This is none unless there's one place for each sack, and no two are the same hook.
-pub fn Cargo.placed(seed: Seed, places: [Place]) -> Cargo? {
-  claim if result is some(cargo) { cargo.seed == seed and identical(cargo.places[..], places) }
+// This is none unless the canyon has this ore, there's one place for each sack, and no two are the
+// same hook.
+pub fn Cargo.placed(seed: Seed, ore: Ore, places: [Place]) -> Cargo? {
+  claim if result is some(cargo) {
+    cargo.seed == seed and cargo.ore == ore and identical(cargo.places[..], places)
+  }
 
-  contents = gold_in_sacks(seed)
-  if places.size != contents.size { return none }
+  contents = gold_in_sacks(seed, ore)
+  if ore != ore_in(seed, ore) or places.size != contents.size { return none }
   for a, first in places {
     for b, second in places {
       if a != b and first is :hook(_) and first == second { return none }
     }
   }
 
-  Cargo { seed, contents, places }
+  Cargo { seed, ore, contents, places }
 }
 
 pub fn Cargo.sack_on(self, hook: Hook) -> Int? {
@@ -101,7 +124,7 @@ pub fn Cargo.hang(edit self, sack: Int, hook: Hook) {
   spec is_allowed = old @places[sack] is :ground(_, _) and old @sack_on(hook) is none
   claim if is_allowed { @places[sack] == :hook(hook) } else { identical(self, old self) }
   claim every other, place in old @places { other == sack or identical(@places[other], place) }
-  claim @seed == old @seed
+  claim @seed == old @seed and @ore == old @ore
 
   if @places[sack] is :ground(_, _) and @sack_on(hook) is none { @places[sack] = :hook(hook) }
 }
@@ -113,7 +136,7 @@ pub fn Cargo.swap(edit self, a: Hook, b: Hook) {
     place == :hook(a) or place == :hook(b) or identical(@places[sack], place)
   }
 
-  claim @seed == old @seed
+  claim @seed == old @seed and @ore == old @ore
 
   (from_a, from_b) = (@sack_on(a), @sack_on(b))
   if from_a is some(sack) { @places[sack] = :hook(b) }
@@ -126,7 +149,7 @@ pub fn Cargo.drop(edit self, hook: Hook, x: F64) {
     identical(@places[sack], if place == :hook(hook) { Place.ground(x, true) } else { place })
   }
 
-  claim @seed == old @seed
+  claim @seed == old @seed and @ore == old @ore
 
   if @sack_on(hook) is some(sack) { @places[sack] = :ground(x, true) }
 }
@@ -137,7 +160,7 @@ pub fn Cargo.deliver(edit self) {
     identical(@places[sack], if place is :hook(_) { Place.delivered } else { place })
   }
 
-  claim @seed == old @seed
+  claim @seed == old @seed and @ore == old @ore
 
   @places = @places.map(place => if place is :hook(_) { Place.delivered } else { place })
 }

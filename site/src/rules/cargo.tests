@@ -1,4 +1,6 @@
-fn fresh(seed: Seed) -> Cargo { Cargo(seed, List.filled_by(9, i => F64(i))) }
+import ./canyon { Canyon }
+
+fn fresh(seed: Seed) -> Cargo { Cargo(seed, :pure, List.filled_by(9, i => F64(i))) }
 
 fn first_sack_of(cargo: Cargo, mineral: Mineral) -> Int {
   cargo.contents.find(mineral.liters) else panic("every canyon has both minerals")
@@ -15,6 +17,49 @@ test "no letter is luckier than another" {
   for sack in 0..9 {
     times = List.filled_by(900, i => contents_for(i + 5)[sack]).count(mineral => mineral == :gold)
     expect 350 < times < 450
+  }
+}
+
+// The mixed sacks of those canyons from 5 to 9,004 that are chosen.
+fn mixed_canyons(is_chosen: fn(Seed) -> Bool) -> List<List<Liters>> {
+  seeds = List.filled_by(9000, i => 5 + i)
+  seeds.filter(seed => is_chosen(seed)).map(seed => gold_in_sacks(seed, :mixed))
+}
+
+test "a mixed canyon's sacks are its seam's list in some order" {
+  lists = ["012334455", "001122345", "000011234"]
+  for i, sacks in mixed_canyons(_ => true) {
+    expect sacks.sorted().map(gold => "{gold}").join("") == lists[i % 3]
+  }
+}
+
+fn expect_no_lucky_letter(is_chosen: fn(Seed) -> Bool) {
+  canyons = mixed_canyons(is_chosen)
+  expect canyons.size > 3500
+  for sack in 0..9 {
+    expect (F64(canyons.sum(sacks => sacks[sack])) / F64(canyons.size)).is_near(2.07, 0.1)
+  }
+}
+
+test "no letter is luckier in mixed ore" { expect_no_lucky_letter(_ => true) }
+
+test "what a sack holds in pure ore says nothing of it, or of any other, in mixed ore" {
+  (sack, mineral) = (each(0..9), each(Mineral.gold, Mineral.pyrite))
+  expect_no_lucky_letter(seed => contents_for(seed)[sack] == mineral)
+}
+
+test "nor does it help to know where the tunnels are, or which way the floor slopes" {
+  set_time_limit(120s)
+  canyons = List.filled_by(9000, i => Canyon(5 + i))
+  for dig in 0..3 {
+    expect_no_lucky_letter(seed => {
+      canyon = canyons[seed - 5]
+      canyon.tunnels.any(tunnel => canyon.digs[dig].x < tunnel.from < canyon.digs[dig + 1].x)
+    })
+
+    expect_no_lucky_letter(
+      seed => canyons[seed - 5].digs[dig].y < canyons[seed - 5].digs[dig + 1].y
+    )
   }
 }
 

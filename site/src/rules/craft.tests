@@ -1,13 +1,18 @@
 import ./cargo { Hook, Mineral }
+import ./ore { Liters, kilos_of }
 
 const lift = Controls { is_lifting: true }
 
-fn load_of(sacks: [(Mineral, Hook)]) -> Load {
+fn load_weighing(sacks: [(Int, Hook)]) -> Load {
   Load {
-    kilos: sacks.sum(((mineral, _)) => mineral.kilos),
-    moment: sacks.sum(((mineral, hook)) => mineral.kilos * hook.arm),
-    inertia: sacks.sum(((mineral, hook)) => mineral.kilos * hook.arm * hook.arm),
+    kilos: sacks.sum(((kilos, _)) => kilos),
+    moment: sacks.sum(((kilos, hook)) => kilos * hook.arm),
+    inertia: sacks.sum(((kilos, hook)) => kilos * hook.arm * hook.arm),
   }
+}
+
+fn load_of(sacks: [(Mineral, Hook)]) -> Load {
+  load_weighing(sacks.map(((mineral, hook)) => (mineral.kilos, hook)))
 }
 
 // It starts far below the height at which lift stops.
@@ -46,15 +51,15 @@ test "in free fall nothing has any weight, so it doesn't lean" {
   expect after(3s, load_of([(:gold, :outer_left)]), Controls {}).angle == 0.0
 }
 
-// The 81 ways to leave each hook empty, or hang gold or pyrite on it.
+// The 2,401 ways to leave each hook empty, or hang a sack with 0 to 5 liters of gold on it.
 fn every_load() -> List<Load> {
-  List.filled_by(81, choice => {
-    var sacks = List<(Mineral, Hook)>()
+  List.filled_by(7.pow(4), choice => {
+    var sacks = List<(Int, Hook)>()
     for i, hook in Hook.all {
-      if Mineral.all.get(choice / 3.pow(i) % 3) is some(mineral) { sacks.push((mineral, hook)) }
+      if Liters.of(choice / 7.pow(i) % 7) is some(gold) { sacks.push((kilos_of(gold), hook)) }
     }
 
-    load_of(sacks)
+    load_weighing(sacks)
   })
 }
 

@@ -2,7 +2,7 @@
 // them in their logbooks. So if one of these fails, mend the code and leave the record as it is.
 import crc { crc32 }
 import ./canyon { Canyon }
-import ./cargo { contents_for }
+import ./cargo { contents_for, gold_in_sacks }
 import ./survey { Seed, canyon_name, max_seed }
 
 // A letter for each sack, in order.
@@ -30,6 +30,27 @@ test "every canyon has the sacks that it has always had" {
   }
 
   expect sum == 1_790_463_681
+}
+
+// The liters in each sack, in order.
+fn mixed_sacks_of(seed: Seed) -> Text { gold_in_sacks(seed, :mixed).map(gold => "{gold}").join("") }
+
+test mixed_sacks_of {
+  5       => "353024451"
+  6       => "541210302"
+  7       => "430101020"
+  4242    => "014052321"
+  999_999 => "522013410"
+}
+
+test "every mixed canyon has the sacks that it has always had" {
+  set_time_limit(120s)
+  var sum = u32(0)
+  for seed in 5..=max_seed {
+    sum = crc32(sum, gold_in_sacks(seed, :mixed).map(gold => u8(gold)))
+  }
+
+  expect sum == 4_261_073_856
 }
 
 // This goes by whole centimeters, since the last digit of a sine may vary between machines.

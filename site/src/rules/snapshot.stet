@@ -1,11 +1,12 @@
 // A trip as the browser keeps it. The rock and the sacks' contents are left out, since the seed
-// gives them again.
+// and the ore give them again.
 import json { Json }
 import math { pi }
 import ./canyon { Canyon, sky }
 import ./cargo { Place }
 import ./craft { Craft, Throttle, top_speed }
 import ./landing { Contact, clearance, contact }
+import ./ore { Ore }
 import ./survey { Seed }
 import ./trip { Phase, settling_steps }
 import ./vector { Vector }
@@ -15,6 +16,8 @@ const most_tows = 1_000_000_000
 
 pub data Snapshot {
   seed: Seed,
+  // A trip that was kept before there was mixed ore doesn't say.
+  ore: Ore = :pure,
   places: List<Place>,
   craft: Craft,
   throttle: Throttle,

@@ -39,6 +39,12 @@ test "a snapshot is refused if its sacks break a rule" {
   expect is_refused(phase, it => it.places.push(:ground(72.0, true)))
 }
 
+test "a snapshot is refused if its canyon lacks its ore, or its fuel suits the other ore" {
+  expect is_refused(:landed(0), it => (it.ore, it.fuel) = (:mixed, each(150_000, 300_000)))
+  expect Trip.restored(Snapshot { ..Trip(5).snapshot(), ore: :mixed }) is none
+  expect Trip.restored(Snapshot { ..Trip(5, :mixed).snapshot(), ore: :pure }) is none
+}
+
 test "a snapshot is refused if its fuel, its tows or its dig can't be right" {
   phase = each(Phase.landed(0), :flying, :wrecked)
   expect is_refused(phase, it => it.fuel += 1)

@@ -6,6 +6,7 @@ import ./canyon { Canyon }
 import ./cargo { Cargo, Hook, Place, gold_in_sacks }
 import ./craft { Controls, Craft, Throttle, gravity, step_seconds }
 import ./landing { Contact, at_rest, contact, settled }
+import ./ore { Ore, ore_in }
 import ./snapshot { Snapshot }
 import ./survey { Seed, survey }
 import ./vector { Vector }
@@ -48,32 +49,41 @@ pub type Trip {
     if @phase == :home { place is not :hook(_) } else { place is not :delivered }
   }
   claim 0 <= @fuel <= @tank and @tank > 0 and @burned >= 0 and @tows >= 0
-  claim identical(@canyon, Canyon(@cargo.seed)) and @tank == tank_for(@cargo.seed)
-  // The seed never changes, and so nor do the sacks' contents. Nor do the rock and the tank's size.
-  claim every method { @cargo.seed == old @cargo.seed }
+  claim identical(@canyon, Canyon(@cargo.seed)) and @tank == tank_for(@cargo.seed, @cargo.ore)
+  // The seed and the ore never change, and so nor do the sacks' contents. Nor do the rock and the
+  // tank's size.
+  claim every method {
+    @cargo.seed == old @cargo.seed and @cargo.ore == old @cargo.ore
+  }
   claim every method { identical(@canyon, old @canyon) and @tank == old @tank }
   // Nothing makes a trip that has begun look like a new one.
   claim every method { not old @has_begun() or @has_begun() }
   // Once the sacks have been opened, it's too late to change anything.
   claim every method { old @phase != :home or identical(self, old self) }
 
-pub fn Trip.new(seed: Seed) -> Trip {
+pub fn Trip.new(seed: Seed, wanted: Ore = :pure) -> Trip {
+  claim (result.ore() == :mixed) == (wanted == :mixed and seed >= 5)
   claim result.seed() == seed and identical(result.canyon, Canyon(seed))
   claim result.fuel == result.tank and result.burned == 0 and result.tows == 0
   claim every place in result.cargo.places { place is :ground(_, false) }
   claim not result.has_begun()
 
   canyon = Canyon(seed)
-  tank = tank_for(seed)
+  ore = ore_in(seed, wanted)
+  tank = tank_for(seed, ore)
   craft = at_rest(canyon, canyon.digs[0].x)
-  Trip { cargo: Cargo(seed, canyon.sack_spots), canyon, craft, tank, fuel: tank }
+  Trip { cargo: Cargo(seed, ore, canyon.sack_spots), canyon, craft, tank, fuel: tank }
 }
 
-fn tank_for(seed: Seed) -> Int { 50_000 * (1 + survey(seed).digs.size) }
+// Mixed ore takes more weighing.
+fn tank_for(seed: Seed, ore: Ore) -> Int {
+  if ore == :mixed { 300_000 } else { 50_000 * (1 + survey(seed).digs.size) }
+}
 
 pub fn Trip.snapshot(self) -> Snapshot {
   Snapshot {
     seed: @cargo.seed,
+    ore: @cargo.ore,
     places: @cargo.places,
     craft: @craft,
     throttle: @throttle,
@@ -90,8 +100,8 @@ pub fn Trip.snapshot(self) -> Snapshot {
 pub fn Trip.restored(snapshot: Snapshot) -> Trip? {
   claim if result is some(trip) { trip.phase != :home and identical(trip.snapshot(), snapshot) }
 
-  cargo = try Cargo.placed(snapshot.seed, snapshot.places)
-  (canyon, tank) = (Canyon(snapshot.seed), tank_for(snapshot.seed))
+  cargo = try Cargo.placed(snapshot.seed, snapshot.ore, snapshot.places)
+  (canyon, tank) = (Canyon(snapshot.seed), tank_for(snapshot.seed, snapshot.ore))
   if not snapshot.is_possible(canyon, tank) { return none }
   Trip {
     canyon,
@@ -114,6 +124,7 @@ pub proof fn nothing_is_left_out(trip: Trip) {
 }
 
 pub fn Trip.seed(self) -> Seed { @cargo.seed }
+pub fn Trip.ore(self) -> Ore { @cargo.ore }
 pub fn Trip.places(self) -> [Place] { @cargo.places }
 pub fn Trip.sack_on(self, hook: Hook) -> Int? { @cargo.sack_on(hook) }
 
@@ -374,10 +385,11 @@ pub fn Trip.assay(self) -> Assay? {
   }
 
   // Every sack is listed once, with what the seed put in it, and with where it ended up.
+  spec contents = gold_in_sacks(@seed(), @ore())
   claim if result is some(assay) {
-    assay.findings.size == gold_in_sacks(@seed()).size and every sack, finding in assay.findings {
+    assay.findings.size == contents.size and every sack, finding in assay.findings {
       finding.sack == sack
-        and finding.gold == gold_in_sacks(@seed())[sack]
+        and finding.gold == contents[sack]
         and finding.fate == fate_of(@cargo.places[sack])
     }
   }

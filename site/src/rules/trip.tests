@@ -1,6 +1,7 @@
 import ./cargo { Mineral, contents_for }
 import ./craft { Steering }
 import ./landing { Verdict, clearance }
+import ./ore { Liters }
 import ./pilot { fly_to, hold }
 
 const lift = Controls { is_lifting: true }
@@ -76,6 +77,48 @@ test "every load hops at the same speed, and gets off the ground however it's st
       expect (load, steering, trip.phase, trip.last_contact) == (load, steering, :flying, none)
     }
   }
+}
+
+test "mixed ore has the same rock and sacks' places, and a 300 L tank" (seed: Seed) {
+  (pure, mixed) = (Trip(seed), Trip(seed, :mixed))
+  expect (mixed.canyon, mixed.craft) == (pure.canyon, pure.craft)
+    and mixed.places() == pure.places()
+  expect if seed <= 4 { mixed == pure } else { (mixed.fuel, pure.fuel) == (300_000, 250_000) }
+}
+
+// Hangs sacks with this much gold from left to right. It's none if the canyon hasn't got them.
+fn loaded_with_mixed(seed: Seed, liters: [Liters?]) -> Trip? {
+  var trip = Trip(seed, :mixed)
+  contents = gold_in_sacks(seed, :mixed)
+  for i, wanted in liters {
+    gold = wanted else continue
+    sack = try List.filled_by(9, sack => sack).first_where(sack => {
+      contents[sack] == gold and trip.places()[sack] is :ground(_, _)
+    })
+
+    trip.cargo.hang(sack, Hook.all[i])
+  }
+
+  trip
+}
+
+test "every load that a seam allows gets off the ground however it's steered" {
+  set_time_limit(120s)
+  seed = each(5, 6, 7)
+  var loads = 0
+  for load in 0..7.pow(4) {
+    liters = List.filled_by(4, hook => Liters.of(load / 7.pow(hook) % 7))
+    start = loaded_with_mixed(seed, liters) else continue
+    for steering in Steering.all {
+      var trip = copy start
+      hold(edit trip, Controls { is_lifting: true, steering }, 2s)
+      expect (load, steering, trip.phase, trip.last_contact) == (load, steering, :flying, none)
+    }
+
+    loads += 1
+  }
+
+  expect loads > 700
 }
 
 test "only the sacks at this dig can be hooked, and only from the ground" {
@@ -325,8 +368,12 @@ fn hold_with_breaks(edit trip: Trip, controls: Controls, time: Duration) {
   }
 }
 
-test "whatever the player does, the trip can be restored" (seed: Seed, moves: List<Move>) {
-  var trip = Trip(seed)
+test "whatever the player does, the trip can be restored" (
+  seed: Seed,
+  ore: Ore,
+  moves: List<Move>,
+) {
+  var trip = Trip(seed, ore)
   for move in moves {
     match move {
       :fly(controls) => hold_with_breaks(edit trip, controls, 1500ms)
