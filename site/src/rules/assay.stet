@@ -1,6 +1,6 @@
 // The reckoning at the depot: what was in each sack, where it ended up, and what the trip paid.
 import ./cargo { Mineral, Place }
-import ./ore { Liters, sack_liters }
+import ./ore { Liters, Seam, sack_liters }
 
 // These are in dollars.
 pub const gold_liter_price = 200
@@ -28,8 +28,8 @@ pub fn fate_of(place: Place) -> Fate {
 
 pub data Finding { key sack: Int, gold: Liters, fate: Fate }
 
-// `liters` is the fuel that was burned.
-pub data Assay { findings: List<Finding>, liters: Int, tows: Int }
+// `liters` is the fuel that was burned. Pure ore has no seam.
+pub data Assay { findings: List<Finding>, liters: Int, tows: Int, seam: Seam? }
 
 pub fn Assay.with_fate(self, fate: Fate) -> List<Finding> {
   claim result.size == @findings.count(finding => finding.fate == fate)
@@ -62,7 +62,11 @@ pub fn Assay.ledger(self) -> List<Charge> {
   [
     Charge {
       label: "Gold",
-      detail: "{gold} × ${gold_price.with_commas()}",
+      detail: if @seam is none {
+        "{gold} × ${gold_price.with_commas()}"
+      } else {
+        "{@haul()} L × ${gold_liter_price}"
+      },
       dollars: @haul() * gold_liter_price,
     },
     Charge {
@@ -98,19 +102,40 @@ pub fn Assay.pay(self) -> Int {
 
 pub type Stars = Int where 0 <= it <= 3
 
-// One star is for any gold, two are for all of it, and three are for that with no pyrite or tow.
+// The least haul that's three quarters of the best.
+pub fn good_haul(seam: Seam) -> Int { (3 * seam.best_haul).ceil_div(4) }
+
+// One star is for any gold. In pure ore, two are for all of it, and three are for that with no
+// pyrite or tow. In mixed ore, two are for a good haul, and three are for the best with no tow.
 pub fn Assay.stars(self) -> Stars {
   spec has_gold = any sack in @findings { sack.gold > 0 and sack.fate == :brought_home }
   spec has_all_gold = every sack in @findings { sack.gold == 0 or sack.fate == :brought_home }
-
   spec has_pyrite = any sack in @findings { sack.gold == 0 and sack.fate == :brought_home }
   claim (result >= 1) == has_gold
-  claim (result >= 2) == (has_gold and has_all_gold)
-  claim (result == 3) == (has_gold and has_all_gold and not has_pyrite and @tows <= 0)
+  claim (result >= 2) == match @seam {
+    none => has_gold and has_all_gold
+    some(seam) => 4 * @haul() >= 3 * seam.best_haul
+  }
+
+  claim (result == 3) == match @seam {
+    none => has_gold and has_all_gold and not has_pyrite and @tows <= 0
+    some(seam) => @haul() >= seam.best_haul and @tows <= 0
+  }
 
   if @haul() == 0 { return 0 }
+  if @seam is some(seam) {
+    if @haul() < good_haul(seam) { return 1 }
+    return if @haul() < seam.best_haul or @tows > 0 { 2 } else { 3 }
+  }
+
   if @gold_missed() > 0 { return 1 }
   if @brought_home(:pyrite) > 0 or @tows > 0 { 2 } else { 3 }
+}
+
+// Equal hauls earn the same too, whichever sacks they came in.
+pub proof fn more_gold_never_earns_fewer_stars(less: Assay, more: Assay) {
+  require less.seam is not none and less.seam == more.seam and less.tows == more.tows
+  claim if less.haul() <= more.haul() { less.stars() <= more.stars() }
 }
 
 pub fn dollars(amount: Int) -> Text {

@@ -5,7 +5,7 @@ fn assay_of(sacks: [(Mineral, Fate)], liters: Int = 0, tows: Int = 0) -> Assay {
     fate: sacks[sack].1,
   })
 
-  Assay { findings, liters, tows }
+  Assay { findings, liters, tows, seam: none }
 }
 
 test "the pay is for the gold that came home, less the fees" {

@@ -6,7 +6,7 @@ import ./canyon { Canyon }
 import ./cargo { Cargo, Hook, Place, gold_in_sacks }
 import ./craft { Controls, Craft, Throttle, gravity, step_seconds }
 import ./landing { Contact, at_rest, contact, settled }
-import ./ore { Ore, ore_in }
+import ./ore { Ore, Seam, ore_in, seam_of }
 import ./snapshot { Snapshot }
 import ./survey { Seed, survey }
 import ./vector { Vector }
@@ -125,6 +125,7 @@ pub proof fn nothing_is_left_out(trip: Trip) {
 
 pub fn Trip.seed(self) -> Seed { @cargo.seed }
 pub fn Trip.ore(self) -> Ore { @cargo.ore }
+pub fn Trip.seam(self) -> Seam? { seam_of(@cargo.seed, @cargo.ore) }
 pub fn Trip.places(self) -> [Place] { @cargo.places }
 pub fn Trip.sack_on(self, hook: Hook) -> Int? { @cargo.sack_on(hook) }
 
@@ -384,6 +385,10 @@ pub fn Trip.assay(self) -> Assay? {
     assay.tows == @tows and assay.liters * 1000 <= @burned < (assay.liters + 1) * 1000
   }
 
+  // It's judged by its own canyon's seam, and no haul beats that seam's best.
+  claim if result is some(assay) { assay.seam == seam_of(@seed(), @ore()) }
+  claim if result is some(assay) and assay.seam is some(seam) { assay.haul() <= seam.best_haul }
+
   // Every sack is listed once, with what the seed put in it, and with where it ended up.
   spec contents = gold_in_sacks(@seed(), @ore())
   claim if result is some(assay) {
@@ -399,5 +404,5 @@ pub fn Trip.assay(self) -> Assay? {
     Finding { sack, gold: @cargo.open(sack), fate: fate_of(@cargo.places[sack]) }
   })
 
-  Assay { findings, liters: @burned / 1000, tows: @tows }
+  Assay { findings, liters: @burned / 1000, tows: @tows, seam: @seam() }
 }

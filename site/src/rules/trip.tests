@@ -121,6 +121,58 @@ test "every load that a seam allows gets off the ground however it's steered" {
   expect loads > 700
 }
 
+// The haul, the pay and the stars for landing these sacks at the depot, with 200 L burned.
+fn reckoning(seed: Seed, liters: [Liters], tows: Int) -> (Int, Int, Int) {
+  start = loaded_with_mixed(seed, liters.map(gold => some(gold))) else panic("the seam lacks them")
+  craft = coming_down(start.canyon, start.canyon.depot.x, 0.0)
+  trip = after_touching(Trip { ..start, burned: 200_000, tows }, craft)
+  assay = trip.assay() else panic("it isn't home")
+  (assay.haul(), assay.pay(), assay.stars())
+}
+
+test reckoning {
+  5, [5, 5, 4, 4], 0 => (18, 3000, 3)
+  5, [5, 5, 4, 4], 1 => (18, 2750, 2)
+  5, [5, 5, 4, 3], 0 => (17, 2800, 2)
+  5, [5, 5, 4, 0], 0 => (14, 2000, 2)
+  5, [5, 4, 3, 1], 0 => (13, 2000, 1)
+  5, [1], 0          => (1, -400, 1)
+  5, [0], 0          => (0, -800, 0)
+  5, [], 0           => (0, -600, 0)
+  6, [5, 4, 3, 2], 0 => (14, 2200, 3)
+  6, [5, 4, 2], 0    => (11, 1600, 2)
+  6, [5, 4, 1], 0    => (10, 1400, 1)
+  7, [4, 3, 2, 1], 0 => (10, 1400, 3)
+  7, [4, 3, 1, 0], 0 => (8, 800, 2)
+  7, [4, 3], 0       => (7, 800, 1)
+}
+
+// Its sacks hold 5, 4, 1, 2, 1, 0, 3, 0 and 2 liters.
+test "in mixed canyon 6, either sack of 2 liters makes up the best haul" {
+  var trip = Trip { ..Trip(6, :mixed), burned: 200_000 }
+  for i, sack in [0, 1, 6, each(3, 8)] { trip.cargo.hang(sack, Hook.all[i]) }
+  assay = after_touching(trip, coming_down(trip.canyon, trip.canyon.depot.x, 0.0)).assay()
+  expect assay?.pay() == 2200 and assay?.stars() == 3
+}
+
+test "a pilot who knew what each sack held could earn three stars in any mixed canyon" (
+  seed: Seed,
+) {
+  var trip = Trip(max(seed, 5), :mixed)
+  contents = gold_in_sacks(trip.seed(), :mixed)
+  best = List.filled_by(9, sack => sack).sorted_by(sack => -contents[sack])
+  var free: List<Hook> = [:outer_right, :outer_left, :inner_right, :inner_left]
+  for pad in trip.canyon.digs[1..] + [trip.canyon.depot] {
+    for sack in trip.sacks_in_reach().filter(sack => best[..4].has(sack)) {
+      trip.hang(sack, free.pop() else panic("there are four hooks"))
+    }
+
+    fly_to(edit trip, pad)
+  }
+
+  expect trip.assay()?.stars() == 3
+}
+
 test "only the sacks at this dig can be hooked, and only from the ground" {
   var trip = Trip(2)
   expect trip.sacks_in_reach() == [0, 1]
