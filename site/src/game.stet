@@ -199,7 +199,7 @@ fn touch_down() {
   })
 
   assay = @trip.assay() else return save()
-  saved.record(@trip.seed(), assay)
+  saved.record(@trip.seed(), @trip.ore(), assay)
   saved.forget_trip()
 }
 

@@ -15,7 +15,10 @@ test "a trip is logged as it lands, beside what another tab saved meanwhile" {
   pay = 1000 - 3 * (100 - gauge(tab, "fuel").to_int_clamped())
 
   expect tab.stored(:local, "logbook")
-    == `{"best":[[14,{"stars":1,"pay":-35}],[1,{"stars":3,"pay":PAY}]]}`.replace("PAY", "{pay}")
+    == `{"best":[[14,{"stars":1,"pay":-35}],[1,{"stars":3,"pay":PAY}]],"best_mixed":[]}`.replace(
+      "PAY",
+      "{pay}",
+    )
 
   tab.visit("/")
   expect tab.value("Canyon") == "2"

@@ -3,6 +3,7 @@ import storage
 import ./rules/assay { Assay }
 import ./rules/kept { Kept }
 import ./rules/logbook { Logbook, Score }
+import ./rules/ore { Ore }
 import ./rules/survey { Seed }
 
 live logbook_slot = storage.slot("logbook", Logbook {})
@@ -21,7 +22,7 @@ pub fn forget_trip() { @trip_slot.set(none) }
 
 pub fn set_muted(value: Bool) { @muted_slot.set(value) }
 
-pub fn record(seed: Seed, assay: Assay) {
+pub fn record(seed: Seed, ore: Ore, assay: Assay) {
   score = Score { stars: assay.stars(), pay: assay.pay() }
-  @logbook_slot.change(it => it.record(seed, score))
+  @logbook_slot.change(it => it.record(seed, ore, score))
 }
