@@ -24,6 +24,7 @@ table next_star(stars: Stars) -> Str {
 pub view AssaySheet(assay: Assay) {
   var is_open = false
   live seed = game.trip.seed()
+  live ore = game.trip.ore()
 
   // The landing gets a moment to itself.
   task open_soon {
@@ -48,8 +49,8 @@ pub view AssaySheet(assay: Assay) {
       <Ledger assay={assay}/>
       <footer>
         <button on.click={game.leave()}>"Choose a canyon"</button>
-        <button on.click={game.start(@seed)}>"Fly it again"</button>
-        <button class="primary" on.click={game.start(Seed.of(@seed + 1) else 1)}>
+        <button on.click={game.start(@seed, @ore)}>"Fly it again"</button>
+        <button class="primary" on.click={game.start(Seed.of(@seed + 1) else 1, @ore)}>
           "Next canyon"
         </button>
       </footer>

@@ -10,6 +10,7 @@ import ./pause { PauseMenu }
 import ./rig { Rig }
 import ./rules/survey { canyon_name, survey }
 import ./saved
+import ./seam_note { SeamNote }
 import ./sound
 import ./taps { click_on_tap }
 
@@ -45,6 +46,11 @@ view Heading() {
 
   <hgroup class="heading">
     <h1>{canyon_name(@seed)}</h1>
-    <p>"Canyon {@seed} · gold in {@plan.gold} of {@plan.sacks()} sacks"</p>
+    if game.trip.seam() is some(seam) {
+      <p>"Canyon {@seed} · mixed ore"</p>
+      <SeamNote seam={seam}/>
+    } else {
+      <p>"Canyon {@seed} · gold in {@plan.gold} of {@plan.sacks()} sacks"</p>
+    }
   </hgroup>
 }

@@ -8,7 +8,7 @@ import ./picture/sacks { SackMotion }
 import ./rules/cargo { Hook }
 import ./rules/craft { Throttle, step_ms }
 import ./rules/kept { Kept }
-import ./rules/ore { Liters, sack_liters }
+import ./rules/ore { Liters, Ore, sack_liters }
 import ./rules/survey { Seed }
 import ./rules/trip { Trip }
 import ./saved
@@ -26,7 +26,7 @@ const hanging_order: List<Hook> = [:outer_left, :outer_right, :inner_left, :inne
 pub type Screen = title | playing | paused
 
 pub var screen = Screen.title
-pub var trip = Trip(linked_seed() else saved.logbook.next_canyon())
+pub var trip = Trip(linked_seed() else saved.logbook.next_canyon(), linked_ore())
 pub var camera = Camera.following(@trip)
 pub var sack_motion = SackMotion()
 pub var particles = Particles()
@@ -50,14 +50,18 @@ pub live free_hook: Hook? = if @picked is some(hook) and @trip.sack_on(hook) is 
 
 fn linked_seed() -> Seed? { Seed.of(try router.query("canyon")?.to_int()) }
 
-pub fn load(seed: Seed) {
-  @trip = Trip(seed)
+fn linked_ore() -> Ore {
+  if linked_seed() is not none and router.query("ore") == "mixed" { :mixed } else { :pure }
+}
+
+pub fn load(seed: Seed, ore: Ore) {
+  @trip = Trip(seed, ore)
   @hunches = Map()
   settle_in()
 }
 
 // Starts a new trip, once the player has agreed to give up any that's kept.
-pub action start(seed: Seed) {
+pub action start(seed: Seed, ore: Ore) {
   skip if running
 
   if saved.kept_canyon is some(kept) {
@@ -72,15 +76,15 @@ pub action start(seed: Seed) {
     if not is_agreed { return }
   }
 
-  replace_trip(seed)
+  replace_trip(seed, ore)
 }
 
 // This is for the buttons that say they start over, and so needn't ask.
-pub fn start_over() { replace_trip(@trip.seed()) }
+pub fn start_over() { replace_trip(@trip.seed(), @trip.ore()) }
 
-fn replace_trip(seed: Seed) {
+fn replace_trip(seed: Seed, ore: Ore) {
   saved.forget_trip()
-  load(seed)
+  load(seed, ore)
   enter()
 }
 
@@ -96,7 +100,10 @@ pub fn carry_on() {
 fn enter() {
   @screen = :playing
   sound.wake()
-  router.replace("?canyon={@trip.seed()}")
+  match @trip.ore() {
+    :pure => router.replace("?canyon={@trip.seed()}")
+    :mixed => router.replace("?canyon={@trip.seed()}&ore=mixed")
+  }
 }
 
 pub fn leave() {

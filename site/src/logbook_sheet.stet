@@ -42,7 +42,9 @@ pub view LogbookSheet(on.close) {
       view cell(entry, field) {
         match field {
           "seed" => "{entry.seed}"
-          "name" => <button class="link" on.click={game.start(entry.seed)}>{entry.name}</button>
+          "name" => <button class="link" on.click={game.start(entry.seed, :pure)}>
+            {entry.name}
+          </button>
           "stars" => <StarRow stars={entry.stars}/>
           else => "{dollars(entry.pay)}"
         }

@@ -3,6 +3,7 @@ import test_tabs { BrowserTab, css, open_blank_tab, wait }
 import ./rules/canyon { Pad }
 import ./rules/cargo { Hook, letter_of }
 import ./rules/craft { Controls }
+import ./rules/ore { Ore }
 import ./rules/pilot
 import ./rules/survey { Seed }
 import ./rules/trip { Trip }
@@ -24,11 +25,16 @@ pub SilentSpeaker is Speaker {
 }
 
 // Starts a new trip, whatever an earlier tab has kept. Few frames make for quick tests.
-pub fn open_canyon(seed: Int, has_touch_screen: Bool = false, browser: Str = "tab") -> BrowserTab {
+pub fn open_canyon(
+  seed: Int,
+  ore: Ore = :pure,
+  has_touch_screen: Bool = false,
+  browser: Str = "tab",
+) -> BrowserTab {
   tab = open_blank_tab(browser: browser)
   if has_touch_screen { tab.add_touch_screen() }
   tab.store(:local, "trip", none)
-  tab.visit("/?canyon={seed}")
+  tab.visit(if ore == :mixed { "/?canyon={seed}&ore=mixed" } else { "/?canyon={seed}" })
   tab.set_frame_rate(10)
   tab.click("Go prospecting")
   wait(300ms)

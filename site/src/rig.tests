@@ -141,3 +141,26 @@ test "the same weights fly the same, whatever their letters, their marks or thei
 
   expect readings.all(reading => reading == readings[0])
 }
+
+// A mixed canyon, and a sack at its first dig, for each of 0 to 5 liters.
+const mixed_sacks: List<(Int, Text)> = [(7, "C"), (6, "C"), (8, "A"), (5, "A"), (7, "A"), (6, "A")]
+
+fn lean_and_speed(seed: Int, letters: [Str]) -> List<Text> {
+  tab = open_canyon(seed, :mixed)
+  for letter in letters { tab.click("Hook sack {letter}") }
+  tab.key_down("up")
+  wait(1500ms)
+  tab.texts(css("#lean")) + tab.texts(css("#speed"))
+}
+
+test "each liter of gold shows in the lean and the speed" {
+  gold = each(0..=5)
+  (seed, letter) = mixed_sacks[gold]
+  lean = [6, 10, 12, 15, 17, 19][gold]
+  speed = [9.6, 8.9, 8.3, 7.7, 7.2, 6.8][gold]
+  expect lean_and_speed(seed, [letter]) == ["{lean}° left", "{speed} m/s"]
+}
+
+test "a sack of 4 liters just outweighs one of 3" {
+  expect lean_and_speed(7, ["A", "B"]) == ["3° left", "6.8 m/s"]
+}

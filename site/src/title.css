@@ -19,6 +19,9 @@ form { display: grid; gap: 0.8rem; max-width: none; padding: 1rem }
 .choice p { display: grid; margin: 0 }
 .choice strong { font: bold 1.35rem / 1.2 var(--font-heading) }
 .choice small { font-size: 0.9rem; color: var(--dim) }
+.ore .segmented { display: flex; width: 100% }
+.ore button { flex: 1 }
+.ore-note { min-height: 1lh; margin-top: 0.3rem; font-size: 0.9rem; text-align: center; color: var(--dim) }
 form > button { width: 100% }
 form .primary { height: 3rem; font-size: 1.1rem; font-weight: 700 }
 .extras { display: flex; flex-wrap: wrap; justify-content: center; gap: 0.2rem }

@@ -1,4 +1,4 @@
-import test_tabs { css, open_tab, wait }
+import test_tabs { BrowserTab, css, open_tab, wait }
 import ./playing { BlankEasel, SilentSpeaker, gauge, hooks, open_canyon }
 import ./rules/canyon { Canyon }
 import ./sound { Speaker }
@@ -55,4 +55,64 @@ test "the game's keys do nothing on the first screen" {
   tab.click("Go prospecting")
   wait(200ms)
   expect hooks(tab) == "----" and gauge(tab, "speed") == 0.0
+}
+
+const rich = "Rich seam: 5, 5, 4, 4, 3, 3, 2, 1, 0 L. Best haul 18 L."
+const patchy = "Patchy seam: 5, 4, 3, 2, 2, 1, 1, 0, 0 L. Best haul 14 L."
+const poor = "Poor seam: 4, 3, 2, 1, 1, 0, 0, 0, 0 L. Best haul 10 L."
+
+fn chosen_ore(tab: BrowserTab) -> List<Text> { tab.texts(css(".ore [aria-pressed=true]")) }
+
+test "a mixed canyon's link offers its seam, which stays in view through the trip" {
+  (seed, seam) = each((5, rich), (999_999, patchy), (1000, poor))
+  tab = open_tab("/?canyon={seed}&ore=mixed")
+  expect chosen_ore(tab) == ["Mixed ore"] and tab.texts(css(".title .seam")) == [seam]
+  expect tab.texts(css("#survey small")) == ["More gold than you can carry"]
+  tab.click("Go prospecting")
+  expect tab.texts(css(".heading p")) == ["Canyon {seed} · mixed ore", seam]
+  expect gauge(tab, "fuel") == 300.0 and tab.address() == "/?canyon={seed}&ore=mixed"
+}
+
+test "any other address means pure ore" {
+  (query, seed, fuel) = each(
+    ("canyon=4&ore=mixed", 4, 200.0),
+    ("canyon=5&ore=tin", 5, 250.0),
+    ("canyon=5", 5, 250.0),
+    ("ore=mixed", 5, 250.0),
+  )
+
+  // This logbook suggests canyon 5.
+  tab = open_tab("/")
+  entries = [1, 2, 3, 4].map(done => `[N,{"stars":1,"pay":0}]`.replace("N", "{done}"))
+  tab.store(:local, "logbook", `{"best":[ALL]}`.replace("ALL", entries.join(",")))
+  tab.visit("/?{query}")
+  expect chosen_ore(tab) == ["Pure ore"] and tab.count(css(".seam")) == 0
+  tab.click("Go prospecting")
+  expect gauge(tab, "fuel") == fuel and tab.address() == "/?canyon={seed}"
+}
+
+test "the first canyons say that they're pure only, and the choice comes back after them" {
+  tab = open_tab("/?canyon=5")
+  tab.click("Mixed ore")
+  tab.type("Canyon", "4")
+  expect tab.is_visible("Canyons 1 to 4 are pure only.") and tab.is_disabled("Mixed ore")
+  expect chosen_ore(tab) == ["Pure ore"] and tab.is_visible("Gold in 3 of 7 sacks")
+  tab.type("Canyon", "42")
+  expect chosen_ore(tab) == ["Mixed ore"] and tab.texts(css(".ore-note")) == [patchy]
+  tab.press("enter")
+  expect tab.address() == "/?canyon=42&ore=mixed"
+}
+
+test "starting over keeps the ore, and the first screen can change it back" {
+  tab = open_canyon(5, :mixed)
+  tab.press("p")
+  tab.click("Start this canyon over")
+  expect gauge(tab, "fuel") == 300.0 and tab.address() == "/?canyon=5&ore=mixed"
+
+  tab.press("p")
+  tab.click("Choose a canyon")
+  expect chosen_ore(tab) == ["Mixed ore"]
+  tab.click("Pure ore")
+  tab.click("Go prospecting")
+  expect gauge(tab, "fuel") == 250.0 and tab.address() == "/?canyon=5"
 }

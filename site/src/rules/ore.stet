@@ -17,7 +17,11 @@ pub table kilos_of(gold: Liters) -> Int {
   5 => 96
 }
 
-pub type Ore = pure | mixed
+pub table Ore | label: Str {
+  pure        | "Pure ore"
+  mixed       | "Mixed ore"
+}
+
 pub Ore is Json
 
 // What a mixed canyon's sacks hold, from most to least, and the most that four hooks can carry.
