@@ -66,7 +66,7 @@ pub action start(seed: Seed, ore: Ore) {
 
   if saved.kept_canyon is some(kept) {
     is_agreed = await dialog.confirm(
-      "Give up your trip in canyon {kept}?",
+      "Give up your trip in {kept}?",
       detail: "Only one trip is kept, and a new one in canyon {seed} would replace it.",
       accept: "Start a new trip",
       decline: "Keep it",
@@ -256,7 +256,7 @@ pub fn change_hunch(hook: Hook) {
   match @hunches.get(sack) {
     none => @hunches[sack] = sack_liters
     some(0) => _ = @hunches.swap_remove(sack)
-    some(_) => @hunches[sack] = 0
+    some(gold) => @hunches[sack] = if @trip.ore() == :mixed { gold - 1 } else { 0 }
   }
 
   save()

@@ -54,10 +54,10 @@ view HookControls(hook: Hook) {
       <button
         class="plain hunch"
         data-hunch={game.hunches.get(sack)}
-        aria-label="Hunch for sack {letter_of(sack)}: {hunch_label(game.hunches.get(sack))}"
+        aria-label="Hunch for sack {letter_of(sack)}: {hunch_label(sack)}"
         on.click={game.change_hunch(hook)}
       >
-        {hunch_label(game.hunches.get(sack))}
+        {hunch_label(sack)}
       </button>
       <button
         class="plain drop"
@@ -72,10 +72,10 @@ view HookControls(hook: Hook) {
   </div>
 }
 
-table hunch_label(hunch: Liters?) -> Str {
-  some(0) => "Pyrite?"
-  some(_) => "Gold?"
-  none    => "Mark"
+fn hunch_label(sack: Int) -> Text {
+  gold = game.hunches.get(sack) else return "Mark"
+  if game.trip.ore() == :mixed { return "{gold}?" }
+  if gold > 0 { "Gold?" } else { "Pyrite?" }
 }
 
 pub view Sack(sack: Int) {

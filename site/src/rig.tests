@@ -78,6 +78,15 @@ test "a sack that's dropped on the pad can be hooked again, and keeps its mark" 
   expect hooks(tab) == "---A" and tab.texts(css(".hunch")) == ["Mark"]
 }
 
+test "in mixed ore, marking steps down from 5 liters to none, and then to no mark" {
+  tab = open_canyon(5, :mixed)
+  for key in ["e", "1"] { tab.press(key) }
+  for mark in ["5?", "4?", "3?", "2?", "1?", "0?", "Mark", "5?"] {
+    tab.press("g")
+    expect tab.texts(css(".hunch")) == [mark]
+  }
+}
+
 // Presses E, and returns the label of the button that showed that key.
 fn hook_next(tab: BrowserTab) -> Text? {
   label = tab.attribute(css(".nearby button:has(kbd)"), "aria-label")

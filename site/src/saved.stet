@@ -14,8 +14,8 @@ pub live logbook = @logbook_slot.value
 pub live is_muted = @muted_slot.value
 pub live kept = @trip_slot.value
 
-// The canyon in which there's a trip to carry on.
-pub live kept_canyon: Seed? = @kept?.trip()?.seed()
+// Where there's a trip to carry on, such as "canyon 5, mixed ore".
+pub live kept_canyon: Text? = @kept?.trip().map(trip => "canyon {trip.seed()}{trip.ore().suffix}")
 
 pub fn keep(take trip: Kept) { @trip_slot.set(trip) }
 pub fn forget_trip() { @trip_slot.set(none) }

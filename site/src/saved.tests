@@ -15,8 +15,8 @@ fn main_button(tab: BrowserTab) -> List<Text> { tab.texts(css(".title .primary")
 fn is_paused(tab: BrowserTab) -> Bool { tab.count(css("dialog.pause")) == 1 }
 
 // A closing tab would try to quiet the engines, and by then it can't reach the fake speaker.
-fn open_muted(seed: Seed, browser: Str = "tab") -> BrowserTab {
-  tab = open_canyon(seed, browser: browser)
+fn open_muted(seed: Seed, ore: Ore, browser: Str = "tab") -> BrowserTab {
+  tab = open_canyon(seed, ore, browser: browser)
   tab.press("m")
   tab
 }
@@ -294,10 +294,12 @@ test "with storage full, the player is told, and the trip still outlasts choosin
   expect hooks(tab) == "A---"
 }
 
-// In canyon 5 sacks A and B are pyrite and C is gold, and in canyon 7 only A is gold.
+// In canyon 5 sacks A and B are pyrite and C is gold, and in canyon 7 only A is gold. In mixed ore
+// they hold 3, 5 and 3 liters, and 4, 3 and 0.
 test "what's stored is the same whatever is in the sacks, and names no mineral" {
+  ore = each(Ore.pure, Ore.mixed)
   texts = [5, 7].map(seed => {
-    tab = open_canyon(seed, browser: "browser {seed}")
+    tab = open_canyon(seed, ore, browser: "browser {seed}")
     for key in ["e", "e", "e", "1", "g", "x", "4", "g", "g"] { tab.press(key) }
     expect tab.stored_keys(:local) == ["trip"]
     text = tab.stored(:local, "trip") else panic("nothing was kept")
@@ -311,6 +313,68 @@ test "what's stored is the same whatever is in the sacks, and names no mineral" 
   })
 
   expect texts[0] == texts[1]
+}
+
+fn paused_over_mixed_canyon_5() -> BrowserTab {
+  tab = open_canyon(5, :mixed)
+  tab.press("e")
+  for mark in ["Mark", "5?"] { tab.click("Hunch for sack A: {mark}") }
+  tab.key_down("up")
+  wait(1500ms)
+  tab.key_up("up")
+  tab.press("p")
+  tab
+}
+
+test "a mixed trip is carried on as mixed, whichever ore the address names" {
+  tab = paused_over_mixed_canyon_5()
+  before = tab.screen()
+  if each(false, true) { tab.visit("/?canyon=5") } else { tab.reload() }
+  expect main_button(tab) == ["Carry on in canyon 5, mixed ore"]
+  tab.click("Carry on in canyon 5, mixed ore")
+  expect tab.screen() == before and tab.address() == "/?canyon=5&ore=mixed"
+  expect hooks(tab) == "A---" and tab.texts(css(".hunch")) == ["4?"]
+  expect tab.texts(css("#speed, #lean, #fuel")) == ["7.7 m/s", "15° left", "298 L"]
+}
+
+test "starting the same canyon in the other ore asks first" {
+  tab = paused_over_mixed_canyon_5()
+  tab.reload()
+  tab.click("Pure ore")
+  tab.click("Go prospecting")
+  expect tab.is_visible("Give up your trip in canyon 5, mixed ore?")
+  tab.click("Start a new trip")
+  expect hooks(tab) == "----" and gauge(tab, "fuel") == 250.0
+}
+
+test "a mixed trip is passed over if its ore or a mark is spoiled" {
+  tab = paused_over_mixed_canyon_5()
+  tab.reload()
+  text = tab.stored(:local, "trip") else panic("nothing was kept")
+  tab.store(
+    :local,
+    "trip",
+    each(
+      text.replace(`"mixed"`, `"tin"`),
+      text.replace(`{"guessed":4}`, `{"guessed":6}`),
+      text.replace(`{"guessed":4}`, `"trusted"`),
+    ),
+  )
+  tab.reload()
+  expect main_button(tab) == ["Go prospecting"]
+}
+
+// The last version without mixed ore wrote this.
+const older_trip = `{"snapshot":{"seed":5,"places":[{"hook":"outer_left"},{"hook":"outer_right"},{"ground":[83.9,false]},{"ground":[231.5,false]},{"ground":[233.7,false]},{"ground":[351.5,false]},{"ground":[353.7,false]},{"ground":[487.5,false]},{"ground":[489.7,false]}],"craft":{"position":{"x":72,"y":10.876100257265636},"velocity":{"x":0,"y":9.384100904446175},"angle":0,"spin":0},"throttle":{"left":1,"right":1},"phase":"flying","last_dig":0,"fuel":247020,"burned":2980,"tows":0},"marks":[[0,"trusted"],[1,"doubted"]]}`
+
+test "a trip that was kept before there was mixed ore carries on as pure" {
+  tab = open_tab("/?canyon=5&ore=mixed")
+  tab.store(:local, "trip", older_trip)
+  tab.reload()
+  tab.click("Carry on in canyon 5")
+  expect tab.address() == "/?canyon=5" and tab.is_visible("Canyon 5 · gold in 4 of 9 sacks")
+  expect hooks(tab) == "A--B" and tab.texts(css(".hunch")) == ["Gold?", "Pyrite?"]
+  expect gauge(tab, "fuel") == 248.0 and kept_in(tab)?.trip()?.tank == 250_000
 }
 
 type Break = reload | close_tab | choose_canyon
@@ -384,9 +448,10 @@ fn interrupt(edit tab: BrowserTab, how: Break) {
 // Opening a tab is slow, so this has a few long runs. rules/trip.tests has many short ones.
 test "whatever the player does, and wherever the breaks come, it goes as it does with none" {
   set_time_limit(120s)
-  seed = each(1..=8)
-  var tab = open_muted(seed), rng = random.new(seed)
-  unbroken = open_muted(seed, browser: "another")
+  seed = each(1..=10)
+  ore = if seed <= 8 { Ore.pure } else { Ore.mixed }
+  var tab = open_muted(seed, ore), rng = random.new(seed)
+  unbroken = open_muted(seed, ore, browser: "another")
   for _ in 0..40 {
     play([tab, unbroken], any_move(edit rng))
     if rng.chance(0.3) {

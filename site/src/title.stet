@@ -33,7 +33,7 @@ pub view Title() {
     <form class="panel" on.submit={if @seed is some(chosen) { game.start(chosen, @ore) }}>
       if saved.kept_canyon is some(kept) {
         <button type="button" class="primary" autofocus on.click={game.carry_on()}>
-          "Carry on in canyon {kept}"
+          "Carry on in {kept}"
         </button>
       }
       <div class="choice">

@@ -1,23 +1,37 @@
 // A trip that can be carried on, with what the player has chalked on its sacks.
 import json { Json }
 import ./cargo { Mineral }
-import ./ore { Liters }
+import ./ore { Liters, Ore }
 import ./snapshot { Snapshot }
 import ./trip { Trip }
 
 // A mark is only a guess, but it has words of its own so that nothing that's stored names a
 // mineral.
-type Mark = trusted | doubted
+type Mark = trusted | doubted | guessed(Liters)
 Mark is Json
+
+table mark_for(ore: Ore, hunch: Liters) -> Mark {
+  :pure  | 0 => :doubted
+  :pure  | _ => :trusted
+  :mixed | _ => :guessed(hunch)
+}
+
+fn Mark.hunch(self) -> Liters {
+  match self {
+    :trusted => Mineral.gold.liters
+    :doubted => Mineral.pyrite.liters
+    :guessed(gold) => gold
+  }
+}
+
+fn Mark.suits(self, ore: Ore) -> Bool { self == mark_for(ore, @hunch()) }
 
 pub type Kept { snapshot: Snapshot, marks: Map<Int, Mark> }
 pub Kept is Json
 
 pub fn Kept.new(trip: Trip, hunches: Map<Int, Liters>) -> Kept {
   var marks = Map<Int, Mark>()
-  for sack, hunch in hunches {
-    marks[sack] = if hunch == Mineral.gold.liters { :trusted } else { :doubted }
-  }
+  for sack, hunch in hunches { marks[sack] = mark_for(trip.ore(), hunch) }
 
   Kept { snapshot: trip.snapshot(), marks }
 }
@@ -25,14 +39,13 @@ pub fn Kept.new(trip: Trip, hunches: Map<Int, Liters>) -> Kept {
 // This is none if what was kept breaks a rule of the game.
 pub fn Kept.trip(self) -> Trip? {
   if not @marks.all((sack, _) => 0 <= sack < @snapshot.places.size) { return none }
+  if not @marks.all((_, mark) => mark.suits(@snapshot.ore)) { return none }
   Trip.restored(@snapshot)
 }
 
 pub fn Kept.hunches(self) -> Map<Int, Liters> {
   var hunches = Map<Int, Liters>()
-  for sack, mark in @marks {
-    hunches[sack] = if mark == :trusted { Mineral.gold.liters } else { Mineral.pyrite.liters }
-  }
+  for sack, mark in @marks { hunches[sack] = mark.hunch() }
 
   hunches
 }

@@ -17,9 +17,10 @@ pub table kilos_of(gold: Liters) -> Int {
   5 => 96
 }
 
-pub table Ore | label: Str {
-  pure        | "Pure ore"
-  mixed       | "Mixed ore"
+// `suffix` follows a canyon's name or number.
+pub table Ore | label: Str  | suffix: Str {
+  pure        | "Pure ore"  | ""
+  mixed       | "Mixed ore" | ", mixed ore"
 }
 
 pub Ore is Json
