@@ -11,6 +11,8 @@ header .stars { font-size: clamp(1.4rem, 5vw, 2.4rem) }
 .won { color: var(--brass) }
 .won :global(svg) { fill: currentColor }
 
+.haul { margin: 0.8rem 0 0; font: bold 1.2rem var(--font-heading) }
+
 .fates { display: flex; flex-wrap: wrap; gap: 1rem 2rem; margin: 1.2rem 0 }
 .fates section { margin: 0; padding: 0; border: 0 }
 .nothing { margin: 0; color: var(--dim) }

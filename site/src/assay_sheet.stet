@@ -2,23 +2,27 @@
 import icons { Icon }
 import widgets/dialog
 import ./game
-import ./rules/assay { Assay, Fate, Finding, Stars, dollars }
+import ./rules/assay { Assay, Fate, Finding, Stars, dollars, good_haul }
 import ./rules/cargo { letter_of }
-import ./rules/ore { Liters, kilos_of }
+import ./rules/ore { Liters, Ore, Seam, kilos_of, sack_liters }
 import ./rules/survey { Seed, canyon_name }
 
-table headline(stars: Stars) -> Str {
-  0 => "Not a speck of gold"
-  1 => "Some gold got away"
-  2 => "All the gold is home"
-  3 => "A true prospector"
+table headline(stars: Stars, seam: Seam?) -> Str {
+  0 | _       => "Not a speck of gold"
+  1 | _       => "Some gold got away"
+  2 | none    => "All the gold is home"
+  2 | some(_) => "A handsome haul"
+  3 | _       => "A true prospector"
 }
 
-table next_star(stars: Stars) -> Str {
-  0 => "Bring home any gold for a star."
-  1 => "Bring home all the gold for a second star."
-  2 => "Do it with no pyrite and no tow for a third star."
-  3 => "All the gold, no pyrite and no tow."
+table next_star(stars: Stars, seam: Seam?) -> Text {
+  0 | _           => "Bring home any gold for a star."
+  1 | none        => "Bring home all the gold for a second star."
+  1 | some(mined) => "Bring home {good_haul(mined)} L or more for a second star."
+  2 | none        => "Do it with no pyrite and no tow for a third star."
+  2 | some(mined) => "Bring home {mined.best_haul} L with no tow for a third star."
+  3 | none        => "All the gold, no pyrite and no tow."
+  3 | some(_)     => "The best haul, and no tow."
 }
 
 pub view AssaySheet(assay: Assay) {
@@ -38,13 +42,18 @@ pub view AssaySheet(assay: Assay) {
         <hgroup>
           <p>"Assay · {canyon_name(@seed)}"</p>
           // The focus starts here, so that a small screen shows the top of the sheet first.
-          <h2 tabindex="-1" autofocus>{headline(assay.stars())}</h2>
-          <p>{next_star(assay.stars())}</p>
+          <h2 tabindex="-1" autofocus>{headline(assay.stars(), assay.seam)}</h2>
+          <p>{next_star(assay.stars(), assay.seam)}</p>
         </hgroup>
         <StarRow stars={assay.stars()}/>
       </header>
+      if assay.seam is some(seam) {
+        <p class="haul">"{assay.haul()} L of a possible {seam.best_haul} L"</p>
+      }
       <div class="fates">
-        for fate in Fate.all { <Findings fate={fate} findings={assay.with_fate(fate)}/> }
+        for fate in Fate.all {
+          <Findings fate={fate} findings={assay.with_fate(fate)} ore={@ore}/>
+        }
       </div>
       <Ledger assay={assay}/>
       <footer>
@@ -66,7 +75,7 @@ pub view StarRow(stars: Stars) {
   </span>
 }
 
-view Findings(fate: Fate, findings: List<Finding>) {
+view Findings(fate: Fate, findings: List<Finding>, ore: Ore) {
   // What was never touched is only worth a heading if there was some.
   if fate == :left_behind and findings.is_empty() { return }
 
@@ -76,10 +85,16 @@ view Findings(fate: Fate, findings: List<Finding>) {
     <ul>
       for finding in findings {
         <li class.has-gold={finding.gold > 0} style.animation-delay="{finding.sack * 140}ms">
-          <OpenSack sack={finding.sack} gold={finding.gold}/>
+          <OpenSack sack={finding.sack} gold={finding.gold} ore={ore}/>
           <strong>
             <span class="sr-only">"{letter_of(finding.sack)}: "</span>
-            if finding.gold > 0 { "gold" } else { "pyrite" }
+            if ore == :mixed {
+              "{finding.gold} L"
+            } else if finding.gold > 0 {
+              "gold"
+            } else {
+              "pyrite"
+            }
           </strong>
           <small>"{kilos_of(finding.gold)} kg"</small>
           if game.hunches.get(finding.sack) is some(hunch) {
@@ -93,10 +108,29 @@ view Findings(fate: Fate, findings: List<Finding>) {
   </section>
 }
 
+// Where each liter of a mixed sack lies in its heap.
+const heap: [(Int, Int); sack_liters] = [(-11, 20), (0, 20), (11, 20), (-6, 11), (6, 11)]
+
 // Gold comes in soft nuggets, and pyrite in sharp cubes.
-view OpenSack(sack: Int, gold: Liters) {
+view OpenSack(sack: Int, gold: Liters, ore: Ore) {
   <svg viewBox="-24 0 48 48" aria-hidden="true">
-    if gold > 0 {
+    if ore == :mixed {
+      for liter, (x, y) in heap key liter {
+        <g transform="translate({x} {y})">
+          if liter < gold {
+            <path
+              class="nugget"
+              d="M-5 0c-3-5 0-8 2-8 2-3 7-2 7 1 3 1 3 5 1 7z"
+              fill="#ffc93c"
+              stroke="#c98a12"
+            />
+          } else {
+            <path d="M-5 0v-7l2-2h8v7l-2 2z" fill="#73765e"/>
+            <path d="M-5 0v-7h8v7z" fill="#b5b48c"/>
+          }
+        </g>
+      }
+    } else if gold > 0 {
       <path d="M-16 21c-2-8 4-12 9-9 0-9 12-11 14-2 7-3 12 4 9 11z" fill="#ffc93c"/>
       <path d="M-7 12c3 2 3 5 2 9M7 10c-2 3-2 7 0 11" fill="none" stroke="#c98a12"/>
       <path d="M13 0l1.2 3.8L18 5l-3.8 1.2L13 10l-1.2-3.8L8 5l3.8-1.2z" fill="white"/>

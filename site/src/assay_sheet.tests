@@ -1,5 +1,5 @@
-import test_tabs { css, role, wait }
-import ./playing { BlankEasel, Player, SilentSpeaker, gauge, hooks }
+import test_tabs { BrowserTab, css, role, wait }
+import ./playing { BlankEasel, Player, SilentSpeaker, carry_on_with, gauge, hooks, nearly_home }
 import ./sound { Speaker }
 import ./stage { Easel }
 
@@ -51,4 +51,52 @@ test "a fool who brings home the pyrite pays for it, and sees the gold that was 
   tab.click("Fly it again")
   tab.click("Hook sack A")
   expect hooks(tab) == "A---" and tab.texts(css(".hunch")) == ["Mark"]
+}
+
+// In mixed canyon 5, sacks A to I hold 3, 5, 3, 0, 2, 4, 4, 5 and 1 liters.
+test "a mixed assay shows each sack's gold and weight, and only an exact mark is called" {
+  marks: List<(Int, Liters)> = [(1, 5), (3, 0), (5, 5), (7, 4)]
+  tab = carry_on_with(nearly_home(5, :mixed, [1, 7, 5, 3]), Map.of(marks, mark => mark))
+  expect tab.texts(css("#brought_home strong")) == ["B: 5 L", "D: 0 L", "F: 4 L", "H: 5 L"]
+  expect tab.texts(css("#brought_home small")) == ["96 kg", "25 kg", "82 kg", "96 kg"]
+  expect tab.texts(css(".fates em")) == ["Called it", "Called it", "Fooled", "Fooled"]
+  expect tab.texts(css("#left_behind strong")) == ["A: 3 L", "C: 3 L", "E: 2 L", "G: 4 L", "I: 1 L"]
+  expect tab.texts(css("#left_behind small")) == ["68 kg", "68 kg", "53 kg", "82 kg", "39 kg"]
+  expect nuggets(tab, :brought_home) == [5, 0, 4, 5]
+    and nuggets(tab, :left_behind) == [3, 3, 2, 4, 1]
+
+  expect tab.texts(css(".ledger small")).map(text => Text(text.trim()))
+    == ["14 L × $200", "1 × $200", "200 L × $3", "0 × $250"]
+  expect tab.texts(css(".ledger dd")) == ["$2,800", "−$200", "−$600", "$0", "$2,000"]
+}
+
+// How many are drawn in each sack.
+fn nuggets(tab: BrowserTab, fate: Fate) -> List<Int> {
+  sacks = "#{fate.name} li"
+  List.filled_by(tab.count(css(sacks)), i => tab.count(css("{sacks}:nth-child({i + 1}) .nugget")))
+}
+
+fn verdict_on(sacks: [Int], tows: Int) -> Text {
+  tab = carry_on_with(nearly_home(5, :mixed, sacks, tows))
+  tab.texts(css(".assay h2, .assay h2 + p, .haul")).join(" | ")
+}
+
+test verdict_on {
+  [1, 7, 5, 6], 0 => "A true prospector | The best haul, and no tow. | 18 L of a possible 18 L"
+  [1, 7, 5, 6], 1 => "A handsome haul | Bring home 18 L with no tow for a third star. | 18 L of a possible 18 L"
+  [1, 7, 5, 3], 0 => "A handsome haul | Bring home 18 L with no tow for a third star. | 14 L of a possible 18 L"
+  [1, 5, 0, 8], 0 => "Some gold got away | Bring home 14 L or more for a second star. | 13 L of a possible 18 L"
+  [3], 0          => "Not a speck of gold | Bring home any gold for a star. | 0 L of a possible 18 L"
+}
+
+fn address_after(seed: Seed, button: Str) -> Text {
+  tab = carry_on_with(nearly_home(seed, :mixed, [0]))
+  tab.click(button)
+  tab.address()
+}
+
+test address_after {
+  5, "Fly it again"      => "/?canyon=5&ore=mixed"
+  5, "Next canyon"       => "/?canyon=6&ore=mixed"
+  999_999, "Next canyon" => "/?canyon=1"
 }

@@ -1,9 +1,12 @@
 // Helpers for the page tests.
+import json
 import test_tabs { BrowserTab, css, open_blank_tab, wait }
 import ./rules/canyon { Pad }
 import ./rules/cargo { Hook, letter_of }
 import ./rules/craft { Controls }
-import ./rules/ore { Ore }
+import ./rules/kept { Kept }
+import ./rules/landing { at_rest }
+import ./rules/ore { Liters, Ore }
 import ./rules/pilot
 import ./rules/survey { Seed }
 import ./rules/trip { Trip }
@@ -38,6 +41,30 @@ pub fn open_canyon(
   tab.set_frame_rate(10)
   tab.click("Go prospecting")
   wait(300ms)
+  tab
+}
+
+// A trip that has burned 200 L, and is about to land at the depot with these sacks.
+pub fn nearly_home(seed: Seed, ore: Ore, sacks: [Int], tows: Int = 0) -> Trip {
+  start = Trip(seed, ore)
+  var snapshot = start.snapshot()
+  for i, sack in sacks { snapshot.places[sack] = :hook(Hook.all[i]) }
+  snapshot.craft = at_rest(start.canyon, start.canyon.depot.x)
+  snapshot.craft.position.y += 0.1
+  (snapshot.phase, snapshot.tows) = (:flying, tows)
+  (snapshot.burned, snapshot.fuel) = (200_000, start.tank - 200_000)
+  Trip.restored(snapshot) else panic("it's a fair trip")
+}
+
+// Opens the page with this trip kept, and lets it run for two seconds.
+pub fn carry_on_with(trip: Trip, hunches: Map<Int, Liters> = Map()) -> BrowserTab {
+  tab = open_blank_tab()
+  tab.store(:local, "trip", json.encode(Kept(trip, hunches)))
+  tab.visit("/")
+  tab.set_frame_rate(10)
+  tab.click(css(".title .primary"))
+  if trip.phase == :flying { tab.click("Carry on") }
+  wait(2s)
   tab
 }
 
