@@ -5,16 +5,17 @@ import widgets/dialog
 import ./assay_sheet { StarRow }
 import ./game
 import ./rules/assay { Stars, dollars }
+import ./rules/ore { Ore }
 import ./rules/survey { Seed, canyon_name }
 import ./saved
 
-pub data Entry { seed: Seed, name: Text, stars: Stars, pay: Int }
+pub data Entry { seed: Seed, ore: Ore, name: Text, stars: Stars, pay: Int }
 pub Entry is fields.Fields
 
 pub view LogbookSheet(on.close) {
-  live entries = saved.logbook.best.map((seed, score) => {
-    Entry { seed, name: canyon_name(seed), stars: score.stars, pay: score.pay }
-  })
+  live entries = Ore.all.flat_map(ore => saved.logbook.best_in(ore).map((seed, score) => {
+    Entry { seed, ore, name: canyon_name(seed) + ore.suffix, stars: score.stars, pay: score.pay }
+  }))
 
   live columns = [
     data_table.column("seed", "No.", width: 66),
@@ -24,7 +25,7 @@ pub view LogbookSheet(on.close) {
   ]
   live table = data_table.table(
     @entries,
-    entry => "{entry.seed}",
+    entry => "{entry.seed} {entry.ore.name}",
     @columns,
     default_sort: "seed",
     is_paged: false,
@@ -42,7 +43,7 @@ pub view LogbookSheet(on.close) {
       view cell(entry, field) {
         match field {
           "seed" => "{entry.seed}"
-          "name" => <button class="link" on.click={game.start(entry.seed, :pure)}>
+          "name" => <button class="link" on.click={game.start(entry.seed, entry.ore)}>
             {entry.name}
           </button>
           "stars" => <StarRow stars={entry.stars}/>

@@ -1,5 +1,5 @@
 import test_tabs { css, open_tab, role }
-import ./playing { BlankEasel, Player, SilentSpeaker, gauge }
+import ./playing { BlankEasel, Player, SilentSpeaker, carry_on_with, gauge, nearly_home }
 import ./sound { Speaker }
 import ./stage { Easel }
 
@@ -44,4 +44,26 @@ test "a logbook that's missing or unreadable is empty" {
   expect tab.is_visible("Land at a depot, and your best trip will be kept here.")
   tab.click("Close")
   expect tab.count(css("dialog")) == 0
+}
+
+test "a mixed trip gets an entry beside the pure one, and each starts its own ore" {
+  set_time_limit(120s)
+  open_tab("/")
+    .store(:local, "logbook", `{"best":[[6,{"stars":2,"pay":9}],[5,{"stars":3,"pay":3500}]]}`)
+
+  // Sack B holds 5 liters.
+  tab = carry_on_with(nearly_home(5, :mixed, [1]))
+  tab.click("Choose a canyon")
+  tab.click("Logbook")
+  expect tab.texts(css("td")).filter(text => not text.is_blank()).join(" | ")
+    == "5 | Motherlode Gorge | $3,500 | 5 | Motherlode Gorge, mixed ore | $400 | 6 | Tin Cup Rille | $9"
+  expect [1, 2, 3].map(row => tab.count(css("tr:nth-child({row} of :has(.stars)) .won")))
+    == [3, 1, 2]
+
+  (name, address) = each(
+    ("Motherlode Gorge", "/?canyon=5"),
+    ("Motherlode Gorge, mixed ore", "/?canyon=5&ore=mixed"),
+  )
+  tab.click(role(:button, name))
+  expect tab.address() == address
 }
