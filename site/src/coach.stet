@@ -2,7 +2,7 @@
 import ./game
 import ./mishap { Mishap }
 import ./rig { NearbySacks }
-import ./rules/advice { advice_for }
+import ./rules/advice { advice_for, words_for }
 import ./rules/landing { speed_text }
 
 pub view Coach() {
@@ -18,7 +18,7 @@ pub view Coach() {
       if @advice is some(advice) {
         <p class="advice panel">
           if game.is_slowed { <strong>"Time is slowed. "</strong> }
-          {advice.words}
+          {words_for(advice, game.trip.ore())}
           if @is_holding_sack {
             <span class="for-keys">" " <kbd>"X"</kbd> " drops " <kbd>"G"</kbd> " marks"</span>
           }

@@ -1,6 +1,9 @@
 import test_tabs { BrowserTab, css, wait }
-import ./playing { BlankEasel, Player, SilentSpeaker, open_canyon }
+import ./playing { BlankEasel, Player, SilentSpeaker, carry_on_with, open_canyon }
+import ./rules/cargo { Hook }
 import ./rules/craft { Controls }
+import ./rules/pilot { fly_to }
+import ./rules/trip { Trip }
 import ./sound { Speaker }
 import ./stage { Easel }
 
@@ -34,4 +37,14 @@ test "it says why the engines have stopped high up" {
   tab.key_down("up")
   wait(6s)
   expect advises(tab, "no lift this high")
+}
+
+test "in mixed ore, the advice doesn't speak of sacks as gold or pyrite" {
+  var trip = Trip(5, :mixed)
+  expect advises(carry_on_with(trip), "a liter of gold adds about 14 kg")
+
+  for sack in 0..3 { trip.hang(sack, Hook.all[sack]) }
+  fly_to(edit trip, trip.canyon.digs[1])
+  trip.hang(3, :outer_right)
+  expect advises(carry_on_with(trip), "drop the sack that seems lightest")
 }

@@ -3,11 +3,14 @@ import widgets/dialog
 import widgets/shortcuts
 import ./game
 import ./keys
-import ./rules/assay { dollars, gold_price, liter_price, pyrite_fee }
+import ./rules/assay { dollars, gold_liter_price, gold_price, liter_price, pyrite_fee }
 import ./rules/cargo { Mineral }
 import ./rules/landing { fastest_landing, speed_text, steepest_landing }
+import ./rules/ore { kilos_of, sack_liters }
 
 pub view PauseMenu() {
+  live is_mixed = game.trip.ore() == :mixed
+
   <dialog.Dialog class="pause" aria-label="Paused" on.close={game.resume()}>
     <h2>"Paused"</h2>
     <div class="row">
@@ -31,15 +34,22 @@ pub view PauseMenu() {
           " lean the lander, so that its lift pushes it sideways."
         </p>
         <h3>"Weigh"</h3>
+        if @is_mixed { <Weights/> }
         <p>
-          "A sack of gold weighs {Mineral.gold.kilos} kg, and one of pyrite {Mineral.pyrite.kilos} kg. "
+          if not @is_mixed {
+            "A sack of gold weighs {Mineral.gold.kilos} kg, and one of pyrite {Mineral.pyrite.kilos} kg. "
+          }
           "Under lift, the lander leans toward its heavy side. An outer hook has twice the leverage of an inner one. "
           "Pick two hooks to swap their sacks, even in flight."
         </p>
         <h3>"Land"</h3>
         <p>
           "The first touch counts: {speed_text(fastest_landing)} at most, and within {steepest_landing}° of the ground. "
-          "The depot pays {dollars(gold_price)} for each sack of gold, and charges {dollars(pyrite_fee)} for one of pyrite and {dollars(liter_price)} for a liter of fuel."
+          if @is_mixed {
+            "The depot pays {dollars(gold_liter_price)} for each liter of gold, and charges {dollars(pyrite_fee)} for a sack with none and {dollars(liter_price)} for a liter of fuel."
+          } else {
+            "The depot pays {dollars(gold_price)} for each sack of gold, and charges {dollars(pyrite_fee)} for one of pyrite and {dollars(liter_price)} for a liter of fuel."
+          }
         </p>
       </div>
       <div class="for-keys">
@@ -51,4 +61,11 @@ pub view PauseMenu() {
       </div>
     </div>
   </dialog.Dialog>
+}
+
+view Weights() {
+  <p>"A sack holds 0 to {sack_liters} liters of gold, and pyrite for the rest."</p>
+  <ul class="weights">
+    for gold in 0..=sack_liters { <li><strong>"{gold} L"</strong>" {kilos_of(gold)} kg"</li> }
+  </ul>
 }

@@ -48,3 +48,23 @@ test "the help says that the keys go by their places" {
   tab.press("p")
   expect tab.has_text(css(".help"), "Letter and digit keys go by their places on a US keyboard")
 }
+
+test "the help gives the weights and the prices of the ore that's being flown" {
+  is_mixed = each(false, true)
+  tab = open_canyon(5, if is_mixed { :mixed } else { :pure })
+  tab.press("p")
+  expect tab.texts(css(".weights li")).join(", ")
+    == if is_mixed {
+      "0 L 25 kg, 1 L 39 kg, 2 L 53 kg, 3 L 68 kg, 4 L 82 kg, 5 L 96 kg"
+    } else {
+      ""
+    }
+
+  expect tab.has_text(
+    css(".help"),
+    "$200 for each liter of gold, and charges $200 for a sack with none",
+  ) == is_mixed
+  for pure_words in ["A sack of gold weighs 96 kg", "$1,000 for each sack of gold"] {
+    expect tab.has_text(css(".help"), pure_words) != is_mixed
+  }
+}

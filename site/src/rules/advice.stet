@@ -2,6 +2,7 @@
 import ./canyon { Pad }
 import ./cargo { Hook }
 import ./craft { highest_lift }
+import ./ore { Ore }
 import ./trip { Trip }
 
 pub table Advice | words: Str {
@@ -16,6 +17,13 @@ pub table Advice | words: Str {
   fill_hook      | "Pick another hook to move its sack here."
   too_high       | "The engines give no lift this high up."
   no_fuel        | "The tank is dry."
+}
+
+// A mixed sack isn't just gold or pyrite, so some advice needs other words.
+pub table words_for(advice: Advice, ore: Ore) -> Str {
+  :hook_sacks | :mixed => "The sacks look alike, but a liter of gold adds about 14 kg. Hook one on each side."
+  :make_room  | :mixed => "Every hook is full. To make room, drop the sack that seems lightest."
+  _           | _      => advice.words
 }
 
 // The first canyons also explain how to fly.
