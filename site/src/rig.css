@@ -41,6 +41,7 @@
 .hunch[data-hunch="0"] { background: #a9b0a0 }
 
 .nearby { display: flex; flex-wrap: wrap; justify-content: center; gap: 0.4rem }
+.mark { padding: 0 0.3em; border-radius: 5px; background: var(--cream); font-weight: 700 }
 
 @media (max-width: 700px), (max-height: 520px) {
   .hooks { gap: 0.25rem }

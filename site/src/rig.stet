@@ -18,13 +18,18 @@ pub view NearbySacks() {
 
   <div class="nearby">
     for sack in @sacks {
+      is_marked = game.hunches.has(sack)
       <button
         class="primary"
         aria-label="Hook sack {letter_of(sack)}"
+        aria-describedby={if is_marked { some("mark-{sack}") } else { none }}
         aria-disabled={game.free_hook is none}
         on.click={game.hang(sack)}
       >
         "Hook sack {letter_of(sack)}"
+        if is_marked {
+          <span class="mark" id="mark-{sack}">{hunch_label(sack)}</span>
+        }
         if sack == @next { <kbd class="for-keys">"E"</kbd> }
       </button>
     }

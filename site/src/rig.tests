@@ -1,5 +1,6 @@
 import test_tabs { BrowserTab, css, wait }
 import ./playing { BlankEasel, SilentSpeaker, gauge, hooks, open_canyon }
+import ./rules/ore { Ore }
 import ./sound { Speaker }
 import ./stage { Easel }
 
@@ -94,9 +95,11 @@ fn hook_next(tab: BrowserTab) -> Text? {
   label
 }
 
-test "E takes the sacks that were never dropped first, and the next one's button shows the key" {
-  tab = open_canyon(5)
+test "E takes a dropped sack last, and the buttons show the marks and the key" {
+  (ore, mark) = each((Ore.pure, "Gold?"), (Ore.mixed, "5?"))
+  tab = open_canyon(5, ore)
   for key in ["e", "1", "g", "x"] { tab.press(key) }
+  expect tab.has_text("Hook sack A", mark) and tab.texts(css(".nearby .mark")) == [mark]
   expect hook_next(tab) == "Hook sack B" and hooks(tab) == "B---"
   expect hook_next(tab) == "Hook sack C" and hooks(tab) == "B--C"
   expect hook_next(tab) == "Hook sack A" and hooks(tab) == "BA-C"
