@@ -10,7 +10,6 @@ import ./pause { PauseMenu }
 import ./rig { Rig }
 import ./rules/survey { canyon_name, survey }
 import ./saved
-import ./seam_note { SeamNote }
 import ./sound
 import ./taps { click_on_tap }
 
@@ -46,9 +45,8 @@ view Heading() {
 
   <hgroup class="heading">
     <h1>{canyon_name(@seed)}</h1>
-    if game.trip.seam() is some(seam) {
+    if game.trip.ore() == :mixed {
       <p>"Canyon {@seed} · mixed ore"</p>
-      <SeamNote seam={seam}/>
     } else {
       <p>"Canyon {@seed} · gold in {@plan.gold} of {@plan.sacks()} sacks"</p>
     }

@@ -1,5 +1,8 @@
 import test_tabs { BrowserTab, css, wait }
-import ./playing { BlankEasel, SilentSpeaker, expect_controls_fit, open_canyon }
+import ./playing { BlankEasel, SilentSpeaker, carry_on_with, expect_controls_fit, open_canyon }
+import ./rules/landing { Contact }
+import ./rules/ore { Liters, Ore }
+import ./rules/trip { Trip }
 import ./sound { Speaker }
 import ./stage { Easel }
 
@@ -25,14 +28,34 @@ test "a sack's Drop button is on the screen in a small laptop window" {
 }
 
 // The sizes include each side of every point at which the layout changes.
-test "after a landing, every control is on the screen in any window from a phone's up" {
-  set_time_limit(120s)
-  tab = just_landed()
-  for width in [320, 360, 568, 700, 701, 800, 900, 1024, 1280] {
+fn expect_fit_in_any_window(tab: BrowserTab) {
+  for width in [320, 360, 568, 700, 701, 800, 900, 1024, 1025, 1280] {
     for height in [320, 360, 520, 521, 560, 600, 640, 641, 720] {
       if max(width, height) < 520 { continue }
       tab.resize(width, height)
       expect_controls_fit(tab, width, height)
     }
   }
+}
+
+test "after a landing, every control is on the screen in any window from a phone's up" {
+  set_time_limit(120s)
+  expect_fit_in_any_window(just_landed())
+}
+
+// This canyon has the longest name and seam. Three sacks are the most that get their full labels.
+test "so are the seam, and a button for every sack that has been marked and put down" {
+  set_time_limit(120s)
+  (ore, sacks) = (each(Ore.pure, Ore.mixed), each(3, 9))
+  var snapshot = Trip(999_816, ore).snapshot(), hunches = Map<Int, Liters>()
+  snapshot.last_contact = Contact { speed: 30, tilt: 10, is_feet_first: true }
+  for sack in 0..sacks {
+    snapshot.places[sack] = :ground(69.0, true)
+    hunches[sack] = 0
+  }
+
+  tab = carry_on_with(Trip.restored(snapshot) else panic("it's a fair trip"), hunches)
+  expect tab.count(css(".nearby .mark")) == sacks
+    and tab.is_visible(css(".seam")) == (ore == :mixed)
+  expect_fit_in_any_window(tab)
 }

@@ -29,7 +29,8 @@ dd { margin: 0; font-size: 1.25rem; font-weight: 700; line-height: 1.2; font-var
 .route .depot { stroke: var(--mint) }
 .route .craft { stroke: white; stroke-width: 8 }
 .route figcaption { display: grid; align-content: center; margin: 0; font-size: 0.68rem; line-height: 1.2; text-align: center; color: var(--dim) }
-.route strong { font-size: 0.85rem; color: var(--cream); font-variant-numeric: tabular-nums }
+.route figcaption strong { font-size: 0.85rem; color: var(--cream); font-variant-numeric: tabular-nums }
+.route :global(.seam) { grid-column: 1 / -1; padding: 0.15rem; border-bottom: 1px solid var(--edge); font-size: 0.9rem; line-height: 1.3; text-align: center }
 
 /* In a short window, a tall column would push the hooks off the bottom. */
 @media (max-height: 640px) { .gauges { grid-template-columns: 5.5rem 5.5rem } }
@@ -38,6 +39,7 @@ dd { margin: 0; font-size: 1.25rem; font-weight: 700; line-height: 1.2; font-var
   .gauges { place-self: stretch; grid-template-columns: repeat(4, 1fr); padding: 0.35rem 0.7rem }
   dd { font-size: 1rem }
   .route svg { height: 2.6rem }
+  .route :global(.seam) { font-size: 0.72rem }
 }
 
 @media (max-height: 520px) and (orientation: landscape) {
@@ -45,4 +47,5 @@ dd { margin: 0; font-size: 1.25rem; font-weight: 700; line-height: 1.2; font-var
   dt { font-size: 0.6rem }
   dd { font-size: 0.9rem }
   .route svg { height: 2rem }
+  .route :global(.seam) { font-size: 0.72rem }
 }

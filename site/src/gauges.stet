@@ -4,6 +4,7 @@ import ./rules/canyon { column_width, sky }
 import ./rules/landing {
   clearance, fastest_landing, speed_of, speed_text, steepest_landing, whole_degrees,
 }
+import ./seam_note { SeamNote }
 
 pub view Gauges() {
   live speed = speed_of(game.trip.craft)
@@ -39,6 +40,7 @@ pub view RouteMap() {
   live roof = outline(@canyon.roof, sky)
 
   <figure class="route panel">
+    if game.trip.seam() is some(seam) { <SeamNote seam={seam}/> }
     <svg
       viewBox="{@left} {-@top} {@width} 90"
       preserveAspectRatio="none"

@@ -55,3 +55,15 @@
   .hook { grid-template-rows: 3.3rem 1.6rem }
   .sack { height: 1.7rem }
 }
+
+/* More rows of sacks would push the hooks off a small screen. So a mark goes under its letter, and
+   a crowd of sacks shows only those. */
+@media (max-width: 1024px), (max-height: 640px) {
+  .nearby { gap: 0.15rem }
+  .nearby button { display: grid; place-content: center; place-items: center; gap: 0; min-width: 1.8rem; padding: 0 0.4rem; font-size: 0.8rem; line-height: 1.1 }
+  .nearby kbd { grid-area: 1 / 2 / 3; margin-left: 0.2rem }
+  .mark { grid-area: 2 / 1; font-size: 0.68rem }
+  .crowded { width: 100% }
+  .crowded button { flex: 1 0 auto; max-width: 4.6rem; padding: 0 0.15rem; font-weight: 700 }
+  .crowded .verb { display: none }
+}

@@ -16,7 +16,7 @@ pub view NearbySacks() {
   live sacks = game.trip.sacks_in_reach()
   live next = game.trip.next_sack()
 
-  <div class="nearby">
+  <div class="nearby" class.crowded={@sacks.size > 3}>
     for sack in @sacks {
       is_marked = game.hunches.has(sack)
       <button
@@ -26,7 +26,7 @@ pub view NearbySacks() {
         aria-disabled={game.free_hook is none}
         on.click={game.hang(sack)}
       >
-        "Hook sack {letter_of(sack)}"
+        <span><span class="verb">"Hook sack "</span>{letter_of(sack)}</span>
         if is_marked {
           <span class="mark" id="mark-{sack}">{hunch_label(sack)}</span>
         }

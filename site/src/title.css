@@ -21,9 +21,10 @@ form { display: grid; gap: 0.8rem; max-width: none; padding: 1rem }
 .choice small { font-size: 0.9rem; color: var(--dim) }
 .ore .segmented { display: flex; width: 100% }
 .ore button { flex: 1 }
+.ore button[aria-pressed="true"] { box-shadow: inset 0 0 0 1px var(--brass); color: var(--brass); font-weight: 700 }
 .ore-note { min-height: 1lh; margin-top: 0.3rem; font-size: 0.9rem; text-align: center; color: var(--dim) }
 form > button { width: 100% }
-form .primary { height: 3rem; font-size: 1.1rem; font-weight: 700 }
+form .primary { height: 3rem; font-size: 1.1rem; font-weight: 700; line-height: 1.1; white-space: normal }
 .extras { display: flex; flex-wrap: wrap; justify-content: center; gap: 0.2rem }
 
 @media (orientation: portrait) {

@@ -69,7 +69,7 @@ test "a mixed canyon's link offers its seam, which stays in view through the tri
   expect chosen_ore(tab) == ["Mixed ore"] and tab.texts(css(".title .seam")) == [seam]
   expect tab.texts(css("#survey small")) == ["More gold than you can carry"]
   tab.click("Go prospecting")
-  expect tab.texts(css(".heading p")) == ["Canyon {seed} · mixed ore", seam]
+  expect tab.texts(css(".heading p, .cockpit .seam")) == ["Canyon {seed} · mixed ore", seam]
   expect gauge(tab, "fuel") == 300.0 and tab.address() == "/?canyon={seed}&ore=mixed"
 }
 
@@ -115,4 +115,13 @@ test "starting over keeps the ore, and the first screen can change it back" {
   tab.click("Pure ore")
   tab.click("Go prospecting")
   expect gauge(tab, "fuel") == 250.0 and tab.address() == "/?canyon=5"
+}
+
+test "the longest offer to carry on fits a phone" {
+  tab = open_canyon(999_999, :mixed)
+  tab.press("e")
+  tab.reload()
+  tab.resize(320, 568)
+  expect not tab.overflows_horizontally("Carry on in canyon 999999, mixed ore")
+  expect not tab.overflows_horizontally(css(".title form"))
 }
