@@ -7,6 +7,7 @@ import ./playing { Player, expect_controls_fit, gauge, open_canyon }
 import ./rules/cargo { Mineral }
 import ./rules/craft { Controls }
 import ./rules/kept { Kept }
+import ./rules/ore { Ore }
 import ./rules/pilot { fly_to, hold }
 import ./rules/trip { Trip, hook_point }
 import ./rules/vector { Vector }
@@ -83,6 +84,26 @@ test "a sack is drawn the same whichever mineral it holds" {
   expect looks[0] == looks[1]
 }
 
+// In mixed ore, sacks A to C hold 5, 4 and 1 liters in canyon 6, then 4, 3 and 0, then 2, 3 and 5.
+test "a mixed sack is drawn the same however much gold it holds, lying or hanging" {
+  set_time_limit(120s)
+  looks = [6, 7, 8].map(seed => {
+    tab = open_canyon(seed, :mixed)
+    tab.resize(side, side)
+    wait(200ms)
+    lying = [79.5, 81.7, 83.9].map(x => colors_around(tab, Vector { x }, inside_sack()))
+    for key in ["e", "e", "e"] { tab.press(key) }
+    wait(8s)
+    hanging = [69.0, 75.0, 70.5].map(x => colors_around(tab, Vector { x, y: 0.86 }, inside_sack()))
+    panels = tab.texts(css(".gauges, .coach, .rig"))
+    tab.close()
+    expect (lying + hanging).all(colors => colors.has(burlap))
+    (lying, hanging, panels)
+  })
+
+  expect looks.all(look => look == looks[0])
+}
+
 // The hop is the same for every load, so the first step of a flight has to look the same too.
 test "a sack is drawn the same in flight, whichever mineral it holds" {
   set_time_limit(120s)
@@ -153,9 +174,9 @@ test "nothing around a sack tells gold from pyrite, such as its size or a glint"
 
 type Point = at_last_dig | towed | in_flight | wrecked
 
-// Late in a trip through canyon 5, with sack A on a hook and sack C dropped at the last dig.
-fn late_trip(point: Point) -> Trip {
-  var trip = Trip(5)
+// Late in a trip, with sack A on a hook and sack C dropped at the last dig.
+fn late_trip(ore: Ore, point: Point) -> Trip {
+  var trip = if ore == :pure { Trip(5) } else { Trip(7, :mixed) }
   trip.hang(0, :inner_left)
   trip.hang(2, :inner_right)
   for dig in copy trip.canyon.digs[1..] { fly_to(edit trip, dig) }
@@ -168,10 +189,11 @@ fn late_trip(point: Point) -> Trip {
   trip
 }
 
-// Sack A is pyrite and sack C is gold. Two tabs carry on trips that differ only in which is where.
+// Sack A is pyrite and sack C is gold, or in mixed ore they hold 4 liters and none. Two tabs carry
+// on trips that differ only in which is where.
 test "late in a trip, gold and pyrite could change places without it showing" {
   set_time_limit(120s)
-  trip = late_trip(each(Point.at_last_dig, :towed, :in_flight, :wrecked))
+  trip = late_trip(each(Ore.pure, Ore.mixed), each(Point.at_last_dig, :towed, :in_flight, :wrecked))
   var exchanged = trip.snapshot()
   exchanged.places.swap(0, 2)
   tabs = [trip, Trip.restored(exchanged) else panic("it's a fair trip")].map(version => {
@@ -181,7 +203,7 @@ test "late in a trip, gold and pyrite could change places without it showing" {
     tab.visit("/")
     tab.set_frame_rate(10)
     tab.resize(side, side)
-    tab.click("Carry on in canyon 5")
+    tab.click(css(".title .primary"))
     tab
   })
 
