@@ -68,7 +68,7 @@ pub fn contents_for(seed: Seed) -> List<Mineral> {
 
 // This must never change either, and is in the same record.
 pub fn gold_in_sacks(seed: Seed, ore: Ore) -> List<Liters> {
-  claim result.size == survey(seed).sacks()
+  claim if survey(seed).sacks() returns sacks { result.size == sacks }
   claim match seam_of(seed, ore) {
     some(seam) => is_permutation(result, seam.sacks)
     none => result == contents_for(seed).map(mineral => mineral.liters)
@@ -160,9 +160,25 @@ pub fn Cargo.deliver(edit self) {
     identical(@places[sack], if place is :hook(_) { Place.delivered } else { place })
   }
 
+  claim @places.count_of(:delivered) <= (old @places).count_of(:delivered) + 4
   claim @seed == old @seed and @ore == old @ore
 
+  prove every hook: Hook { @places.count_of(:hook(hook)) <= 1 }
+  proof counted_by_hook(@places)
   @places = @places.map(place => if place is :hook(_) { Place.delivered } else { place })
+}
+
+proof fn counted_by_hook(places: [Place]) {
+  claim places
+      .map(place => if place is :hook(_) { Place.delivered } else { place })
+      .count_of(:delivered)
+    == places.count_of(:delivered)
+      + places.count_of(:hook(:outer_left))
+      + places.count_of(:hook(:inner_left))
+      + places.count_of(:hook(:inner_right))
+      + places.count_of(:hook(:outer_right))
+
+  if places.size > 0 { counted_by_hook(places[..places.size - 1]) }
 }
 
 pub fn Cargo.open(self, sack: Int) -> Liters { @contents[sack] }

@@ -1,7 +1,7 @@
 // One trip through a canyon, from the first dig to the depot. Everything that the player does goes
 // through here, and the sacks' contents stay hidden inside until the lander is home.
 import json { Json }
-import ./assay { Assay, Finding, fate_of }
+import ./assay { Assay, Finding, fate_of, no_haul_beats_the_best }
 import ./canyon { Canyon }
 import ./cargo { Cargo, Hook, Place, gold_in_sacks }
 import ./craft { Controls, Craft, Throttle, gravity, step_seconds }
@@ -48,6 +48,7 @@ pub type Trip {
   claim every place in @cargo.places {
     if @phase == :home { place is not :hook(_) } else { place is not :delivered }
   }
+  claim @cargo.places.count_of(:delivered) <= 4
   claim 0 <= @fuel <= @tank and @tank > 0 and @burned >= 0 and @tows >= 0
   claim identical(@canyon, Canyon(@cargo.seed)) and @tank == tank_for(@cargo.seed, @cargo.ore)
   // The seed and the ore never change, and so nor do the sacks' contents. Nor do the rock and the
@@ -404,5 +405,9 @@ pub fn Trip.assay(self) -> Assay? {
     Finding { sack, gold: @cargo.open(sack), fate: fate_of(@cargo.places[sack]) }
   })
 
-  Assay { findings, liters: @burned / 1000, tows: @tows, seam: @seam() }
+  assay = Assay { findings, liters: @burned / 1000, tows: @tows, seam: @seam() }
+  prove assay.findings.map(finding => finding.gold) == contents
+  prove assay.findings.map(finding => finding.fate) == @cargo.places.map(fate_of)
+  proof no_haul_beats_the_best(assay)
+  assay
 }
