@@ -48,6 +48,8 @@ pub fn Assay.brought_home(self, mineral: Mineral) -> Int {
 
 // The liters of gold that were brought home.
 pub fn Assay.haul(self) -> Int {
+  claim result == @findings.filter(sack => sack.fate == :brought_home).sum(sack => sack.gold)
+
   @findings.sum(finding => if finding.fate == :brought_home { finding.gold } else { 0 })
 }
 

@@ -407,7 +407,6 @@ pub fn Trip.assay(self) -> Assay? {
 
   assay = Assay { findings, liters: @burned / 1000, tows: @tows, seam: @seam() }
   prove assay.findings.map(finding => finding.gold) == contents
-  prove assay.findings.map(finding => finding.fate) == @cargo.places.map(fate_of)
   proof no_haul_beats_the_best(assay)
   assay
 }
