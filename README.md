@@ -17,6 +17,7 @@ It's written in Stet, whose pages are experimental. It has been tried only in Ch
 - **Fly** with ↑ to lift and ← → to lean, or with W, A and D.
 - **Hook** a sack with E, once you've landed at its dig or beside it. E takes the lowest letter in
   reach that has never been dropped, or else the lowest dropped one. A sack's button shows its mark.
+  On a small screen, four or more of those buttons show just their letters and marks.
 - **Pick** a hook with 1 to 4. Pick a second to swap the two, or press X to drop its sack, or G to
   mark it with your hunch. In flight, time slows while a hook is picked.
 - P pauses and shows the help, and M turns the sound off. Everything has a button too.
@@ -95,13 +96,16 @@ site/src/game.stet has the state, and the files beside it are the panels, the ke
 The proofs are about the rules' files, and about calls that return: it isn't proved that nothing
 panics. That the page passes the player's moves on to the rules is only tested.
 
-**A sack's contents are fixed by the seed.** It's proved that a trip has its seed's sacks and rock,
-that nothing during it changes them, and that there are as many sacks and as much gold as the
-canyon's survey says. That the gold is fairly shuffled is only tested.
+**A sack's contents are fixed by the seed and the ore.** It's proved that a trip has their sacks and
+rock, and that nothing during it changes them. It's proved too that pure ore has as many sacks and
+as much gold as the canyon's survey says, that a mixed canyon's sacks are exactly its seam's list in
+some order, and that no trip brings home more than that seam's best haul. That the gold is fairly
+shuffled is only tested. So is that a mixed sack can't be guessed from the pure ore, the tunnels or
+the slope of the floor.
 
 A number has to give the same canyon in every version, or links and logbooks would go wrong. That's
 only tested, against the record in rules/seeds.tests, which covers the sacks of all 999,999 canyons
-and the rock of about 15,000. Don't update that record to make a change pass.
+in each ore, and the rock of about 15,000. Don't update that record to make a change pass.
 
 **Sealed sacks look alike.** It's proved that there's no assay until the lander is home. The compiler
 follows every call that the page can make, and checks that only the assay opens a sack, that only a
@@ -112,28 +116,31 @@ the seed's random streams. So a new method of Trip can't tell the picture what's
 That leaves code which guesses from the handling, or a leak that's written into the cargo's own
 functions or the step. For those, page tests compare gold with pyrite by the panels' text, and by
 pixels in and around a sack: at the first dig and the last, in flight, in a wreck, after a tow and
-once it's dropped.
+once it's dropped. They compare all six kinds of mixed sack at the first dig, and two of them at the
+other points.
 
 **A trip that's carried on is the same trip.** It's proved that what's kept reads back as it was
 written, and that if it's accepted, the trip is identical to the one that was left. It's proved too
 that no accepted trip is already home, has a sack too many or too few, has two on a hook, or has
 less fuel than none or more than a tankful. The rest is only tested: that a real trip is never
 refused, the other checks on a spoiled one, that the marks come back, and when the page saves and
-asks. What's stored has the canyon's number, the lander's motion and the player's guesses. That it
-names no mineral or weight is tested, and the claims above cover the code that writes it.
+asks. What's stored has the canyon's number and ore, the lander's motion and the player's guesses.
+That it doesn't say what a sack holds is tested, and the claims above cover the code that writes it.
 
 **Only a sack's weight and hook affect the handling.** It's proved that two landers that are alike,
 with the same weight on each hook, are still alike after any step: on the ground, at take-off, in
 the air or at touchdown, and in their fuel too. It's also proved that the load is the sum of what's
 on the hooks, that the take-off's hop is the same for every load, and that hooking, swapping and
 dropping change nothing but the sacks. The physics itself is only tested: that it lags when it's
-heavy, and that with each of the 81 loads it takes off, climbs, steers and leans to the heavy side.
+heavy, that with each of the 2,401 loads it climbs, steers and leans to the heavy side, and that it
+takes off with each one that a canyon can supply.
 
 **Every sack is on the ground, on a hook or delivered.** A sack's place is one value with those three
 cases. It's proved that no sack is lost or made, and that a hook never holds two. Hooking puts the
 named sack on the named hook, just when the lander has landed, the sack is in reach and the hook is
 free. Hooking, swapping and dropping move no other sack, a tow moves none, and arriving home delivers
-those on hooks and no others. Where a pad ends, and where a dropped sack lands, are only tested.
+those on hooks and no others. The choice of the next sack is proved to follow the rule for E. Where a
+pad ends, and where a dropped sack lands, are only tested.
 
 **Landings are judged by speed and tilt at first contact.** It's proved that the first step that
 finds a contact ends the flight, that it's judged on the speed and tilt that the lander arrived with,
@@ -145,21 +152,24 @@ a landing, measuring the speed and the tilt, and how the lander settles.
 
 **The assay.** It's proved that it lists each sack once, with what the seed put in it and where it
 ended up, and that its liters and tows are the trip's. The pay and the stars are proved to follow the
-rules above, and the pay is never positive without gold. How much fuel a step burns is only tested.
+rules above for each ore, and the pay is never positive without gold. In a mixed canyon with the same
+tows, more gold never earns fewer stars, and equal hauls earn the same. How much fuel a step burns
+is only tested.
 
 It's also proved that the tank never goes below empty or above full, that a tow fills it and goes to
 the last dig that was landed at, and that recording a trip keeps the better score, by stars and then
-by pay, and touches no other canyon's. That a trip starts at the first dig, which is where a tow goes
-until you land at another, is only tested. So is saving the logbook.
+by pay, and touches no other canyon's or ore's. That a trip starts at the first dig, which is where a
+tow goes until you land at another, is only tested. So is saving the logbook.
 
 The advice is proved never to send you after sacks that aren't there.
 
 Everything on the screen is only tested. A test pilot with the player's three keys earns three stars
-in a sample of canyons, and flies the first one through the page itself. Page tests read back the
-gauges, the assay, the logbook and some of the canvas's pixels. They check that the controls fit in
-windows of many sizes, and that the buttons take a tap while a lever is held, though no real phone
-has been tried. site/test/keyboards.py, which needs Python, sends the page the keys of other
-keyboards. Tests check when a sound is asked for, but nobody has listened to it.
+in a sample of canyons in each ore, and flies the first one through the page itself. Page tests read
+back the gauges, the assay, the logbook and some of the canvas's pixels. They check that the controls
+fit in windows of many sizes, even with all nine sacks in reach, and that the buttons take a tap
+while a lever is held, though no real phone has been tried. site/test/keyboards.py, which needs
+Python, sends the page the keys of other keyboards. Tests check when a sound is asked for, but
+nobody has listened to it.
 
 ## Stet's parts
 
