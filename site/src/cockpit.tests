@@ -43,10 +43,8 @@ test "after a landing, every control is on the screen in any window from a phone
   expect_fit_in_any_window(just_landed())
 }
 
-// This canyon has the longest name and seam. Three sacks are the most that get their full labels.
-test "so are the seam, and a button for every sack that has been marked and put down" {
-  set_time_limit(120s)
-  (ore, sacks) = (each(Ore.pure, Ore.mixed), each(3, 9))
+// This canyon has the longest name and seam.
+fn beside_marked_sacks(ore: Ore, sacks: Int, has_touch_screen: Bool = false) -> BrowserTab {
   var snapshot = Trip(999_816, ore).snapshot(), hunches = Map<Int, Liters>()
   snapshot.last_contact = Contact { speed: 30, tilt: 10, is_feet_first: true }
   for sack in 0..sacks {
@@ -54,8 +52,27 @@ test "so are the seam, and a button for every sack that has been marked and put 
     hunches[sack] = 0
   }
 
-  tab = carry_on_with(Trip.restored(snapshot) else panic("it's a fair trip"), hunches)
+  tab = carry_on_with(
+    Trip.restored(snapshot) else panic("it's a fair trip"),
+    hunches,
+    has_touch_screen,
+  )
   expect tab.count(css(".nearby .mark")) == sacks
     and tab.is_visible(css(".seam")) == (ore == :mixed)
-  expect_fit_in_any_window(tab)
+  tab
+}
+
+// Three sacks are the most that get their full labels.
+test "so are the seam, and a button for every sack that has been marked and put down" {
+  set_time_limit(120s)
+  expect_fit_in_any_window(beside_marked_sacks(each(Ore.pure, Ore.mixed), each(3, 9)))
+}
+
+test "they fit a phone's touch screen too, where the text and the buttons are larger" {
+  set_time_limit(120s)
+  tab = beside_marked_sacks(each(Ore.pure, Ore.mixed), each(3, 9), has_touch_screen: true)
+  for (width, height) in [(360, 640), (640, 360), (320, 568), (568, 320)] {
+    tab.resize(width, height)
+    expect_controls_fit(tab, width, height)
+  }
 }

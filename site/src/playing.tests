@@ -57,8 +57,13 @@ pub fn nearly_home(seed: Seed, ore: Ore, sacks: [Int], tows: Int = 0) -> Trip {
 }
 
 // Opens the page with this trip kept, and lets it run for two seconds.
-pub fn carry_on_with(trip: Trip, hunches: Map<Int, Liters> = Map()) -> BrowserTab {
+pub fn carry_on_with(
+  trip: Trip,
+  hunches: Map<Int, Liters> = Map(),
+  has_touch_screen: Bool = false,
+) -> BrowserTab {
   tab = open_blank_tab()
+  if has_touch_screen { tab.add_touch_screen() }
   tab.store(:local, "trip", json.encode(Kept(trip, hunches)))
   tab.visit("/")
   tab.set_frame_rate(10)

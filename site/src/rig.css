@@ -67,3 +67,6 @@
   .crowded button { flex: 1 0 auto; max-width: 4.6rem; padding: 0 0.15rem; font-weight: 700 }
   .crowded .verb { display: none }
 }
+
+/* Two rows of a touch screen's taller buttons wouldn't fit the smallest phones. */
+@media (max-width: 340px), (max-height: 340px) { .nearby button { height: 2rem; min-height: 0 } }
