@@ -20,7 +20,8 @@ It's written in Stet, whose pages are experimental. It has been tried only in Ch
   On a small screen, four or more of those buttons show just their letters and marks.
 - **Pick** a hook with 1 to 4. Pick a second to swap the two, or press X to drop its sack, or G to
   mark it with your hunch. In flight, time slows while a hook is picked.
-- P pauses and shows the help, and M turns the sound off. Everything has a button too.
+- P pauses and shows the help, and a second P carries on. M turns the sound off. Everything has a
+  button too.
 
 Letter and digit keys go by their places on a US keyboard, whatever they type, with or without Shift.
 
@@ -49,6 +50,24 @@ the same, but each sack holds 0 to 5 liters of gold, and weighs 25, 39, 53, 68, 
 - Starting over, "Fly it again" and "Next canyon" keep the ore, where that canyon has it. The first
   screen keeps your choice while you type a number, even if that passes through canyons 1 to 4.
 - Logbooks and kept trips from before there was mixed ore open as pure.
+
+### Sacks on the depot's pad
+
+When the lander gets home, the depot's crew carries in the sacks that lie on its pad, for nothing.
+They're "Brought home", and count like sacks on hooks, so pyrite is charged for. The help warns of
+that, and so does the advice within 30 m of the pad's middle.
+
+- A sack is on the pad if its middle is, or will be once it has fallen. It doesn't matter when in
+  the trip it was dropped. Until a gentle landing there, it stays sealed and on the ground.
+- Sacks that are carried in join the others at the assay office's door, even if they were falling.
+- No haul beats a seam's best, even if more than four sacks are ferried to the pad. If they'd take
+  it past the best, the hooks are emptied as ever, and the crew adds the most gold that fits, with
+  the lowest letters in a tie. It always carries in a sack that has no gold. What it leaves is
+  "Thrown away", and the assay says why. Pure ore has no such limit.
+
+**A question for the owner:** should ferrying be able to beat a seam's best? The ticket for the crew
+doesn't say, and the one for mixed ore says that no haul may, so that rule was kept. As a result, in
+a Rich seam, 17 L on the hooks and a sack of 4 L on the pad make a haul of 17 L.
 
 ### The kept trip
 
