@@ -10,7 +10,7 @@ limits site
   only site/src/rules/cargo, site/src/rules/canyon may use random.stream
 
   // These are all that the cargo offers the trip, so a new way to look inside can't be called. The
-  // claims in site/src/app.stet say where the last two may be.
+  // claims in site/src/app.stet say where the last three may be.
   only site/src/rules/cargo may use site/src/rules/cargo.stet except site/src/rules/cargo.letter_of, site/src/rules/cargo.Cargo.new, site/src/rules/cargo.Cargo.placed, site/src/rules/cargo.Cargo.sack_on, site/src/rules/cargo.Cargo.hang, site/src/rules/cargo.Cargo.swap, site/src/rules/cargo.Cargo.drop, site/src/rules/cargo.Cargo.deliver, site/src/rules/cargo.Cargo.load, site/src/rules/cargo.Cargo.open
 
   // No view or picture may weigh a sack by flying a copy of the trip.

@@ -13,9 +13,10 @@ import ./title { Title }
 with Easel = CanvasEasel {}, Speaker = Synth {}
 
 // Sealed sacks look alike. Whatever the page does, draws or saves, only the assay opens a sack, and
-// only the lander's own flight weighs one.
+// only the lander's own flight weighs one, or hands it to the depot's crew.
 claim never uses Cargo.open except [Trip.assay]
 claim never uses Cargo.load except [Trip.step]
+claim never uses Cargo.deliver except [Trip.step]
 claim never uses Trip.step except [game.advance]
 
 view Page() {

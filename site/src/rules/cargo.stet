@@ -1,6 +1,8 @@
 // The sacks: what's in them, where they are, and what they add to the lander.
 import json { Json }
 import random
+import ./canyon { Pad }
+import ./crew { richest_share }
 import ./ore { Liters, Ore, kilos_of, ore_in, seam_of }
 import ./survey { Seed, survey }
 
@@ -25,6 +27,8 @@ pub Hook is Json
 // A sack has exactly one of these. `x` is in meters along the canyon.
 pub type Place = ground(x: F64, was_dropped: Bool) | hook(Hook) | delivered
 pub Place is Json
+
+fn lies_on(place: Place, pad: Pad) -> Bool { place is :ground(x, _) and pad.covers(x) }
 
 pub fn letter_of(sack: Int) -> Text { "{Char(u8(65 + sack))}" }
 
@@ -154,26 +158,100 @@ pub fn Cargo.drop(edit self, hook: Hook, x: F64) {
   if @sack_on(hook) is some(sack) { @places[sack] = :ground(x, true) }
 }
 
-// Hands over the sacks that are on hooks, and no others.
-pub fn Cargo.deliver(edit self) {
+// Hands over the sacks that are on hooks, and those that lie on the depot's pad. No haul may beat
+// a seam's best, so if that's too much gold, some stays on the pad.
+pub fn Cargo.deliver(edit self, depot: Pad) {
+  proved require every place in @places { place != :delivered }
   claim every sack, place in old @places {
-    identical(@places[sack], if place is :hook(_) { Place.delivered } else { place })
+    is_handed_over = place is :hook(_) or (lies_on(place, depot) and @places[sack] == :delivered)
+    identical(@places[sack], if is_handed_over { Place.delivered } else { place })
   }
 
-  claim @places.count_of(:delivered) <= (old @places).count_of(:delivered) + 4
+  claim @has_all_that_fits(depot)
   claim @seed == old @seed and @ore == old @ore
 
-  prove every hook: Hook { @places.count_of(:hook(hook)) <= 1 }
-  proof counted_by_hook(@places)
-  @places = @places.map(place => if place is :hook(_) { Place.delivered } else { place })
+  hung = @gold_where(place => place is :hook(_))
+  lying = @gold_where(place => lies_on(place, depot))
+  proof hooks_never_beat_the_best(self, hung)
+  share = match seam_of(@seed, @ore) {
+    some(seam) => richest_share(lying, seam.best_haul - hung.sum())
+    none => lying
+  }
+
+  @places = List.filled_by(@places.size, sack => {
+    place = @places[sack]
+    is_carried_in = lies_on(place, depot) and share[sack] == @contents[sack]
+    if place is :hook(_) or is_carried_in { Place.delivered } else { place }
+  })
+
+  proof sums_add_up(hung, share, @gold_delivered())
+}
+
+// The gold in each sack, or 0 if it's somewhere else.
+fn Cargo.gold_where(self, is_wanted: fn(Place) -> Bool) -> List<Liters> {
+  List.filled_by(@places.size, sack => if is_wanted(@places[sack]) { @contents[sack] } else { 0 })
+}
+
+pub spec fn Cargo.gold_delivered(self) -> [Liters] {
+  range_list(0, @places.size)
+    .map(sack => if @places[sack] == :delivered { @contents[sack] } else { 0 })
+}
+
+// What's delivered doesn't beat a seam's best, and a sack is still on the pad only if it would.
+pub spec fn Cargo.has_all_that_fits(self, depot: Pad) -> Bool {
+  haul = @gold_delivered().sum()
+  seam = seam_of(@seed, @ore)
+  (if seam is some(mined) { haul <= mined.best_haul }) and every sack, place in @places {
+    if place is :ground(x, _) and depot.covers(x) {
+      seam is some(mined) and haul + @contents[sack] > mined.best_haul
+    }
+  }
+}
+
+proof fn sums_add_up(a: [Liters], b: [Liters], both: [Liters]) {
+  require a.size == both.size and b.size == both.size
+  require every sack, gold in both { gold == a[sack] + b[sack] }
+  claim both.sum() == a.sum() + b.sum()
+
+  if both.size > 0 { sums_add_up(a[1..], b[1..], both[1..]) }
+}
+
+// The best haul is four of its poorest sack, and all that any sack holds beyond that one.
+proof fn hooks_never_beat_the_best(cargo: Cargo, hung: [Liters]) {
+  require is_hung(hung, cargo.places, cargo.contents)
+  claim if seam_of(cargo.seed, cargo.ore) is some(seam) { hung.sum() <= seam.best_haul }
+
+  seam = seam_of(cargo.seed, cargo.ore) else return
+  poorest = seam.sacks[3]
+  carried = cargo.places.count(place => place is :hook(_))
+  prove every hook: Hook { cargo.places.count_of(:hook(hook)) <= 1 }
+  counted_by_hook(cargo.places)
+  counted_beyond(poorest, hung, cargo.places, cargo.contents)
+  permutation_sum(cargo.contents, seam.sacks, gold => max(gold - poorest, 0))
+  prove 4 * poorest + seam.sacks.sum(gold => max(gold - poorest, 0)) == seam.best_haul
+  prove poorest * carried <= 4 * poorest
+}
+
+spec fn is_hung(hung: [Liters], places: [Place], contents: [Liters]) -> Bool {
+  hung.size == places.size and contents.size == places.size and every sack, place in places {
+    hung[sack] == if place is :hook(_) { contents[sack] } else { 0 }
+  }
+}
+
+proof fn counted_beyond(poorest: Liters, hung: [Liters], places: [Place], contents: [Liters]) {
+  require is_hung(hung, places, contents)
+  claim hung.sum()
+    <= poorest * places.count(place => place is :hook(_))
+      + contents.sum(gold => max(gold - poorest, 0))
+
+  if places.size > 0 {
+    counted_beyond(poorest, hung[1..], places[1..], contents[1..])
+  }
 }
 
 proof fn counted_by_hook(places: [Place]) {
-  claim places
-      .map(place => if place is :hook(_) { Place.delivered } else { place })
-      .count_of(:delivered)
-    == places.count_of(:delivered)
-      + places.count_of(:hook(:outer_left))
+  claim places.count(place => place is :hook(_))
+    == places.count_of(:hook(:outer_left))
       + places.count_of(:hook(:inner_left))
       + places.count_of(:hook(:inner_right))
       + places.count_of(:hook(:outer_right))

@@ -78,7 +78,7 @@ test "the load is that of the sacks on hooks, wherever they're moved" {
   cargo.drop(:outer_left, 7.0)
   expect cargo.load() == Load { kilos: 96, moment: 2880, inertia: 86_400 }
 
-  cargo.deliver()
+  cargo.deliver(Canyon(5).depot)
   expect cargo.load() == Load {}
 }
 

@@ -1,7 +1,7 @@
 // One trip through a canyon, from the first dig to the depot. Everything that the player does goes
 // through here, and the sacks' contents stay hidden inside until the lander is home.
 import json { Json }
-import ./assay { Assay, Finding, fate_of, no_haul_beats_the_best }
+import ./assay { Assay, Finding, fate_of }
 import ./canyon { Canyon }
 import ./cargo { Cargo, Hook, Place, gold_in_sacks }
 import ./craft { Controls, Craft, Throttle, gravity, step_seconds }
@@ -48,7 +48,8 @@ pub type Trip {
   claim every place in @cargo.places {
     if @phase == :home { place is not :hook(_) } else { place is not :delivered }
   }
-  claim @cargo.places.count_of(:delivered) <= 4
+  // The crew has then carried in what lay on the pad, as far as a seam's best haul allows.
+  claim if @phase == :home { @cargo.has_all_that_fits(@canyon.depot) }
   claim 0 <= @fuel <= @tank and @tank > 0 and @burned >= 0 and @tows >= 0
   claim identical(@canyon, Canyon(@cargo.seed)) and @tank == tank_for(@cargo.seed, @cargo.ore)
   // The seed and the ore never change, and so nor do the sacks' contents. Nor do the rock and the
@@ -148,9 +149,12 @@ pub fn Trip.has_begun(self) -> Bool {
 pub fn Trip.step(edit self, controls: Controls) {
   claim @fuel + @burned == old @fuel + old @burned and @fuel <= old @fuel
 
-  // Flying neither moves nor loses a sack, until those on hooks are delivered.
+  // Flying neither moves nor loses a sack, until the lander is home. Even then, only those on hooks
+  // or on the depot's pad move.
   claim every sack, place in old @cargo.places {
-    is_handed_over = @phase == :home and place is :hook(_)
+    is_on_pad = place is :ground(x, _) and @canyon.depot.covers(x)
+    is_handed_over =
+      @phase == :home and (place is :hook(_) or (is_on_pad and @cargo.places[sack] == :delivered))
     identical(@cargo.places[sack], if is_handed_over { Place.delivered } else { place })
   }
 
@@ -249,7 +253,7 @@ fn Trip.touch_down(edit self, touch: Contact) {
   x = @craft.position.x
   @craft = settled(@craft, @canyon)
   if @canyon.depot.covers(x) {
-    @cargo.deliver()
+    @cargo.deliver(@canyon.depot)
     @phase = :home
   } else {
     @last_dig = @canyon.dig_at(x) else @last_dig
@@ -390,6 +394,15 @@ pub fn Trip.assay(self) -> Assay? {
   claim if result is some(assay) { assay.seam == seam_of(@seed(), @ore()) }
   claim if result is some(assay) and assay.seam is some(seam) { assay.haul() <= seam.best_haul }
 
+  // A sack on the pad counts, unless it would take a mixed haul past that. So pyrite always does.
+  claim if result is some(assay) {
+    every sack, place in @cargo.places {
+      if place is :ground(x, _) and @canyon.depot.covers(x) {
+        assay.seam is some(seam) and assay.haul() + assay.findings[sack].gold > seam.best_haul
+      }
+    }
+  }
+
   // Every sack is listed once, with what the seed put in it, and with where it ended up.
   spec contents = gold_in_sacks(@seed(), @ore())
   claim if result is some(assay) {
@@ -406,7 +419,8 @@ pub fn Trip.assay(self) -> Assay? {
   })
 
   assay = Assay { findings, liters: @burned / 1000, tows: @tows, seam: @seam() }
-  prove assay.findings.map(finding => finding.gold) == contents
-  proof no_haul_beats_the_best(assay)
+  prove assay.findings.map(finding => if finding.fate == :brought_home { finding.gold } else { 0 })
+    == @cargo.gold_delivered()
+  prove assay.haul() == @cargo.gold_delivered().sum()
   assay
 }

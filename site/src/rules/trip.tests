@@ -1,3 +1,4 @@
+import ./assay { Fate }
 import ./cargo { Mineral, contents_for }
 import ./craft { Steering }
 import ./landing { Verdict, clearance }
@@ -385,6 +386,127 @@ test "the assay waits for the depot, and tells the sacks that were dropped from 
     == [:thrown_away, :brought_home, :left_behind, :left_behind]
   expect assay.findings.map(finding => finding.gold) == [0, 5, 5, 0]
   expect assay.liters == 150 - trip.fuel.ceil_div(1000)
+}
+
+// Puts these sacks on hooks, and drops those this far from the middle of the depot's pad.
+fn with_sacks(start: Trip, hung: [Int], dropped: [(Int, F64)]) -> Trip {
+  var trip = start
+  for (sack, offset) in dropped {
+    trip.cargo.hang(sack, :outer_left)
+    trip.cargo.drop(:outer_left, trip.canyon.depot.x + offset)
+  }
+
+  for i, sack in hung { trip.cargo.hang(sack, Hook.all[i]) }
+  trip
+}
+
+fn assay_on_landing(trip: Trip, offset: F64 = 0.0) -> Assay {
+  craft = coming_down(trip.canyon, trip.canyon.depot.x + offset, 0.0)
+  after_touching(trip, craft).assay() else panic("it isn't home")
+}
+
+// The first letter of each sack's fate, and then the pay and the stars.
+fn outcome(assay: Assay) -> (Text, Int, Int) {
+  fates = assay.findings.map(finding => Text(finding.fate.title.first_bytes(1)))
+  (fates.join(""), assay.pay(), assay.stars())
+}
+
+// In canyon 1, sack A is pyrite and sack B is gold. The lander comes down `at` from the middle.
+fn pure_outcome(hung: [Int], dropped: [(Int, F64)], at: F64) -> (Text, Int, Int) {
+  outcome(assay_on_landing(with_sacks(Trip { ..Trip(1), burned: 40_000 }, hung, dropped), at))
+}
+
+test pure_outcome {
+  [], [(1, 0.0)], 0.0            => ("LB", 880, 3)
+  [], [(0, -3.0), (1, 3.0)], 0.0 => ("BB", 680, 2)
+  [1], [(0, -3.0)], 0.0          => ("BB", 680, 2)
+  [1], [(0, -20.0)], 0.0         => ("TB", 880, 3)
+  [], [(1, 16.0)], -15.0         => ("LB", 880, 3)
+  [], [(1, -16.0)], 15.0         => ("LB", 880, 3)
+  [], [(1, 16.1)], 12.0          => ("LT", -120, 0)
+  [], [(1, -16.1)], -12.0        => ("LT", -120, 0)
+}
+
+// In mixed canyon 5, sacks A to I hold 3, 5, 3, 0, 2, 4, 4, 5 and 1 liters. The best haul is 18.
+fn mixed_outcome(hung: [Int], on_pad: [Int]) -> (Text, Int, Int) {
+  start = Trip { ..Trip(5, :mixed), burned: 200_000 }
+  outcome(assay_on_landing(with_sacks(start, hung, on_pad.map(sack => (sack, 0.0)))))
+}
+
+test mixed_outcome {
+  [1, 7], [5, 6]                  => ("LBLLLBBBL", 3000, 3)
+  [1, 7], [5, 3]                  => ("LBLBLBLBL", 2000, 2)
+
+  // Any number of sacks is carried in, up to the best haul.
+  [0, 2, 4, 8], [3, 5]            => ("BLBBBBLLB", 1800, 1)
+  [0, 1, 5, 7], [8]               => ("BBLLLBLBB", 3000, 3)
+
+  // Past that, the crew adds the most gold that fits, and any pyrite.
+  [1, 5, 6, 7], [0, 3]            => ("TBLBLBBBL", 2800, 3)
+  [0, 1, 5, 7], [6]               => ("BBLLLBTBL", 2800, 2)
+  [0, 1, 7], [2, 4, 5]            => ("BBBLBTLBL", 3000, 3)
+  [], [0, 1, 2, 3, 4, 5, 6, 7, 8] => ("BBBBBBTTB", 2800, 3)
+}
+
+test "in pure ore, the crew carries in all nine sacks" {
+  trip = with_sacks(Trip(5), [], List.filled_by(9, sack => (sack, F64(sack))))
+  expect outcome(assay_on_landing(trip)) == ("BBBBBBBBB", 3000, 2)
+}
+
+// The sacks whose bits are set in this number.
+fn sacks_of(bits: Int) -> List<Int> {
+  List.filled_by(9, sack => sack).filter(sack => (bits >> sack) % 2 == 1)
+}
+
+test "in any mixed canyon, the haul is the best that trying every choice from the pad can find" (
+  seed: Seed,
+  hung_bits: u16,
+  pad_bits: u16,
+) {
+  start = Trip(max(seed, 5), :mixed)
+  contents = gold_in_sacks(start.seed(), :mixed)
+  best = contents.sorted()[5..].sum()
+  var hung = sacks_of(hung_bits)
+  hung.truncate(4)
+  on_pad = sacks_of(pad_bits).filter(sack => not hung.has(sack))
+
+  hauls = List.filled_by(512, bits => {
+    (hung + sacks_of(bits).filter(sack => on_pad.has(sack))).sum(sack => contents[sack])
+  })
+
+  assay = assay_on_landing(with_sacks(start, hung, on_pad.map(sack => (sack, 0.0))))
+  expect hauls.filter(haul => haul <= best).max() == assay.haul()
+  for finding in assay.with_fate(:thrown_away) { expect assay.haul() + finding.gold > best }
+}
+
+test "a sack on the pad stays on the ground through a wreck there and a tow, and then counts" {
+  var trip = with_sacks(Trip(1), [1], [])
+  depot = trip.canyon.depot
+  (trip.craft, trip.phase) = (Craft { position: Vector { x: depot.x, y: depot.y + 9.0 } }, :flying)
+  trip.drop(:outer_left)
+  hold(edit trip, Controls {}, 5s)
+  expect trip.phase == :wrecked and trip.assay() is none
+  expect trip.places()[1] == :ground(depot.x - 3.0, true)
+
+  trip.tow()
+  fly_to(edit trip, depot)
+  expect trip.assay().map(assay => outcome(Assay { ..assay, liters: 80 })) == some(("LB", 510, 2))
+}
+
+test "a gentle landing beside the pad leaves a sack on it" {
+  trip = with_sacks(Trip(1), [], [(1, -15.0)])
+  landed = after_touching(trip, coming_down(trip.canyon, trip.canyon.depot.x - 16.1, 0.0))
+  expect landed.phase is :landed(_) and landed.places() == trip.places()
+}
+
+// It's let go 6 m up, and drifts 10 m in the 2 s that it takes to fall.
+test "a falling sack goes by where it will land, and not by where it was let go" {
+  (from, speed, fate) = each((-20.0, 5.0, Fate.brought_home), (-10.0, -5.0, :thrown_away))
+  var trip = with_sacks(Trip(1), [1], [])
+  position = Vector { x: trip.canyon.depot.x + from + 3.0, y: trip.canyon.depot.y + 7.65 }
+  (trip.craft, trip.phase) = (Craft { position, velocity: Vector { x: speed } }, :flying)
+  trip.drop(:outer_left)
+  expect assay_on_landing(trip).findings[1].fate == fate
 }
 
 type Move = fly(Controls) | hang(u8, Hook) | swap(Hook, Hook) | drop(Hook) | tow
