@@ -12,6 +12,7 @@ header .stars { font-size: clamp(1.4rem, 5vw, 2.4rem) }
 .won :global(svg) { fill: currentColor }
 
 .haul { margin: 0.8rem 0 0; font: bold 1.2rem var(--font-heading) }
+.excess { margin: 0; font-size: 0.9rem; color: var(--dim) }
 
 .fates { display: flex; flex-wrap: wrap; gap: 1rem 2rem; margin: 1.2rem 0 }
 .fates section { margin: 0; padding: 0; border: 0 }

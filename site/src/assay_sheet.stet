@@ -29,6 +29,7 @@ pub view AssaySheet(assay: Assay) {
   var is_open = false
   live seed = game.trip.seed()
   live ore = game.trip.ore()
+  live left_on_pad = game.trip.sacks_on_pad().map(letter_of)
 
   // The landing gets a moment to itself.
   task open_soon {
@@ -49,6 +50,11 @@ pub view AssaySheet(assay: Assay) {
       </header>
       if assay.seam is some(seam) {
         <p class="haul">"{assay.haul()} L of a possible {seam.best_haul} L"</p>
+        if not @left_on_pad.is_empty() {
+          <p class="excess">
+            "The depot takes {seam.best_haul} L at most, so the crew left {@left_on_pad.join(", ")} on the pad."
+          </p>
+        }
       }
       <div class="fates">
         for fate in Fate.all {

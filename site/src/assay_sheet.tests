@@ -1,5 +1,6 @@
 import test_tabs { BrowserTab, css, role, wait }
 import ./playing { BlankEasel, Player, SilentSpeaker, carry_on_with, gauge, hooks, nearly_home }
+import ./rules/craft { Controls }
 import ./sound { Speaker }
 import ./stage { Easel }
 
@@ -99,4 +100,70 @@ test address_after {
   5, "Fly it again"      => "/?canyon=5&ore=mixed"
   5, "Next canyon"       => "/?canyon=6&ore=mixed"
   999_999, "Next canyon" => "/?canyon=1"
+}
+
+fn fates(tab: BrowserTab) -> List<Text> {
+  Fate.all.map(fate => tab.texts(css("#{fate.name} strong")).join(", "))
+}
+
+test "gold that lies on the depot's pad is brought home, paid for and logged" {
+  set_time_limit(120s)
+  tab = carry_on_with(nearly_home(1, :pure, [], on_pad: [1], liters: 40))
+  expect fates(tab) == ["B: gold", "", "A: pyrite"]
+  expect tab.texts(css(".ledger dd")) == ["$1,000", "$0", "−$120", "$0", "$880"]
+
+  tab.click("Choose a canyon")
+  tab.click("Logbook")
+  expect tab.is_visible("$880") and tab.is_visible(role(:img, "3 of 3 stars"))
+}
+
+test "so is gold that's cut loose at the last moment, even across a reload" {
+  set_time_limit(120s)
+  var player = Player(1)
+  tab = player.tab
+  player.hang(1, :inner_left)
+  player.approach_depot(height: 0.3)
+  player.drop(:inner_left)
+  if each(false, true) {
+    tab.press("p")
+    tab.reload()
+    tab.click("Carry on in canyon 1")
+    tab.click("Carry on")
+  }
+
+  wait(2s)
+  liters = 100 - gauge(tab, "fuel").to_int_clamped()
+  expect fates(tab) == ["B: gold", "", "A: pyrite"] and tab.is_visible(role(:img, "3 of 3 stars"))
+  expect tab.texts(css(".total dd")) == ["${1000 - liters * 3}"]
+}
+
+test "after a wreck on the pad there's no assay, and the sack waits there for the next landing" {
+  set_time_limit(120s)
+  var player = Player(1)
+  tab = player.tab
+  player.hang(1, :inner_left)
+  player.approach_depot(height: 5.0)
+  player.drop(:inner_left)
+  player.hold(Controls {}, 5s)
+  expect tab.is_visible("Wrecked") and tab.count(css(".assay")) == 0
+
+  tab.click("Call a tow for $250")
+  player.trip.tow()
+  player.fly_to(player.trip.canyon.depot)
+  wait(2s)
+  expect fates(tab) == ["B: gold", "", "A: pyrite"] and tab.is_visible(role(:img, "2 of 3 stars"))
+  expect tab.texts(css(".total dd")) == ["${750 - player.trip.burned / 1000 * 3}"]
+}
+
+// Sack G is marked "4?".
+fn mixed_sheet(hung: [Int], on_pad: List<Int>) -> Text {
+  marks: List<(Int, Liters)> = [(6, 4)]
+  tab = carry_on_with(nearly_home(5, :mixed, hung, on_pad: on_pad), Map.of(marks, mark => mark))
+  tab.texts(css(".haul, .excess, #brought_home em, #thrown_away strong, .total dd")).join(" | ")
+}
+
+test mixed_sheet {
+  [1, 7], [5, 6]       => "18 L of a possible 18 L | Called it | $3,000"
+  [1, 7], [5, 3]       => "14 L of a possible 18 L | $2,000"
+  [0, 1, 5, 7], [2, 6] => "17 L of a possible 18 L | The depot takes 18 L at most, so the crew left C, G on the pad. | C: 3 L | G: 4 L | $2,800"
 }

@@ -5,7 +5,7 @@ import ./rules/canyon { Pad }
 import ./rules/cargo { Hook, letter_of }
 import ./rules/craft { Controls }
 import ./rules/kept { Kept }
-import ./rules/landing { at_rest }
+import ./rules/landing { at_rest, clearance }
 import ./rules/ore { Liters, Ore }
 import ./rules/pilot
 import ./rules/survey { Seed }
@@ -44,15 +44,16 @@ pub fn open_canyon(
   tab
 }
 
-// A trip that has burned 200 L, and is about to land at the depot with these sacks.
-pub fn nearly_home(seed: Seed, ore: Ore, sacks: [Int], tows: Int = 0) -> Trip {
+// A trip that's about to land at the depot with these sacks, and with others lying on its pad.
+pub fn nearly_home(seed: Seed, ore: Ore, sacks: [Int], tows: Int = 0, on_pad: List<Int> = [], liters: Int = 200) -> Trip {
   start = Trip(seed, ore)
   var snapshot = start.snapshot()
   for i, sack in sacks { snapshot.places[sack] = :hook(Hook.all[i]) }
+  for sack in on_pad { snapshot.places[sack] = :ground(start.canyon.depot.x - 6.0, true) }
   snapshot.craft = at_rest(start.canyon, start.canyon.depot.x)
   snapshot.craft.position.y += 0.1
   (snapshot.phase, snapshot.tows) = (:flying, tows)
-  (snapshot.burned, snapshot.fuel) = (200_000, start.tank - 200_000)
+  (snapshot.burned, snapshot.fuel) = (liters * 1000, start.tank - liters * 1000)
   Trip.restored(snapshot) else panic("it's a fair trip")
 }
 
@@ -139,6 +140,17 @@ pub fn Player.fly_to(edit self, pad: Pad) {
   }
 
   @hold(Controls {}, 600ms)
+}
+
+// Takes off, and flies until the lander is this near the depot's pad.
+pub fn Player.approach_depot(edit self, height: F64) {
+  depot = @trip.canyon.depot
+  @hold(Controls { is_lifting: true }, 1s)
+  while not depot.covers(@trip.craft.position.x) or clearance(@trip.craft, @trip.canyon) > height {
+    @hold(pilot.controls_toward(depot, @trip.craft, @trip.canyon), 100ms)
+  }
+
+  @hold(Controls {}, 0ms)
 }
 
 pub fn Player.crash(edit self) {

@@ -362,6 +362,12 @@ pub fn Trip.fall_from(self, hook: Hook) -> List<Vector> {
   path
 }
 
+// The sacks that lie on the depot's pad, or are falling onto it.
+pub fn Trip.sacks_on_pad(self) -> List<Int> {
+  List.filled_by(@cargo.places.size, sack => sack)
+    .filter(sack => @cargo.places[sack] is :ground(x, _) and @canyon.depot.covers(x))
+}
+
 pub fn Trip.needs_tow(self) -> Bool { @phase == :wrecked or (@phase is :landed(_) and @fuel == 0) }
 
 // The salvage crew takes the lander back to the last dig that it landed at, and fills its tank.
