@@ -3,8 +3,8 @@
 import json
 import test_tabs { BrowserTab, css, open_blank_tab, wait }
 import ./picture/camera { Camera }
-import ./playing { Player, expect_controls_fit, gauge, open_canyon }
-import ./rules/cargo { Mineral }
+import ./playing { Player, carry_on_with, expect_controls_fit, gauge, nearly_home, open_canyon }
+import ./rules/cargo { Hook, Mineral }
 import ./rules/craft { Controls }
 import ./rules/kept { Kept }
 import ./rules/ore { Ore }
@@ -269,6 +269,50 @@ test "the heavy side is drawn low, with the longer flame, and its sack is seen t
   player.drop(:outer_right)
   follow(edit player, edit camera, Controls { is_lifting: true }, frames: 5)
   expect color_of(player.tab, camera, base.x, base.y + 1.05) == burlap
+}
+
+// Whether a sack stands this far from the middle of the depot's pad, once the camera has settled.
+fn stands_at_depot(tab: BrowserTab, trip: Trip, offsets: [F64]) -> List<Bool> {
+  (camera, depot) = (Camera.following(trip), trip.canyon.depot)
+  offsets.map(offset => color_of(tab, camera, depot.x + offset, depot.y + 1.05) == burlap)
+}
+
+test "sacks that were carried in leave their spot on the pad, and line up by the office" {
+  set_time_limit(120s)
+  (sacks, first, last) = each((1, 7.0, 7.0), (9, 2.2, 15.0))
+  var trip = nearly_home(5, :pure, [], on_pad: List.filled_by(sacks, sack => sack))
+  tab = carry_on_with(trip)
+  tab.resize(side, side)
+  wait(4s)
+  hold(edit trip, Controls {}, 1s)
+  expect stands_at_depot(tab, trip, [-6.0, first, last, last + 1.6]) == [false, true, true, false]
+}
+
+test "a sack that's falling onto the pad is carried in as the feet touch, and one beside it falls on" {
+  set_time_limit(120s)
+  var snapshot = nearly_home(1, :pure, [0, 1], liters: 40).snapshot()
+  snapshot.craft.position.x -= 14.0
+  var trip = Trip.restored(snapshot) else panic("it's a fair trip"), camera = Camera.following(trip)
+  tab = open_blank_tab()
+  tab.store(:local, "trip", json.encode(Kept(trip, Map())))
+  tab.visit("/")
+  tab.set_frame_rate(10)
+  tab.resize(side, side)
+  wait(300ms)
+  tab.click(css(".title .primary"))
+  tab.click("Carry on")
+  for letter in ["A", "B"] { tab.click("Drop sack {letter}") }
+  falls = [Hook.outer_left, :inner_left].map(hook => trip.fall_from(hook))
+  for hook in Hook.all { trip.drop(hook) }
+
+  // The lander is home after 0.3 s, and the sacks would take 0.8 s to land.
+  var player = Player { tab, trip }
+  follow(edit player, edit camera, Controls {}, frames: 4)
+  expect player.trip.phase == :home
+  shown = falls.map(fall => color_of(player.tab, camera, fall[40].x, fall[40].y + 1.05) == burlap)
+  expect shown == [true, false]
+  depot = player.trip.canyon.depot
+  expect color_of(player.tab, camera, depot.x + 7.0, depot.y + 1.05) == burlap
 }
 
 test "on a phone, either way up, every control is on the screen and clear of the others" {

@@ -50,7 +50,11 @@ pub fn SackMotion.fall(edit self, sack: Int, path: [Vector]) {
 }
 
 fn SackMotion.top_of(self, sack: Int, trip: Trip, craft: Craft) -> Vector {
-  if @falls.get(sack)?.last() is some(base) { return base + Vector { y: sack_height } }
+  // The depot's crew doesn't wait for a sack to land.
+  if trip.places()[sack] != :delivered and @falls.get(sack)?.last() is some(base) {
+    return base + Vector { y: sack_height }
+  }
+
   resting_top(sack, trip, craft) + (@lags.get(sack) else Vector {})
 }
 
@@ -59,10 +63,11 @@ fn resting_top(sack: Int, trip: Trip, craft: Craft) -> Vector {
     :hook(hook) => craft.locate(hook_point(hook))
     :ground(x, _) => Vector { x, y: trip.canyon.floor_at(x) + sack_height }
     :delivered => {
-      // They line up by the assay office's door.
+      // They line up by the assay office's door. A long line starts sooner, to end on the pad.
+      first = min(7.0, 16.6 - 1.6 * F64(trip.places().count(place => place == :delivered)))
       ahead = trip.places()[..sack].count(place => place == :delivered)
       Vector {
-        x: trip.canyon.depot.x + 7.0 + 1.6 * F64(ahead),
+        x: trip.canyon.depot.x + first + 1.6 * F64(ahead),
         y: trip.canyon.depot.y + sack_height,
       }
     }
