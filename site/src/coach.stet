@@ -2,7 +2,7 @@
 import ./game
 import ./mishap { Mishap }
 import ./rig { NearbySacks }
-import ./rules/advice { advice_for, words_for }
+import ./rules/advice { advice_for, pad_warning, words_for }
 import ./rules/landing { speed_text }
 
 pub view Coach() {
@@ -19,6 +19,7 @@ pub view Coach() {
         <p class="advice panel">
           if game.is_slowed { <strong>"Time is slowed. "</strong> }
           {words_for(advice, game.trip.ore())}
+          if pad_warning(game.trip) is some(warning) { " {warning}" }
           if @is_holding_sack {
             <span class="for-keys">" " <kbd>"X"</kbd> " drops " <kbd>"G"</kbd> " marks"</span>
           }

@@ -1,5 +1,5 @@
 import test_tabs { BrowserTab, css, wait }
-import ./playing { BlankEasel, Player, SilentSpeaker, carry_on_with, open_canyon }
+import ./playing { BlankEasel, Player, SilentSpeaker, beside_depot, carry_on_with, open_canyon }
 import ./rules/cargo { Hook }
 import ./rules/craft { Controls }
 import ./rules/pilot { fly_to }
@@ -47,4 +47,23 @@ test "in mixed ore, the advice doesn't speak of sacks as gold or pyrite" {
   fly_to(edit trip, trip.canyon.digs[1])
   trip.hang(3, :outer_right)
   expect advises(carry_on_with(trip), "drop the sack that seems lightest")
+}
+
+const warning = "A sack dropped on the pad is carried in"
+
+test "near the depot it warns of the crew, and goes on doing so once a sack is picked" {
+  set_time_limit(120s)
+  var player = Player(1)
+  tab = player.tab
+  player.hang(0, :inner_left)
+  expect not advises(tab, warning)
+  player.approach_depot(height: 8.0)
+  expect advises(tab, "Land here for the assay") and advises(tab, "{warning}.")
+  tab.press("2")
+  expect advises(tab, "Swap, drop or mark this sack") and advises(tab, "{warning}.")
+}
+
+test "it warns a lander that stands beside the pad too, in the words for its ore" {
+  expect advises(carry_on_with(beside_depot(5, :pure, [0, 1])), "hop to the depot. {warning}.")
+  expect advises(carry_on_with(beside_depot(5, :mixed, [0, 1])), "{warning}, up to the best haul.")
 }

@@ -1,5 +1,8 @@
 import test_tabs { BrowserTab, css, wait }
-import ./playing { BlankEasel, SilentSpeaker, carry_on_with, expect_controls_fit, open_canyon }
+import ./playing {
+  BlankEasel, SilentSpeaker, beside_depot, carry_on_with, expect_controls_fit, nearly_home,
+  open_canyon,
+}
 import ./rules/landing { Contact }
 import ./rules/ore { Liters, Ore }
 import ./rules/trip { Trip }
@@ -38,6 +41,13 @@ fn expect_fit_in_any_window(tab: BrowserTab) {
   }
 }
 
+fn expect_fit_on_phones(tab: BrowserTab) {
+  for (width, height) in [(360, 640), (640, 360), (320, 568), (568, 320)] {
+    tab.resize(width, height)
+    expect_controls_fit(tab, width, height)
+  }
+}
+
 test "after a landing, every control is on the screen in any window from a phone's up" {
   set_time_limit(120s)
   expect_fit_in_any_window(just_landed())
@@ -71,8 +81,27 @@ test "so are the seam, and a button for every sack that has been marked and put 
 test "they fit a phone's touch screen too, where the text and the buttons are larger" {
   set_time_limit(120s)
   tab = beside_marked_sacks(each(Ore.pure, Ore.mixed), each(3, 9), has_touch_screen: true)
-  for (width, height) in [(360, 640), (640, 360), (320, 568), (568, 320)] {
-    tab.resize(width, height)
-    expect_controls_fit(tab, width, height)
-  }
+  expect_fit_on_phones(tab)
+}
+
+test "so does the depot's warning, on the ground or with a hook picked, beside a crowd of sacks" {
+  set_time_limit(5m)
+  hunches: Map<Int, Liters> = Map.of(List.filled_by(9, sack => sack), sack => (sack, Liters(0)))
+  has_touch_screen = each(false, true)
+  tab = carry_on_with(beside_depot(999_816, :mixed, [0]), hunches, has_touch_screen)
+  if each(none, some("1"), some("2")) is some(hook) { tab.press(hook) }
+  expect tab.has_text(css(".advice"), "carried in") and tab.count(css(".nearby .mark")) == 8
+  if has_touch_screen { expect_fit_on_phones(tab) } else { expect_fit_in_any_window(tab) }
+}
+
+test "and so does the advice for landing at the depot" {
+  set_time_limit(120s)
+  var snapshot = nearly_home(999_816, :mixed, [0]).snapshot()
+  snapshot.craft.position.y += 20.0
+  tab = carry_on_with(
+    Trip.restored(snapshot) else panic("it's a fair trip"),
+    has_touch_screen: true,
+  )
+  expect_fit_on_phones(tab)
+  expect tab.has_text(css(".advice"), "within 15° of level. A sack dropped on the pad")
 }

@@ -50,6 +50,10 @@ pub view PauseMenu() {
           } else {
             "The depot pays {dollars(gold_price)} for each sack of gold, and charges {dollars(pyrite_fee)} for one of pyrite and {dollars(liter_price)} for a liter of fuel."
           }
+          " A sack dropped on the depot's pad is carried in, even if it's pyrite."
+          if @is_mixed {
+            " The crew leaves any that would take you past the best haul."
+          }
         </p>
       </div>
       <div class="for-keys">

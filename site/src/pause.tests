@@ -1,5 +1,6 @@
 import test_tabs { css, wait }
 import ./playing { BlankEasel, SilentSpeaker, gauge, hooks, open_canyon }
+import ./rules/ore { Ore }
 import ./sound { Speaker }
 import ./stage { Easel }
 
@@ -67,4 +68,12 @@ test "the help gives the weights and the prices of the ore that's being flown" {
   for pure_words in ["A sack of gold weighs 96 kg", "$1,000 for each sack of gold"] {
     expect tab.has_text(css(".help"), pure_words) != is_mixed
   }
+}
+
+test "the help warns that a sack on the depot's pad is carried in" {
+  ore = each(Ore.pure, Ore.mixed)
+  tab = open_canyon(5, ore)
+  tab.press("p")
+  expect tab.has_text(css(".help"), "A sack dropped on the depot's pad is carried in")
+  expect tab.has_text(css(".help"), "past the best haul") == (ore == :mixed)
 }

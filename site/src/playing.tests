@@ -1,11 +1,11 @@
 // Helpers for the page tests.
 import json
 import test_tabs { BrowserTab, css, open_blank_tab, wait }
-import ./rules/canyon { Pad }
+import ./rules/canyon { Canyon, Pad }
 import ./rules/cargo { Hook, letter_of }
 import ./rules/craft { Controls }
 import ./rules/kept { Kept }
-import ./rules/landing { at_rest, clearance }
+import ./rules/landing { Contact, at_rest, clearance }
 import ./rules/ore { Liters, Ore }
 import ./rules/pilot
 import ./rules/survey { Seed }
@@ -54,6 +54,19 @@ pub fn nearly_home(seed: Seed, ore: Ore, sacks: [Int], tows: Int = 0, on_pad: Li
   snapshot.craft.position.y += 0.1
   (snapshot.phase, snapshot.tows) = (:flying, tows)
   (snapshot.burned, snapshot.fuel) = (liters * 1000, start.tank - liters * 1000)
+  Trip.restored(snapshot) else panic("it's a fair trip")
+}
+
+// A trip that has just landed beside the depot's pad, with these sacks and the rest in reach.
+pub fn beside_depot(seed: Seed, ore: Ore, sacks: [Int]) -> Trip {
+  var snapshot = nearly_home(seed, ore, sacks).snapshot()
+  canyon = Canyon(seed)
+  for edit place in snapshot.places {
+    if place is :ground(_, _) { place = :ground(canyon.depot.x - 15.0, true) }
+  }
+
+  (snapshot.craft, snapshot.phase) = (at_rest(canyon, canyon.depot.x - 17.0), :landed(0))
+  snapshot.last_contact = Contact { speed: 30, tilt: 10, is_feet_first: true }
   Trip.restored(snapshot) else panic("it's a fair trip")
 }
 

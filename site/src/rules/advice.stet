@@ -13,7 +13,9 @@ pub table Advice | words: Str {
   steer          | "Tap ↑ to hover, and lean with ← and →. To slow down, lean back and lift."
   land_at_dig    | "Land here for more sacks. Touch down at 3.5 m/s or less, within 15° of level."
   land_at_depot  | "Land here for the assay. Touch down at 3.5 m/s or less, within 15° of level."
+  hop_to_depot   | "Hold ↑ and hop to the depot."
   move_sack      | "Pick another hook to swap the two, or drop this sack, or mark it."
+  move_at_depot  | "Swap, drop or mark this sack."
   fill_hook      | "Pick another hook to move its sack here."
   too_high       | "The engines give no lift this high up."
   no_fuel        | "The tank is dry."
@@ -24,6 +26,18 @@ pub table words_for(advice: Advice, ore: Ore) -> Str {
   :hook_sacks | :mixed => "The sacks look alike, but a liter of gold adds about 14 kg. Hook one on each side."
   :make_room  | :mixed => "Every hook is full. To make room, drop the sack that seems lightest."
   _           | _      => advice.words
+}
+
+// Players often get rid of pyrite at the last moment. So near the depot this follows any advice,
+// which is kept short there to leave it room on a phone.
+pub fn pad_warning(trip: Trip) -> Str? {
+  claim if trip.canyon.depot.covers(trip.craft.position.x) { result is not none }
+
+  if not is_near(trip, trip.canyon.depot) { return none }
+  match trip.ore() {
+    :pure => "A sack dropped on the pad is carried in."
+    :mixed => "A sack dropped on the pad is carried in, up to the best haul."
+  }
 }
 
 // The first canyons also explain how to fly.
@@ -42,13 +56,15 @@ pub fn advice_for(trip: Trip, picked: Hook?) -> Advice? {
 
   if not trip.is_under_way() or trip.needs_tow() { return none }
   if picked is some(hook) {
-    return if trip.sack_on(hook) is none { :fill_hook } else { :move_sack }
+    if trip.sack_on(hook) is none { return :fill_hook }
+    return if is_near(trip, trip.canyon.depot) { :move_at_depot } else { :move_sack }
   }
 
   if trip.phase == :flying { advice_in_flight(trip) } else { advice_on_ground(trip) }
 }
 
 fn advice_on_ground(trip: Trip) -> Advice {
+  if is_near(trip, trip.canyon.depot) { return :hop_to_depot }
   if trip.sacks_in_reach().is_empty() { return :lift_off }
   match sacks_aboard(trip) {
     0 | 1 => :hook_sacks
