@@ -108,6 +108,13 @@ dialog::backdrop { background: rgb(10 6 20 / 0.55); backdrop-filter: none }
 .logbook { width: min(34rem, 100% - 1.5rem); max-width: none }
 .logbook h2 { margin: 0 0 0.8rem; font-size: 1.8rem; color: var(--brass) }
 .logbook :is(th, td) { padding-inline: 0.4rem }
+
+/* On a phone, the canyon's name gives way so that the pay fits. The other columns' widths are in
+   pixels, so their text mustn't grow on a touch screen. */
+.logbook table { min-width: 0 }
+.logbook td, .logbook .link { font-size: 14px; overflow-wrap: anywhere }
+@media (max-width: 400px) { dialog.logbook { width: calc(100% - 0.4rem); padding-inline: 0.5rem } }
+
 .logbook > button { display: flex; margin: 1rem 0 0 auto }
 
 /* A phone on its side has no height to spare, so the advice goes at the top. */

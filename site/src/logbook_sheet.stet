@@ -21,7 +21,7 @@ pub view LogbookSheet(on.close) {
     data_table.column("seed", "No.", width: 66),
     data_table.column("name", "Canyon"),
     data_table.column("stars", "Stars", width: 62),
-    data_table.column("pay", "Pay", width: 66, numeric: true),
+    data_table.column("pay", "Pay", width: 76, numeric: true),
   ]
   live table = data_table.table(
     @entries,

@@ -1,4 +1,4 @@
-import test_tabs { css, open_tab, role }
+import test_tabs { css, open_blank_tab, open_tab, role }
 import ./playing { BlankEasel, Player, SilentSpeaker, carry_on_with, gauge, nearly_home }
 import ./sound { Speaker }
 import ./stage { Easel }
@@ -66,4 +66,24 @@ test "a mixed trip gets an entry beside the pure one, and each starts its own or
   )
   tab.click(role(:button, name))
   expect tab.address() == address
+}
+
+test "on a phone, every sum shows whole, with no scrolling sideways" {
+  set_time_limit(120s)
+  tab = open_blank_tab()
+  if each(false, true) { tab.add_touch_screen() }
+  (pay, shown) = each((-400, "−$400"), (-10_400, "−$10,400"))
+  logbook = `{"best":[[5,{"stars":3,"pay":3400}]],"best_mixed":[[999999,{"stars":1,"pay":PAY}]]}`
+  tab.store(:local, "logbook", logbook.replace("PAY", "{pay}"))
+  tab.visit("/")
+  tab.resize(each(360, 320), 740)
+  tab.click("Logbook")
+  expect not tab.overflows_horizontally(css(".data-table"))
+  frame = tab.bounding_box(css(".data-table"))
+  for text in ["$3,400", shown, "999999"] {
+    cell = css("td", text: text)
+    box = tab.bounding_box(cell)
+    expect box.x >= frame.x and box.x + box.width <= frame.x + frame.width
+    expect not tab.overflows_horizontally(cell)
+  }
 }
