@@ -16,18 +16,25 @@ pub const commands: List<Command<Order>> = [
   Command { id: Order.drop, label: "Drop the picked sack", keys: "x" },
   Command { id: Order.mark, label: "Mark the picked sack", keys: "g" },
   Command { id: Order.back, label: "Undo the pick, or pause", keys: "escape" },
-  Command { id: Order.pause, label: "Pause", keys: "p" },
+  Command { id: Order.pause, label: "Pause, or carry on", keys: "p" },
   Command { id: Order.mute, label: "Sound on or off", keys: "m" },
 ]
 
 pub fn press(event: KeyEvent) {
-  if game.screen != :playing or event.ctrl or event.meta or event.alt { return }
+  if game.screen == :title or event.ctrl or event.meta or event.alt { return }
+  if game.screen == :paused { return press_in_pause(event) }
   if controls.lever_for(event.code) is some(lever) {
     event.prevent_default()
     controls.hold(event.code, lever)
   } else if not event.repeat and order_for(event) is some(order) {
     obey(order)
   }
+}
+
+// Escape is left to the menu's dialog, which wouldn't close if it were taken as a shortcut.
+fn press_in_pause(event: KeyEvent) {
+  if event.repeat or event.key == "Escape" { return }
+  if order_for(event) is some(:pause) { game.resume() }
 }
 
 fn order_for(event: KeyEvent) -> Order? {

@@ -11,7 +11,13 @@ import ./rules/ore { kilos_of, sack_liters }
 pub view PauseMenu() {
   live is_mixed = game.trip.ore() == :mixed
 
-  <dialog.Dialog class="pause" aria-label="Paused" on.close={game.resume()}>
+  // A key that's pressed in a dialog doesn't reach the page's own handler.
+  <dialog.Dialog
+    class="pause"
+    aria-label="Paused"
+    on.close={game.resume()}
+    on.keydown={keys.press(event)}
+  >
     <h2>"Paused"</h2>
     <div class="row">
       <button class="primary" autofocus on.click={game.resume()}>"Carry on"</button>

@@ -19,6 +19,39 @@ test "a pause holds the lander still, and forgets the keys that were down" {
   expect not tab.is_visible("Carry on") and gauge(tab, "speed") < 10.0
 }
 
+test "a second P carries on from the same spot" {
+  tab = open_canyon(1)
+  tab.key_down("up")
+  wait(2s)
+  tab.key_up("up")
+  before = tab.texts(css(".gauges dd"))
+  tab.press("p")
+  wait(5s)
+  for other in ["ctrl+p", "e", "1", "x", "g", "m", "w"] { tab.press(other) }
+  expect tab.is_visible("Carry on")
+  if each(false, true) { tab.click(css(".help h3", text: "Fly")) }
+
+  tab.press(each("p", "shift+p"))
+  expect not tab.is_visible("Carry on") and tab.texts(css(".gauges dd")) == before
+  wait(1s)
+  expect gauge(tab, "speed") < 10.0
+}
+
+test "holding P down pauses just once, or carries on just once" {
+  tab = open_canyon(1)
+  tab.key_down("up")
+  wait(1s)
+  for is_paused in [true, false, true] {
+    tab.key_down("p")
+    for _ in 0..3 {
+      expect tab.is_visible("Carry on") == is_paused
+      tab.key_repeat("p")
+    }
+
+    tab.key_up("p")
+  }
+}
+
 test "going to another tab in flight pauses the game" {
   tab = open_canyon(1)
   tab.key_down("up")

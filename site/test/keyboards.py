@@ -81,6 +81,10 @@ def play(tab):
     tab.expect(".levers [aria-pressed=true]", [])
     tab.expect(".nearby button", ["Hook sack C"])
 
+    for dialogs in [["Paused"], [], ["Paused"]]:
+        tab.press("KeyP", "з")  # Russian
+        tab.expect("dialog[open]", dialogs)
+
 
 signal.alarm(180)
 handler = functools.partial(QuietHandler, directory=os.environ["SITE"])
