@@ -55,7 +55,7 @@ the same, but each sack holds 0 to 5 liters of gold, and weighs 25, 39, 53, 68, 
 
 When the lander gets home, the depot's crew carries in the sacks that lie on its pad, for nothing.
 They're "Brought home", and count like sacks on hooks, so pyrite is charged for. The help warns of
-that, and so does the advice within 30 m of the pad's middle.
+that, and so does the advice within 30 m of the pad's middle, in the air or on the ground.
 
 - A sack is on the pad if its middle is, or will be once it has fallen. It doesn't matter when in
   the trip it was dropped. Until a gentle landing there, it stays sealed and on the ground.
@@ -128,9 +128,10 @@ in each ore, and the rock of about 15,000. Don't update that record to make a ch
 
 **Sealed sacks look alike.** It's proved that there's no assay until the lander is home. The compiler
 follows every call that the page can make, and checks that only the assay opens a sack, that only a
-step of the flight weighs one, and that only the game's clock takes such a step. Those claims are in
-app.stet. The limits in package.stet refuse any other call that looks into the cargo or draws from
-the seed's random streams. So a new method of Trip can't tell the picture what's in a sack.
+step of the flight weighs one or hands it to the depot's crew, and that only the game's clock takes
+such a step. Those claims are in app.stet. The limits in package.stet refuse any other call that
+looks into the cargo or draws from the seed's random streams. So a new method of Trip can't tell the
+picture what's in a sack.
 
 That leaves code which guesses from the handling, or a leak that's written into the cargo's own
 functions or the step. For those, page tests compare gold with pyrite by the panels' text, and by
@@ -157,9 +158,16 @@ takes off with each one that a canyon can supply.
 **Every sack is on the ground, on a hook or delivered.** A sack's place is one value with those three
 cases. It's proved that no sack is lost or made, and that a hook never holds two. Hooking puts the
 named sack on the named hook, just when the lander has landed, the sack is in reach and the hook is
-free. Hooking, swapping and dropping move no other sack, a tow moves none, and arriving home delivers
-those on hooks and no others. The choice of the next sack is proved to follow the rule for E. Where a
-pad ends, and where a dropped sack lands, are only tested.
+free. Hooking, swapping and dropping move no other sack, and a tow moves none. The choice of the next
+sack is proved to follow the rule for E. Where a pad ends, and where a dropped sack lands, are only
+tested.
+
+**The crew carries in what's on the depot's pad.** It's proved that no sack is delivered until a
+gentle landing there, and that no step moves one before then. That landing delivers those on hooks,
+and moves no other that's off the pad. Every sack on the pad is delivered too, unless it would take a
+mixed haul past the seam's best. The crew's choice among the sacks that it's offered is proved to be
+the most gold that fits. That the whole haul is then the most possible is only tested, against trying
+every choice, and so is the order in a tie.
 
 **Landings are judged by speed and tilt at first contact.** It's proved that the first step that
 finds a contact ends the flight, that it's judged on the speed and tilt that the lander arrived with,
@@ -180,7 +188,8 @@ the last dig that was landed at, and that recording a trip keeps the better scor
 by pay, and touches no other canyon's or ore's. That a trip starts at the first dig, which is where a
 tow goes until you land at another, is only tested. So is saving the logbook.
 
-The advice is proved never to send you after sacks that aren't there.
+The advice is proved never to send you after sacks that aren't there. That it shows the warning about
+the depot's pad is only tested.
 
 Everything on the screen is only tested. A test pilot with the player's three keys earns three stars
 in a sample of canyons in each ore, and flies the first one through the page itself. Page tests read
