@@ -45,11 +45,21 @@ pub fn open_canyon(
 }
 
 // A trip that's about to land at the depot with these sacks, and with others lying on its pad.
-pub fn nearly_home(seed: Seed, ore: Ore, sacks: [Int], tows: Int = 0, on_pad: List<Int> = [], liters: Int = 200) -> Trip {
+pub fn nearly_home(
+  seed: Seed,
+  ore: Ore,
+  sacks: [Int],
+  tows: Int = 0,
+  on_pad: List<Int> = [],
+  liters: Int = 200,
+) -> Trip {
   start = Trip(seed, ore)
   var snapshot = start.snapshot()
   for i, sack in sacks { snapshot.places[sack] = :hook(Hook.all[i]) }
-  for sack in on_pad { snapshot.places[sack] = :ground(start.canyon.depot.x - 6.0, true) }
+  for sack in on_pad {
+    snapshot.places[sack] = :ground(start.canyon.depot.x - 6.0, true)
+  }
+
   snapshot.craft = at_rest(start.canyon, start.canyon.depot.x)
   snapshot.craft.position.y += 0.1
   (snapshot.phase, snapshot.tows) = (:flying, tows)

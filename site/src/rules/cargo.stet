@@ -223,13 +223,11 @@ proof fn hooks_never_beat_the_best(cargo: Cargo, hung: [Liters]) {
 
   seam = seam_of(cargo.seed, cargo.ore) else return
   poorest = seam.sacks[3]
-  carried = cargo.places.count(place => place is :hook(_))
   prove every hook: Hook { cargo.places.count_of(:hook(hook)) <= 1 }
   counted_by_hook(cargo.places)
   counted_beyond(poorest, hung, cargo.places, cargo.contents)
   permutation_sum(cargo.contents, seam.sacks, gold => max(gold - poorest, 0))
   prove 4 * poorest + seam.sacks.sum(gold => max(gold - poorest, 0)) == seam.best_haul
-  prove poorest * carried <= 4 * poorest
 }
 
 spec fn is_hung(hung: [Liters], places: [Place], contents: [Liters]) -> Bool {

@@ -152,10 +152,12 @@ pub fn Trip.step(edit self, controls: Controls) {
   // Flying neither moves nor loses a sack, until the lander is home. Even then, only those on hooks
   // or on the depot's pad move.
   claim every sack, place in old @cargo.places {
-    is_on_pad = place is :ground(x, _) and @canyon.depot.covers(x)
-    is_handed_over =
-      @phase == :home and (place is :hook(_) or (is_on_pad and @cargo.places[sack] == :delivered))
-    identical(@cargo.places[sack], if is_handed_over { Place.delivered } else { place })
+    match place {
+      :hook(_) if @phase == :home => @cargo.places[sack] == :delivered
+      :ground(x, _) if @phase == :home and @canyon.depot.covers(x) =>
+        @cargo.places[sack] == :delivered or identical(@cargo.places[sack], place)
+      else => identical(@cargo.places[sack], place)
+    }
   }
 
   // The sacks act on the flight only through their load, and the first touch ends the flight. It's
@@ -364,7 +366,8 @@ pub fn Trip.fall_from(self, hook: Hook) -> List<Vector> {
 
 // The sacks that lie on the depot's pad, or are falling onto it.
 pub fn Trip.sacks_on_pad(self) -> List<Int> {
-  List.filled_by(@cargo.places.size, sack => sack)
+  List
+    .filled_by(@cargo.places.size, sack => sack)
     .filter(sack => @cargo.places[sack] is :ground(x, _) and @canyon.depot.covers(x))
 }
 
