@@ -112,84 +112,90 @@ These were left open by SPEC.md, and decided here:
 The rules are in site/src/rules/, which has no vars or views. site/src/picture/ draws on the canvas,
 site/src/game.stet has the state, and the files beside it are the panels, the keys and the sound.
 
-The proofs are about the rules' files, and about calls that return: it isn't proved that nothing
-panics. That the page passes the player's moves on to the rules is only tested.
+The proofs are about the rules' files. It isn't proved that nothing panics, or that the page passes
+the player's moves on to the rules. Where a pad ends and where a dropped sack lands are only tested,
+and several rules below rely on them. A *step* is a hundredth of a second of the game.
 
-**A sack's contents are fixed by the seed and the ore.** It's proved that a trip has their sacks and
-rock, and that nothing during it changes them. It's proved too that pure ore has as many sacks and
-as much gold as the canyon's survey says, that a mixed canyon's sacks are exactly its seam's list in
-some order, and that no trip brings home more than that seam's best haul. That the gold is fairly
-shuffled is only tested. So is that a mixed sack can't be guessed from the pure ore, the tunnels or
-the slope of the floor.
+**A sack's contents are fixed by the seed and the ore.** It's proved that a trip's sacks come from
+its canyon's number and ore, that its rock comes from the number, and that nothing during the trip
+changes either. It's proved too that pure ore has as many sacks and as much gold as the player is
+told, and that a mixed canyon's sacks are exactly its seam's list in some order. That the gold is
+fairly shuffled is only tested. So is that a mixed sack can't be guessed from the pure ore, the
+tunnels or the slope of the floor.
 
 A number has to give the same canyon in every version, or links and logbooks would go wrong. That's
 only tested, against the record in rules/seeds.tests, which covers the sacks of all 999,999 canyons
 in each ore, and the rock of about 15,000. Don't update that record to make a change pass.
 
 **Sealed sacks look alike.** It's proved that there's no assay until the lander is home. The compiler
-follows every call that the page can make, and checks that only the assay opens a sack, that only a
-step of the flight weighs one or hands it to the depot's crew, and that only the game's clock takes
-such a step. Those claims are in app.stet. The limits in package.stet refuse any other call that
-looks into the cargo or draws from the seed's random streams. So a new method of Trip can't tell the
-picture what's in a sack.
+checks that only the assay opens a sack, that only a step of the flight weighs one or hands it to the
+depot's crew, and that only the game's clock takes such a step. Those claims are in app.stet. The
+limits in package.stet refuse any other call that looks inside a sack or repeats the shuffle.
 
-That leaves code which guesses from the handling, or a leak that's written into the cargo's own
-functions or the step. For those, page tests compare gold with pyrite by the panels' text, and by
-pixels in and around a sack: at the first dig and the last, in flight, in a wreck, after a tow and
+That doesn't rule out every leak. Code could still guess from the handling, or assay a made-up copy
+of the trip that's already home, and the cargo's own functions or the step could give a sack away.
+So the looks themselves are only tested. Page tests compare gold with pyrite by the panels' text, and
+by pixels in and around a sack: at the first dig and the last, in flight, in a wreck, after a tow and
 once it's dropped. They compare all six kinds of mixed sack at the first dig, and two of them at the
 other points.
 
-**A trip that's carried on is the same trip.** It's proved that what's kept reads back as it was
-written, and that if it's accepted, the trip is identical to the one that was left. It's proved too
-that no accepted trip is already home, has a sack too many or too few, has two on a hook, or has
-less fuel than none or more than a tankful. The rest is only tested: that a real trip is never
+**A trip that's carried on is the same trip.** It's proved that a kept trip reads back as it was
+written, and that if the game accepts it, it's identical to the one that was left. It's proved too
+that the game accepts no trip that's already home, has a sack too many or too few, has two on a hook,
+or has less fuel than none or more than a tankful. The rest is only tested: that a real trip is never
 refused, the other checks on a spoiled one, that the marks come back, and when the page saves and
 asks. What's stored has the canyon's number and ore, the lander's motion and the player's guesses.
-That it doesn't say what a sack holds is tested, and the claims above cover the code that writes it.
+That it doesn't say what a sack holds is only tested.
 
 **Only a sack's weight and hook affect the handling.** It's proved that two landers that are alike,
 with the same weight on each hook, are still alike after any step: on the ground, at take-off, in
 the air or at touchdown, and in their fuel too. It's also proved that the load is the sum of what's
-on the hooks, that the take-off's hop is the same for every load, and that hooking, swapping and
-dropping change nothing but the sacks. The physics itself is only tested: that it lags when it's
-heavy, that with each of the 2,401 loads it climbs, steers and leans to the heavy side, and that it
-takes off with each one that a canyon can supply.
+on the hooks, that the hop at take-off is the same for every load, and that hooking, swapping and
+dropping change nothing but the sacks. The physics itself is only tested: that the lander lags when
+it's heavy, that with each of the 2,401 loads it climbs, steers and leans to the heavy side, and that
+it takes off with each load that a canyon can supply.
 
-**Every sack is on the ground, on a hook or delivered.** A sack's place is one value with those three
-cases. It's proved that no sack is lost or made, and that a hook never holds two. Hooking puts the
-named sack on the named hook, just when the lander has landed, the sack is in reach and the hook is
-free. Hooking, swapping and dropping move no other sack, and a tow moves none. The choice of the next
-sack is proved to follow the rule for E. Where a pad ends, and where a dropped sack lands, are only
-tested.
+**Every sack is on the ground, on a hook or delivered.** It's proved that each sack is in just one of
+those places, that none is lost or made, and that a hook never holds two. So are the moves. A sack
+can be hooked just when the lander has landed, the sack is in reach and the hook is free. Hooking,
+swapping and dropping move no other sack, and a tow moves none. E's choice of a sack follows the rule
+under "How to play".
 
 **The crew carries in what's on the depot's pad.** It's proved that no sack is delivered until a
-gentle landing there, and that no step moves one before then. That landing delivers those on hooks,
-and moves no other that's off the pad. Every sack on the pad is delivered too, unless it would take a
-mixed haul past the seam's best. The crew's choice among the sacks that it's offered is proved to be
-the most gold that fits. That the whole haul is then the most possible is only tested, against trying
-every choice, and so is the order in a tie.
+gentle landing there, and that until then only the player moves one. That landing delivers every sack
+on a hook, and none that lies off the pad. It delivers every sack on the pad too, unless that would
+take a mixed haul past the seam's best, which no haul beats.
 
-**Landings are judged by speed and tilt at first contact.** It's proved that the first step that
-finds a contact ends the flight, that it's judged on the speed and tilt that the lander arrived with,
-against the limits above, and that the only way home is a gentle landing on the depot. It's proved
-too that a step which ends with a foot's tip in the rock is a contact, and that one which ends with
+The hooks always come first, so the haul may be less than another choice of the same sacks would
+give. That the crew then adds the most gold that fits is proved only of the function that chooses,
+and is tested on whole trips. Which sacks it takes in a tie is only tested.
+
+**Landings are judged by speed and tilt at first contact.** It's proved that the first contact that's
+found ends the flight, that it's judged on the speed and tilt that the lander arrived with, against
+3.5 m/s and 15°, and that the only way home is a gentle landing on the depot. Finding a contact is
+partly proved: a step that ends with a foot's tip in the rock is a contact, and one that ends with
 the belly, the mast or an engine's outer corner there is a wreck. The rest is only tested: the other
 parts of the outline, that clear air is never a contact, that touching with just the feet counts as
 a landing, measuring the speed and the tilt, and how the lander settles.
 
 **The assay.** It's proved that it lists each sack once, with what the seed put in it and where it
-ended up, and that its liters and tows are the trip's. The pay and the stars are proved to follow the
-rules above for each ore, and the pay is never positive without gold. In a mixed canyon with the same
-tows, more gold never earns fewer stars, and equal hauls earn the same. How much fuel a step burns
-is only tested.
+ended up, and that it charges for the trip's own fuel and tows. The pay and the stars are proved to
+follow the rules above for each ore, and the pay is never positive without gold. How much fuel a step
+burns is only tested.
 
-It's also proved that the tank never goes below empty or above full, that a tow fills it and goes to
-the last dig that was landed at, and that recording a trip keeps the better score, by stars and then
-by pay, and touches no other canyon's or ore's. That a trip starts at the first dig, which is where a
-tow goes until you land at another, is only tested. So is saving the logbook.
+In a mixed canyon with the same tows, more gold should never earn fewer stars. That's proved only of
+the gold that the assay lists as "Brought home". It isn't true of all that reaches the depot, since
+one more sack on a hook can make the crew leave a richer one on the pad. REVIEWS.md has an example.
 
-The advice is proved never to send you after sacks that aren't there. That it shows the warning about
-the depot's pad is only tested.
+**Fuel and tows.** It's proved that the tank never goes below empty or above full, and that a tow
+fills it and goes to the last dig that was landed at. When a tow is offered is only tested. So is that
+a trip starts at the first dig, which is where a tow goes until you land at another.
+
+**The logbook.** It's proved that recording a trip keeps the better score, by stars and then by pay,
+and touches no other canyon's or ore's. Saving it in the browser is only tested.
+
+**The advice.** It's proved never to send you after sacks that aren't there. That it shows the warning
+about the depot's pad is only tested.
 
 Everything on the screen is only tested. A test pilot with the player's three keys earns three stars
 in a sample of canyons in each ore, and flies the first one through the page itself. Page tests read
