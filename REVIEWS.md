@@ -70,3 +70,55 @@ showed nothing wrong:
   a copy of the trip that's already home, and reads its assay, passed `stet prove` in a scratch
   copy. The committed code has no such method.
 - The claims about the stars and the crew's choice hold, but say less than README.md did. See bug 2.
+
+## 2027-01-09, of 04a1209
+
+The code is the same as in the review above, so its two bugs stand. I looked elsewhere, in Chromium,
+and mostly at what the player can see during a real flight. These showed nothing wrong:
+
+- About 9,000 random taps, double taps and keys, across every screen and dialog, with one exception
+  under "Blemishes". The hooks always matched the kept trip, and nothing panicked.
+- Storage that's blocked or full, a logbook that's cut short, 16 odd entries in the canyon's field,
+  a held Enter, and starting from the logbook while a trip is kept.
+- A wreck and a dry tank in 20 window sizes. "Call a tow" was always on the screen.
+- 5,000 canyons from 5 to 994,806 in each ore, in the rules alone. The test pilot earned three stars
+  in every one, and burned at most 236 L.
+
+### Bugs
+
+**1. On a small upright phone, the advice hides the lander while it lands.**
+
+- *Input:* On a touch screen of 320 by 568 px, which the project's tests count as a phone, or of 375
+  by 553, start canyon 1. Hook A and B, fly to the depot, and come down on its pad.
+- *Right answer:* The lander and the ground under it stay in sight. SPEC.md has the player judge
+  the sacks by the lean, and a landing by its speed and tilt, and the advice itself says "see which
+  way the lander leans".
+- *What it did:* At a height of 3 m, the lander, its tilt pointers and the whole pad are behind the
+  nearly opaque "Land here for the assay" panel, so it has to be landed by the gauges. The advice
+  can't be dismissed. It covers the lander as it stands at a dig too, from the start of the trip.
+- *Other sizes:* At 360 by 640 it covers the pad during the landing, and in mixed ore the lander's
+  feet too. There and at 390 by 664, after a landing at dig 2 of canyon 5, the advice and "Gentle
+  landing" cover the sacks and nearly all of the lander. At 360 by 740 and 390 by 844, and in a
+  desktop window, the landing at the depot was in plain view.
+
+### For the owner to decide
+
+- **Should a glance at an old tab undo a newer trip?** In canyon 5, hook two sacks and leave the tab
+  open. Carry on in a second tab, fly to dig 3 and close it. Switch to the first tab and away again,
+  touching nothing. The kept trip is back at dig 1, and the flight is lost without a word. One tab
+  can do it too: with a trip in canyon 5, open a link to canyon 9, start it and hook a sack, then
+  press Back and reload. Only canyon 5 is offered. README.md allows both, as "the later save wins".
+- **Should getting home end another tab's trip?** Pause above the depot in canyon 5. In a second
+  tab, start canyon 9, hook a sack and close it. Land in the first, and the trip in canyon 9 is gone.
+
+### Blemishes
+
+- Type 1234567 as the canyon and press "Mixed ore". The field is emptied, and a notice says "This
+  page has changed, and your text may not have been saved". It stays into the trip, and at 360 by
+  740 it covers all three flight controls until it's dismissed.
+- On a phone on its side (740 by 360), with a trip kept in the air, "Start this canyon over" appears
+  under the top 9 px of "Carry on in canyon 5". A second tap there 0.45 s later erases the trip. A
+  double tap within 0.3 s does no harm.
+- With the browser's font at 24 px, in a window of 1366 by 650, "Mark", "Drop" and nearly all of the
+  flight controls are below the window's edge, and the page doesn't scroll. At 20 px they fit.
+- A touch screen shows the "E" key on a sack's button, though it hides the advice's keys.
