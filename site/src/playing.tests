@@ -80,8 +80,8 @@ pub fn beside_depot(seed: Seed, ore: Ore, sacks: [Int]) -> Trip {
   Trip.restored(snapshot) else panic("it's a fair trip")
 }
 
-// Opens the page with this trip kept, and lets it run for two seconds.
-pub fn carry_on_with(
+// Opens the first screen with this trip kept.
+pub fn open_with_kept(
   trip: Trip,
   hunches: Map<Int, Liters> = Map(),
   has_touch_screen: Bool = false,
@@ -91,11 +91,24 @@ pub fn carry_on_with(
   tab.store(:local, "trip", json.encode(Kept(trip, hunches)))
   tab.visit("/")
   tab.set_frame_rate(10)
+  tab
+}
+
+// Carries this trip on, and lets it run for two seconds.
+pub fn carry_on_with(
+  trip: Trip,
+  hunches: Map<Int, Liters> = Map(),
+  has_touch_screen: Bool = false,
+) -> BrowserTab {
+  tab = open_with_kept(trip, hunches, has_touch_screen)
   tab.click(css(".title .primary"))
   if trip.phase == :flying { tab.click("Carry on") }
   wait(2s)
   tab
 }
+
+// What would be left if the browser were killed now.
+pub fn kept_in(tab: BrowserTab) -> Kept? { json.decode<Kept?>(try tab.stored(:local, "trip")) }
 
 // The number that a gauge's text begins with.
 pub fn gauge(tab: BrowserTab, id: Str) -> F64 {

@@ -2,7 +2,7 @@
 import json
 import random { Rng }
 import test_tabs { BrowserTab, css, open_tab, role, wait }
-import ./playing { BlankEasel, Player, SilentSpeaker, gauge, hooks, open_canyon }
+import ./playing { BlankEasel, Player, SilentSpeaker, gauge, hooks, kept_in, open_canyon }
 import ./rules/cargo { Hook }
 import ./rules/craft { Controls, Steering }
 import ./sound { Speaker }
@@ -206,9 +206,6 @@ test "a kept trip that's spoiled is passed over, and the logbook still opens" {
   tab.reload()
   expect main_button(tab) == ["Carry on in canyon 5"]
 }
-
-// What would be left if the browser were killed now.
-fn kept_in(tab: BrowserTab) -> Kept? { json.decode<Kept?>(try tab.stored(:local, "trip")) }
 
 fn is_saved(player: Player) -> Bool { kept_in(player.tab)?.trip() == player.trip }
 
