@@ -84,6 +84,8 @@ lander has taken off:
 - With two tabs, the later save wins. A tab that has no trip under way saves nothing when it's left,
   and nor does one that's closed while it's hidden.
 - A kept trip that can't be read, or that breaks a rule of the game, is passed over.
+- A button that ends a trip or buys a tow ignores a press that begins in its first 0.7 s on the
+  screen. That time starts again when a dialog that covered it closes, or its tab is shown.
 
 ### Other rules
 

@@ -8,6 +8,7 @@ import ./rules/trip { Trip }
 import ./sound { Speaker }
 import ./stage { CanvasEasel, Easel, Stage }
 import ./synth { Synth }
+import ./taps { ignore_late_taps }
 import ./title { Title }
 
 with Easel = CanvasEasel {}, Speaker = Synth {}
@@ -20,7 +21,12 @@ claim never uses Cargo.deliver except [Trip.step]
 claim never uses Trip.step except [game.advance]
 
 view Page() {
-  <main class="game dark" on.keydown={keys.press(event)} on.keyup={controls.release(event.code)}>
+  <main
+    class="game dark"
+    on.mount={ignore_late_taps()}
+    on.keydown={keys.press(event)}
+    on.keyup={controls.release(event.code)}
+  >
     <Stage/>
     if game.screen == :title { <Title/> } else { <Cockpit/> }
     <dialog.ConfirmDialog/>

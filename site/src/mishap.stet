@@ -17,8 +17,10 @@ pub view Mishap() {
       "A tow takes you back to dig {game.trip.last_dig + 1}, with the sacks on your hooks and a full tank."
     </p>
     <div class="row">
-      <button class="primary" autofocus on.click={game.tow()}>"Call a tow for ${tow_fee}"</button>
-      <button on.click={game.start_over()}>"Start over"</button>
+      <button class="primary costly" autofocus on.click={game.tow()}>
+        "Call a tow for ${tow_fee}"
+      </button>
+      <button class="costly" on.click={game.start_over()}>"Start over"</button>
     </div>
   </section>
 }

@@ -1,5 +1,7 @@
 import test_tabs { css, wait }
-import ./playing { BlankEasel, Player, SilentSpeaker, gauge, hooks, open_canyon }
+import ./playing {
+  BlankEasel, Player, SilentSpeaker, click_after_a_second, gauge, hooks, open_canyon,
+}
 import ./rules/craft { Controls }
 import ./rules/pilot { controls_toward }
 import ./sound { Speaker }
@@ -64,6 +66,6 @@ test "a lander that's down safely with a dry tank is offered a tow" {
   }
 
   expect player.tab.is_visible("Out of fuel") and gauge(player.tab, "fuel") == 0.0
-  player.tab.click("Call a tow for $250")
+  click_after_a_second(player.tab, "Call a tow for $250")
   expect not player.tab.is_visible("Out of fuel") and gauge(player.tab, "fuel") == 100.0
 }

@@ -21,7 +21,7 @@ pub view PauseMenu() {
     <h2>"Paused"</h2>
     <div class="row">
       <button class="primary" autofocus on.click={game.resume()}>"Carry on"</button>
-      <button on.click={game.start_over()}>"Start this canyon over"</button>
+      <button class="costly" on.click={game.start_over()}>"Start this canyon over"</button>
       <button on.click={game.leave()}>"Choose a canyon"</button>
     </div>
     <div class="help">

@@ -1,5 +1,5 @@
 import test_tabs { css, wait }
-import ./playing { BlankEasel, SilentSpeaker, gauge, hooks, open_canyon }
+import ./playing { BlankEasel, SilentSpeaker, click_after_a_second, gauge, hooks, open_canyon }
 import ./rules/ore { Ore }
 import ./sound { Speaker }
 import ./stage { Easel }
@@ -69,7 +69,7 @@ test "the menu starts the canyon over, or leaves it" {
   tab.click("Pause and help")
   tab.press("e")
   expect hooks(tab) == "A---"
-  tab.click("Start this canyon over")
+  click_after_a_second(tab, "Start this canyon over")
   expect hooks(tab) == "----" and tab.count(css("dialog")) == 0
 
   tab.click("Pause and help")

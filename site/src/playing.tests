@@ -110,6 +110,12 @@ pub fn carry_on_with(
 // What would be left if the browser were killed now.
 pub fn kept_in(tab: BrowserTab) -> Kept? { json.decode<Kept?>(try tab.stored(:local, "trip")) }
 
+// A button that ends a trip or buys a tow takes no click when it has only just appeared.
+pub fn click_after_a_second(tab: BrowserTab, button: Str) {
+  wait(1s)
+  tab.click(button)
+}
+
 // The number that a gauge's text begins with.
 pub fn gauge(tab: BrowserTab, id: Str) -> F64 {
   text = tab.texts(css("#{id}"))[0].replace("°", " ")

@@ -2,7 +2,9 @@
 import json
 import random { Rng }
 import test_tabs { BrowserTab, css, open_tab, role, wait }
-import ./playing { BlankEasel, Player, SilentSpeaker, gauge, hooks, kept_in, open_canyon }
+import ./playing {
+  BlankEasel, Player, SilentSpeaker, click_after_a_second, gauge, hooks, kept_in, open_canyon,
+}
 import ./rules/cargo { Hook }
 import ./rules/craft { Controls, Steering }
 import ./sound { Speaker }
@@ -72,7 +74,7 @@ test "accepting starts the new canyon afresh, and the old trip is gone" {
   tab.click("Choose a canyon")
   tab.type("Canyon", "7")
   tab.click("Go prospecting")
-  tab.click("Start a new trip")
+  click_after_a_second(tab, "Start a new trip")
   expect tab.has_text(css(".heading"), "Canyon 7 ·") and tab.count(css("dialog")) == 0
   expect hooks(tab) == "----" and gauge(tab, "fuel") == 250.0
   tab.reload()
@@ -108,7 +110,7 @@ test "starting over doesn't ask, and ends the kept trip" {
   player.crash()
   button = each("Start over", "Start this canyon over")
   if button != "Start over" { tab.press("p") }
-  tab.click(button)
+  click_after_a_second(tab, button)
   expect gauge(tab, "fuel") == 100.0 and tab.count(css("dialog")) == 0
   tab.reload()
   expect main_button(tab) == ["Go prospecting"]
@@ -131,7 +133,7 @@ test "a wreck is still a wreck, and the tow and both flights are charged for" {
   reload_and_carry_on(tab)
   expect tab.has_text(css("#cause"), "You touched at 10.8 m/s") and not is_paused(tab)
 
-  tab.click("Call a tow for $250")
+  click_after_a_second(tab, "Call a tow for $250")
   player.trip.tow()
   reload_and_carry_on(tab)
   player.fly_to(player.trip.canyon.depot)
@@ -235,7 +237,7 @@ test "it's saved at each move of a sack, mark, touchdown and tow, and on pausing
   player.crash()
   expect is_saved(player)
   reload_and_carry_on(tab, canyon: 2)
-  tab.click("Call a tow for $250")
+  click_after_a_second(tab, "Call a tow for $250")
   player.trip.tow()
   expect is_saved(player) and player.trip.craft.position.x == player.trip.canyon.digs[1].x
 }
@@ -340,7 +342,7 @@ test "starting the same canyon in the other ore asks first" {
   tab.click("Pure ore")
   tab.click("Go prospecting")
   expect tab.is_visible("Give up your trip in canyon 5, mixed ore?")
-  tab.click("Start a new trip")
+  click_after_a_second(tab, "Start a new trip")
   expect hooks(tab) == "----" and gauge(tab, "fuel") == 250.0
 }
 
@@ -394,6 +396,7 @@ fn key_of(hook: Hook) -> Text { "{Int(hook) + 1}" }
 
 // The tabs share a clock, so they have to move together.
 fn play(tabs: [BrowserTab], move: Move) {
+  if move == :tow and tabs[0].count(css(".mishap")) > 0 { wait(1s) }
   held: List<Text> = match move {
     :lift(:straight) => ["up"]
     :lift(steering) => ["up", steering.name]

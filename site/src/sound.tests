@@ -1,5 +1,5 @@
 import test_tabs { wait }
-import ./playing { BlankEasel, SilentSpeaker, open_canyon }
+import ./playing { BlankEasel, SilentSpeaker, click_after_a_second, open_canyon }
 import ./stage { Easel }
 
 with test_tabs, Easel = BlankEasel {}, Speaker = SilentSpeaker {}
@@ -25,7 +25,7 @@ test "the sound stays off once it has been turned off" {
   tab.press("m")
   tab.reload()
   tab.click("Go prospecting")
-  tab.click("Start a new trip")
+  click_after_a_second(tab, "Start a new trip")
   tab.press("e")
   tab.key_down("up")
   wait(500ms)

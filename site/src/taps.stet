@@ -1,7 +1,44 @@
-// A browser sends no click for a tap while another finger is down, as one usually is in flight.
+// Which taps and clicks press a button.
 import browser
+import ./game
 
-// Makes a tap press any button inside `area`, whatever the other fingers are doing.
+// The buttons that end a trip or buy a tow. The last is the yes to a question.
+const costly_selector = ".costly, .confirm .danger"
+
+// They take no press that begins this soon after they come into view, since it was aimed at
+// whatever was there before.
+const reaction_time = 700ms
+
+// The time of the first frame that showed the buttons which are now in front.
+var shown_at: MonotonicTime? = none
+
+task time_buttons {
+  restart on game.screen, game.trip.needs_tow(), game.start.running
+
+  loop {
+    @shown_at = none
+    _ = await Window.next_frame()
+    @shown_at = Clock.monotonic()
+    await Window.wait_for(["visibilitychange"])
+  }
+}
+
+// When the finger, the mouse or the key went down for the click that's to come.
+var pressed_at: MonotonicTime? = none
+
+pub fn ignore_late_taps() {
+  window.on_pointerdown(_ => @pressed_at = Clock.monotonic(), capture: true)
+  window.on_keydown(event => if not event.repeat { @pressed_at = Clock.monotonic() }, capture: true)
+  window.on_click(event => {
+    began = @pressed_at.take() else Clock.monotonic()
+    is_aimed = @shown_at is some(shown) and began - shown >= reaction_time
+    is_costly = event.target?.as<Element>()?.closest(costly_selector) is not none
+    if is_costly and not is_aimed { event.stop_propagation() }
+  }, capture: true)
+}
+
+// A browser sends no click for a tap while another finger is down, as one usually is in flight.
+// This makes a tap press any button inside `area`, whatever the other fingers are doing.
 pub fn click_on_tap(area: HTMLElement) {
   area.on_touchend(event => {
     for touch in event.changed_touches {

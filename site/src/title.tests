@@ -1,5 +1,5 @@
 import test_tabs { BrowserTab, css, open_tab, wait }
-import ./playing { BlankEasel, SilentSpeaker, gauge, hooks, open_canyon }
+import ./playing { BlankEasel, SilentSpeaker, click_after_a_second, gauge, hooks, open_canyon }
 import ./rules/canyon { Canyon }
 import ./sound { Speaker }
 import ./stage { Easel }
@@ -106,7 +106,7 @@ test "the first canyons say that they're pure only, and the choice comes back af
 test "starting over keeps the ore, and the first screen can change it back" {
   tab = open_canyon(5, :mixed)
   tab.press("p")
-  tab.click("Start this canyon over")
+  click_after_a_second(tab, "Start this canyon over")
   expect gauge(tab, "fuel") == 300.0 and tab.address() == "/?canyon=5&ore=mixed"
 
   tab.press("p")
