@@ -282,6 +282,50 @@ test "closing a tab that was left long ago doesn't bring its trip back" {
   expect kept_in(current)?.trip()?.seed() == 7
 }
 
+test "a glance at an old tab doesn't undo a flight in a newer one" {
+  first = open_canyon(5)
+  for key in ["e", "e"] { first.press(key) }
+  first.hide()
+
+  second = open_tab("/")
+  second.set_frame_rate(10)
+  second.click("Carry on in canyon 5")
+  second.press("e")
+  second.key_down("up")
+  wait(1s)
+  second.press("p")
+  second.close()
+
+  first.show()
+  wait(1s)
+  first.hide()
+  first.show()
+  first.reload()
+  first.click("Carry on in canyon 5")
+  expect hooks(first) == "AC-B" and is_paused(first) and gauge(first, "height") > 0.0
+}
+
+test "starting over asks first if it would erase a trip that another tab kept" {
+  first = open_canyon(1)
+  second = open_canyon(5)
+  for key in ["e", "e"] { second.press(key) }
+  second.close()
+
+  first.press("p")
+  click_after_a_second(first, "Start this canyon over")
+  expect first.is_visible("Give up your trip in canyon 5?")
+  if each(false, true) {
+    click_after_a_second(first, "Start a new trip")
+    expect first.count(css("dialog")) == 0 and first.address() == "/?canyon=1"
+    expect kept_in(first) is none
+  } else {
+    first.click("Keep it")
+    first.click("Choose a canyon")
+    first.click("Carry on in canyon 5")
+    expect hooks(first) == "A--B"
+  }
+}
+
 test "with storage full, the player is told, and the trip still outlasts choosing a canyon" {
   tab = open_canyon(5)
   tab.set_storage_full(true)
