@@ -1,12 +1,13 @@
 // The trip that the browser keeps.
 import json
 import random { Rng }
-import test_tabs { BrowserTab, css, open_tab, role, wait }
+import test_tabs { BrowserTab, becomes_true, css, open_blank_tab, open_tab, role, wait }
 import ./playing {
   BlankEasel, Player, SilentSpeaker, click_after_a_second, gauge, hooks, kept_in, open_canyon,
 }
 import ./rules/cargo { Hook }
 import ./rules/craft { Controls, Steering }
+import ./rules/trip { Trip }
 import ./sound { Speaker }
 import ./stage { Easel }
 
@@ -324,6 +325,86 @@ test "starting over asks first if it would erase a trip that another tab kept" {
     first.click("Carry on in canyon 5")
     expect hooks(first) == "A--B"
   }
+}
+
+type Stop = untouched | hooked | in_the_air | just_landed | just_carried_on | wrecked
+
+// A hidden tab that was left at this moment. Just after a landing, its trip goes on changing by
+// itself, as the engines' cut-out runs down.
+fn left_at(stop: Stop) -> BrowserTab {
+  tab = open_muted(1, :pure)
+  if stop != :untouched { tab.press("e") }
+  if stop is not :untouched | :hooked {
+    tab.key_down("up")
+    wait(if stop == :wrecked { 1s } else { 100ms })
+    tab.key_up("up")
+  }
+
+  if stop is :just_landed | :just_carried_on | :wrecked {
+    expect becomes_true(10s, () => tab.count(css(".touchdown, .mishap")) == 1)
+  }
+
+  if stop == :just_carried_on { reload_and_carry_on(tab) }
+  tab.hide()
+  tab
+}
+
+// Another tab keeps a trip in canyon 7, or ends the kept one. A tab that's frozen isn't told.
+fn play_elsewhere(tab: BrowserTab, is_ended: Bool) -> Text {
+  var trip = Trip(7)
+  trip.hang(0, :inner_left)
+  text = json.encode(if is_ended { none } else { some(Kept(trip, Map())) })
+  tab.store(:local, "trip", text, is_heard: each(true, false))
+  text
+}
+
+test "looking at a tab and leaving it, in any way, never changes what another tab has kept" {
+  set_time_limit(5m)
+  tab = left_at(Stop.all[each(0..Stop.all.size)])
+  newer = play_elsewhere(tab, is_ended: each(false, true))
+  for _ in 0..2 {
+    tab.show()
+    wait(1s)
+    if not is_paused(tab) { tab.press("p") }
+    tab.hide()
+    expect tab.stored(:local, "trip") == newer
+  }
+
+  tab.show()
+  watching = open_blank_tab()
+  match Break.all[each(0..Break.all.size)] {
+    :reload => tab.reload()
+    :close_tab => tab.close()
+    :choose_canyon => tab.click("Choose a canyon")
+  }
+
+  expect watching.stored(:local, "trip") == newer
+}
+
+test "at any moment, starting over asks just when the kept trip is another tab's" {
+  set_time_limit(5m)
+  stop = Stop.all[each(0..Stop.all.size)]
+  tab = left_at(stop)
+  is_taken_over = each(false, true)
+  if is_taken_over { _ = play_elsewhere(tab, is_ended: false) }
+  tab.show()
+  if stop != :wrecked and not is_paused(tab) { tab.press("p") }
+  click_after_a_second(tab, if stop == :wrecked { "Start over" } else { "Start this canyon over" })
+  expect tab.is_visible("Give up your trip in canyon 7?") == is_taken_over
+  expect kept_in(tab)?.trip()?.seed() == if is_taken_over { some(7) } else { none }
+}
+
+test "really playing on in an old tab takes over the kept trip" {
+  tab = left_at(:hooked)
+  _ = play_elsewhere(tab, is_ended: each(false, true))
+  tab.show()
+  for key in each("e", "1 g", "1 2", "1 x", "w").split(' ') {
+    tab.key_down(key)
+    wait(200ms)
+    tab.key_up(key)
+  }
+
+  expect kept_in(tab)?.trip()?.seed() == 1
 }
 
 test "with storage full, the player is told, and the trip still outlasts choosing a canyon" {
