@@ -78,11 +78,13 @@ lander has taken off:
   it on. A lander in the air comes back paused, and a wreck is still a wreck. No hook is picked.
 - It's saved at each touchdown, tow, mark and move of a sack, on pausing, on hiding or closing the
   page, and every second in flight.
-- Starting another trip asks first, whether by "Go prospecting", the logbook or the assay. Only the
-  two buttons that say they start over don't. Starting another ends the kept trip at once, and so
-  does getting home.
-- With two tabs, the later save wins. A tab that has no trip under way saves nothing when it's left,
-  and nor does one that's closed while it's hidden.
+- Starting another trip asks first, whether by "Go prospecting", the logbook or the assay. The two
+  buttons that say they start over ask only if the kept trip is another tab's. Starting another ends
+  the kept trip at once, and so does getting home.
+- Showing, hiding, pausing, reloading or closing a tab, or choosing a canyon in it, replaces the kept
+  trip only if that tab's own has changed since it was last saved or carried on.
+- All tabs share the one kept trip. So really playing on in an old tab takes it over, and getting
+  home there ends it, without a question.
 - A kept trip that can't be read, or that breaks a rule of the game, is passed over.
 - A button that ends a trip or buys a tow ignores a press that begins in its first 0.7 s on the
   screen. That time starts again when a dialog that covered it closes, or its tab is shown.

@@ -79,8 +79,11 @@ pub action start(seed: Seed, ore: Ore) {
   replace_trip(seed, ore)
 }
 
-// This is for the buttons that say they start over, and so needn't ask.
-pub fn start_over() { replace_trip(@trip.seed(), @trip.ore()) }
+// This is for the buttons that say they start over, and so needn't ask about this tab's own trip.
+pub fn start_over() {
+  (seed, ore) = (@trip.seed(), @trip.ore())
+  if saved.is_own_trip_kept() { replace_trip(seed, ore) } else { start(seed, ore) }
+}
 
 fn replace_trip(seed: Seed, ore: Ore) {
   saved.forget_trip()
@@ -92,6 +95,7 @@ pub fn carry_on() {
   kept = saved.kept else return
   @trip = kept.trip() else return
   @hunches = kept.hunches()
+  saved.adopt_kept_trip()
   settle_in()
   enter()
   if @trip.phase == :flying { pause() }
@@ -126,13 +130,12 @@ task save_in_flight {
   }
 }
 
-// Hiding the page counts as leaving it, since a phone may then end it without a word. Closing it
-// later doesn't count again, or its trip would replace a newer one from another tab.
+// Hiding the page counts as leaving it, since a phone may then end it without a word.
 task save_on_leaving {
   loop {
-    was_visible = Window.is_visible()
     await Window.wait_for(["visibilitychange", "pagehide"])
-    if was_visible { save() }
+    saved.catch_up()
+    save()
   }
 }
 

@@ -256,22 +256,22 @@ test "it's saved from take-off, and at least every two seconds, even while time 
   }
 }
 
-test "with two tabs the later save wins, and a tab with no trip under way saves nothing" {
+test "with two tabs the later move wins, and a tab with no trip under way saves nothing" {
   (first, second, idle) = (open_canyon(5), open_canyon(7), open_canyon(9))
   watching = open_tab("/")
   first.press("e")
   expect main_button(watching) == ["Carry on in canyon 5"]
   second.press("e")
   expect main_button(watching) == ["Carry on in canyon 7"]
-  first.hide()
+  first.press("e")
   expect main_button(watching) == ["Carry on in canyon 5"]
   second.close()
-  expect main_button(watching) == ["Carry on in canyon 7"]
+  expect main_button(watching) == ["Carry on in canyon 5"]
 
   idle.press("p")
   idle.reload()
   idle.close()
-  expect main_button(watching) == ["Carry on in canyon 7"]
+  expect main_button(watching) == ["Carry on in canyon 5"]
 }
 
 test "closing a tab that was left long ago doesn't bring its trip back" {
@@ -412,10 +412,26 @@ test "with storage full, the player is told, and the trip still outlasts choosin
   tab.set_storage_full(true)
   tab.press("e")
   expect tab.is_visible("Your changes couldn't be saved on this device.")
+  if each(false, true) {
+    tab.hide()
+    tab.show()
+  }
+
   tab.press("p")
   tab.click("Choose a canyon")
   tab.click("Carry on in canyon 5")
   expect hooks(tab) == "A---"
+}
+
+test "a save that failed is tried again on leaving" {
+  tab = open_canyon(5)
+  tab.press("e")
+  tab.set_storage_full(true)
+  tab.press("e")
+  tab.set_storage_full(false)
+  tab.reload()
+  tab.click("Carry on in canyon 5")
+  expect hooks(tab) == "A--B"
 }
 
 // In canyon 5 sacks A and B are pyrite and C is gold, and in canyon 7 only A is gold. In mixed ore

@@ -50,6 +50,14 @@ pub fn Kept.hunches(self) -> Map<Int, Liters> {
   hunches
 }
 
+// Whether nothing has been played between the two. After a landing, the engines' cut-out runs down
+// by itself, so that doesn't count.
+pub fn Kept.is_level_with(self, other: Kept) -> Bool {
+  are_landed = @snapshot.phase is :landed(_) and other.snapshot.phase is :landed(_)
+  phase = if are_landed { other.snapshot.phase } else { @snapshot.phase }
+  Kept { ..self, snapshot: Snapshot { ..@snapshot, phase } } == other
+}
+
 // What's written to the browser reads back as it was, to the last digit.
 pub proof fn reads_back(kept: Kept) {
   claim if json.encode(kept) returns text {
