@@ -37,19 +37,39 @@ test "a second P carries on from the same spot" {
   expect gauge(tab, "speed") < 10.0
 }
 
-test "holding P down pauses just once, or carries on just once" {
+test "holding P or Escape down pauses just once, or carries on just once" {
+  key = each("p", "escape")
   tab = open_canyon(1)
   tab.key_down("up")
   wait(1s)
   for is_paused in [true, false, true] {
-    tab.key_down("p")
+    tab.key_down(key)
     for _ in 0..3 {
       expect tab.is_visible("Carry on") == is_paused
-      tab.key_repeat("p")
+      tab.key_repeat(key)
     }
 
-    tab.key_up("p")
+    tab.key_up(key)
   }
+}
+
+test "lift that's held in the pause fires both engines on carrying on, until it's let go" {
+  tab = open_canyon(1)
+  tab.key_down("up")
+  wait(1s)
+  tab.key_up("up")
+  tab.press("p")
+  tab.key_down("up")
+  if each(false, true) { tab.press("p") } else { tab.click("Carry on") }
+  wait(100ms)
+  expect Speaker.roar.calls.last().map(call => (call.args.left, call.args.right))
+    == some((1.0, 1.0))
+  wait(900ms)
+  expect gauge(tab, "speed") == 13.9
+
+  tab.key_up("up")
+  wait(1s)
+  expect gauge(tab, "speed") < 10.0
 }
 
 test "going to another tab in flight pauses the game" {
