@@ -1,4 +1,5 @@
-import test_tabs { css, wait }
+import random { Rng }
+import test_tabs { BrowserTab, css, wait }
 import ./playing { BlankEasel, SilentSpeaker, click_after_a_second, gauge, hooks, open_canyon }
 import ./rules/ore { Ore }
 import ./sound { Speaker }
@@ -129,4 +130,68 @@ test "the help warns that a sack on the depot's pad is carried in" {
   tab.press("p")
   expect tab.has_text(css(".help"), "A sack dropped on the depot's pad is carried in")
   expect tab.has_text(css(".help"), "past the best haul") == (ore == :mixed)
+}
+
+table FlightKey | lever: Str {
+  left          | "Lean left"
+  a             | "Lean left"
+  up            | "Lift"
+  w             | "Lift"
+  right         | "Lean right"
+  d             | "Lean right"
+}
+
+fn toggle_some_keys(tab: BrowserTab, edit down: Set<FlightKey>, edit rng: Rng) {
+  for key in FlightKey.all {
+    if not rng.chance(0.25) { continue }
+    if down.has(key) {
+      tab.key_up(key.name)
+      _ = down.swap_remove(key)
+    } else {
+      tab.key_down(key.name)
+      down.add(key)
+    }
+  }
+}
+
+test "on carrying on, just the flight keys that are down count, wherever they were pressed" {
+  set_time_limit(120s)
+  var rng = random.new(each(1..=4)), down = Set<FlightKey>()
+  tab = open_canyon(5)
+  tab.key_down("up")
+  wait(1s)
+  tab.key_up("up")
+  for _ in 0..15 {
+    toggle_some_keys(tab, edit down, edit rng)
+    if rng.chance(0.5) { tab.press("p") } else { tab.click("Pause and help") }
+    toggle_some_keys(tab, edit down, edit rng)
+    if rng.chance(0.4) {
+      tab.click("Choose a canyon")
+      toggle_some_keys(tab, edit down, edit rng)
+      tab.click("Go prospecting")
+      toggle_some_keys(tab, edit down, edit rng)
+      tab.click("Keep it")
+      tab.click("Carry on in canyon 5")
+    }
+
+    if rng.chance(0.3) { tab.click("Carry on") } else { tab.press(["p", "escape"][rng.below(2)]) }
+    for lever in ["Lean left", "Lift", "Lean right"] {
+      is_down = FlightKey.all.any(key => down.has(key) and key.lever == lever)
+      expect (lever, tab.attribute(lever, "aria-pressed")) == (lever, some("{is_down}"))
+    }
+  }
+}
+
+// The page is never told that the key was let go.
+test "a key that may have been let go in another window doesn't count until it repeats" {
+  tab = open_canyon(1)
+  tab.key_down("up")
+  wait(1s)
+  if each(false, true) { tab.press("p") }
+  tab.hide()
+  tab.show()
+  is_still_down = each(false, true)
+  if is_still_down { tab.key_repeat("up") }
+  tab.click("Carry on")
+  expect tab.attribute("Lift", "aria-pressed") == "{is_still_down}"
 }
