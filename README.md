@@ -20,8 +20,10 @@ It's written in Stet, whose pages are experimental. It has been tried only in Ch
   On a small screen, four or more of those buttons show just their letters and marks.
 - **Pick** a hook with 1 to 4. Pick a second to swap the two, or press X to drop its sack, or G to
   mark it with your hunch. In flight, time slows while a hook is picked.
-- P pauses and shows the help, and a second P carries on. M turns the sound off. Everything has a
-  button too.
+- P pauses and shows the help, and a second P carries on. So does Escape, and holding either counts
+  just once. A flight key that's down when you carry on counts at once, and one that was let go in
+  the pause or in another window doesn't.
+- M turns the sound off. Everything has a button too.
 
 Letter and digit keys go by their places on a US keyboard, whatever they type, with or without Shift.
 

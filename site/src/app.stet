@@ -1,6 +1,5 @@
 import widgets/dialog
 import ./cockpit { Cockpit }
-import ./controls
 import ./game
 import ./keys
 import ./rules/cargo { Cargo }
@@ -21,12 +20,12 @@ claim never uses Cargo.deliver except [Trip.step]
 claim never uses Trip.step except [game.advance]
 
 view Page() {
-  <main
-    class="game dark"
-    on.mount={ignore_late_taps()}
-    on.keydown={keys.press(event)}
-    on.keyup={controls.release(event.code)}
-  >
+  fn listen() {
+    ignore_late_taps()
+    keys.follow_held_keys()
+  }
+
+  <main class="game dark" on.mount={listen()} on.keydown={keys.press(event)}>
     <Stage/>
     if game.screen == :title { <Title/> } else { <Cockpit/> }
     <dialog.ConfirmDialog/>

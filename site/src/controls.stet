@@ -3,8 +3,10 @@ import ./rules/craft { Controls, Steering }
 
 pub type Lever = left | lift | right
 
-// Each lever is kept under the key that holds it, so that two keys can hold the same one.
-var held = Map<Text, Lever>()
+pub type Holder = key(code: Text) | pointer(id: Int)
+
+// Each lever is kept under what holds it, so that two keys can hold the same one.
+var held = Map<Holder, Lever>()
 
 pub live controls = Controls { is_lifting: is_held(:lift), steering: steering() }
 
@@ -23,6 +25,9 @@ pub table lever_for(code: Str) -> Lever? {
   else                   => none
 }
 
-pub fn hold(holder: Str, lever: Lever) { @held[holder] = lever }
-pub fn release(holder: Str) { _ = @held.swap_remove(holder) }
+pub fn hold(holder: Holder, lever: Lever) { @held[holder] = lever }
+pub fn release(holder: Holder) { _ = @held.swap_remove(holder) }
 pub fn release_all() { @held = Map() }
+
+// A lever's button may not hear a pointer leave once it has been covered or removed.
+pub fn release_pointers() { @held.retain((holder, _) => holder is :key(_)) }

@@ -88,6 +88,7 @@ pub fn start_over() {
 fn replace_trip(seed: Seed, ore: Ore) {
   saved.forget_trip()
   load(seed, ore)
+  controls.release_all()
   enter()
 }
 
@@ -146,7 +147,7 @@ pub fn pause() {
 
   // A hidden tab gets no more frames in which to do this.
   sound.set_engines(Throttle {})
-  controls.release_all()
+  controls.release_pointers()
 }
 
 pub fn resume() { @screen = :playing }
@@ -163,6 +164,7 @@ task pause_when_away {
 pub fn tow() {
   @trip.tow()
   settle_in()
+  controls.release_all()
   save()
 }
 
@@ -173,7 +175,7 @@ fn settle_in() {
   @particles = Particles()
   @spare_ms = 0.0
   unpick()
-  controls.release_all()
+  controls.release_pointers()
 }
 
 pub fn advance(ms: F64) {

@@ -1,4 +1,5 @@
 // What each key does.
+import browser
 import widgets/shortcuts { Command }
 import ./controls
 import ./game
@@ -20,12 +21,23 @@ pub const commands: List<Command<Order>> = [
   Command { id: Order.mute, label: "Sound on or off", keys: "m" },
 ]
 
+// Keys are held across every screen and dialog, and only the window hears them in all of those.
+pub fn follow_held_keys() {
+  window.on_keydown(event => {
+    // The browser would take each repeat as a wish to close a dialog.
+    if event.repeat and event.key == "Escape" { event.prevent_default() }
+    if event.ctrl_key or event.meta_key or event.alt_key { return }
+    if controls.lever_for(event.code) is some(lever) { controls.hold(:key(event.code), lever) }
+  }, capture: true)
+
+  window.on_keyup(event => controls.release(:key(event.code)), capture: true)
+}
+
 pub fn press(event: KeyEvent) {
   if game.screen == :title or event.ctrl or event.meta or event.alt { return }
   if game.screen == :paused { return press_in_pause(event) }
-  if controls.lever_for(event.code) is some(lever) {
+  if controls.lever_for(event.code) is not none {
     event.prevent_default()
-    controls.hold(event.code, lever)
   } else if not event.repeat and order_for(event) is some(order) {
     obey(order)
   }

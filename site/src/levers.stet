@@ -18,10 +18,10 @@ view LeverButton(lever: Lever, label: Str, icon: icons.Drawing) {
     tabindex="-1"
     aria-label={label}
     aria-pressed={controls.is_held(lever)}
-    on.pointerdown={if event.button == 0 { controls.hold("pointer {event.id}", lever) }}
+    on.pointerdown={if event.button == 0 { controls.hold(:pointer(event.id), lever) }}
     on.pointermove={}
-    on.pointerup={controls.release("pointer {event.id}")}
-    on.pointercancel={controls.release("pointer {event.id}")}
+    on.pointerup={controls.release(:pointer(event.id))}
+    on.pointercancel={controls.release(:pointer(event.id))}
     on.contextmenu={event.prevent_default()}
   >
     <Icon name={icon}/>

@@ -7,7 +7,7 @@ import ./stage { Easel }
 
 with test_tabs, Easel = BlankEasel {}, Speaker = SilentSpeaker {}
 
-test "a pause holds the lander still, and forgets the keys that were down" {
+test "a pause holds the lander still, and a key that's let go in it stays off" {
   tab = open_canyon(1)
   tab.key_down("up")
   wait(2s)
@@ -15,6 +15,7 @@ test "a pause holds the lander still, and forgets the keys that were down" {
   wait(5s)
   expect tab.is_visible("Carry on") and gauge(tab, "speed") == 13.9
 
+  tab.key_up("up")
   tab.press("escape")
   wait(1s)
   expect not tab.is_visible("Carry on") and gauge(tab, "speed") < 10.0
