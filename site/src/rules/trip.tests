@@ -448,6 +448,23 @@ test mixed_outcome {
   [], [0, 1, 2, 3, 4, 5, 6, 7, 8] => ("BBBBBBTTB", 2800, 3)
 }
 
+test "in mixed ore, the depot takes the hooks' sacks and then the pad's first letters, up to four" {
+  expect mixed_outcome([], [0, 1, 2, 3, 4, 5, 6, 7, 8]) == ("BBBBTTTTT", 1400, 1)
+  expect mixed_outcome([1, 7], [0, 5, 6]) == ("BBLLLBTBL", 2800, 2)
+}
+
+// Its sacks hold 5, 4, 1, 2, 1, 0, 3, 0 and 2 liters.
+fn canyon_6_outcome(hung: [Int], on_pad: Int) -> (Text, Int, Int) {
+  start = Trip { ..Trip(6, :mixed), burned: 200_000 }
+  outcome(assay_on_landing(with_sacks(start, hung, [(on_pad, 0.0)])))
+}
+
+test canyon_6_outcome {
+  [1, 3, 6], 0    => ("BBLBLLBLL", 2200, 3)
+  [1, 3, 6, 2], 0 => ("TBBBLLBLL", 1400, 1)
+  [1, 3, 6, 0], 2 => ("BBTBLLBLL", 2200, 3)
+}
+
 test "in pure ore, the crew carries in all nine sacks" {
   trip = with_sacks(Trip(5), [], List.filled_by(9, sack => (sack, F64(sack))))
   expect outcome(assay_on_landing(trip)) == ("BBBBBBBBB", 3000, 2)
