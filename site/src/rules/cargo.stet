@@ -167,6 +167,7 @@ pub fn Cargo.deliver(edit self, depot: Pad) {
     identical(@places[sack], if is_handed_over { Place.delivered } else { place })
   }
 
+  claim if @ore == :mixed { @places.count_of(:delivered) <= 4 }
   claim @has_all_that_fits(depot)
   claim @seed == old @seed and @ore == old @ore
 
@@ -185,6 +186,17 @@ pub fn Cargo.deliver(edit self, depot: Pad) {
   })
 
   proof sums_add_up(hung, share, @gold_delivered())
+}
+
+// Which sacks are delivered never depends on what they hold. Two cargoes of one ore, with their
+// sacks in the same places, still have them in the same places afterward.
+pub fn delivers_alike(edit a: Cargo, edit b: Cargo, depot: Pad) {
+  proved require a.ore == b.ore and identical(a.places, b.places)
+  proved require every place in a.places { place != :delivered }
+  claim identical(a.places, b.places)
+
+  a.deliver(depot)
+  b.deliver(depot)
 }
 
 // The gold in each sack, or 0 if it's somewhere else.

@@ -48,6 +48,8 @@ pub type Trip {
   claim every place in @cargo.places {
     if @phase == :home { place is not :hook(_) } else { place is not :delivered }
   }
+  // In mixed ore, the depot takes four sacks at most.
+  claim if @cargo.ore == :mixed { @cargo.places.count_of(:delivered) <= 4 }
   // The crew has then carried in what lay on the pad, as far as a seam's best haul allows.
   claim if @phase == :home { @cargo.has_all_that_fits(@canyon.depot) }
   claim 0 <= @fuel <= @tank and @tank > 0 and @burned >= 0 and @tows >= 0
