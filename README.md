@@ -62,14 +62,11 @@ that, and so does the advice within 30 m of the pad's middle, in the air or on t
 - A sack is on the pad if its middle is, or will be once it has fallen. It doesn't matter when in
   the trip it was dropped. Until a gentle landing there, it stays sealed and on the ground.
 - Sacks that are carried in join the others at the assay office's door, even if they were falling.
-- No haul beats a seam's best, even if more than four sacks are ferried to the pad. If they'd take
-  it past the best, the hooks are emptied as ever, and the crew adds the most gold that fits, with
-  the lowest letters in a tie. It always carries in a sack that has no gold. What it leaves is
-  "Thrown away", and the assay says why. Pure ore has no such limit.
-
-**A question for the owner:** should ferrying be able to beat a seam's best? The ticket for the crew
-doesn't say, and the one for mixed ore says that no haul may, so that rule was kept. As a result, in
-a Rich seam, 17 L on the hooks and a sack of 4 L on the pad make a haul of 17 L.
+- In mixed ore, the depot takes four sacks at most, so ferrying can't beat a seam's best haul. Those
+  on hooks come first, and then those on the pad by lowest letter, whatever they hold. The rest are
+  "Thrown away". Pure ore has no limit.
+- The help and the assay give that rule, and near the depot the advice names any sack on the pad
+  that would be left. So a fourth hooked sack can displace a richer one, but you're told beforehand.
 
 ### The kept trip
 
@@ -169,12 +166,12 @@ under "How to play".
 
 **The crew carries in what's on the depot's pad.** It's proved that no sack is delivered until a
 gentle landing there, and that until then only the player moves one. That landing delivers every sack
-on a hook, and none that lies off the pad. It delivers every sack on the pad too, unless that would
-take a mixed haul past the seam's best, which no haul beats.
+on a hook, and none that lies off the pad. In pure ore it delivers every sack on the pad too.
 
-The hooks always come first, so the haul may be less than another choice of the same sacks would
-give. That the crew then adds the most gold that fits is proved only of the function that chooses,
-and is tested on whole trips. Which sacks it takes in a tie is only tested.
+In mixed ore, it's proved that at most four sacks are delivered, that which ones never depends on
+what they hold, and that no haul beats the seam's best. A sack stays on the pad only if four others
+are delivered, and never so that a later letter on the pad can be. The sacks that stay are proved to
+be the very ones that the trip listed for the advice. Putting that list into words is only tested.
 
 **Landings are judged by speed and tilt at first contact.** It's proved that the first contact that's
 found ends the flight, that it's judged on the speed and tilt that the lander arrived with, against
@@ -189,9 +186,8 @@ ended up, and that it charges for the trip's own fuel and tows. The pay and the 
 follow the rules above for each ore, and the pay is never positive without gold. How much fuel a step
 burns is only tested.
 
-In a mixed canyon with the same tows, more gold should never earn fewer stars. That's proved only of
-the gold that the assay lists as "Brought home". It isn't true of all that reaches the depot, since
-one more sack on a hook can make the crew leave a richer one on the pad. REVIEWS.md has an example.
+In a mixed canyon with the same tows, it's proved that more gold never earns fewer stars. That means
+the gold that's "Brought home", and not any that's left on the pad.
 
 **Fuel and tows.** It's proved that the tank never goes below empty or above full, and that a tow
 fills it and goes to the last dig that was landed at. When a tow is offered is only tested. So is that

@@ -4,6 +4,7 @@ import widgets/dialog
 import ./game
 import ./rules/assay { Assay, Fate, Finding, Stars, dollars, good_haul }
 import ./rules/cargo { letter_of }
+import ./rules/crew { mixed_rule }
 import ./rules/ore { Liters, Ore, Seam, kilos_of, sack_liters }
 import ./rules/survey { Seed, canyon_name }
 
@@ -29,7 +30,7 @@ pub view AssaySheet(assay: Assay) {
   var is_open = false
   live seed = game.trip.seed()
   live ore = game.trip.ore()
-  live left_on_pad = game.trip.sacks_on_pad().map(letter_of)
+  live left_on_pad = game.trip.sacks_left_on_pad().map(letter_of)
 
   // The landing gets a moment to itself.
   task open_soon {
@@ -50,11 +51,10 @@ pub view AssaySheet(assay: Assay) {
       </header>
       if assay.seam is some(seam) {
         <p class="haul">"{assay.haul()} L of a possible {seam.best_haul} L"</p>
-        if not @left_on_pad.is_empty() {
-          <p class="excess">
-            "The depot takes {seam.best_haul} L at most, so the crew left {@left_on_pad.join(", ")} on the pad."
-          </p>
-        }
+        <p class="excess">
+          {mixed_rule}
+          if not @left_on_pad.is_empty() { " The crew left {@left_on_pad.join(", ")} on the pad." }
+        </p>
       }
       <div class="fates">
         for fate in Fate.all {

@@ -155,6 +155,8 @@ test "after a wreck on the pad there's no assay, and the sack waits there for th
   expect tab.texts(css(".total dd")) == ["${750 - player.trip.burned / 1000 * 3}"]
 }
 
+const rule = "The depot takes four sacks at most: those on hooks first, and then those on the pad by lowest letter, whatever they hold. The rest are thrown away."
+
 // Sack G is marked "4?".
 fn mixed_sheet(hung: [Int], on_pad: List<Int>) -> Text {
   marks: List<(Int, Liters)> = [(6, 4)]
@@ -163,7 +165,8 @@ fn mixed_sheet(hung: [Int], on_pad: List<Int>) -> Text {
 }
 
 test mixed_sheet {
-  [1, 7], [5, 6]       => "18 L of a possible 18 L | Called it | $3,000"
-  [1, 7], [5, 3]       => "14 L of a possible 18 L | $2,000"
-  [0, 1, 5, 7], [2, 6] => "17 L of a possible 18 L | The depot takes 18 L at most, so the crew left C, G on the pad. | C: 3 L | G: 4 L | $2,800"
+  [1, 7], [5, 6]       => "18 L of a possible 18 L | {rule} | Called it | $3,000"
+  [1, 7], [5, 3]       => "14 L of a possible 18 L | {rule} | $2,000"
+  [0, 1, 5, 7], [2, 6] => "17 L of a possible 18 L | {rule} The crew left C, G on the pad. | C: 3 L | G: 4 L | $2,800"
+  [], [0, 1, 2, 3, 7]  => "11 L of a possible 18 L | {rule} The crew left H on the pad. | H: 5 L | $1,400"
 }

@@ -67,7 +67,7 @@ test "near the depot it warns of the crew, and goes on doing so once a sack is p
 
 test "it warns a lander that stands beside the pad too, in the words for its ore" {
   expect advises(carry_on_with(beside_depot(5, :pure, [0, 1])), "hop to the depot. {warning}.")
-  expect advises(carry_on_with(beside_depot(5, :mixed, [0, 1])), "{warning}, up to the best haul.")
+  expect advises(carry_on_with(beside_depot(5, :mixed, [0, 1])), "{warning}, up to four in all.")
 }
 
 // The advice 20 m over the depot of mixed canyon 6, from its warning on.

@@ -5,6 +5,7 @@ import ./game
 import ./keys
 import ./rules/assay { dollars, gold_liter_price, gold_price, liter_price, pyrite_fee }
 import ./rules/cargo { Mineral }
+import ./rules/crew { mixed_rule }
 import ./rules/landing { fastest_landing, speed_text, steepest_landing }
 import ./rules/ore { kilos_of, sack_liters }
 
@@ -57,9 +58,7 @@ pub view PauseMenu() {
             "The depot pays {dollars(gold_price)} for each sack of gold, and charges {dollars(pyrite_fee)} for one of pyrite and {dollars(liter_price)} for a liter of fuel."
           }
           " A sack dropped on the depot's pad is carried in, even if it's pyrite."
-          if @is_mixed {
-            " The crew leaves any that would take you past the best haul."
-          }
+          if @is_mixed { " {mixed_rule}" }
         </p>
       </div>
       <div class="for-keys">

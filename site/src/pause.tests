@@ -130,7 +130,10 @@ test "the help warns that a sack on the depot's pad is carried in" {
   tab = open_canyon(5, ore)
   tab.press("p")
   expect tab.has_text(css(".help"), "A sack dropped on the depot's pad is carried in")
-  expect tab.has_text(css(".help"), "past the best haul") == (ore == :mixed)
+  expect tab.has_text(
+    css(".help"),
+    "four sacks at most: those on hooks first, and then those on the pad by lowest letter",
+  ) == (ore == :mixed)
 }
 
 table FlightKey | lever: Str {

@@ -1,6 +1,6 @@
 // What's most worth telling the player at each moment. It goes only by what the player can see.
 import ./canyon { Pad }
-import ./cargo { Hook }
+import ./cargo { Hook, letter_of }
 import ./craft { highest_lift }
 import ./ore { Ore }
 import ./trip { Trip }
@@ -30,13 +30,16 @@ pub table words_for(advice: Advice, ore: Ore) -> Str {
 
 // Players often get rid of pyrite at the last moment. So near the depot this follows any advice,
 // which is kept short there to leave it room on a phone.
-pub fn pad_warning(trip: Trip) -> Str? {
+pub fn pad_warning(trip: Trip) -> Text? {
   claim if trip.canyon.depot.covers(trip.craft.position.x) { result is not none }
 
   if not is_near(trip, trip.canyon.depot) { return none }
-  match trip.ore() {
-    :pure => "A sack dropped on the pad is carried in."
-    :mixed => "A sack dropped on the pad is carried in, up to the best haul."
+  if trip.ore() == :pure { return "A sack dropped on the pad is carried in." }
+  rule = "A sack dropped on the pad is carried in, up to four in all."
+  match trip.sacks_left_on_pad().map(letter_of) {
+    [] => rule
+    [letter] => "{rule} Sack {letter} would be left."
+    letters => "{rule} Sacks {letters.join(", ")} would be left."
   }
 }
 

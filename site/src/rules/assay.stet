@@ -53,6 +53,23 @@ pub fn Assay.haul(self) -> Int {
   @findings.sum(finding => if finding.fate == :brought_home { finding.gold } else { 0 })
 }
 
+// Four sacks never beat the best haul, which is four of its poorest sack, and all that any sack
+// holds beyond that one.
+pub proof fn no_haul_beats_the_best(assay: Assay) {
+  spec contents = assay.findings.map(finding => finding.gold)
+  spec carried = assay.findings.count(finding => finding.fate == :brought_home)
+  claim if assay.seam is some(seam) and is_permutation(contents, seam.sacks) and carried <= 4 {
+    assay.haul() <= seam.best_haul
+  }
+
+  seam = assay.seam else return
+  poorest = seam.sacks[3]
+  prove assay.haul() <= poorest * carried + contents.sum(gold => max(gold - poorest, 0))
+  permutation_sum(contents, seam.sacks, gold => max(gold - poorest, 0))
+  prove 4 * poorest + seam.sacks.sum(gold => max(gold - poorest, 0)) == seam.best_haul
+  prove carried > 4 or poorest * carried <= 4 * poorest
+}
+
 pub fn Assay.gold_missed(self) -> Int {
   @findings.count(finding => finding.fate != :brought_home and finding.gold > 0)
 }

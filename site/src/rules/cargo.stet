@@ -2,7 +2,7 @@
 import json { Json }
 import random
 import ./canyon { Pad }
-import ./crew { richest_share }
+import ./crew { after_delivery, is_left, lies_on }
 import ./ore { Liters, Ore, kilos_of, ore_in, seam_of }
 import ./survey { Seed, survey }
 
@@ -27,8 +27,6 @@ pub Hook is Json
 // A sack has exactly one of these. `x` is in meters along the canyon.
 pub type Place = ground(x: F64, was_dropped: Bool) | hook(Hook) | delivered
 pub Place is Json
-
-fn lies_on(place: Place, pad: Pad) -> Bool { place is :ground(x, _) and pad.covers(x) }
 
 pub fn letter_of(sack: Int) -> Text { "{Char(u8(65 + sack))}" }
 
@@ -158,34 +156,32 @@ pub fn Cargo.drop(edit self, hook: Hook, x: F64) {
   if @sack_on(hook) is some(sack) { @places[sack] = :ground(x, true) }
 }
 
-// Hands over the sacks that are on hooks, and those that lie on the depot's pad. No haul may beat
-// a seam's best, so if that's too much gold, some stays on the pad.
+// Hands over the sacks that are on hooks, and those on the depot's pad that it has room for.
 pub fn Cargo.deliver(edit self, depot: Pad) {
   proved require every place in @places { place != :delivered }
   claim every sack, place in old @places {
-    is_handed_over = place is :hook(_) or (lies_on(place, depot) and @places[sack] == :delivered)
-    identical(@places[sack], if is_handed_over { Place.delivered } else { place })
+    is_carried_in = lies_on(place, depot) and not is_left(sack, old @places, depot, @ore)
+    identical(
+      @places[sack],
+      if place is :hook(_) or is_carried_in { Place.delivered } else { place },
+    )
   }
 
   claim if @ore == :mixed { @places.count_of(:delivered) <= 4 }
   claim @has_all_that_fits(depot)
-  claim @seed == old @seed and @ore == old @ore
 
-  hung = @gold_where(place => place is :hook(_))
-  lying = @gold_where(place => lies_on(place, depot))
-  proof hooks_never_beat_the_best(self, hung)
-  share = match seam_of(@seed, @ore) {
-    some(seam) => richest_share(lying, seam.best_haul - hung.sum())
-    none => lying
+  // No sack on the pad is taken in place of one with a lower letter.
+  claim every later, place in old @places {
+    if lies_on(place, depot) and @places[later] == :delivered {
+      every earlier in 0..later { not lies_on(@places[earlier], depot) }
+    }
   }
 
-  @places = List.filled_by(@places.size, sack => {
-    place = @places[sack]
-    is_carried_in = lies_on(place, depot) and share[sack] == @contents[sack]
-    if place is :hook(_) or is_carried_in { Place.delivered } else { place }
-  })
+  claim @seed == old @seed and @ore == old @ore
 
-  proof sums_add_up(hung, share, @gold_delivered())
+  prove every hook: Hook { @places.count_of(:hook(hook)) <= 1 }
+  proof counted_by_hook(@places)
+  @places = after_delivery(@places, depot, @ore)
 }
 
 // Which sacks are delivered never depends on what they hold. Two cargoes of one ore, with their
@@ -199,69 +195,19 @@ pub fn delivers_alike(edit a: Cargo, edit b: Cargo, depot: Pad) {
   b.deliver(depot)
 }
 
-// The gold in each sack, or 0 if it's somewhere else.
-fn Cargo.gold_where(self, is_wanted: fn(Place) -> Bool) -> List<Liters> {
-  List.filled_by(@places.size, sack => if is_wanted(@places[sack]) { @contents[sack] } else { 0 })
-}
-
-pub spec fn Cargo.gold_delivered(self) -> [Liters] {
-  range_list(0, @places.size)
-    .map(sack => if @places[sack] == :delivered { @contents[sack] } else { 0 })
-}
-
-// What's delivered doesn't beat a seam's best, and a sack is still on the pad only if it would.
+// A sack is still on the pad only in mixed ore, and only if four others were delivered.
 pub spec fn Cargo.has_all_that_fits(self, depot: Pad) -> Bool {
-  haul = @gold_delivered().sum()
-  seam = seam_of(@seed, @ore)
-  (if seam is some(mined) { haul <= mined.best_haul }) and every sack, place in @places {
+  every place in @places {
     if place is :ground(x, _) and depot.covers(x) {
-      seam is some(mined) and haul + @contents[sack] > mined.best_haul
+      @ore == :mixed and @places.count_of(:delivered) == 4
     }
   }
 }
 
-proof fn sums_add_up(a: [Liters], b: [Liters], both: [Liters]) {
-  require a.size == both.size and b.size == both.size
-  require every sack, gold in both { gold == a[sack] + b[sack] }
-  claim both.sum() == a.sum() + b.sum()
-
-  if both.size > 0 { sums_add_up(a[1..], b[1..], both[1..]) }
-}
-
-// The best haul is four of its poorest sack, and all that any sack holds beyond that one.
-proof fn hooks_never_beat_the_best(cargo: Cargo, hung: [Liters]) {
-  require is_hung(hung, cargo.places, cargo.contents)
-  claim if seam_of(cargo.seed, cargo.ore) is some(seam) { hung.sum() <= seam.best_haul }
-
-  seam = seam_of(cargo.seed, cargo.ore) else return
-  poorest = seam.sacks[3]
-  prove every hook: Hook { cargo.places.count_of(:hook(hook)) <= 1 }
-  counted_by_hook(cargo.places)
-  counted_beyond(poorest, hung, cargo.places, cargo.contents)
-  permutation_sum(cargo.contents, seam.sacks, gold => max(gold - poorest, 0))
-  prove 4 * poorest + seam.sacks.sum(gold => max(gold - poorest, 0)) == seam.best_haul
-}
-
-spec fn is_hung(hung: [Liters], places: [Place], contents: [Liters]) -> Bool {
-  hung.size == places.size and contents.size == places.size and every sack, place in places {
-    hung[sack] == if place is :hook(_) { contents[sack] } else { 0 }
-  }
-}
-
-proof fn counted_beyond(poorest: Liters, hung: [Liters], places: [Place], contents: [Liters]) {
-  require is_hung(hung, places, contents)
-  claim hung.sum()
-    <= poorest * places.count(place => place is :hook(_))
-      + contents.sum(gold => max(gold - poorest, 0))
-
-  if places.size > 0 {
-    counted_beyond(poorest, hung[1..], places[1..], contents[1..])
-  }
-}
-
 proof fn counted_by_hook(places: [Place]) {
-  claim places.count(place => place is :hook(_))
-    == places.count_of(:hook(:outer_left))
+  claim places.count(place => place is not :ground(_, _))
+    == places.count_of(:delivered)
+      + places.count_of(:hook(:outer_left))
       + places.count_of(:hook(:inner_left))
       + places.count_of(:hook(:inner_right))
       + places.count_of(:hook(:outer_right))

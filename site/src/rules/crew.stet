@@ -1,41 +1,55 @@
-// What the depot's crew carries in from the pad, when there's only room for so much gold.
-import ./ore { Liters }
+// Which sacks the depot takes. Its crew is told only where they are, and not what they hold.
+import ./canyon { Pad }
+import ./cargo { Place }
+import ./ore { Ore }
 
-// The gold that's taken from each sack, which is all of it or none. That comes to the most that
-// fits, and a tie goes to the earlier sacks.
-pub fn richest_share(sacks: [Liters], room: Int) -> List<Liters> {
-  proved require room >= 0
-  claim is_share_of(result, sacks) and result.sum() <= room
-  claim every other: List<Liters> {
-    if is_share_of(other, sacks) and other.sum() <= room { other.sum() <= result.sum() }
-  }
+const most_mixed_sacks = 4
 
-  // No sack is left that would have fitted.
-  claim every sack, gold in sacks { result[sack] == gold or result.sum() + gold > room }
+pub const mixed_rule = "The depot takes four sacks at most: those on hooks first, and then those on the pad by lowest letter, whatever they hold. The rest are thrown away."
 
-  if sacks.sum() <= room { return sacks }
-  (first, rest) = (sacks[0], sacks[1..])
-  prove every other: List<Liters> {
-    if is_share_of(other, sacks) {
-      is_share_of(other[1..], rest) and other.sum() == other[0] + other[1..].sum()
-    }
-  }
+pub fn lies_on(place: Place, pad: Pad) -> Bool { place is :ground(x, _) and pad.covers(x) }
 
-  left = [Liters(0)] + richest_share(rest, room)
-  if first > room { return left }
+fn count_on(pad: Pad, places: [Place]) -> Int { places.count(place => lies_on(place, pad)) }
 
-  taken = [first] + richest_share(rest, room - first)
-  if taken.sum() >= left.sum() { taken } else { left }
+// The sacks on hooks, or those that have been delivered, come before any on the pad.
+fn room_for_pad(places: [Place]) -> Int {
+  most_mixed_sacks - places.count(place => place is not :ground(_, _))
 }
 
-pub spec fn is_share_of(share: [Liters], sacks: [Liters]) -> Bool {
-  share.size == sacks.size and every sack, gold in share { gold == 0 or gold == sacks[sack] }
+// Whether a sack lies on the depot's pad, with too many lower letters there for it to be taken.
+pub fn is_left(sack: Int, places: [Place], depot: Pad, ore: Ore) -> Bool {
+  ore == :mixed
+    and lies_on(places[sack], depot)
+    and count_on(depot, places[..sack]) >= room_for_pad(places)
 }
 
-test richest_share {
-  [], 0        => []
-  [4, 0, 3], 7 => [4, 0, 3]
-  [4, 3, 2], 5 => [0, 3, 2]
-  [3, 5, 3], 4 => [3, 0, 0]
-  [2, 1], 0    => [0, 0]
+// Where a sack is once the lander is home.
+fn destination(sack: Int, places: [Place], depot: Pad, ore: Ore) -> Place {
+  place = places[sack]
+  is_carried_in = lies_on(place, depot) and not is_left(sack, places, depot, ore)
+  if place is :hook(_) or is_carried_in { :delivered } else { place }
+}
+
+pub fn after_delivery(places: [Place], depot: Pad, ore: Ore) -> List<Place> {
+  proved require room_for_pad(places) >= 0
+  claim result.size == places.size
+    and every sack, place in result { identical(place, destination(sack, places, depot, ore)) }
+
+  claim if ore == :mixed {
+    result.count_of(:delivered) == 4 - max(room_for_pad(places) - count_on(depot, places), 0)
+  }
+
+  var after = List<Place>()
+  for sack in 0..places.size {
+    invariant after.size == sack
+      and every done, place in after { identical(place, destination(done, places, depot, ore)) }
+    invariant ore == :pure
+      or after.count_of(:delivered)
+        == places[..sack].count(place => place is not :ground(_, _))
+          + min(count_on(depot, places[..sack]), room_for_pad(places))
+
+    after.push(destination(sack, places, depot, ore))
+  }
+
+  after
 }

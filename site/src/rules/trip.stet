@@ -1,10 +1,11 @@
 // One trip through a canyon, from the first dig to the depot. Everything that the player does goes
 // through here, and the sacks' contents stay hidden inside until the lander is home.
 import json { Json }
-import ./assay { Assay, Finding, fate_of }
+import ./assay { Assay, Finding, fate_of, no_haul_beats_the_best }
 import ./canyon { Canyon }
 import ./cargo { Cargo, Hook, Place, gold_in_sacks }
 import ./craft { Controls, Craft, Throttle, gravity, step_seconds }
+import ./crew { is_left }
 import ./landing { Contact, at_rest, contact, settled }
 import ./ore { Ore, Seam, ore_in, seam_of }
 import ./snapshot { Snapshot }
@@ -50,7 +51,7 @@ pub type Trip {
   }
   // In mixed ore, the depot takes four sacks at most.
   claim if @cargo.ore == :mixed { @cargo.places.count_of(:delivered) <= 4 }
-  // The crew has then carried in what lay on the pad, as far as a seam's best haul allows.
+  // The crew has then carried in what lay on the pad, as far as that allows.
   claim if @phase == :home { @cargo.has_all_that_fits(@canyon.depot) }
   claim 0 <= @fuel <= @tank and @tank > 0 and @burned >= 0 and @tows >= 0
   claim identical(@canyon, Canyon(@cargo.seed)) and @tank == tank_for(@cargo.seed, @cargo.ore)
@@ -152,12 +153,12 @@ pub fn Trip.step(edit self, controls: Controls) {
   claim @fuel + @burned == old @fuel + old @burned and @fuel <= old @fuel
 
   // Flying neither moves nor loses a sack, until the lander is home. Even then, only those on hooks
-  // or on the depot's pad move.
+  // or on the depot's pad move, and the ones that stay there are those that the player was told of.
   claim every sack, place in old @cargo.places {
     match place {
       :hook(_) if @phase == :home => @cargo.places[sack] == :delivered
-      :ground(x, _) if @phase == :home and @canyon.depot.covers(x) =>
-        @cargo.places[sack] == :delivered or identical(@cargo.places[sack], place)
+      :ground(x, _) if @phase == :home and old @phase != :home and @canyon.depot.covers(x) =>
+        identical(@cargo.places[sack], if old @would_leave(sack) { place } else { Place.delivered })
       else => identical(@cargo.places[sack], place)
     }
   }
@@ -366,11 +367,15 @@ pub fn Trip.fall_from(self, hook: Hook) -> List<Vector> {
   path
 }
 
-// The sacks that lie on the depot's pad, or are falling onto it.
-pub fn Trip.sacks_on_pad(self) -> List<Int> {
-  List
-    .filled_by(@cargo.places.size, sack => sack)
-    .filter(sack => @cargo.places[sack] is :ground(x, _) and @canyon.depot.covers(x))
+// The sacks on the depot's pad, or falling onto it, that it has no room for.
+pub fn Trip.sacks_left_on_pad(self) -> List<Int> {
+  claim every sack in 0..@cargo.places.size { result.has(sack) == @would_leave(sack) }
+
+  List.filled_by(@cargo.places.size, sack => sack).filter(sack => @would_leave(sack))
+}
+
+fn Trip.would_leave(self, sack: Int) -> Bool {
+  is_left(sack, @cargo.places, @canyon.depot, @cargo.ore)
 }
 
 pub fn Trip.needs_tow(self) -> Bool { @phase == :wrecked or (@phase is :landed(_) and @fuel == 0) }
@@ -405,11 +410,15 @@ pub fn Trip.assay(self) -> Assay? {
   claim if result is some(assay) { assay.seam == seam_of(@seed(), @ore()) }
   claim if result is some(assay) and assay.seam is some(seam) { assay.haul() <= seam.best_haul }
 
-  // A sack on the pad counts, unless it would take a mixed haul past that. So pyrite always does.
+  // A sack on the pad counts, unless the ore is mixed and four others do.
+  claim if result is some(assay) and assay.seam is not none {
+    assay.with_fate(:brought_home).size <= 4
+  }
+
   claim if result is some(assay) {
-    every sack, place in @cargo.places {
+    every place in @cargo.places {
       if place is :ground(x, _) and @canyon.depot.covers(x) {
-        assay.seam is some(seam) and assay.haul() + assay.findings[sack].gold > seam.best_haul
+        assay.seam is not none and assay.with_fate(:brought_home).size == 4
       }
     }
   }
@@ -430,8 +439,11 @@ pub fn Trip.assay(self) -> Assay? {
   })
 
   assay = Assay { findings, liters: @burned / 1000, tows: @tows, seam: @seam() }
-  prove assay.findings.map(finding => if finding.fate == :brought_home { finding.gold } else { 0 })
-    == @cargo.gold_delivered()
-  prove assay.haul() == @cargo.gold_delivered().sum()
+  prove assay.findings.map(finding => finding.gold) == contents
+  prove assay.findings.map(finding => finding.fate == :brought_home)
+    == @cargo.places.map(place => place == :delivered)
+  prove assay.findings.count(finding => finding.fate == :brought_home)
+    == @cargo.places.count_of(:delivered)
+  proof no_haul_beats_the_best(assay)
   assay
 }

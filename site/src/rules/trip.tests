@@ -437,20 +437,16 @@ test mixed_outcome {
   [1, 7], [5, 6]                  => ("LBLLLBBBL", 3000, 3)
   [1, 7], [5, 3]                  => ("LBLBLBLBL", 2000, 2)
 
-  // Any number of sacks is carried in, up to the best haul.
-  [0, 2, 4, 8], [3, 5]            => ("BLBBBBLLB", 1800, 1)
-  [0, 1, 5, 7], [8]               => ("BBLLLBLBB", 3000, 3)
-
-  // Past that, the crew adds the most gold that fits, and any pyrite.
-  [1, 5, 6, 7], [0, 3]            => ("TBLBLBBBL", 2800, 3)
+  // With four on hooks, all that's on the pad is left, rich or poor.
+  [0, 2, 4, 8], [3, 5]            => ("BLBTBTLLB", 1200, 1)
+  [0, 1, 5, 7], [8]               => ("BBLLLBLBT", 2800, 2)
+  [1, 5, 6, 7], [0, 3]            => ("TBLTLBBBL", 3000, 3)
   [0, 1, 5, 7], [6]               => ("BBLLLBTBL", 2800, 2)
-  [0, 1, 7], [2, 4, 5]            => ("BBBLBTLBL", 3000, 3)
-  [], [0, 1, 2, 3, 4, 5, 6, 7, 8] => ("BBBBBBTTB", 2800, 3)
-}
 
-test "in mixed ore, the depot takes the hooks' sacks and then the pad's first letters, up to four" {
-  expect mixed_outcome([], [0, 1, 2, 3, 4, 5, 6, 7, 8]) == ("BBBBTTTTT", 1400, 1)
-  expect mixed_outcome([1, 7], [0, 5, 6]) == ("BBLLLBTBL", 2800, 2)
+  // With fewer, the pad's lowest letters make up the four.
+  [0, 1, 7], [2, 4, 5]            => ("BBBLTTLBL", 2600, 2)
+  [1, 7], [0, 5, 6]               => ("BBLLLBTBL", 2800, 2)
+  [], [0, 1, 2, 3, 4, 5, 6, 7, 8] => ("BBBBTTTTT", 1400, 1)
 }
 
 // Its sacks hold 5, 4, 1, 2, 1, 0, 3, 0 and 2 liters.
@@ -468,6 +464,7 @@ test canyon_6_outcome {
 test "in pure ore, the crew carries in all nine sacks" {
   trip = with_sacks(Trip(5), [], List.filled_by(9, sack => (sack, F64(sack))))
   expect outcome(assay_on_landing(trip)) == ("BBBBBBBBB", 3000, 2)
+  expect outcome(assay_on_landing(Trip { ..trip, burned: 200_000 })) == ("BBBBBBBBB", 2400, 2)
 }
 
 // The sacks whose bits are set in this number.
@@ -475,25 +472,22 @@ fn sacks_of(bits: Int) -> List<Int> {
   List.filled_by(9, sack => sack).filter(sack => (bits >> sack) % 2 == 1)
 }
 
-test "in any mixed canyon, the haul is the best that trying every choice from the pad can find" (
+test "in any mixed canyon, the depot takes the first four in the queue, and warns of the rest" (
   seed: Seed,
   hung_bits: u16,
   pad_bits: u16,
 ) {
-  start = Trip(max(seed, 5), :mixed)
-  contents = gold_in_sacks(start.seed(), :mixed)
-  best = contents.sorted()[5..].sum()
   var hung = sacks_of(hung_bits)
   hung.truncate(4)
   on_pad = sacks_of(pad_bits).filter(sack => not hung.has(sack))
+  queue = hung + on_pad
+  (taken, left) = (queue[..min(queue.size, 4)], queue[min(queue.size, 4)..])
 
-  hauls = List.filled_by(512, bits => {
-    (hung + sacks_of(bits).filter(sack => on_pad.has(sack))).sum(sack => contents[sack])
-  })
-
-  assay = assay_on_landing(with_sacks(start, hung, on_pad.map(sack => (sack, 0.0))))
-  expect hauls.filter(haul => haul <= best).max() == assay.haul()
-  for finding in assay.with_fate(:thrown_away) { expect assay.haul() + finding.gold > best }
+  trip = with_sacks(Trip(max(seed, 5), :mixed), hung, on_pad.map(sack => (sack, 0.0)))
+  assay = assay_on_landing(trip)
+  expect assay.with_fate(:brought_home).map(finding => finding.sack) == taken.sorted()
+  expect assay.with_fate(:thrown_away).map(finding => finding.sack) == left
+  expect trip.sacks_left_on_pad() == left
 }
 
 test "a sack on the pad stays on the ground through a wreck there and a tow, and then counts" {
