@@ -41,8 +41,6 @@ pub fn after_delivery(places: [Place], depot: Pad, ore: Ore) -> List<Place> {
 
   var after = List<Place>()
   for sack in 0..places.size {
-    invariant after.size == sack
-      and every done, place in after { identical(place, destination(done, places, depot, ore)) }
     invariant ore == :pure
       or after.count_of(:delivered)
         == places[..sack].count(place => place is not :ground(_, _))

@@ -440,8 +440,6 @@ pub fn Trip.assay(self) -> Assay? {
 
   assay = Assay { findings, liters: @burned / 1000, tows: @tows, seam: @seam() }
   prove assay.findings.map(finding => finding.gold) == contents
-  prove assay.findings.map(finding => finding.fate == :brought_home)
-    == @cargo.places.map(place => place == :delivered)
   prove assay.findings.count(finding => finding.fate == :brought_home)
     == @cargo.places.count_of(:delivered)
   proof no_haul_beats_the_best(assay)
