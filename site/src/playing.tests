@@ -1,6 +1,7 @@
 // Helpers for the page tests.
 import json
 import test_tabs { BrowserTab, css, open_blank_tab, wait }
+import ./picture/camera { Camera }
 import ./rules/canyon { Canyon, Pad }
 import ./rules/cargo { Hook, letter_of }
 import ./rules/craft { Controls }
@@ -16,7 +17,7 @@ import ./stage { Easel }
 pub data BlankEasel {}
 
 pub BlankEasel is Easel {
-  fn paint(self, _time: F64) {}
+  fn paint(self, _camera: Camera, _time: F64) {}
 }
 
 pub data SilentSpeaker {}

@@ -1,7 +1,7 @@
 // The canvas, and the loop that moves the game on and paints it.
 import browser
 import ./game
-import ./picture/camera { Frame }
+import ./picture/camera { Camera, Frame }
 import ./picture/poster { draw_poster }
 import ./picture/scene { Scene, draw_scene }
 
@@ -15,7 +15,7 @@ pub view Stage() {
       now = await Window.next_frame()
       game.advance((now - last_frame).clamp(0.0, longest_frame_ms))
       last_frame = now
-      Easel.paint(now / 1000.0)
+      Easel.paint(game.camera, now / 1000.0)
     }
   }
 
@@ -24,20 +24,20 @@ pub view Stage() {
 
 // Painting is behind a port, so that a test can fly a whole canyon without drawing every frame.
 pub port Easel {
-  paint(time: F64)
+  paint(camera: Camera, time: F64)
 }
 
 pub data CanvasEasel {}
 
 pub CanvasEasel is Easel {
-  fn paint(self, time: F64) {
+  fn paint(self, camera: Camera, time: F64) {
     canvas = document.element("canvas#stage")
     pen = canvas.get_context("2d") else return
     (width, height) = Window.size()
     ratio = fit(canvas, width, height)
     pen.set_transform(ratio, 0, 0, ratio, 0, 0)
     frame = Frame {
-      camera: game.camera,
+      camera,
       width: F64(max(width, 1)),
       height: F64(max(height, 1)),
       time,
