@@ -1,9 +1,12 @@
 // What the panels leave in sight.
+import random { Rng }
 import test_tabs { BoundingBox, BrowserTab, css, wait }
 import ./playing { BlankEasel, Player, SilentSpeaker, expect_controls_fit, open_with_kept }
 import ./rules/canyon { Pad }
+import ./rules/cargo { Hook }
 import ./rules/craft { Controls }
-import ./rules/landing { at_rest, clearance }
+import ./rules/landing { Contact, at_rest, clearance }
+import ./rules/snapshot { Snapshot }
 import ./rules/trip { Trip, hook_point }
 import ./rules/vector { Vector }
 import ./sound { Speaker }
@@ -78,8 +81,8 @@ fn above(start: Trip, pad: Pad) -> Trip {
 }
 
 // Carries a trip on, with the page's frames in step with the player's copy of it.
-fn flying(trip: Trip, width: Int, height: Int, has_touch_screen: Bool = true) -> Player {
-  tab = open_with_kept(trip, Map(), has_touch_screen)
+fn flying(trip: Trip, width: Int, height: Int) -> Player {
+  tab = open_with_kept(trip, has_touch_screen: true)
   tab.resize(width, height)
   wait(300ms)
   tab.click(css(".title .primary"))
@@ -119,4 +122,74 @@ test "so are the sacks on the ground, after a landing at a dig" {
 
   expect player.tab.count(css(".touchdown, .advice, .nearby button")) == 4
   expect_controls_fit(player.tab, width, height)
+}
+
+// The canyon with the longest name and seam, and its sacks on hooks or strewn round the lander.
+fn strewn(edit rng: Rng, start: Trip, x: F64) -> Snapshot {
+  var snapshot = start.snapshot()
+  snapshot.craft = at_rest(start.canyon, x)
+  snapshot.last_contact = Contact { speed: 30, tilt: 10, is_feet_first: true }
+  for sack, edit place in snapshot.places {
+    is_hung = sack < 4 and rng.chance(0.6)
+    place = if is_hung {
+      :hook(Hook.all[sack])
+    } else {
+      :ground(x - 13.0 + 26.0 * rng.float(), true)
+    }
+  }
+
+  snapshot
+}
+
+type Situation = standing | dry | landing | crashing | racing | high
+
+fn any_trip(edit rng: Rng, situation: Situation, is_at_depot: Bool) -> Trip {
+  start = Trip(999_816, :mixed)
+  x = if is_at_depot { start.canyon.depot.x - 17.0 } else { start.canyon.digs[rng.below(4)].x }
+  var snapshot = strewn(edit rng, start, x)
+  if situation == :dry { (snapshot.fuel, snapshot.burned) = (0, start.tank) }
+  if situation is not :standing | :dry {
+    (height, across, up) = match situation {
+      :landing => (3.5, 1.0, -1.0)
+      :crashing => (12.0, 0.0, -12.0)
+      :racing => (20.0, if is_at_depot { 12.0 } else { -12.0 }, 0.0)
+      else => (50.0, 0.0, 8.0)
+    }
+
+    snapshot.phase = :flying
+    snapshot.craft.position.y += height
+    snapshot.craft.velocity = Vector { x: across, y: up }
+  }
+
+  Trip.restored(snapshot) else panic("it's a fair trip")
+}
+
+// These include each side of every point at which the layout changes.
+const windows = [
+  (320, 568), (375, 553), (360, 640), (360, 700), (360, 701), (390, 844), (700, 568), (701, 568),
+  (701, 641), (768, 1024), (1025, 600), (1366, 650),
+]
+
+test "whatever is going on, and in any window from a small phone's up, nothing needed is hidden" {
+  set_time_limit(5m)
+  case = each(0..2 * Situation.all.size)
+  var rng = random.new(case)
+  trip = any_trip(edit rng, Situation.all[case / 2], is_at_depot: case % 2 == 1)
+  var player = flying(trip, 320, 568)
+  for (width, height) in windows + windows.reversed() {
+    player.tab.resize(width, height)
+    sink_for_a_frame(edit player)
+    expect (width, height, hidden_parts(player.tab, player.trip, width, height))
+      == (width, height, [])
+
+    // A pick changes the advice, and four slowed frames make up one.
+    if player.trip.is_under_way() and rng.chance(0.3) {
+      player.tab.press("{1 + rng.below(4)}")
+      wait(300ms)
+      player.hold(Controls { is_lifting: player.keys_down.has("up") }, 100ms)
+      expect (width, height, hidden_parts(player.tab, player.trip, width, height))
+        == (width, height, [])
+      if player.tab.count(css(".peg[aria-pressed=true]")) > 0 { player.tab.press("escape") }
+    }
+  }
 }
