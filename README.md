@@ -88,6 +88,12 @@ lander has taken off:
 - A button that ends a trip or buys a tow ignores a press that begins in its first 0.7 s on the
   screen. That time starts again when a dialog that covered it closes, or its tab is shown.
 
+### What stays in sight
+
+In any window from 320 by 568 px up, no panel covers the lander or its sacks. For the last 3 m, none
+covers the ground under it or the sacks within 16 m either. The picture slides, or draws back, just
+as far as that takes. On an upright phone, the advice is at the top, under the route map.
+
 ### Other rules
 
 These were left open by SPEC.md, and decided here:
@@ -147,7 +153,7 @@ written, and that if the game accepts it, it's identical to the one that was lef
 that the game accepts no trip that's already home, has a sack too many or too few, has two on a hook,
 or has less fuel than none or more than a tankful. The rest is only tested: that a real trip is never
 refused, the other checks on a spoiled one, that the marks come back, and when the page saves and
-asks. What's stored has the canyon's number and ore, the lander's motion and the player's guesses.
+asks, with one tab or several. What's stored has the canyon's number and ore, the lander's motion and the player's guesses.
 That it doesn't say what a sack holds is only tested.
 
 **Only a sack's weight and hook affect the handling.** It's proved that two landers that are alike,
@@ -197,13 +203,15 @@ a trip starts at the first dig, which is where a tow goes until you land at anot
 and touches no other canyon's or ore's. Saving it in the browser is only tested.
 
 **The advice.** It's proved never to send you after sacks that aren't there. That it shows the warning
-about the depot's pad is only tested.
+about the depot's pad, and names the sacks that would be left, is only tested.
 
 Everything on the screen is only tested. A test pilot with the player's three keys earns three stars
 in a sample of canyons in each ore, and flies the first one through the page itself. Page tests read
 back the gauges, the assay, the logbook and some of the canvas's pixels. They check that the controls
 fit in windows of many sizes, even with all nine sacks in reach, and that the buttons take a tap
-while a lever is held, though no real phone has been tried. site/test/keyboards.py, which needs
+while a lever is held. They check what stays in sight in a dozen windows, that no button is costly
+in its first half second, and that the flight keys count after a pause. No real phone has been tried.
+site/test/keyboards.py, which needs
 Python, sends the page the keys of other keyboards. Tests check when a sound is asked for, but
 nobody has listened to it.
 

@@ -61,8 +61,7 @@ body { background: #0a0a22 }
       "heading tools" auto
       "gauges  gauges" auto
       "route   route" auto
-      ".       ." 1fr
-      "coach   coach" auto
+      "coach   coach" 1fr
       "rig     rig" auto
       "steer   lift" auto
       / 1fr auto;
@@ -99,6 +98,23 @@ dialog::backdrop { background: rgb(10 6 20 / 0.55); backdrop-filter: none }
 .notices p { margin: 0; padding: 0.35rem 0.9rem; text-align: center; text-wrap: balance }
 .notices strong { color: var(--brass) }
 .touchdown { color: var(--mint); font-size: 0.85rem }
+
+/* On an upright phone the notices cover the sky, and not the ground. In flight their place is
+   kept, so that the picture needn't move each time that they come. */
+@media (max-width: 700px) and (min-height: 521px) {
+  .coach { grid-template-rows: 1fr; gap: 0.25rem }
+  .notices { align-self: start; align-content: start; gap: 0.15rem }
+  .notices:not(:has(.touchdown)) { min-height: 2.4rem }
+}
+
+/* On a small one, the panels give up what they can to the picture. */
+@media (max-width: 700px) and (min-height: 521px) and (max-height: 700px) {
+  .cockpit { gap: 0.2rem; padding: 0.3rem 0.5rem }
+  .notices p { padding: 0.15rem 0.5rem; border-radius: 10px; font-size: 0.8rem; line-height: 1.25 }
+  .mishap { gap: 0.1rem; padding: 0.3rem 0.5rem 0.4rem; font-size: 0.8rem; line-height: 1.25 }
+  .mishap h2 { font-size: 1.1rem; line-height: 1.2 }
+  .mishap .row { margin-top: 0.1rem }
+}
 
 @media (pointer: coarse) { .for-keys { display: none } }
 

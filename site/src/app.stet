@@ -4,13 +4,14 @@ import ./game
 import ./keys
 import ./rules/cargo { Cargo }
 import ./rules/trip { Trip }
+import ./sight { PageRuler, Ruler }
 import ./sound { Speaker }
 import ./stage { CanvasEasel, Easel, Stage }
 import ./synth { Synth }
 import ./taps { ignore_late_taps }
 import ./title { Title }
 
-with Easel = CanvasEasel {}, Speaker = Synth {}
+with Easel = CanvasEasel {}, Ruler = PageRuler {}, Speaker = Synth {}
 
 // Sealed sacks look alike. Whatever the page does, draws or saves, only the assay opens a sack, and
 // only the lander's own flight weighs one, or hands it to the depot's crew.

@@ -1,8 +1,8 @@
 import test_tabs { css, wait }
-import ./playing { BlankEasel, SilentSpeaker, gauge, open_canyon }
+import ./playing { BlankEasel, NoRuler, SilentSpeaker, gauge, open_canyon }
 import ./rules/canyon { Canyon }
 
-with test_tabs, Easel = BlankEasel {}, Speaker = SilentSpeaker {}
+with test_tabs, Easel = BlankEasel {}, Ruler = NoRuler {}, Speaker = SilentSpeaker {}
 
 test "a trip starts at rest on the first dig, with a full tank" {
   tab = open_canyon(1)

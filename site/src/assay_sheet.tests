@@ -1,10 +1,11 @@
 import test_tabs { BrowserTab, css, role, wait }
-import ./playing { BlankEasel, Player, SilentSpeaker, carry_on_with, gauge, hooks, nearly_home }
+import ./playing { BlankEasel, NoRuler, Player, SilentSpeaker, carry_on_with, gauge, hooks, nearly_home }
 import ./rules/craft { Controls }
+import ./sight { Ruler }
 import ./sound { Speaker }
 import ./stage { Easel }
 
-with test_tabs, Easel = BlankEasel {}, Speaker = SilentSpeaker {}
+with test_tabs, Easel = BlankEasel {}, Ruler = NoRuler {}, Speaker = SilentSpeaker {}
 
 // In canyon 1, sack A is pyrite and sack B is gold.
 test "a prospector who drops the pyrite and lands the gold gets three stars" {

@@ -1,15 +1,16 @@
 import test_tabs { BrowserTab, css, wait }
 import ./playing {
-  BlankEasel, Player, SilentSpeaker, beside_depot, carry_on_with, nearly_home, open_canyon,
+  BlankEasel, NoRuler, Player, SilentSpeaker, beside_depot, carry_on_with, nearly_home, open_canyon,
 }
 import ./rules/cargo { Hook }
 import ./rules/craft { Controls }
 import ./rules/pilot { fly_to }
 import ./rules/trip { Trip }
+import ./sight { Ruler }
 import ./sound { Speaker }
 import ./stage { Easel }
 
-with test_tabs, Easel = BlankEasel {}, Speaker = SilentSpeaker {}
+with test_tabs, Easel = BlankEasel {}, Ruler = NoRuler {}, Speaker = SilentSpeaker {}
 
 fn advises(tab: BrowserTab, words: Str) -> Bool { tab.has_text(css(".advice"), words) }
 

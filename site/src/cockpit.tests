@@ -1,15 +1,16 @@
 import test_tabs { BrowserTab, css, wait }
 import ./playing {
-  BlankEasel, SilentSpeaker, beside_depot, carry_on_with, expect_controls_fit, nearly_home,
+  BlankEasel, NoRuler, SilentSpeaker, beside_depot, carry_on_with, expect_controls_fit, nearly_home,
   open_canyon,
 }
 import ./rules/landing { Contact }
 import ./rules/ore { Liters, Ore }
 import ./rules/trip { Trip }
+import ./sight { Ruler }
 import ./sound { Speaker }
 import ./stage { Easel }
 
-with test_tabs, Easel = BlankEasel {}, Speaker = SilentSpeaker {}
+with test_tabs, Easel = BlankEasel {}, Ruler = NoRuler {}, Speaker = SilentSpeaker {}
 
 // A landing at a dig shows the most: its verdict, the advice and the sacks in reach.
 fn just_landed() -> BrowserTab {
@@ -96,7 +97,7 @@ test "so does the depot's warning, on the ground or with a hook picked, beside a
 
 test "and so does the advice for landing at the depot" {
   set_time_limit(120s)
-  var snapshot = nearly_home(999_816, :mixed, [0]).snapshot()
+  var snapshot = nearly_home(999_816, :mixed, [0], on_pad: [1, 2, 3, 4, 5, 6, 7, 8]).snapshot()
   snapshot.craft.position.y += 20.0
   tab = carry_on_with(
     Trip.restored(snapshot) else panic("it's a fair trip"),
@@ -104,4 +105,5 @@ test "and so does the advice for landing at the depot" {
   )
   expect_fit_on_phones(tab)
   expect tab.has_text(css(".advice"), "within 15° of level. A sack dropped on the pad")
+  expect tab.has_text(css(".advice"), "Sacks E, F, G, H, I would be left.")
 }

@@ -2,7 +2,7 @@
 import router
 import widgets/dialog
 import ./controls
-import ./picture/camera { Camera }
+import ./picture/camera { Camera, Extent }
 import ./picture/particles { Particles }
 import ./picture/sacks { SackMotion }
 import ./rules/cargo { Hook }
@@ -189,6 +189,8 @@ pub fn advance(ms: F64) {
 
   @camera.ease_toward(Camera.following(@trip), ms / 1000.0)
 }
+
+pub fn keep_in_sight(clearing: Extent) { @camera.keep_in_sight(@trip, clearing) }
 
 fn step() {
   was_flying = @trip.phase == :flying

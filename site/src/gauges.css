@@ -49,3 +49,9 @@ dd { margin: 0; font-size: 1.25rem; font-weight: 700; line-height: 1.2; font-var
   .route svg { height: 2rem }
   .route :global(.seam) { font-size: 0.72rem }
 }
+
+@media (max-width: 700px) and (min-height: 521px) and (max-height: 700px) {
+  .gauges { padding-block: 0.15rem 0.25rem }
+  dt { line-height: 1.2 }
+  .route svg { height: 2rem }
+}

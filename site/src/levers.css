@@ -14,3 +14,5 @@ button {
 .lift button { width: 7rem }
 button :global(svg) { width: 1.8rem; height: 1.8rem; pointer-events: none }
 .levers button[aria-pressed="true"] { background: var(--brass); color: var(--ink) }
+
+@media (max-width: 700px) and (min-height: 521px) and (max-height: 700px) { button { height: 3.6rem } }

@@ -1,9 +1,10 @@
 import test_tabs { BoundingBox, BrowserTab, css, wait }
-import ./playing { BlankEasel, SilentSpeaker, gauge, hooks, open_canyon }
+import ./playing { BlankEasel, NoRuler, SilentSpeaker, gauge, hooks, open_canyon }
+import ./sight { Ruler }
 import ./sound { Speaker }
 import ./stage { Easel }
 
-with test_tabs, Easel = BlankEasel {}, Speaker = SilentSpeaker {}
+with test_tabs, Easel = BlankEasel {}, Ruler = NoRuler {}, Speaker = SilentSpeaker {}
 
 test "two fingers lift and steer at once, and an interrupted touch lets go" {
   tab = open_canyon(1, has_touch_screen: true)

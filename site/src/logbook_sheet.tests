@@ -1,9 +1,10 @@
 import test_tabs { css, open_blank_tab, open_tab, role }
-import ./playing { BlankEasel, Player, SilentSpeaker, carry_on_with, gauge, nearly_home }
+import ./playing { BlankEasel, NoRuler, Player, SilentSpeaker, carry_on_with, gauge, nearly_home }
+import ./sight { Ruler }
 import ./sound { Speaker }
 import ./stage { Easel }
 
-with test_tabs, Easel = BlankEasel {}, Speaker = SilentSpeaker {}
+with test_tabs, Easel = BlankEasel {}, Ruler = NoRuler {}, Speaker = SilentSpeaker {}
 
 test "a trip is logged as it lands, beside what another tab saved meanwhile" {
   set_time_limit(120s)

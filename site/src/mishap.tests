@@ -1,13 +1,14 @@
 import test_tabs { css, wait }
 import ./playing {
-  BlankEasel, Player, SilentSpeaker, click_after_a_second, gauge, hooks, open_canyon,
+  BlankEasel, NoRuler, Player, SilentSpeaker, click_after_a_second, gauge, hooks, open_canyon,
 }
 import ./rules/craft { Controls }
 import ./rules/pilot { controls_toward }
+import ./sight { Ruler }
 import ./sound { Speaker }
 import ./stage { Easel }
 
-with test_tabs, Easel = BlankEasel {}, Speaker = SilentSpeaker {}
+with test_tabs, Easel = BlankEasel {}, Ruler = NoRuler {}, Speaker = SilentSpeaker {}
 
 test "a hard landing gives its speed, opens no sacks and locks the hooks" {
   tab = open_canyon(1)

@@ -1,11 +1,12 @@
 import random { Rng }
 import test_tabs { BrowserTab, css, wait }
-import ./playing { BlankEasel, SilentSpeaker, click_after_a_second, gauge, hooks, open_canyon }
+import ./playing { BlankEasel, NoRuler, SilentSpeaker, click_after_a_second, gauge, hooks, open_canyon }
 import ./rules/ore { Ore }
+import ./sight { Ruler }
 import ./sound { Speaker }
 import ./stage { Easel }
 
-with test_tabs, Easel = BlankEasel {}, Speaker = SilentSpeaker {}
+with test_tabs, Easel = BlankEasel {}, Ruler = NoRuler {}, Speaker = SilentSpeaker {}
 
 test "a pause holds the lander still, and a key that's let go in it stays off" {
   tab = open_canyon(1)

@@ -1,7 +1,7 @@
 // Helpers for the page tests.
 import json
 import test_tabs { BrowserTab, css, open_blank_tab, wait }
-import ./picture/camera { Camera }
+import ./picture/camera { Camera, Extent }
 import ./rules/canyon { Canyon, Pad }
 import ./rules/cargo { Hook, letter_of }
 import ./rules/craft { Controls }
@@ -11,6 +11,7 @@ import ./rules/ore { Liters, Ore }
 import ./rules/pilot
 import ./rules/survey { Seed }
 import ./rules/trip { Trip }
+import ./sight { Ruler }
 import ./sound { Cue, Speaker }
 import ./stage { Easel }
 
@@ -18,6 +19,12 @@ pub data BlankEasel {}
 
 pub BlankEasel is Easel {
   fn paint(self, _camera: Camera, _time: F64) {}
+}
+
+pub data NoRuler {}
+
+pub NoRuler is Ruler {
+  fn clearing(self) -> Extent? { none }
 }
 
 pub data SilentSpeaker {}

@@ -50,6 +50,8 @@
   .hunch, .drop { padding: 0 0.1rem; font-size: 0.72rem }
 }
 
+@media (max-width: 700px) and (max-height: 700px) { .rig { padding: 0.1rem 0.4rem 0.3rem } }
+
 @media (max-height: 520px) {
   .rig { padding: 0.1rem 0.4rem 0.3rem }
   .hook { grid-template-rows: 3.3rem 1.6rem }

@@ -1,10 +1,11 @@
 import test_tabs { BrowserTab, css, wait }
-import ./playing { BlankEasel, SilentSpeaker, gauge, hooks, open_canyon }
+import ./playing { BlankEasel, NoRuler, SilentSpeaker, gauge, hooks, open_canyon }
 import ./rules/ore { Ore }
+import ./sight { Ruler }
 import ./sound { Speaker }
 import ./stage { Easel }
 
-with test_tabs, Easel = BlankEasel {}, Speaker = SilentSpeaker {}
+with test_tabs, Easel = BlankEasel {}, Ruler = NoRuler {}, Speaker = SilentSpeaker {}
 
 test "the first two sacks go on the outer hooks, and are then no longer offered" {
   tab = open_canyon(1)

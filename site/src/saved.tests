@@ -3,15 +3,16 @@ import json
 import random { Rng }
 import test_tabs { BrowserTab, becomes_true, css, open_blank_tab, open_tab, role, wait }
 import ./playing {
-  BlankEasel, Player, SilentSpeaker, click_after_a_second, gauge, hooks, kept_in, open_canyon,
+  BlankEasel, NoRuler, Player, SilentSpeaker, click_after_a_second, gauge, hooks, kept_in, open_canyon,
 }
 import ./rules/cargo { Hook }
 import ./rules/craft { Controls, Steering }
 import ./rules/trip { Trip }
+import ./sight { Ruler }
 import ./sound { Speaker }
 import ./stage { Easel }
 
-with test_tabs, Easel = BlankEasel {}, Speaker = SilentSpeaker {}
+with test_tabs, Easel = BlankEasel {}, Ruler = NoRuler {}, Speaker = SilentSpeaker {}
 
 fn main_button(tab: BrowserTab) -> List<Text> { tab.texts(css(".title .primary")) }
 

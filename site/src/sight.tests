@@ -71,12 +71,14 @@ fn hidden_parts(tab: BrowserTab, trip: Trip, width: Int, height: Int) -> List<Te
   })
 }
 
-// A trip that's sinking onto the middle of a pad from 4 m, with sacks A and B on the outer hooks.
+// A trip that's sinking onto the middle of a pad from just over 3 m, with sacks A and B on the
+// outer hooks.
 fn above(start: Trip, pad: Pad) -> Trip {
   var snapshot = start.snapshot()
   (snapshot.places[0], snapshot.places[1]) = (:hook(:outer_left), :hook(:outer_right))
   (snapshot.craft, snapshot.phase) = (at_rest(start.canyon, pad.x), :flying)
-  snapshot.craft.position.y += 4.0
+  snapshot.craft.position.y += 3.2
+  snapshot.craft.velocity.y = -2.0
   Trip.restored(snapshot) else panic("it's a fair trip")
 }
 

@@ -1,8 +1,9 @@
 import test_tabs { wait }
-import ./playing { BlankEasel, SilentSpeaker, click_after_a_second, open_canyon }
+import ./playing { BlankEasel, NoRuler, SilentSpeaker, click_after_a_second, open_canyon }
+import ./sight { Ruler }
 import ./stage { Easel }
 
-with test_tabs, Easel = BlankEasel {}, Speaker = SilentSpeaker {}
+with test_tabs, Easel = BlankEasel {}, Ruler = NoRuler {}, Speaker = SilentSpeaker {}
 
 fn last_roar() -> (F64, F64) {
   call = Speaker.roar.calls.last() else panic("the engines were never heard")

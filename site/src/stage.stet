@@ -4,6 +4,7 @@ import ./game
 import ./picture/camera { Camera, Frame }
 import ./picture/poster { draw_poster }
 import ./picture/scene { Scene, draw_scene }
+import ./sight { Ruler }
 
 // A stall counts as no more than this, so the lander never jumps ahead of the player.
 const longest_frame_ms = 100.0
@@ -15,6 +16,10 @@ pub view Stage() {
       now = await Window.next_frame()
       game.advance((now - last_frame).clamp(0.0, longest_frame_ms))
       last_frame = now
+
+      // The panels have to be up to date before they're measured.
+      await next_draw()
+      if Ruler.clearing() is some(clearing) { game.keep_in_sight(clearing) }
       Easel.paint(game.camera, now / 1000.0)
     }
   }
@@ -36,12 +41,7 @@ pub CanvasEasel is Easel {
     (width, height) = Window.size()
     ratio = fit(canvas, width, height)
     pen.set_transform(ratio, 0, 0, ratio, 0, 0)
-    frame = Frame {
-      camera,
-      width: F64(max(width, 1)),
-      height: F64(max(height, 1)),
-      time,
-    }
+    frame = Frame { camera, width: F64(max(width, 1)), height: F64(max(height, 1)), time }
 
     if game.screen == :title { return draw_poster(pen, frame, game.trip) }
     draw_scene(pen, frame, Scene {

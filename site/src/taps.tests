@@ -1,13 +1,14 @@
 // Taps that were meant for whatever was there a moment before.
 import test_tabs { BrowserTab, becomes_true, css, wait }
-import ./playing { BlankEasel, SilentSpeaker, hooks, kept_in, open_canyon, open_with_kept }
+import ./playing { BlankEasel, NoRuler, SilentSpeaker, hooks, kept_in, open_canyon, open_with_kept }
 import ./rules/craft { Controls }
 import ./rules/pilot { hold }
 import ./rules/trip { Trip }
+import ./sight { Ruler }
 import ./sound { Speaker }
 import ./stage { Easel }
 
-with test_tabs, Easel = BlankEasel {}, Speaker = SilentSpeaker {}
+with test_tabs, Easel = BlankEasel {}, Ruler = NoRuler {}, Speaker = SilentSpeaker {}
 
 // Taps whatever is at this point of the window.
 fn tap_at(tab: BrowserTab, x: F64, y: F64) {

@@ -1,10 +1,11 @@
 import test_tabs { BrowserTab, css, open_tab, wait }
-import ./playing { BlankEasel, SilentSpeaker, click_after_a_second, gauge, hooks, open_canyon }
+import ./playing { BlankEasel, NoRuler, SilentSpeaker, click_after_a_second, gauge, hooks, open_canyon }
 import ./rules/canyon { Canyon }
+import ./sight { Ruler }
 import ./sound { Speaker }
 import ./stage { Easel }
 
-with test_tabs, Easel = BlankEasel {}, Speaker = SilentSpeaker {}
+with test_tabs, Easel = BlankEasel {}, Ruler = NoRuler {}, Speaker = SilentSpeaker {}
 
 test "a canyon is chosen by its number, which goes in the address" {
   tab = open_tab("/")

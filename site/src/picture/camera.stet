@@ -1,5 +1,5 @@
 // Which part of the canyon is on the screen.
-import ../rules/canyon { mix }
+import ../rules/canyon { mix, pad_width }
 import ../rules/landing { clearance }
 import ../rules/trip { Trip }
 import ../rules/vector { Vector }
@@ -28,6 +28,61 @@ pub fn Camera.following(trip: Trip) -> Camera {
 pub fn Camera.ease_toward(edit self, goal: Camera, seconds: F64) {
   @center += (goal.center - @center) * (1.0 - (-2.5 * seconds).exp())
   @span = mix(@span, goal.span, 1.0 - (-1.3 * seconds).exp())
+}
+
+// A rectangle, with y pointing up.
+pub data Extent { low: Vector, high: Vector }
+
+fn Extent.size(self) -> Vector { @high - @low }
+
+// It takes in all of these points, with this much to spare on each side.
+fn Extent.around(points: [Vector], margin: F64) -> Extent {
+  var low = points[0], high = points[0]
+  for point in points {
+    low = Vector { x: min(low.x, point.x), y: min(low.y, point.y) }
+    high = Vector { x: max(high.x, point.x), y: max(high.y, point.y) }
+  }
+
+  spare = Vector { x: margin, y: margin }
+  Extent { low: low - spare, high: high + spare }
+}
+
+// The ends of the lander's engines, and its mast and feet. Its sacks hang between them.
+const lander_outline: List<Vector> = [
+  Vector { x: -4.6, y: 1.1 },
+  Vector { y: 2.3 },
+  Vector { x: 4.6, y: 1.1 },
+  Vector { x: 4.6, y: -2.5 },
+  Vector { x: -4.6, y: -2.5 },
+]
+
+// What the player has to see: the lander, and once it's low, the ground and the sacks beside it.
+fn needed_in_sight(trip: Trip) -> Extent {
+  (at, canyon) = (trip.craft.position, trip.canyon)
+  var below = [at.x - 4.6, at.x + 4.6].map(x => Vector { x, y: canyon.floor_at(x) })
+  for place in trip.places() {
+    :ground(x, _) = place else continue
+    base = Vector { x, y: canyon.floor_at(x) }
+    if (base - at).length() <= pad_width / 2.0 { below += [base, base + Vector { y: 1.0 }] }
+  }
+
+  // These are taken in by degrees, from 8 m down to 4 m, so that the picture doesn't jump.
+  share = ((8.0 - clearance(trip.craft, canyon)) / 4.0).clamp(0.0, 1.0)
+  lander = lander_outline.map(point => trip.craft.locate(point))
+  Extent.around(lander + below.map(point => at + (point - at) * share), 0.8)
+}
+
+// Draws back and slides, as little as it takes to show what's needed in the clearing. That's the
+// part of the window that no panel covers, measured from the window's middle in spans.
+pub fn Camera.keep_in_sight(edit self, trip: Trip, clearing: Extent) {
+  needed = needed_in_sight(trip)
+  (wanted, room) = (needed.size(), clearing.size())
+  @span = max(@span, max(wanted.x / room.x, wanted.y / room.y))
+  (least, most) = (needed.high - clearing.high * @span, needed.low - clearing.low * @span)
+  @center = Vector {
+    x: min(max(@center.x, least.x), most.x),
+    y: min(max(@center.y, least.y), most.y),
+  }
 }
 
 // A camera's view in a window of some size. `time` is in seconds, for things that twinkle.
