@@ -147,5 +147,5 @@ dialog::backdrop { background: rgb(10 6 20 / 0.55); backdrop-filter: none }
   .heading h1 { font-size: 1.05rem }
   .heading p, .notices p { font-size: 0.72rem }
   .coach { align-content: space-between; gap: 0.2rem }
-  .notices p { padding: 0.15rem 0.6rem }
+  .notices p { padding: 0.15rem 0.6rem; line-height: 1.25 }
 }
