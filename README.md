@@ -86,7 +86,7 @@ lander has taken off:
   home there ends it, without a question.
 - A kept trip that can't be read, or that breaks a rule of the game, is passed over.
 - A button that ends a trip or buys a tow ignores a press that begins in its first 0.7 s on the
-  screen. That time starts again when a dialog that covered it closes, or its tab is shown.
+  screen, even by a key. That time starts again when a dialog over it closes, or its tab is shown.
 
 ### What stays in sight
 
@@ -153,8 +153,8 @@ written, and that if the game accepts it, it's identical to the one that was lef
 that the game accepts no trip that's already home, has a sack too many or too few, has two on a hook,
 or has less fuel than none or more than a tankful. The rest is only tested: that a real trip is never
 refused, the other checks on a spoiled one, that the marks come back, and when the page saves and
-asks, with one tab or several. What's stored has the canyon's number and ore, the lander's motion and the player's guesses.
-That it doesn't say what a sack holds is only tested.
+asks, with one tab or several. What's stored has the canyon's number and ore, the lander's motion
+and the player's guesses. That it doesn't say what a sack holds is only tested.
 
 **Only a sack's weight and hook affect the handling.** It's proved that two landers that are alike,
 with the same weight on each hook, are still alike after any step: on the ground, at take-off, in
@@ -211,9 +211,8 @@ back the gauges, the assay, the logbook and some of the canvas's pixels. They ch
 fit in windows of many sizes, even with all nine sacks in reach, and that the buttons take a tap
 while a lever is held. They check what stays in sight in a dozen windows, that no button is costly
 in its first half second, and that the flight keys count after a pause. No real phone has been tried.
-site/test/keyboards.py, which needs
-Python, sends the page the keys of other keyboards. Tests check when a sound is asked for, but
-nobody has listened to it.
+site/test/keyboards.py, which needs Python, sends the page the keys of other keyboards. Tests check
+when a sound is asked for, but nobody has listened to it.
 
 ## Stet's parts
 

@@ -1,5 +1,7 @@
 import test_tabs { BrowserTab, css, role, wait }
-import ./playing { BlankEasel, NoRuler, Player, SilentSpeaker, carry_on_with, gauge, hooks, nearly_home }
+import ./playing {
+  BlankEasel, NoRuler, Player, SilentSpeaker, carry_on_with, gauge, hooks, nearly_home,
+}
 import ./rules/craft { Controls }
 import ./sight { Ruler }
 import ./sound { Speaker }

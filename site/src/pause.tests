@@ -1,6 +1,8 @@
 import random { Rng }
 import test_tabs { BrowserTab, css, wait }
-import ./playing { BlankEasel, NoRuler, SilentSpeaker, click_after_a_second, gauge, hooks, open_canyon }
+import ./playing {
+  BlankEasel, NoRuler, SilentSpeaker, click_after_a_second, gauge, hooks, open_canyon,
+}
 import ./rules/ore { Ore }
 import ./sight { Ruler }
 import ./sound { Speaker }

@@ -3,7 +3,8 @@ import json
 import random { Rng }
 import test_tabs { BrowserTab, becomes_true, css, open_blank_tab, open_tab, role, wait }
 import ./playing {
-  BlankEasel, NoRuler, Player, SilentSpeaker, click_after_a_second, gauge, hooks, kept_in, open_canyon,
+  BlankEasel, NoRuler, Player, SilentSpeaker, click_after_a_second, gauge, hooks, kept_in,
+  open_canyon,
 }
 import ./rules/cargo { Hook }
 import ./rules/craft { Controls, Steering }

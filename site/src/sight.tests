@@ -45,7 +45,7 @@ fn needed_parts(trip: Trip) -> List<Part> {
       parts.push(sack_above(craft.locate(hook_point(hook)) - Vector { y: 2.0 }, "a hung sack"))
     } else if place is :ground(x, _) and is_low {
       base = Vector { x, y: trip.canyon.floor_at(x) }
-      if (base - craft.position).length() <= 14.0 { parts.push(sack_above(base, "a lying sack")) }
+      if (base - craft.position).length() <= 16.0 { parts.push(sack_above(base, "a lying sack")) }
     }
   }
 
@@ -126,7 +126,7 @@ test "so are the sacks on the ground, after a landing at a dig" {
   expect_controls_fit(player.tab, width, height)
 }
 
-// The canyon with the longest name and seam, and its sacks on hooks or strewn round the lander.
+// A lander that has come down at `x`, with its sacks on hooks or strewn round it.
 fn strewn(edit rng: Rng, start: Trip, x: F64) -> Snapshot {
   var snapshot = start.snapshot()
   snapshot.craft = at_rest(start.canyon, x)
@@ -136,7 +136,7 @@ fn strewn(edit rng: Rng, start: Trip, x: F64) -> Snapshot {
     place = if is_hung {
       :hook(Hook.all[sack])
     } else {
-      :ground(x - 13.0 + 26.0 * rng.float(), true)
+      :ground(x - 15.0 + 30.0 * rng.float(), true)
     }
   }
 
@@ -145,6 +145,7 @@ fn strewn(edit rng: Rng, start: Trip, x: F64) -> Snapshot {
 
 type Situation = standing | dry | landing | crashing | racing | high
 
+// This canyon has the longest name and seam.
 fn any_trip(edit rng: Rng, situation: Situation, is_at_depot: Bool) -> Trip {
   start = Trip(999_816, :mixed)
   x = if is_at_depot { start.canyon.depot.x - 17.0 } else { start.canyon.digs[rng.below(4)].x }

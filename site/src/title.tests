@@ -1,5 +1,7 @@
 import test_tabs { BrowserTab, css, open_tab, wait }
-import ./playing { BlankEasel, NoRuler, SilentSpeaker, click_after_a_second, gauge, hooks, open_canyon }
+import ./playing {
+  BlankEasel, NoRuler, SilentSpeaker, click_after_a_second, gauge, hooks, open_canyon,
+}
 import ./rules/canyon { Canyon }
 import ./sight { Ruler }
 import ./sound { Speaker }
