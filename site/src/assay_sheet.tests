@@ -1,8 +1,9 @@
 import test_tabs { BrowserTab, css, role, wait }
 import ./playing {
-  BlankEasel, NoRuler, Player, SilentSpeaker, carry_on_with, gauge, hooks, nearly_home,
+  BlankEasel, NoRuler, Player, SilentSpeaker, carry_on_with, gauge, hooks, marks_on,
 }
 import ./rules/craft { Controls }
+import ./rules/setup { nearly_home }
 import ./sight { Ruler }
 import ./sound { Speaker }
 import ./stage { Easel }
@@ -59,8 +60,8 @@ test "a fool who brings home the pyrite pays for it, and sees the gold that was 
 
 // In mixed canyon 5, sacks A to I hold 3, 5, 3, 0, 2, 4, 4, 5 and 1 liters.
 test "a mixed assay shows each sack's gold and weight, and only an exact mark is called" {
-  marks: List<(Int, Liters)> = [(1, 5), (3, 0), (5, 5), (7, 4)]
-  tab = carry_on_with(nearly_home(5, :mixed, [1, 7, 5, 3]), Map.of(marks, mark => mark))
+  marks = marks_on([("B", 5), ("D", 0), ("F", 5), ("H", 4)])
+  tab = carry_on_with(nearly_home(5, :mixed).hung("BHFD").trip(), marks)
   expect tab.texts(css("#brought_home strong")) == ["B: 5 L", "D: 0 L", "F: 4 L", "H: 5 L"]
   expect tab.texts(css("#brought_home small")) == ["96 kg", "25 kg", "82 kg", "96 kg"]
   expect tab.texts(css(".fates em")) == ["Called it", "Called it", "Fooled", "Fooled"]
@@ -80,21 +81,21 @@ fn nuggets(tab: BrowserTab, fate: Fate) -> List<Int> {
   List.filled_by(tab.count(css(sacks)), i => tab.count(css("{sacks}:nth-child({i + 1}) .nugget")))
 }
 
-fn verdict_on(sacks: [Int], tows: Int) -> Text {
-  tab = carry_on_with(nearly_home(5, :mixed, sacks, tows))
+fn verdict_on(hung: Str, tows: Int) -> Text {
+  tab = carry_on_with(nearly_home(5, :mixed).hung(hung).towed(tows).trip())
   tab.texts(css(".assay h2, .assay h2 + p, .haul")).join(" | ")
 }
 
 test verdict_on {
-  [1, 7, 5, 6], 0 => "A true prospector | The best haul, and no tow. | 18 L of a possible 18 L"
-  [1, 7, 5, 6], 1 => "A handsome haul | Bring home 18 L with no tow for a third star. | 18 L of a possible 18 L"
-  [1, 7, 5, 3], 0 => "A handsome haul | Bring home 18 L with no tow for a third star. | 14 L of a possible 18 L"
-  [1, 5, 0, 8], 0 => "Some gold got away | Bring home 14 L or more for a second star. | 13 L of a possible 18 L"
-  [3], 0          => "Not a speck of gold | Bring home any gold for a star. | 0 L of a possible 18 L"
+  "BHFG", 0 => "A true prospector | The best haul, and no tow. | 18 L of a possible 18 L"
+  "BHFG", 1 => "A handsome haul | Bring home 18 L with no tow for a third star. | 18 L of a possible 18 L"
+  "BHFD", 0 => "A handsome haul | Bring home 18 L with no tow for a third star. | 14 L of a possible 18 L"
+  "BFAI", 0 => "Some gold got away | Bring home 14 L or more for a second star. | 13 L of a possible 18 L"
+  "D", 0    => "Not a speck of gold | Bring home any gold for a star. | 0 L of a possible 18 L"
 }
 
 fn address_after(seed: Seed, button: Str) -> Text {
-  tab = carry_on_with(nearly_home(seed, :mixed, [0]))
+  tab = carry_on_with(nearly_home(seed, :mixed).hung("A").trip())
   tab.click(button)
   tab.address()
 }
@@ -111,7 +112,7 @@ fn fates(tab: BrowserTab) -> List<Text> {
 
 test "gold that lies on the depot's pad is brought home, paid for and logged" {
   set_time_limit(120s)
-  tab = carry_on_with(nearly_home(1, :pure, [], on_pad: [1], liters: 40))
+  tab = carry_on_with(nearly_home(1, :pure).on_pad("B", -6.0).burned(40).trip())
   expect fates(tab) == ["B: gold", "", "A: pyrite"]
   expect tab.texts(css(".ledger dd")) == ["$1,000", "$0", "−$120", "$0", "$880"]
 
@@ -160,16 +161,15 @@ test "after a wreck on the pad there's no assay, and the sack waits there for th
 
 const rule = "The depot takes four sacks at most: those on hooks first, and then those on the pad by lowest letter, whatever they hold. The rest are thrown away."
 
-// Sack G is marked "4?".
-fn mixed_sheet(hung: [Int], on_pad: List<Int>) -> Text {
-  marks: List<(Int, Liters)> = [(6, 4)]
-  tab = carry_on_with(nearly_home(5, :mixed, hung, on_pad: on_pad), Map.of(marks, mark => mark))
+fn mixed_sheet(hung: Str, on_pad: Str) -> Text {
+  trip = nearly_home(5, :mixed).hung(hung).on_pad(on_pad, -6.0).trip()
+  tab = carry_on_with(trip, marks_on([("G", 4)]))
   tab.texts(css(".haul, .excess, #brought_home em, #thrown_away strong, .total dd")).join(" | ")
 }
 
 test mixed_sheet {
-  [1, 7], [5, 6]       => "18 L of a possible 18 L | {rule} | Called it | $3,000"
-  [1, 7], [5, 3]       => "14 L of a possible 18 L | {rule} | $2,000"
-  [0, 1, 5, 7], [2, 6] => "17 L of a possible 18 L | {rule} The crew left C, G on the pad. | C: 3 L | G: 4 L | $2,800"
-  [], [0, 1, 2, 3, 7]  => "11 L of a possible 18 L | {rule} The crew left H on the pad. | H: 5 L | $1,400"
+  "BH", "FG"   => "18 L of a possible 18 L | {rule} | Called it | $3,000"
+  "BH", "FD"   => "14 L of a possible 18 L | {rule} | $2,000"
+  "ABFH", "CG" => "17 L of a possible 18 L | {rule} The crew left C, G on the pad. | C: 3 L | G: 4 L | $2,800"
+  "", "ABCDH"  => "11 L of a possible 18 L | {rule} The crew left H on the pad. | H: 5 L | $1,400"
 }

@@ -1,10 +1,9 @@
 import test_tabs { BrowserTab, css, wait }
-import ./playing {
-  BlankEasel, NoRuler, Player, SilentSpeaker, beside_depot, carry_on_with, nearly_home, open_canyon,
-}
+import ./playing { BlankEasel, NoRuler, Player, SilentSpeaker, carry_on_with, open_canyon }
 import ./rules/cargo { Hook }
 import ./rules/craft { Controls }
 import ./rules/pilot { fly_to }
+import ./rules/setup { beside_depot, nearly_home }
 import ./rules/trip { Trip }
 import ./sight { Ruler }
 import ./sound { Speaker }
@@ -67,21 +66,20 @@ test "near the depot it warns of the crew, and goes on doing so once a sack is p
 }
 
 test "it warns a lander that stands beside the pad too, in the words for its ore" {
-  expect advises(carry_on_with(beside_depot(5, :pure, [0, 1])), "hop to the depot. {warning}.")
-  expect advises(carry_on_with(beside_depot(5, :mixed, [0, 1])), "{warning}, up to four in all.")
+  (pure, mixed) = (beside_depot(5, :pure).hung("AB"), beside_depot(5, :mixed).hung("AB"))
+  expect advises(carry_on_with(pure.trip()), "hop to the depot. {warning}.")
+  expect advises(carry_on_with(mixed.trip()), "{warning}, up to four in all.")
 }
 
 // The advice 20 m over the depot of mixed canyon 6, from its warning on.
-fn warning_over_depot(hung: [Int], on_pad: List<Int>) -> Text {
-  var snapshot = nearly_home(6, :mixed, hung, on_pad: on_pad).snapshot()
-  snapshot.craft.position.y += 20.0
-  tab = carry_on_with(Trip.restored(snapshot) else panic("it's a fair trip"))
+fn warning_over_depot(hung: Str, on_pad: Str) -> Text {
+  tab = carry_on_with(nearly_home(6, :mixed).hung(hung).on_pad(on_pad, -6.0).raised(20.0).trip())
   tab.texts(css(".advice"))[0].cut_text(warning).1 else panic("there's no warning")
 }
 
 test warning_over_depot {
-  [1, 3, 6], [0]       => ", up to four in all."
-  [1, 3, 6, 2], [0]    => ", up to four in all. Sack A would be left."
-  [1, 3, 6, 0], [2]    => ", up to four in all. Sack C would be left."
-  [8, 7], [0, 2, 4, 5] => ", up to four in all. Sacks E, F would be left."
+  "BDG", "A"   => ", up to four in all."
+  "BDGC", "A"  => ", up to four in all. Sack A would be left."
+  "BDGA", "C"  => ", up to four in all. Sack C would be left."
+  "IH", "ACEF" => ", up to four in all. Sacks E, F would be left."
 }

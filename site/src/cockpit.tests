@@ -1,11 +1,9 @@
 import test_tabs { BrowserTab, css, wait }
 import ./playing {
-  BlankEasel, NoRuler, SilentSpeaker, beside_depot, carry_on_with, expect_controls_fit, nearly_home,
-  open_canyon,
+  BlankEasel, NoRuler, SilentSpeaker, carry_on_with, expect_controls_fit, marks_on, open_canyon,
 }
-import ./rules/landing { Contact }
 import ./rules/ore { Liters, Ore }
-import ./rules/trip { Trip }
+import ./rules/setup { Setup, all_nine, beside_depot, nearly_home }
 import ./sight { Ruler }
 import ./sound { Speaker }
 import ./stage { Easel }
@@ -55,20 +53,10 @@ test "after a landing, every control is on the screen in any window from a phone
 }
 
 // This canyon has the longest name and seam.
-fn beside_marked_sacks(ore: Ore, sacks: Int, has_touch_screen: Bool = false) -> BrowserTab {
-  var snapshot = Trip(999_816, ore).snapshot(), hunches = Map<Int, Liters>()
-  snapshot.last_contact = Contact { speed: 30, tilt: 10, is_feet_first: true }
-  for sack in 0..sacks {
-    snapshot.places[sack] = :ground(69.0, true)
-    hunches[sack] = 0
-  }
-
-  tab = carry_on_with(
-    Trip.restored(snapshot) else panic("it's a fair trip"),
-    hunches,
-    has_touch_screen,
-  )
-  expect tab.count(css(".nearby .mark")) == sacks
+fn beside_marked_sacks(ore: Ore, letters: Str, has_touch_screen: Bool = false) -> BrowserTab {
+  trip = Setup(999_816, ore).just_landed().dropped(letters, 69.0).trip()
+  tab = carry_on_with(trip, marks_on([(letters, 0)]), has_touch_screen)
+  expect tab.count(css(".nearby .mark")) == letters.size
     and tab.is_visible(css(".seam")) == (ore == :mixed)
   tab
 }
@@ -76,20 +64,24 @@ fn beside_marked_sacks(ore: Ore, sacks: Int, has_touch_screen: Bool = false) -> 
 // Three sacks are the most that get their full labels.
 test "so are the seam, and a button for every sack that has been marked and put down" {
   set_time_limit(120s)
-  expect_fit_in_any_window(beside_marked_sacks(each(Ore.pure, Ore.mixed), each(3, 9)))
+  expect_fit_in_any_window(beside_marked_sacks(each(Ore.pure, Ore.mixed), each("ABC", all_nine)))
 }
 
 test "they fit a phone's touch screen too, where the text and the buttons are larger" {
   set_time_limit(120s)
-  tab = beside_marked_sacks(each(Ore.pure, Ore.mixed), each(3, 9), has_touch_screen: true)
+  tab = beside_marked_sacks(
+    each(Ore.pure, Ore.mixed),
+    each("ABC", all_nine),
+    has_touch_screen: true,
+  )
   expect_fit_on_phones(tab)
 }
 
 test "so does the depot's warning, on the ground or with a hook picked, beside a crowd of sacks" {
   set_time_limit(5m)
-  hunches: Map<Int, Liters> = Map.of(List.filled_by(9, sack => sack), sack => (sack, Liters(0)))
   has_touch_screen = each(false, true)
-  tab = carry_on_with(beside_depot(999_816, :mixed, [0]), hunches, has_touch_screen)
+  trip = beside_depot(999_816, :mixed).hung("A").trip()
+  tab = carry_on_with(trip, marks_on([(all_nine, 0)]), has_touch_screen)
   if each(none, some("1"), some("2")) is some(hook) { tab.press(hook) }
   expect tab.has_text(css(".advice"), "carried in") and tab.count(css(".nearby .mark")) == 8
   if has_touch_screen { expect_fit_on_phones(tab) } else { expect_fit_in_any_window(tab) }
@@ -97,12 +89,8 @@ test "so does the depot's warning, on the ground or with a hook picked, beside a
 
 test "and so does the advice for landing at the depot" {
   set_time_limit(120s)
-  var snapshot = nearly_home(999_816, :mixed, [0], on_pad: [1, 2, 3, 4, 5, 6, 7, 8]).snapshot()
-  snapshot.craft.position.y += 20.0
-  tab = carry_on_with(
-    Trip.restored(snapshot) else panic("it's a fair trip"),
-    has_touch_screen: true,
-  )
+  trip = nearly_home(999_816, :mixed).hung("A").on_pad("BCDEFGHI", -6.0).raised(20.0).trip()
+  tab = carry_on_with(trip, has_touch_screen: true)
   expect_fit_on_phones(tab)
   expect tab.has_text(css(".advice"), "within 15° of level. A sack dropped on the pad")
   expect tab.has_text(css(".advice"), "Sacks E, F, G, H, I would be left.")

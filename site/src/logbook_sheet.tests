@@ -1,5 +1,6 @@
 import test_tabs { css, open_blank_tab, open_tab, role }
-import ./playing { BlankEasel, NoRuler, Player, SilentSpeaker, carry_on_with, gauge, nearly_home }
+import ./playing { BlankEasel, NoRuler, Player, SilentSpeaker, carry_on_with, gauge }
+import ./rules/setup { nearly_home }
 import ./sight { Ruler }
 import ./sound { Speaker }
 import ./stage { Easel }
@@ -53,7 +54,7 @@ test "a mixed trip gets an entry beside the pure one, and each starts its own or
     .store(:local, "logbook", `{"best":[[6,{"stars":2,"pay":9}],[5,{"stars":3,"pay":3500}]]}`)
 
   // Sack B holds 5 liters.
-  tab = carry_on_with(nearly_home(5, :mixed, [1]))
+  tab = carry_on_with(nearly_home(5, :mixed).hung("B").trip())
   tab.click("Choose a canyon")
   tab.click("Logbook")
   expect tab.texts(css("td")).filter(text => not text.is_blank()).join(" | ")

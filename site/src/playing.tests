@@ -9,6 +9,7 @@ import ./rules/kept { Kept }
 import ./rules/landing { Contact, at_rest, clearance }
 import ./rules/ore { Liters, Ore }
 import ./rules/pilot
+import ./rules/setup { sacks_named }
 import ./rules/survey { Seed }
 import ./rules/trip { Trip }
 import ./sight { Ruler }
@@ -52,40 +53,14 @@ pub fn open_canyon(
   tab
 }
 
-// A trip that's about to land at the depot with these sacks, and with others lying on its pad.
-pub fn nearly_home(
-  seed: Seed,
-  ore: Ore,
-  sacks: [Int],
-  tows: Int = 0,
-  on_pad: List<Int> = [],
-  liters: Int = 200,
-) -> Trip {
-  start = Trip(seed, ore)
-  var snapshot = start.snapshot()
-  for i, sack in sacks { snapshot.places[sack] = :hook(Hook.all[i]) }
-  for sack in on_pad {
-    snapshot.places[sack] = :ground(start.canyon.depot.x - 6.0, true)
+// Marks for a kept trip, as in `marks_on([("AB", 0), ("C", 5)])`.
+pub fn marks_on(guesses: [(Str, Liters)]) -> Map<Int, Liters> {
+  var marks = Map<Int, Liters>()
+  for (letters, gold) in guesses {
+    for sack in sacks_named(letters) { marks[sack] = gold }
   }
 
-  snapshot.craft = at_rest(start.canyon, start.canyon.depot.x)
-  snapshot.craft.position.y += 0.1
-  (snapshot.phase, snapshot.tows) = (:flying, tows)
-  (snapshot.burned, snapshot.fuel) = (liters * 1000, start.tank - liters * 1000)
-  Trip.restored(snapshot) else panic("it's a fair trip")
-}
-
-// A trip that has just landed beside the depot's pad, with these sacks and the rest in reach.
-pub fn beside_depot(seed: Seed, ore: Ore, sacks: [Int]) -> Trip {
-  var snapshot = nearly_home(seed, ore, sacks).snapshot()
-  canyon = Canyon(seed)
-  for edit place in snapshot.places {
-    if place is :ground(_, _) { place = :ground(canyon.depot.x - 15.0, true) }
-  }
-
-  (snapshot.craft, snapshot.phase) = (at_rest(canyon, canyon.depot.x - 17.0), :landed(0))
-  snapshot.last_contact = Contact { speed: 30, tilt: 10, is_feet_first: true }
-  Trip.restored(snapshot) else panic("it's a fair trip")
+  marks
 }
 
 // Opens the first screen with this trip kept.
@@ -93,8 +68,9 @@ pub fn open_with_kept(
   trip: Trip,
   hunches: Map<Int, Liters> = Map(),
   has_touch_screen: Bool = false,
+  browser: Str = "tab",
 ) -> BrowserTab {
-  tab = open_blank_tab()
+  tab = open_blank_tab(browser: browser)
   if has_touch_screen { tab.add_touch_screen() }
   tab.store(:local, "trip", json.encode(Kept(trip, hunches)))
   tab.visit("/")
@@ -109,10 +85,15 @@ pub fn carry_on_with(
   has_touch_screen: Bool = false,
 ) -> BrowserTab {
   tab = open_with_kept(trip, hunches, has_touch_screen)
-  tab.click(css(".title .primary"))
-  if trip.phase == :flying { tab.click("Carry on") }
+  carry_on(tab, trip)
   wait(2s)
   tab
+}
+
+// Presses the first screen's main button, and ends the pause that a flight comes back in.
+fn carry_on(tab: BrowserTab, trip: Trip) {
+  tab.click(css(".title .primary"))
+  if trip.phase == :flying { tab.click("Carry on") }
 }
 
 // What would be left if the browser were killed now.
@@ -155,6 +136,20 @@ pub fn expect_controls_fit(tab: BrowserTab, width: Int, height: Int) {
 pub data Player { tab: BrowserTab, trip: Trip, keys_down: List<Text> = [] }
 
 pub fn Player.new(seed: Seed) -> Player { Player { tab: open_canyon(seed), trip: Trip(seed) } }
+
+// Carries a trip on in a window of this size, with the page's frames in step with the copy.
+pub fn Player.carrying_on(
+  trip: Trip,
+  width: Int,
+  height: Int,
+  has_touch_screen: Bool = false,
+) -> Player {
+  tab = open_with_kept(trip, has_touch_screen: has_touch_screen)
+  tab.resize(width, height)
+  wait(300ms)
+  carry_on(tab, trip)
+  Player { tab, trip }
+}
 
 pub fn Player.hang(edit self, sack: Int, hook: Hook) {
   @tab.press("{Int(hook) + 1}")

@@ -2,11 +2,11 @@
 import random { Rng }
 import test_tabs { BoundingBox, BrowserTab, css, wait }
 import ./playing { BlankEasel, Player, SilentSpeaker, expect_controls_fit, open_with_kept }
-import ./rules/canyon { Pad }
-import ./rules/cargo { Hook }
+import ./rules/canyon { Canyon, Pad }
+import ./rules/cargo { Hook, letter_of }
 import ./rules/craft { Controls }
 import ./rules/landing { Contact, at_rest, clearance }
-import ./rules/snapshot { Snapshot }
+import ./rules/setup { Setup }
 import ./rules/trip { Trip, hook_point }
 import ./rules/vector { Vector }
 import ./sound { Speaker }
@@ -71,25 +71,10 @@ fn hidden_parts(tab: BrowserTab, trip: Trip, width: Int, height: Int) -> List<Te
   })
 }
 
-// A trip that's sinking onto the middle of a pad from just over 3 m, with sacks A and B on the
-// outer hooks.
-fn above(start: Trip, pad: Pad) -> Trip {
-  var snapshot = start.snapshot()
-  (snapshot.places[0], snapshot.places[1]) = (:hook(:outer_left), :hook(:outer_right))
-  (snapshot.craft, snapshot.phase) = (at_rest(start.canyon, pad.x), :flying)
-  snapshot.craft.position.y += 3.2
-  snapshot.craft.velocity.y = -2.0
-  Trip.restored(snapshot) else panic("it's a fair trip")
-}
-
-// Carries a trip on, with the page's frames in step with the player's copy of it.
-fn flying(trip: Trip, width: Int, height: Int) -> Player {
-  tab = open_with_kept(trip, has_touch_screen: true)
-  tab.resize(width, height)
-  wait(300ms)
-  tab.click(css(".title .primary"))
-  if trip.phase == :flying { tab.click("Carry on") }
-  Player { tab, trip }
+// On a touch screen, sinking onto the middle of a pad from just over 3 m.
+fn sinking_onto(pad: Pad, start: Setup, width: Int, height: Int) -> Player {
+  trip = start.hung("A--B").at(pad.x).raised(3.2, Vector { y: -2.0 }).trip()
+  Player.carrying_on(trip, width, height, has_touch_screen: true)
 }
 
 fn sink_for_a_frame(edit player: Player) {
@@ -101,7 +86,7 @@ const phones = [(320, 568), (375, 553), (360, 640), (390, 664)]
 test "on a small phone, the lander and the depot's pad are in sight all the way down" {
   set_time_limit(5m)
   (width, height) = phones[each(0..phones.size)]
-  var player = flying(above(Trip(1), Trip(1).canyon.depot), width, height)
+  var player = sinking_onto(Canyon(1).depot, Setup(1), width, height)
   while player.trip.phase == :flying {
     expect player.tab.has_text(css(".advice"), "A sack dropped on the pad is carried in.")
     expect_controls_fit(player.tab, width, height)
@@ -115,7 +100,7 @@ test "on a small phone, the lander and the depot's pad are in sight all the way 
 test "so are the sacks on the ground, after a landing at a dig" {
   set_time_limit(5m)
   (width, height) = phones[each(0..phones.size)]
-  var player = flying(above(Trip(5, :mixed), Trip(5).canyon.digs[1]), width, height)
+  var player = sinking_onto(Canyon(5).digs[1], Setup(5, :mixed), width, height)
   while player.trip.phase == :flying { sink_for_a_frame(edit player) }
   for _ in 0..4 {
     expect hidden_parts(player.tab, player.trip, width, height) == []
@@ -127,44 +112,36 @@ test "so are the sacks on the ground, after a landing at a dig" {
 }
 
 // A lander that has come down at `x`, with its sacks on hooks or strewn round it.
-fn strewn(edit rng: Rng, start: Trip, x: F64) -> Snapshot {
-  var snapshot = start.snapshot()
-  snapshot.craft = at_rest(start.canyon, x)
-  snapshot.last_contact = Contact { speed: 30, tilt: 10, is_feet_first: true }
-  for sack, edit place in snapshot.places {
-    is_hung = sack < 4 and rng.chance(0.6)
-    place = if is_hung {
-      :hook(Hook.all[sack])
+fn strewn(edit rng: Rng, start: Setup, x: F64) -> Setup {
+  var setup = start.at(x).just_landed()
+  for sack in 0..9 {
+    setup = if sack < 4 and rng.chance(0.6) {
+      setup.hung("-".repeat(sack) + letter_of(sack))
     } else {
-      :ground(x - 15.0 + 30.0 * rng.float(), true)
+      setup.dropped(letter_of(sack), x - 15.0 + 30.0 * rng.float())
     }
   }
 
-  snapshot
+  setup
 }
 
 type Situation = standing | dry | landing | crashing | racing | high
 
 // This canyon has the longest name and seam.
 fn any_trip(edit rng: Rng, situation: Situation, is_at_depot: Bool) -> Trip {
-  start = Trip(999_816, :mixed)
-  x = if is_at_depot { start.canyon.depot.x - 17.0 } else { start.canyon.digs[rng.below(4)].x }
-  var snapshot = strewn(edit rng, start, x)
-  if situation == :dry { (snapshot.fuel, snapshot.burned) = (0, start.tank) }
-  if situation is not :standing | :dry {
-    (height, across, up) = match situation {
-      :landing => (3.5, 1.0, -1.0)
-      :crashing => (12.0, 0.0, -12.0)
-      :racing => (20.0, if is_at_depot { 12.0 } else { -12.0 }, 0.0)
-      else => (50.0, 0.0, 8.0)
-    }
-
-    snapshot.phase = :flying
-    snapshot.craft.position.y += height
-    snapshot.craft.velocity = Vector { x: across, y: up }
+  canyon = Canyon(999_816)
+  x = if is_at_depot { canyon.depot.x - 17.0 } else { canyon.digs[rng.below(4)].x }
+  landed = strewn(edit rng, Setup(999_816, :mixed), x)
+  setup = match situation {
+    :standing => landed
+    :dry => landed.burned(300)
+    :landing => landed.raised(3.5, Vector { x: 1.0, y: -1.0 })
+    :crashing => landed.raised(12.0, Vector { y: -12.0 })
+    :racing => landed.raised(20.0, Vector { x: if is_at_depot { 12.0 } else { -12.0 } })
+    :high => landed.raised(50.0, Vector { y: 8.0 })
   }
 
-  Trip.restored(snapshot) else panic("it's a fair trip")
+  setup.trip()
 }
 
 // These include each side of every point at which the layout changes.
@@ -178,7 +155,7 @@ test "whatever is going on, and in any window from a small phone's up, nothing n
   case = each(0..2 * Situation.all.size)
   var rng = random.new(case)
   trip = any_trip(edit rng, Situation.all[case / 2], is_at_depot: case % 2 == 1)
-  var player = flying(trip, 320, 568)
+  var player = Player.carrying_on(trip, 320, 568, has_touch_screen: true)
   for (width, height) in windows + windows.reversed() {
     player.tab.resize(width, height)
     sink_for_a_frame(edit player)

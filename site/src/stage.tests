@@ -1,14 +1,15 @@
 // These tests use the real canvas and the real sound, so they run in Chromium and keep to few
 // frames.
-import json
 import test_tabs { BrowserTab, css, open_blank_tab, wait }
 import ./picture/camera { Camera }
-import ./playing { Player, carry_on_with, expect_controls_fit, gauge, nearly_home, open_canyon }
+import ./playing {
+  Player, carry_on_with, expect_controls_fit, gauge, marks_on, open_canyon, open_with_kept,
+}
 import ./rules/cargo { Hook, Mineral }
 import ./rules/craft { Controls }
-import ./rules/kept { Kept }
 import ./rules/ore { Ore }
 import ./rules/pilot { fly_to, hold }
+import ./rules/setup { Setup, all_nine, nearly_home }
 import ./rules/trip { Trip, hook_point }
 import ./rules/vector { Vector }
 
@@ -194,21 +195,17 @@ fn late_trip(ore: Ore, point: Point) -> Trip {
 test "late in a trip, gold and pyrite could change places without it showing" {
   set_time_limit(120s)
   trip = late_trip(each(Ore.pure, Ore.mixed), each(Point.at_last_dig, :towed, :in_flight, :wrecked))
-  var exchanged = trip.snapshot()
-  exchanged.places.swap(0, 2)
-  tabs = [trip, Trip.restored(exchanged) else panic("it's a fair trip")].map(version => {
-    tab = open_blank_tab(browser: "with sack {version.sack_on(:inner_left) else -1}")
-    marks = Map.of([0, 2], sack => (sack, Mineral.gold.liters))
-    tab.store(:local, "trip", json.encode(Kept(version, marks)))
-    tab.visit("/")
-    tab.set_frame_rate(10)
+  :ground(x, _) = trip.places()[2] else panic("it was dropped")
+  exchanged = Setup.from(trip).dropped("A", x).hung("-C").trip()
+  tabs = [trip, exchanged].map(version => {
+    own_browser = "with sack {version.sack_on(:inner_left) else -1}"
+    tab = open_with_kept(version, marks_on([("AC", 5)]), browser: own_browser)
     tab.resize(side, side)
     tab.click(css(".title .primary"))
     tab
   })
 
   wait(300ms)
-  :ground(x, _) = trip.places()[2] else panic("it was dropped")
   hanging = trip.craft.locate(hook_point(:inner_left)) - Vector { y: 2.0 }
   for base in [hanging, Vector { x, y: trip.canyon.floor_at(x) }] {
     looks = tabs.map(tab => beside_letter().map(((across, up)) => {
@@ -279,8 +276,8 @@ fn stands_at_depot(tab: BrowserTab, trip: Trip, offsets: [F64]) -> List<Bool> {
 
 test "sacks that were carried in leave their spot on the pad, and line up by the office" {
   set_time_limit(120s)
-  (sacks, first, last) = each((1, 7.0, 7.0), (9, 2.2, 15.0))
-  var trip = nearly_home(5, :pure, [], on_pad: List.filled_by(sacks, sack => sack))
+  (sacks, first, last) = each(("A", 7.0, 7.0), (all_nine, 2.2, 15.0))
+  var trip = nearly_home(5, :pure).on_pad(sacks, -6.0).trip()
   tab = carry_on_with(trip)
   tab.resize(side, side)
   wait(4s)
@@ -290,23 +287,13 @@ test "sacks that were carried in leave their spot on the pad, and line up by the
 
 test "a sack that's falling onto the pad is carried in as the feet touch, and one beside it falls on" {
   set_time_limit(120s)
-  var snapshot = nearly_home(1, :pure, [0, 1], liters: 40).snapshot()
-  snapshot.craft.position.x -= 14.0
-  var trip = Trip.restored(snapshot) else panic("it's a fair trip"), camera = Camera.following(trip)
-  tab = open_blank_tab()
-  tab.store(:local, "trip", json.encode(Kept(trip, Map())))
-  tab.visit("/")
-  tab.set_frame_rate(10)
-  tab.resize(side, side)
-  wait(300ms)
-  tab.click(css(".title .primary"))
-  tab.click("Carry on")
-  for letter in ["A", "B"] { tab.click("Drop sack {letter}") }
+  trip = Setup(1).hung("AB").burned(40).at_depot(-14.0).raised(0.1).trip()
+  var player = Player.carrying_on(trip, side, side), camera = Camera.following(trip)
+  for letter in ["A", "B"] { player.tab.click("Drop sack {letter}") }
   falls = [Hook.outer_left, :inner_left].map(hook => trip.fall_from(hook))
-  for hook in Hook.all { trip.drop(hook) }
+  for hook in Hook.all { player.trip.drop(hook) }
 
   // The lander is home after 0.3 s, and the sacks would take 0.8 s to land.
-  var player = Player { tab, trip }
   follow(edit player, edit camera, Controls {}, frames: 4)
   expect player.trip.phase == :home
   shown = falls.map(fall => color_of(player.tab, camera, fall[40].x, fall[40].y + 1.05) == burlap)

@@ -3,7 +3,7 @@ import test_tabs { BrowserTab, becomes_true, css, wait }
 import ./playing { BlankEasel, NoRuler, SilentSpeaker, hooks, kept_in, open_canyon, open_with_kept }
 import ./rules/craft { Controls }
 import ./rules/pilot { hold }
-import ./rules/trip { Trip }
+import ./rules/setup { Setup }
 import ./sight { Ruler }
 import ./sound { Speaker }
 import ./stage { Easel }
@@ -80,11 +80,8 @@ type Arrival =
 
 // Each screen is up for a while before the next, so that only the last one is new.
 fn just_after(arrival: Arrival) -> BrowserTab {
-  var snapshot = Trip(1).snapshot()
-  (snapshot.phase, snapshot.places[0]) = (:flying, :hook(:outer_left))
-  (snapshot.fuel, snapshot.burned) = (0, 100_000)
-  snapshot.craft.position.y += if arrival == :dry_landing { 1.8 } else { 8.0 }
-  var trip = Trip.restored(snapshot) else panic("it's a fair trip")
+  height = if arrival == :dry_landing { 1.8 } else { 8.0 }
+  var trip = Setup(1).hung("A").burned(100).raised(height).trip()
   if arrival is :wreck_carried_on | :wreck_uncovered { hold(edit trip, Controls {}, 5s) }
 
   tab = open_with_kept(trip)
