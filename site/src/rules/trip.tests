@@ -1,9 +1,10 @@
 import ./assay { Fate }
-import ./cargo { Mineral, contents_for }
+import ./cargo { contents_for, letter_of }
 import ./craft { Steering }
 import ./landing { Verdict, clearance }
 import ./ore { Liters }
 import ./pilot { fly_to, hold }
+import ./setup { Setup, all_nine, letters_of }
 
 const lift = Controls { is_lifting: true }
 
@@ -45,33 +46,36 @@ test "it stays on the ground, and burns nothing, until it's told to lift" {
   expect trip == Trip(1)
 }
 
-// Hangs a sack of each mineral from left to right, from whichever dig has one.
-fn loaded(minerals: [Mineral?]) -> Trip {
-  var trip = Trip(5)
-  for i, wanted in minerals {
-    mineral = wanted else continue
-    sack = List.filled_by(9, sack => sack).first_where(sack => {
-      contents_for(5)[sack] == mineral and trip.places()[sack] is :ground(_, _)
-    })
-
-    trip.cargo.hang(sack else panic("canyon 5 has four of each"), Hook.all[i])
-  }
-
-  trip
-}
-
+// In canyon 5, sacks A and B are pyrite, and C and E are gold.
 test "the most lopsided load still gets off the ground" {
-  var trip = loaded([:gold, :gold, none, none])
+  var trip = Setup(5).hung("CE").trip()
   expect trip.cargo.load().moment == -96 * 45
   hold(edit trip, lift, 2s)
   expect trip.phase == :flying and trip.last_contact is none
 }
 
+// Hangs sacks with this much gold from left to right. It's none if the canyon hasn't got them.
+fn loaded(seed: Seed, ore: Ore, golds: [Liters?]) -> Trip? {
+  var unused: List<Liters?> = gold_in_sacks(seed, ore).map(gold => some(gold)), letters = ""
+  for wanted in golds {
+    if wanted is none {
+      letters += "-"
+    } else {
+      sack = try unused.find(wanted)
+      unused[sack] = none
+      letters += letter_of(sack)
+    }
+  }
+
+  Setup(seed, ore).hung(letters).trip()
+}
+
 test "every load hops at the same speed, and gets off the ground however it's steered" {
-  choices: List<Mineral?> = [none, :gold, :pyrite]
+  choices: List<Liters?> = [none, 5, 0]
   for load in 0..81 {
+    golds = List.filled_by(4, hook => choices[load / 3.pow(hook) % 3])
     for steering in Steering.all {
-      var trip = loaded(List.filled_by(4, hook => choices[load / 3.pow(hook) % 3]))
+      var trip = loaded(5, :pure, golds) else panic("canyon 5 has four of each")
       trip.step(lift)
       expect trip.craft.velocity == Vector { y: 1.6 }
       hold(edit trip, Controls { is_lifting: true, steering }, 2s)
@@ -87,29 +91,13 @@ test "mixed ore has the same rock and sacks' places, and a 300 L tank" (seed: Se
   expect if seed <= 4 { mixed == pure } else { (mixed.fuel, pure.fuel) == (300_000, 250_000) }
 }
 
-// Hangs sacks with this much gold from left to right. It's none if the canyon hasn't got them.
-fn loaded_with_mixed(seed: Seed, liters: [Liters?]) -> Trip? {
-  var trip = Trip(seed, :mixed)
-  contents = gold_in_sacks(seed, :mixed)
-  for i, wanted in liters {
-    gold = wanted else continue
-    sack = try List.filled_by(9, sack => sack).first_where(sack => {
-      contents[sack] == gold and trip.places()[sack] is :ground(_, _)
-    })
-
-    trip.cargo.hang(sack, Hook.all[i])
-  }
-
-  trip
-}
-
 test "every load that a seam allows gets off the ground however it's steered" {
   set_time_limit(120s)
   seed = each(5, 6, 7)
   var loads = 0
   for load in 0..7.pow(4) {
-    liters = List.filled_by(4, hook => Liters.of(load / 7.pow(hook) % 7))
-    start = loaded_with_mixed(seed, liters) else continue
+    golds = List.filled_by(4, hook => Liters.of(load / 7.pow(hook) % 7))
+    start = loaded(seed, :mixed, golds) else continue
     for steering in Steering.all {
       var trip = copy start
       hold(edit trip, Controls { is_lifting: true, steering }, 2s)
@@ -120,40 +108,6 @@ test "every load that a seam allows gets off the ground however it's steered" {
   }
 
   expect loads > 700
-}
-
-// The haul, the pay and the stars for landing these sacks at the depot, with 200 L burned.
-fn reckoning(seed: Seed, liters: [Liters], tows: Int) -> (Int, Int, Int) {
-  start = loaded_with_mixed(seed, liters.map(gold => some(gold))) else panic("the seam lacks them")
-  craft = coming_down(start.canyon, start.canyon.depot.x, 0.0)
-  trip = after_touching(Trip { ..start, burned: 200_000, tows }, craft)
-  assay = trip.assay() else panic("it isn't home")
-  (assay.haul(), assay.pay(), assay.stars())
-}
-
-test reckoning {
-  5, [5, 5, 4, 4], 0 => (18, 3000, 3)
-  5, [5, 5, 4, 4], 1 => (18, 2750, 2)
-  5, [5, 5, 4, 3], 0 => (17, 2800, 2)
-  5, [5, 5, 4, 0], 0 => (14, 2000, 2)
-  5, [5, 4, 3, 1], 0 => (13, 2000, 1)
-  5, [1], 0          => (1, -400, 1)
-  5, [0], 0          => (0, -800, 0)
-  5, [], 0           => (0, -600, 0)
-  6, [5, 4, 3, 2], 0 => (14, 2200, 3)
-  6, [5, 4, 2], 0    => (11, 1600, 2)
-  6, [5, 4, 1], 0    => (10, 1400, 1)
-  7, [4, 3, 2, 1], 0 => (10, 1400, 3)
-  7, [4, 3, 1, 0], 0 => (8, 800, 2)
-  7, [4, 3], 0       => (7, 800, 1)
-}
-
-// Its sacks hold 5, 4, 1, 2, 1, 0, 3, 0 and 2 liters.
-test "in mixed canyon 6, either sack of 2 liters makes up the best haul" {
-  var trip = Trip { ..Trip(6, :mixed), burned: 200_000 }
-  for i, sack in [0, 1, 6, each(3, 8)] { trip.cargo.hang(sack, Hook.all[i]) }
-  assay = after_touching(trip, coming_down(trip.canyon, trip.canyon.depot.x, 0.0)).assay()
-  expect assay?.pay() == 2200 and assay?.stars() == 3
 }
 
 test "a pilot who knew what each sack held could earn three stars in any mixed canyon" (
@@ -198,8 +152,9 @@ test in_reach_from {
   90.8 => []
 }
 
+// In canyon 5, sack A is pyrite and sack C is gold.
 test "a dropped sack lands where a thrown stone would, whichever mineral it holds" {
-  var trip = loaded([none, none, none, each(Mineral.gold, Mineral.pyrite)])
+  var trip = Setup(5).hung(each("---A", "---C")).trip()
   sack = trip.sack_on(:outer_right) else panic("it wasn't hung")
   trip.craft = Craft { position: Vector { x: 60.0, y: 7.65 }, velocity: Vector { x: 5.0 } }
   trip.phase = :flying
@@ -388,83 +343,90 @@ test "the assay waits for the depot, and tells the sacks that were dropped from 
   expect assay.liters == 150 - trip.fuel.ceil_div(1000)
 }
 
-// Puts these sacks on hooks, and drops those this far from the middle of the depot's pad.
-fn with_sacks(start: Trip, hung: [Int], dropped: [(Int, F64)]) -> Trip {
-  var trip = start
-  for (sack, offset) in dropped {
-    trip.cargo.hang(sack, :outer_left)
-    trip.cargo.drop(:outer_left, trip.canyon.depot.x + offset)
-  }
-
-  for i, sack in hung { trip.cargo.hang(sack, Hook.all[i]) }
-  trip
-}
-
 fn assay_on_landing(trip: Trip, offset: F64 = 0.0) -> Assay {
   craft = coming_down(trip.canyon, trip.canyon.depot.x + offset, 0.0)
   after_touching(trip, craft).assay() else panic("it isn't home")
 }
 
-// The first letter of each sack's fate, and then the pay and the stars.
-fn outcome(assay: Assay) -> (Text, Int, Int) {
-  fates = assay.findings.map(finding => Text(finding.fate.title.first_bytes(1)))
-  (fates.join(""), assay.pay(), assay.stars())
+fn letters_with(assay: Assay, fate: Fate) -> Text {
+  letters_of(assay.with_fate(fate).map(finding => finding.sack))
 }
 
-// In canyon 1, sack A is pyrite and sack B is gold. The lander comes down `at` from the middle.
-fn pure_outcome(hung: [Int], dropped: [(Int, F64)], at: F64) -> (Text, Int, Int) {
-  outcome(assay_on_landing(with_sacks(Trip { ..Trip(1), burned: 40_000 }, hung, dropped), at))
+// What comes of landing this far from the middle of the depot's pad: the sacks that are brought
+// home, those that are thrown away, the haul, the pay and the stars. The rest are left behind.
+fn outcome(setup: Setup, at: F64 = 0.0) -> (Text, Text, Int, Int, Int) {
+  assay = assay_on_landing(setup.trip(), at)
+  (home, thrown) = (letters_with(assay, :brought_home), letters_with(assay, :thrown_away))
+  (home, thrown, assay.haul(), assay.pay(), assay.stars())
 }
 
-test pure_outcome {
-  [], [(1, 0.0)], 0.0            => ("LB", 880, 3)
-  [], [(0, -3.0), (1, 3.0)], 0.0 => ("BB", 680, 2)
-  [1], [(0, -3.0)], 0.0          => ("BB", 680, 2)
-  [1], [(0, -20.0)], 0.0         => ("TB", 880, 3)
-  [], [(1, 16.0)], -15.0         => ("LB", 880, 3)
-  [], [(1, -16.0)], 15.0         => ("LB", 880, 3)
-  [], [(1, 16.1)], 12.0          => ("LT", -120, 0)
-  [], [(1, -16.1)], -12.0        => ("LT", -120, 0)
+// Sacks A to I hold these liters. The best hauls are 18, 14 and 10.
+//   Canyon 5: 3 5 3 0 2 4 4 5 1
+//   Canyon 6: 5 4 1 2 1 0 3 0 2
+//   Canyon 7: 4 3 0 1 0 1 0 2 0
+fn mixed(seed: Seed) -> Setup { Setup(seed, :mixed).burned(200) }
+
+test "in mixed ore, the pay and the stars go by the haul" {
+  expect outcome(mixed(5).hung("BHFG")) == ("BFGH", "", 18, 3000, 3)
+  expect outcome(mixed(5).hung("BHFG").towed(1)) == ("BFGH", "", 18, 2750, 2)
+  expect outcome(mixed(5).hung("BHFA")) == ("ABFH", "", 17, 2800, 2)
+  expect outcome(mixed(5).hung("BHFD")) == ("BDFH", "", 14, 2000, 2)
+  expect outcome(mixed(5).hung("BFAI")) == ("ABFI", "", 13, 2000, 1)
+  expect outcome(mixed(5).hung("I")) == ("I", "", 1, -400, 1)
+  expect outcome(mixed(5).hung("D")) == ("D", "", 0, -800, 0)
+  expect outcome(mixed(5)) == ("", "", 0, -600, 0)
+
+  // Either sack of 2 liters makes up the best haul.
+  expect outcome(mixed(6).hung("ABGD")) == ("ABDG", "", 14, 2200, 3)
+  expect outcome(mixed(6).hung("ABGI")) == ("ABGI", "", 14, 2200, 3)
+  expect outcome(mixed(6).hung("ABD")) == ("ABD", "", 11, 1600, 2)
+  expect outcome(mixed(6).hung("ABC")) == ("ABC", "", 10, 1400, 1)
+
+  expect outcome(mixed(7).hung("ABHD")) == ("ABDH", "", 10, 1400, 3)
+  expect outcome(mixed(7).hung("ABDC")) == ("ABCD", "", 8, 800, 2)
+  expect outcome(mixed(7).hung("AB")) == ("AB", "", 7, 800, 1)
 }
 
-// In mixed canyon 5, sacks A to I hold 3, 5, 3, 0, 2, 4, 4, 5 and 1 liters. The best haul is 18.
-fn mixed_outcome(hung: [Int], on_pad: [Int]) -> (Text, Int, Int) {
-  start = Trip { ..Trip(5, :mixed), burned: 200_000 }
-  outcome(assay_on_landing(with_sacks(start, hung, on_pad.map(sack => (sack, 0.0)))))
+// In canyon 1, sack A is pyrite and sack B is gold.
+test "a sack on the depot's pad counts like one on a hook, wherever the lander comes down" {
+  start = Setup(1).burned(40)
+  expect outcome(start.on_pad("B")) == ("B", "", 5, 880, 3)
+  expect outcome(start.on_pad("A", -3.0).on_pad("B", 3.0)) == ("AB", "", 5, 680, 2)
+  expect outcome(start.hung("B").on_pad("A", -3.0)) == ("AB", "", 5, 680, 2)
+  expect outcome(start.on_pad("B", 16.0), at: -15.0) == ("B", "", 5, 880, 3)
+  expect outcome(start.on_pad("B", -16.0), at: 15.0) == ("B", "", 5, 880, 3)
 }
 
-test mixed_outcome {
-  [1, 7], [5, 6]                  => ("LBLLLBBBL", 3000, 3)
-  [1, 7], [5, 3]                  => ("LBLBLBLBL", 2000, 2)
-
-  // With four on hooks, all that's on the pad is left, rich or poor.
-  [0, 2, 4, 8], [3, 5]            => ("BLBTBTLLB", 1200, 1)
-  [0, 1, 5, 7], [8]               => ("BBLLLBLBT", 2800, 2)
-  [1, 5, 6, 7], [0, 3]            => ("TBLTLBBBL", 3000, 3)
-  [0, 1, 5, 7], [6]               => ("BBLLLBTBL", 2800, 2)
-
-  // With fewer, the pad's lowest letters make up the four.
-  [0, 1, 7], [2, 4, 5]            => ("BBBLTTLBL", 2600, 2)
-  [1, 7], [0, 5, 6]               => ("BBLLLBTBL", 2800, 2)
-  [], [0, 1, 2, 3, 4, 5, 6, 7, 8] => ("BBBBTTTTT", 1400, 1)
+test "a sack that lies beyond the pad's edge is thrown away, however near the lander is" {
+  (start, depot) = (Setup(1).burned(40), Canyon(1).depot)
+  expect outcome(start.hung("B").dropped("A", depot.x - 20.0)) == ("B", "A", 5, 880, 3)
+  expect outcome(start.dropped("B", depot.x + 16.1), at: 12.0) == ("", "B", 0, -120, 0)
+  expect outcome(start.dropped("B", depot.x - 16.1), at: -12.0) == ("", "B", 0, -120, 0)
 }
 
-// Its sacks hold 5, 4, 1, 2, 1, 0, 3, 0 and 2 liters.
-fn canyon_6_outcome(hung: [Int], on_pad: Int) -> (Text, Int, Int) {
-  start = Trip { ..Trip(6, :mixed), burned: 200_000 }
-  outcome(assay_on_landing(with_sacks(start, hung, [(on_pad, 0.0)])))
+test "in mixed ore, the pad's lowest letters make up the four" {
+  expect outcome(mixed(5).hung("BH").on_pad("FG")) == ("BFGH", "", 18, 3000, 3)
+  expect outcome(mixed(5).hung("BH").on_pad("FD")) == ("BDFH", "", 14, 2000, 2)
+  expect outcome(mixed(5).hung("ABH").on_pad("CEF")) == ("ABCH", "EF", 16, 2600, 2)
+  expect outcome(mixed(5).hung("BH").on_pad("AFG")) == ("ABFH", "G", 17, 2800, 2)
+  expect outcome(mixed(5).on_pad(all_nine)) == ("ABCD", "EFGHI", 11, 1400, 1)
+  expect outcome(mixed(6).hung("BDG").on_pad("A")) == ("ABDG", "", 14, 2200, 3)
 }
 
-test canyon_6_outcome {
-  [1, 3, 6], 0    => ("BBLBLLBLL", 2200, 3)
-  [1, 3, 6, 2], 0 => ("TBBBLLBLL", 1400, 1)
-  [1, 3, 6, 0], 2 => ("BBTBLLBLL", 2200, 3)
+test "with four mixed sacks on hooks, all that's on the pad is turned away, rich or poor" {
+  expect outcome(mixed(5).hung("ACEI").on_pad("DF")) == ("ACEI", "DF", 9, 1200, 1)
+  expect outcome(mixed(5).hung("ABFH").on_pad("I")) == ("ABFH", "I", 17, 2800, 2)
+  expect outcome(mixed(5).hung("BFGH").on_pad("AD")) == ("BFGH", "AD", 18, 3000, 3)
+  expect outcome(mixed(5).hung("ABFH").on_pad("G")) == ("ABFH", "G", 17, 2800, 2)
+  expect outcome(mixed(6).hung("BDGC").on_pad("A")) == ("BCDG", "A", 10, 1400, 1)
+  expect outcome(mixed(6).hung("BDGA").on_pad("C")) == ("ABDG", "C", 14, 2200, 3)
 }
 
 test "in pure ore, the crew carries in all nine sacks" {
-  trip = with_sacks(Trip(5), [], List.filled_by(9, sack => (sack, F64(sack))))
-  expect outcome(assay_on_landing(trip)) == ("BBBBBBBBB", 3000, 2)
-  expect outcome(assay_on_landing(Trip { ..trip, burned: 200_000 })) == ("BBBBBBBBB", 2400, 2)
+  var start = Setup(5)
+  for sack in 0..9 { start = start.on_pad(letter_of(sack), F64(sack)) }
+  expect outcome(start) == ("ABCDEFGHI", "", 20, 3000, 2)
+  expect outcome(start.burned(200)) == ("ABCDEFGHI", "", 20, 2400, 2)
 }
 
 // The sacks whose bits are set in this number.
@@ -483,7 +445,7 @@ test "in any mixed canyon, the depot takes the first four in the queue, and warn
   queue = hung + on_pad
   (taken, left) = (queue[..min(queue.size, 4)], queue[min(queue.size, 4)..])
 
-  trip = with_sacks(Trip(max(seed, 5), :mixed), hung, on_pad.map(sack => (sack, 0.0)))
+  trip = Setup(max(seed, 5), :mixed).hung(letters_of(hung)).on_pad(letters_of(on_pad)).trip()
   assay = assay_on_landing(trip)
   expect assay.with_fate(:brought_home).map(finding => finding.sack) == taken.sorted()
   expect assay.with_fate(:thrown_away).map(finding => finding.sack) == left
@@ -491,7 +453,7 @@ test "in any mixed canyon, the depot takes the first four in the queue, and warn
 }
 
 test "a sack on the pad stays on the ground through a wreck there and a tow, and then counts" {
-  var trip = with_sacks(Trip(1), [1], [])
+  var trip = Setup(1).hung("B").trip()
   depot = trip.canyon.depot
   (trip.craft, trip.phase) = (Craft { position: Vector { x: depot.x, y: depot.y + 9.0 } }, :flying)
   trip.drop(:outer_left)
@@ -501,11 +463,13 @@ test "a sack on the pad stays on the ground through a wreck there and a tow, and
 
   trip.tow()
   fly_to(edit trip, depot)
-  expect trip.assay().map(assay => outcome(Assay { ..assay, liters: 80 })) == some(("LB", 510, 2))
+  assay = Assay { ..(trip.assay() else panic("it isn't home")), liters: 80 }
+  expect assay.findings.map(finding => finding.fate) == [:left_behind, :brought_home]
+  expect (assay.pay(), assay.stars()) == (510, 2)
 }
 
 test "a gentle landing beside the pad leaves a sack on it" {
-  trip = with_sacks(Trip(1), [], [(1, -15.0)])
+  trip = Setup(1).on_pad("B", -15.0).trip()
   landed = after_touching(trip, coming_down(trip.canyon, trip.canyon.depot.x - 16.1, 0.0))
   expect landed.phase is :landed(_) and landed.places() == trip.places()
 }
@@ -513,7 +477,7 @@ test "a gentle landing beside the pad leaves a sack on it" {
 // It's let go 6 m up, and drifts 10 m in the 2 s that it takes to fall.
 test "a falling sack goes by where it will land, and not by where it was let go" {
   (from, speed, fate) = each((-20.0, 5.0, Fate.brought_home), (-10.0, -5.0, :thrown_away))
-  var trip = with_sacks(Trip(1), [1], [])
+  var trip = Setup(1).hung("B").trip()
   position = Vector { x: trip.canyon.depot.x + from + 3.0, y: trip.canyon.depot.y + 7.65 }
   (trip.craft, trip.phase) = (Craft { position, velocity: Vector { x: speed } }, :flying)
   trip.drop(:outer_left)
@@ -573,7 +537,7 @@ test "whatever the player does, the trip can be restored" (
 }
 
 test "so can the highest and fastest flights, with sacks thrown at the cliffs and a dry tank" {
-  var trip = loaded([:gold, :gold, :pyrite, :pyrite])
+  var trip = Setup(5).hung("CEAB").trip()
   trip.craft = at_rest(trip.canyon, each(72.0, trip.canyon.depot.x - 17.0))
   steering = each(Steering.left, :straight, :right)
   trip.burned = each(0, trip.tank - 9000)
