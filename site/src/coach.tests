@@ -1,8 +1,9 @@
 import test_tabs { BrowserTab, css, wait }
-import ./playing { BlankEasel, NoRuler, Player, SilentSpeaker, carry_on_with, open_canyon }
+import ./playing {
+  BlankEasel, NoRuler, Player, SilentSpeaker, carry_on_with, hold_lift, open_canyon,
+}
 import ./rules/cargo { Hook }
-import ./rules/craft { Controls }
-import ./rules/pilot { fly_to }
+import ./rules/pilot { fly_to, lift }
 import ./rules/setup { beside_depot, nearly_home }
 import ./rules/trip { Trip }
 import ./sight { Ruler }
@@ -21,7 +22,7 @@ test "the advice leads a newcomer from the first sack to the depot" {
   player.hang(0, :inner_left)
   player.hang(1, :inner_right)
   expect advises(tab, "Hold ↑ to lift off")
-  player.hold(Controls { is_lifting: true }, 500ms)
+  player.hold(lift, 500ms)
   expect advises(tab, "It leans toward the heavy side")
 
   tab.press("2")
@@ -36,8 +37,7 @@ test "the advice leads a newcomer from the first sack to the depot" {
 
 test "it says why the engines have stopped high up" {
   tab = open_canyon(1)
-  tab.key_down("up")
-  wait(6s)
+  hold_lift(tab, 6s)
   expect advises(tab, "no lift this high")
 }
 

@@ -1,6 +1,7 @@
 import test_tabs { BrowserTab, css, wait }
 import ./playing {
-  BlankEasel, NoRuler, SilentSpeaker, carry_on_with, expect_controls_fit, marks_on, open_canyon,
+  BlankEasel, NoRuler, SilentSpeaker, carry_on_with, expect_controls_fit, lift_and_let_go, marks_on,
+  open_canyon,
 }
 import ./rules/ore { Liters, Ore }
 import ./rules/setup { Setup, all_nine, beside_depot, nearly_home }
@@ -14,9 +15,7 @@ with test_tabs, Easel = BlankEasel {}, Ruler = NoRuler {}, Speaker = SilentSpeak
 fn just_landed() -> BrowserTab {
   tab = open_canyon(5)
   tab.press("e")
-  tab.key_down("up")
-  wait(200ms)
-  tab.key_up("up")
+  lift_and_let_go(tab, 200ms)
   wait(3s)
   expect tab.count(css(".touchdown, .advice, .nearby button")) == 4
   tab

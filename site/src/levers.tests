@@ -1,5 +1,5 @@
 import test_tabs { BoundingBox, BrowserTab, css, wait }
-import ./playing { BlankEasel, NoRuler, SilentSpeaker, gauge, hooks, open_canyon }
+import ./playing { BlankEasel, NoRuler, SilentSpeaker, gauge, hooks, lift_and_let_go, open_canyon }
 import ./sight { Ruler }
 import ./sound { Speaker }
 import ./stage { Easel }
@@ -51,9 +51,7 @@ fn set_up(tab: BrowserTab, is_wrecked: Bool) {
   tab.click("Go prospecting")
   tab.press("e")
   if is_wrecked {
-    tab.key_down("up")
-    wait(600ms)
-    tab.key_up("up")
+    lift_and_let_go(tab, 600ms)
     wait(6s)
     expect tab.is_visible("Wrecked")
   }

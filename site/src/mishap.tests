@@ -1,6 +1,7 @@
 import test_tabs { css, wait }
 import ./playing {
-  BlankEasel, NoRuler, Player, SilentSpeaker, click_after_a_second, gauge, hooks, open_canyon,
+  BlankEasel, NoRuler, Player, SilentSpeaker, click_after_a_second, gauge, hooks, lift_and_let_go,
+  open_canyon,
 }
 import ./rules/craft { Controls }
 import ./rules/pilot { controls_toward }
@@ -13,9 +14,7 @@ with test_tabs, Easel = BlankEasel {}, Ruler = NoRuler {}, Speaker = SilentSpeak
 test "a hard landing gives its speed, opens no sacks and locks the hooks" {
   tab = open_canyon(1)
   tab.press("e")
-  tab.key_down("up")
-  wait(1s)
-  tab.key_up("up")
+  lift_and_let_go(tab, 1s)
   wait(10s)
   speed = tab.texts(css("#speed"))[0]
   expect tab.texts(css("#cause")) == ["You touched at {speed}, and the legs can take 3.5 m/s."]
@@ -25,9 +24,7 @@ test "a hard landing gives its speed, opens no sacks and locks the hooks" {
   tab.click("Call a tow for $250")
   expect hooks(tab) == "A---"
 
-  tab.key_down("up")
-  wait(1s)
-  tab.key_up("up")
+  lift_and_let_go(tab, 1s)
   wait(10s)
   tab.click("Start over")
   expect hooks(tab) == "----" and gauge(tab, "fuel") == 100.0

@@ -1,7 +1,8 @@
 import random { Rng }
 import test_tabs { BrowserTab, css, wait }
 import ./playing {
-  BlankEasel, NoRuler, SilentSpeaker, click_after_a_second, gauge, hooks, open_canyon,
+  BlankEasel, NoRuler, SilentSpeaker, click_after_a_second, gauge, hold_lift, hooks,
+  lift_and_let_go, open_canyon,
 }
 import ./rules/ore { Ore }
 import ./sight { Ruler }
@@ -12,8 +13,7 @@ with test_tabs, Easel = BlankEasel {}, Ruler = NoRuler {}, Speaker = SilentSpeak
 
 test "a pause holds the lander still, and a key that's let go in it stays off" {
   tab = open_canyon(1)
-  tab.key_down("up")
-  wait(2s)
+  hold_lift(tab, 2s)
   tab.press(each("p", "escape"))
   wait(5s)
   expect tab.is_visible("Carry on") and gauge(tab, "speed") == 13.9
@@ -26,9 +26,7 @@ test "a pause holds the lander still, and a key that's let go in it stays off" {
 
 test "a second P carries on from the same spot" {
   tab = open_canyon(1)
-  tab.key_down("up")
-  wait(2s)
-  tab.key_up("up")
+  lift_and_let_go(tab, 2s)
   before = tab.texts(css(".gauges dd"))
   tab.press("p")
   wait(5s)
@@ -45,8 +43,7 @@ test "a second P carries on from the same spot" {
 test "holding P or Escape down pauses just once, or carries on just once" {
   key = each("p", "escape")
   tab = open_canyon(1)
-  tab.key_down("up")
-  wait(1s)
+  hold_lift(tab, 1s)
   for is_paused in [true, false, true] {
     tab.key_down(key)
     for _ in 0..3 {
@@ -60,9 +57,7 @@ test "holding P or Escape down pauses just once, or carries on just once" {
 
 test "lift that's held in the pause fires both engines on carrying on, until it's let go" {
   tab = open_canyon(1)
-  tab.key_down("up")
-  wait(1s)
-  tab.key_up("up")
+  lift_and_let_go(tab, 1s)
   tab.press("p")
   tab.key_down("up")
   if each(false, true) { tab.press("p") } else { tab.click("Carry on") }
@@ -79,8 +74,7 @@ test "lift that's held in the pause fires both engines on carrying on, until it'
 
 test "going to another tab in flight pauses the game" {
   tab = open_canyon(1)
-  tab.key_down("up")
-  wait(1s)
+  hold_lift(tab, 1s)
   tab.hide()
   wait(1s)
   tab.show()
@@ -165,9 +159,7 @@ test "on carrying on, just the flight keys that are down count, wherever they we
   set_time_limit(120s)
   var rng = random.new(each(1..=4)), down = Set<FlightKey>()
   tab = open_canyon(5)
-  tab.key_down("up")
-  wait(1s)
-  tab.key_up("up")
+  lift_and_let_go(tab, 1s)
   for _ in 0..15 {
     toggle_some_keys(tab, edit down, edit rng)
     if rng.chance(0.5) { tab.press("p") } else { tab.click("Pause and help") }
@@ -192,8 +184,7 @@ test "on carrying on, just the flight keys that are down count, wherever they we
 // The page is never told that the key was let go.
 test "a key that may have been let go in another window doesn't count until it repeats" {
   tab = open_canyon(1)
-  tab.key_down("up")
-  wait(1s)
+  hold_lift(tab, 1s)
   if each(false, true) { tab.press("p") }
   tab.hide()
   tab.show()

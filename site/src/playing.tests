@@ -8,7 +8,7 @@ import ./rules/craft { Controls }
 import ./rules/kept { Kept }
 import ./rules/landing { Contact, at_rest, clearance }
 import ./rules/ore { Liters, Ore }
-import ./rules/pilot
+import ./rules/pilot { lift }
 import ./rules/setup { sacks_named }
 import ./rules/survey { Seed }
 import ./rules/trip { Trip }
@@ -99,6 +99,17 @@ fn carry_on(tab: BrowserTab, trip: Trip) {
 // What would be left if the browser were killed now.
 pub fn kept_in(tab: BrowserTab) -> Kept? { json.decode<Kept?>(try tab.stored(:local, "trip")) }
 
+// Presses ↑ and waits. The key is still down afterward.
+pub fn hold_lift(tab: BrowserTab, time: Duration) {
+  tab.key_down("up")
+  wait(time)
+}
+
+pub fn lift_and_let_go(tab: BrowserTab, time: Duration) {
+  hold_lift(tab, time)
+  tab.key_up("up")
+}
+
 // A button that ends a trip or buys a tow takes no click when it has only just appeared.
 pub fn click_after_a_second(tab: BrowserTab, button: Str) {
   wait(1s)
@@ -179,7 +190,7 @@ pub fn Player.hold(edit self, controls: Controls, time: Duration) {
 }
 
 pub fn Player.fly_to(edit self, pad: Pad) {
-  @hold(Controls { is_lifting: true }, 1s)
+  @hold(lift, 1s)
   while @trip.phase == :flying {
     @hold(pilot.controls_toward(pad, @trip.craft, @trip.canyon), 100ms)
   }
@@ -190,7 +201,7 @@ pub fn Player.fly_to(edit self, pad: Pad) {
 // Takes off, and flies until the lander is this near the depot's pad.
 pub fn Player.approach_depot(edit self, height: F64) {
   depot = @trip.canyon.depot
-  @hold(Controls { is_lifting: true }, 1s)
+  @hold(lift, 1s)
   while not depot.covers(@trip.craft.position.x) or clearance(@trip.craft, @trip.canyon) > height {
     @hold(pilot.controls_toward(depot, @trip.craft, @trip.canyon), 100ms)
   }
@@ -199,6 +210,6 @@ pub fn Player.approach_depot(edit self, height: F64) {
 }
 
 pub fn Player.crash(edit self) {
-  @hold(Controls { is_lifting: true }, 1500ms)
+  @hold(lift, 1500ms)
   @hold(Controls {}, 10s)
 }

@@ -1,5 +1,5 @@
 import test_tabs { BrowserTab, css, wait }
-import ./playing { BlankEasel, NoRuler, SilentSpeaker, gauge, hooks, open_canyon }
+import ./playing { BlankEasel, NoRuler, SilentSpeaker, gauge, hold_lift, hooks, open_canyon }
 import ./rules/ore { Ore }
 import ./sight { Ruler }
 import ./sound { Speaker }
@@ -28,8 +28,7 @@ test "the lander leans toward the gold, follows it across in a swap, and leans l
   tab = open_canyon(1)
   tab.press("e")
   tab.press("e")
-  tab.key_down("up")
-  wait(2s)
+  hold_lift(tab, 2s)
   expect tab.has_text(css("#lean"), "right") and gauge(tab, "lean") > 12.0
 
   tab.press("1")
@@ -112,8 +111,7 @@ test "E takes a dropped sack last, and the buttons show the marks and the key" {
 
 test "time slows to a quarter while a hook is picked in flight" {
   tab = open_canyon(1)
-  tab.key_down("up")
-  wait(1s)
+  hold_lift(tab, 1s)
   tab.press("2")
   wait(4s)
   expect gauge(tab, "speed") == 13.9
@@ -141,8 +139,7 @@ test "the same weights fly the same, whatever their letters, their marks or thei
     for letter in letters { tab.click("Hook sack {letter}") }
     tab.press("1")
     for _ in 0..marks { tab.press("g") }
-    tab.key_down("up")
-    wait(2s)
+    hold_lift(tab, 2s)
     expect tab.has_text(css("#lean"), "left")
     shown = tab.texts(css("#speed, #lean, #fuel"))
 
@@ -161,8 +158,7 @@ const mixed_sacks: List<(Int, Text)> = [(7, "C"), (6, "C"), (8, "A"), (5, "A"), 
 fn lean_and_speed(seed: Int, letters: [Str]) -> List<Text> {
   tab = open_canyon(seed, :mixed)
   for letter in letters { tab.click("Hook sack {letter}") }
-  tab.key_down("up")
-  wait(1500ms)
+  hold_lift(tab, 1500ms)
   tab.texts(css("#lean")) + tab.texts(css("#speed"))
 }
 

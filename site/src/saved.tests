@@ -3,11 +3,12 @@ import json
 import random { Rng }
 import test_tabs { BrowserTab, becomes_true, css, open_blank_tab, open_tab, role, wait }
 import ./playing {
-  BlankEasel, NoRuler, Player, SilentSpeaker, click_after_a_second, gauge, hooks, kept_in,
-  open_canyon,
+  BlankEasel, NoRuler, Player, SilentSpeaker, click_after_a_second, gauge, hold_lift, hooks,
+  kept_in, lift_and_let_go, open_canyon,
 }
 import ./rules/cargo { Hook }
 import ./rules/craft { Controls, Steering }
+import ./rules/pilot { lift }
 import ./rules/trip { Trip }
 import ./sight { Ruler }
 import ./sound { Speaker }
@@ -30,9 +31,7 @@ fn paused_over_canyon_5() -> BrowserTab {
   tab = open_canyon(5)
   for key in ["e", "e"] { tab.press(key) }
   tab.click("Hunch for sack A: Mark")
-  tab.key_down("up")
-  wait(1500ms)
-  tab.key_up("up")
+  lift_and_let_go(tab, 1500ms)
   tab.press("p")
   tab
 }
@@ -226,7 +225,7 @@ test "it's saved at each move of a sack, mark, touchdown and tow, and on pausing
   for label in ["A: Mark", "B: Mark", "B: Gold?"] { tab.click("Hunch for sack {label}") }
   expect kept_in(tab)?.hunches().values() == some([5, 0])
 
-  player.hold(Controls { is_lifting: true }, 300ms)
+  player.hold(lift, 300ms)
   player.hold(Controls {}, 200ms)
   tab.press("p")
   expect is_saved(player)
@@ -247,8 +246,7 @@ test "it's saved at each move of a sack, mark, touchdown and tow, and on pausing
 
 test "it's saved from take-off, and at least every two seconds, even while time is slowed" {
   tab = open_canyon(1)
-  tab.key_down("up")
-  wait(100ms)
+  hold_lift(tab, 100ms)
   expect kept_in(tab)?.trip()?.phase == some(:flying)
   if each(false, true) { tab.press("1") }
   for _ in 0..5 {
@@ -294,8 +292,7 @@ test "a glance at an old tab doesn't undo a flight in a newer one" {
   second.set_frame_rate(10)
   second.click("Carry on in canyon 5")
   second.press("e")
-  second.key_down("up")
-  wait(1s)
+  hold_lift(second, 1s)
   second.press("p")
   second.close()
 
@@ -337,9 +334,7 @@ fn left_at(stop: Stop) -> BrowserTab {
   tab = open_muted(1, :pure)
   if stop != :untouched { tab.press("e") }
   if stop is not :untouched | :hooked {
-    tab.key_down("up")
-    wait(if stop == :wrecked { 1s } else { 100ms })
-    tab.key_up("up")
+    lift_and_let_go(tab, if stop == :wrecked { 1s } else { 100ms })
   }
 
   if stop is :just_landed | :just_carried_on | :wrecked {
@@ -461,9 +456,7 @@ fn paused_over_mixed_canyon_5() -> BrowserTab {
   tab = open_canyon(5, :mixed)
   tab.press("e")
   for mark in ["Mark", "5?"] { tab.click("Hunch for sack A: {mark}") }
-  tab.key_down("up")
-  wait(1500ms)
-  tab.key_up("up")
+  lift_and_let_go(tab, 1500ms)
   tab.press("p")
   tab
 }

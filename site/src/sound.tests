@@ -1,5 +1,7 @@
 import test_tabs { wait }
-import ./playing { BlankEasel, NoRuler, SilentSpeaker, click_after_a_second, open_canyon }
+import ./playing {
+  BlankEasel, NoRuler, SilentSpeaker, click_after_a_second, hold_lift, open_canyon,
+}
 import ./sight { Ruler }
 import ./stage { Easel }
 
@@ -13,8 +15,7 @@ fn last_roar() -> (F64, F64) {
 test "the engine on the heavy side is the louder, and a pause silences both" {
   tab = open_canyon(1)
   tab.click("Hook sack B")
-  tab.key_down("up")
-  wait(2s)
+  hold_lift(tab, 2s)
   expect last_roar().0 == 1.0 and last_roar().1 < 0.8
   tab.press("p")
   expect last_roar() == (0.0, 0.0)
@@ -28,8 +29,7 @@ test "the sound stays off once it has been turned off" {
   tab.click("Go prospecting")
   click_after_a_second(tab, "Start a new trip")
   tab.press("e")
-  tab.key_down("up")
-  wait(500ms)
+  hold_lift(tab, 500ms)
   expect tab.attribute("Sound", "aria-pressed") == "false" and Speaker.roar.calls.is_empty()
 
   tab.click("Sound")

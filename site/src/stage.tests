@@ -3,12 +3,13 @@
 import test_tabs { BrowserTab, css, open_blank_tab, wait }
 import ./picture/camera { Camera }
 import ./playing {
-  Player, carry_on_with, expect_controls_fit, gauge, marks_on, open_canyon, open_with_kept,
+  Player, carry_on_with, expect_controls_fit, gauge, hold_lift, marks_on, open_canyon,
+  open_with_kept,
 }
 import ./rules/cargo { Hook, Mineral }
 import ./rules/craft { Controls }
 import ./rules/ore { Ore }
-import ./rules/pilot { fly_to, hold }
+import ./rules/pilot { fly_to, hold, lift }
 import ./rules/setup { Setup, all_nine, nearly_home }
 import ./rules/trip { Trip, hook_point }
 import ./rules/vector { Vector }
@@ -109,7 +110,7 @@ test "a mixed sack is drawn the same however much gold it holds, lying or hangin
 test "a sack is drawn the same in flight, whichever mineral it holds" {
   set_time_limit(120s)
   var hopping = Trip(1), camera = Camera.following(Trip(1))
-  hopping.step(Controls { is_lifting: true })
+  hopping.step(lift)
   camera.ease_toward(Camera.following(hopping), 0.01)
 
   looks = [1, 7].map(seed => {
@@ -119,8 +120,7 @@ test "a sack is drawn the same in flight, whichever mineral it holds" {
     wait(8s)
     tab.set_frame_rate(100)
     wait(100ms)
-    tab.key_down("up")
-    wait(10ms)
+    hold_lift(tab, 10ms)
     expect gauge(tab, "speed") == 1.6
     colors = inside_sack().map(((x, y)) => color_of(tab, camera, 69.0 + x, 0.86 + y))
     tab.close()
@@ -183,7 +183,7 @@ fn late_trip(ore: Ore, point: Point) -> Trip {
   for dig in copy trip.canyon.digs[1..] { fly_to(edit trip, dig) }
   trip.swap(:inner_right, :outer_right)
   trip.drop(:outer_right)
-  if point != :at_last_dig { hold(edit trip, Controls { is_lifting: true }, 2s) }
+  if point != :at_last_dig { hold(edit trip, lift, 2s) }
   if point is :towed | :wrecked { hold(edit trip, Controls {}, 20s) }
   if point == :towed { trip.tow() }
   expect trip.last_dig == 3 and (trip.phase == :wrecked) == (point == :wrecked)
@@ -234,7 +234,7 @@ test "the pointers are green while a landing would be gentle, and red once it's 
   set_time_limit(120s)
   var player = Player(1), camera = Camera.following(Trip(1))
   player.tab.resize(side, side)
-  follow(edit player, edit camera, Controls { is_lifting: true }, frames: 5)
+  follow(edit player, edit camera, lift, frames: 5)
   follow(edit player, edit camera, Controls {}, frames: 20)
   slow = color_on_lander(player, camera, 7.3, 0.0)
   expect gauge(player.tab, "speed") < 3.5 and slow.1 > slow.0 + 40
@@ -249,7 +249,7 @@ test "the heavy side is drawn low, with the longer flame, and its sack is seen t
   var player = Player(1), camera = Camera.following(Trip(1))
   player.tab.resize(side, side)
   player.hang(1, :outer_right)
-  follow(edit player, edit camera, Controls { is_lifting: true }, frames: 15)
+  follow(edit player, edit camera, lift, frames: 15)
 
   // At a lean of 19°, the tops of the engines have swung from (±4.2, 0.85) to these two places.
   expect player.tab.texts(css("#lean")) == ["19° right"]
@@ -264,7 +264,7 @@ test "the heavy side is drawn low, with the longer flame, and its sack is seen t
 
   base = player.trip.fall_from(:outer_right)[50]
   player.drop(:outer_right)
-  follow(edit player, edit camera, Controls { is_lifting: true }, frames: 5)
+  follow(edit player, edit camera, lift, frames: 5)
   expect color_of(player.tab, camera, base.x, base.y + 1.05) == burlap
 }
 
@@ -314,8 +314,7 @@ test "on a phone, either way up, every control is on the screen and clear of the
 test "a tab can be closed in flight, with the real engines sounding" {
   set_time_limit(120s)
   tab = open_canyon(1)
-  tab.key_down("up")
-  wait(500ms)
+  hold_lift(tab, 500ms)
   expect gauge(tab, "speed") > 0.0
   tab.close()
   wait(1s)

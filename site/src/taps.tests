@@ -1,6 +1,8 @@
 // Taps that were meant for whatever was there a moment before.
 import test_tabs { BrowserTab, becomes_true, css, wait }
-import ./playing { BlankEasel, NoRuler, SilentSpeaker, hooks, kept_in, open_canyon, open_with_kept }
+import ./playing {
+  BlankEasel, NoRuler, SilentSpeaker, hooks, kept_in, lift_and_let_go, open_canyon, open_with_kept,
+}
 import ./rules/craft { Controls }
 import ./rules/pilot { hold }
 import ./rules/setup { Setup }
@@ -51,9 +53,7 @@ test "a tap on Drop just after a wreck neither starts over nor buys a tow" {
 test "a second tap on the offer to carry on doesn't start the canyon over" {
   set_time_limit(120s)
   tab = open_canyon(5, has_touch_screen: true)
-  tab.key_down("up")
-  wait(1s)
-  tab.key_up("up")
+  lift_and_let_go(tab, 1s)
   tab.press("p")
   tab.reload()
   tab.resize(740, 360)

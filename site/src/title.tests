@@ -1,6 +1,6 @@
 import test_tabs { BrowserTab, css, open_tab, wait }
 import ./playing {
-  BlankEasel, NoRuler, SilentSpeaker, click_after_a_second, gauge, hooks, open_canyon,
+  BlankEasel, NoRuler, SilentSpeaker, click_after_a_second, gauge, hold_lift, hooks, open_canyon,
 }
 import ./rules/canyon { Canyon }
 import ./sight { Ruler }
@@ -32,8 +32,7 @@ test "a link gives the canyon's own rock and sacks" {
   }
 
   for letter in [gold, "B"] { tab.click("Hook sack {letter}") }
-  tab.key_down("up")
-  wait(2s)
+  hold_lift(tab, 2s)
   expect tab.has_text(css("#lean"), "left") and gauge(tab, "lean") > 12.0
 }
 
@@ -53,8 +52,7 @@ test "a number that isn't a canyon's can't be flown, and is ignored in a link" {
 test "the game's keys do nothing on the first screen" {
   tab = open_tab("/")
   tab.press("e")
-  tab.key_down("up")
-  wait(200ms)
+  hold_lift(tab, 200ms)
   tab.click("Go prospecting")
   wait(200ms)
   expect hooks(tab) == "----" and gauge(tab, "speed") == 0.0

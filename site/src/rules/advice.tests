@@ -1,10 +1,10 @@
 import ./craft { Controls }
-import ./pilot { controls_toward, fly_to, hold }
+import ./pilot { controls_toward, fly_to, hold, lift }
 
 test "each stretch of a lesson gets its own advice, in order" {
   var trip = Trip(2), heard = List<Advice>()
   trip.hang(0, :inner_left)
-  hold(edit trip, Controls { is_lifting: true }, 1s)
+  hold(edit trip, lift, 1s)
   while trip.phase == :flying {
     if advice_for(trip, none) is some(advice) and heard.last() != advice { heard.push(advice) }
     hold(edit trip, controls_toward(trip.canyon.depot, trip.craft, trip.canyon), 100ms)
@@ -26,7 +26,7 @@ test "a dig that has been emptied isn't said to have more sacks" {
   trip.hang(0, :inner_left)
   trip.hang(1, :inner_right)
   fly_to(edit trip, trip.canyon.digs[1])
-  hold(edit trip, Controls { is_lifting: true }, 3s)
+  hold(edit trip, lift, 3s)
   while trip.craft.position.x > trip.canyon.digs[0].x + 20.0 {
     expect trip.phase == :flying
     toward = controls_toward(trip.canyon.digs[0], trip.craft, trip.canyon)

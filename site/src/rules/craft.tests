@@ -1,7 +1,6 @@
 import ./cargo { Hook, Mineral }
 import ./ore { Liters, kilos_of }
-
-const lift = Controls { is_lifting: true }
+import ./pilot { lift }
 
 fn load_weighing(sacks: [(Int, Hook)]) -> Load {
   Load {

@@ -3,6 +3,8 @@ import ./canyon { Canyon, Pad }
 import ./craft { Controls, Craft, Steering }
 import ./trip { Trip }
 
+pub const lift = Controls { is_lifting: true }
+
 pub fn controls_toward(pad: Pad, craft: Craft, canyon: Canyon) -> Controls {
   (x, y) = (craft.position.x, craft.position.y)
   to_go = pad.x - x
@@ -36,7 +38,7 @@ pub fn hold(edit trip: Trip, controls: Controls, time: Duration) {
 
 // Takes off, and flies until the lander touches something.
 pub fn fly_to(edit trip: Trip, pad: Pad) {
-  hold(edit trip, Controls { is_lifting: true }, 1s)
+  hold(edit trip, lift, 1s)
   for _ in 0..1200 {
     if trip.phase != :flying { return }
     hold(edit trip, controls_toward(pad, trip.craft, trip.canyon), 100ms)

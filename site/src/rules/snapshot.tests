@@ -1,8 +1,6 @@
 import ./craft { Controls }
-import ./pilot { fly_to, hold }
+import ./pilot { fly_to, hold, lift }
 import ./trip { Trip }
-
-const lift = Controls { is_lifting: true }
 
 // In canyon 2, with sack A on a hook and sack B dropped.
 fn trip_that_is(phase: Phase) -> Trip {

@@ -3,10 +3,8 @@ import ./cargo { contents_for, letter_of }
 import ./craft { Steering }
 import ./landing { Verdict, clearance }
 import ./ore { Liters }
-import ./pilot { fly_to, hold }
+import ./pilot { fly_to, hold, lift }
 import ./setup { Setup, all_nine, letters_of }
-
-const lift = Controls { is_lifting: true }
 
 fn wreck(edit trip: Trip) {
   hold(edit trip, lift, 2s)
