@@ -96,6 +96,28 @@ fn carry_on(tab: BrowserTab, trip: Trip) {
   if trip.phase == :flying { tab.click("Carry on") }
 }
 
+pub fn main_button(tab: BrowserTab) -> List<Text> { tab.texts(css(".title .primary")) }
+
+pub fn is_paused(tab: BrowserTab) -> Bool { tab.count(css("dialog.pause")) == 1 }
+
+// A closing tab would try to quiet the engines, and by then it can't reach the fake speaker.
+pub fn open_muted(seed: Seed, ore: Ore, browser: Str = "tab") -> BrowserTab {
+  tab = open_canyon(seed, ore, browser: browser)
+  tab.press("m")
+  tab
+}
+
+// The page's frames then fall just as they did before.
+pub fn reload_and_carry_on(tab: BrowserTab, canyon: Seed = 1) {
+  tab.reload()
+  tab.set_frame_rate(10)
+  wait(300ms)
+  tab.click("Carry on in canyon {canyon}")
+}
+
+// The ways to leave a trip that's under way.
+pub type Break = reload | close_tab | choose_canyon
+
 // What would be left if the browser were killed now.
 pub fn kept_in(tab: BrowserTab) -> Kept? { json.decode<Kept?>(try tab.stored(:local, "trip")) }
 

@@ -1,31 +1,18 @@
-// The trip that the browser keeps.
+// The trip that the browser keeps, as one tab sees it. See also tabs.tests and breaks.tests.
 import json
-import random { Rng }
-import test_tabs { BrowserTab, becomes_true, css, open_blank_tab, open_tab, role, wait }
+import test_tabs { BrowserTab, css, open_tab, role, wait }
 import ./playing {
   BlankEasel, NoRuler, Player, SilentSpeaker, click_after_a_second, gauge, hold_lift, hooks,
-  kept_in, lift_and_let_go, open_canyon,
+  is_paused, kept_in, lift_and_let_go, main_button, open_canyon, reload_and_carry_on,
 }
 import ./rules/cargo { Hook }
-import ./rules/craft { Controls, Steering }
+import ./rules/craft { Controls }
 import ./rules/pilot { lift }
-import ./rules/trip { Trip }
 import ./sight { Ruler }
 import ./sound { Speaker }
 import ./stage { Easel }
 
 with test_tabs, Easel = BlankEasel {}, Ruler = NoRuler {}, Speaker = SilentSpeaker {}
-
-fn main_button(tab: BrowserTab) -> List<Text> { tab.texts(css(".title .primary")) }
-
-fn is_paused(tab: BrowserTab) -> Bool { tab.count(css("dialog.pause")) == 1 }
-
-// A closing tab would try to quiet the engines, and by then it can't reach the fake speaker.
-fn open_muted(seed: Seed, ore: Ore, browser: Str = "tab") -> BrowserTab {
-  tab = open_canyon(seed, ore, browser: browser)
-  tab.press("m")
-  tab
-}
 
 fn paused_over_canyon_5() -> BrowserTab {
   tab = open_canyon(5)
@@ -94,18 +81,6 @@ test "a canyon in the logbook asks too" {
   expect_back_over_canyon_5(tab)
 }
 
-test "so does the assay, if another tab has kept a trip since" {
-  set_time_limit(120s)
-  var player = Player(1)
-  player.fly_to(player.trip.canyon.depot)
-  wait(2s)
-  open_canyon(5).press("e")
-  player.tab.click(each("Fly it again", "Next canyon"))
-  player.tab.click("Keep it")
-  player.tab.click("Choose a canyon")
-  expect main_button(player.tab) == ["Carry on in canyon 5"]
-}
-
 test "starting over doesn't ask, and ends the kept trip" {
   var player = Player(1)
   tab = player.tab
@@ -116,14 +91,6 @@ test "starting over doesn't ask, and ends the kept trip" {
   expect gauge(tab, "fuel") == 100.0 and tab.count(css("dialog")) == 0
   tab.reload()
   expect main_button(tab) == ["Go prospecting"]
-}
-
-// The page's frames then fall just as they did before.
-fn reload_and_carry_on(tab: BrowserTab, canyon: Seed = 1) {
-  tab.reload()
-  tab.set_frame_rate(10)
-  wait(300ms)
-  tab.click("Carry on in canyon {canyon}")
 }
 
 test "a wreck is still a wreck, and the tow and both flights are charged for" {
@@ -256,154 +223,6 @@ test "it's saved from take-off, and at least every two seconds, even while time 
   }
 }
 
-test "with two tabs the later move wins, and a tab with no trip under way saves nothing" {
-  (first, second, idle) = (open_canyon(5), open_canyon(7), open_canyon(9))
-  watching = open_tab("/")
-  first.press("e")
-  expect main_button(watching) == ["Carry on in canyon 5"]
-  second.press("e")
-  expect main_button(watching) == ["Carry on in canyon 7"]
-  first.press("e")
-  expect main_button(watching) == ["Carry on in canyon 5"]
-  second.close()
-  expect main_button(watching) == ["Carry on in canyon 5"]
-
-  idle.press("p")
-  idle.reload()
-  idle.close()
-  expect main_button(watching) == ["Carry on in canyon 5"]
-}
-
-test "closing a tab that was left long ago doesn't bring its trip back" {
-  (forgotten, current) = (open_canyon(5), open_canyon(7))
-  forgotten.press("e")
-  forgotten.hide()
-  current.press("e")
-  forgotten.close()
-  expect kept_in(current)?.trip()?.seed() == 7
-}
-
-test "a glance at an old tab doesn't undo a flight in a newer one" {
-  first = open_canyon(5)
-  for key in ["e", "e"] { first.press(key) }
-  first.hide()
-
-  second = open_tab("/")
-  second.set_frame_rate(10)
-  second.click("Carry on in canyon 5")
-  second.press("e")
-  hold_lift(second, 1s)
-  second.press("p")
-  second.close()
-
-  first.show()
-  wait(1s)
-  first.hide()
-  first.show()
-  first.reload()
-  first.click("Carry on in canyon 5")
-  expect hooks(first) == "AC-B" and is_paused(first) and gauge(first, "height") > 0.0
-}
-
-test "starting over asks first if it would erase a trip that another tab kept" {
-  first = open_canyon(1)
-  second = open_canyon(5)
-  for key in ["e", "e"] { second.press(key) }
-  second.close()
-
-  first.press("p")
-  click_after_a_second(first, "Start this canyon over")
-  expect first.is_visible("Give up your trip in canyon 5?")
-  if each(false, true) {
-    click_after_a_second(first, "Start a new trip")
-    expect first.count(css("dialog")) == 0 and first.address() == "/?canyon=1"
-    expect kept_in(first) is none
-  } else {
-    first.click("Keep it")
-    first.click("Choose a canyon")
-    first.click("Carry on in canyon 5")
-    expect hooks(first) == "A--B"
-  }
-}
-
-type Stop = untouched | hooked | in_the_air | just_landed | just_carried_on | wrecked
-
-// A hidden tab that was left at this moment. Just after a landing, its trip goes on changing by
-// itself, as the engines' cut-out runs down.
-fn left_at(stop: Stop) -> BrowserTab {
-  tab = open_muted(1, :pure)
-  if stop != :untouched { tab.press("e") }
-  if stop is not :untouched | :hooked {
-    lift_and_let_go(tab, if stop == :wrecked { 1s } else { 100ms })
-  }
-
-  if stop is :just_landed | :just_carried_on | :wrecked {
-    expect becomes_true(10s, () => tab.count(css(".touchdown, .mishap")) == 1)
-  }
-
-  if stop == :just_carried_on { reload_and_carry_on(tab) }
-  tab.hide()
-  tab
-}
-
-// Another tab keeps a trip in canyon 7, or ends the kept one. A tab that's frozen isn't told.
-fn play_elsewhere(tab: BrowserTab, is_ended: Bool) -> Text {
-  var trip = Trip(7)
-  trip.hang(0, :inner_left)
-  text = json.encode(if is_ended { none } else { some(Kept(trip, Map())) })
-  tab.store(:local, "trip", text, is_heard: each(true, false))
-  text
-}
-
-test "looking at a tab and leaving it, in any way, never changes what another tab has kept" {
-  set_time_limit(5m)
-  tab = left_at(Stop.all[each(0..Stop.all.size)])
-  newer = play_elsewhere(tab, is_ended: each(false, true))
-  for _ in 0..2 {
-    tab.show()
-    wait(1s)
-    if not is_paused(tab) { tab.press("p") }
-    tab.hide()
-    expect tab.stored(:local, "trip") == newer
-  }
-
-  tab.show()
-  watching = open_blank_tab()
-  match Break.all[each(0..Break.all.size)] {
-    :reload => tab.reload()
-    :close_tab => tab.close()
-    :choose_canyon => tab.click("Choose a canyon")
-  }
-
-  expect watching.stored(:local, "trip") == newer
-}
-
-test "at any moment, starting over asks just when the kept trip is another tab's" {
-  set_time_limit(5m)
-  stop = Stop.all[each(0..Stop.all.size)]
-  tab = left_at(stop)
-  is_taken_over = each(false, true)
-  if is_taken_over { _ = play_elsewhere(tab, is_ended: false) }
-  tab.show()
-  if stop != :wrecked and not is_paused(tab) { tab.press("p") }
-  click_after_a_second(tab, if stop == :wrecked { "Start over" } else { "Start this canyon over" })
-  expect tab.is_visible("Give up your trip in canyon 7?") == is_taken_over
-  expect kept_in(tab)?.trip()?.seed() == if is_taken_over { some(7) } else { none }
-}
-
-test "really playing on in an old tab takes over the kept trip" {
-  tab = left_at(:hooked)
-  _ = play_elsewhere(tab, is_ended: each(false, true))
-  tab.show()
-  for key in each("e", "1 g", "1 2", "1 x", "w").split(' ') {
-    tab.key_down(key)
-    wait(200ms)
-    tab.key_up(key)
-  }
-
-  expect kept_in(tab)?.trip()?.seed() == 1
-}
-
 test "with storage full, the player is told, and the trip still outlasts choosing a canyon" {
   tab = open_canyon(5)
   tab.set_storage_full(true)
@@ -510,93 +329,4 @@ test "a trip that was kept before there was mixed ore carries on as pure" {
   expect tab.address() == "/?canyon=5" and tab.is_visible("Canyon 5 · gold in 4 of 9 sacks")
   expect hooks(tab) == "A--B" and tab.texts(css(".hunch")) == ["Gold?", "Pyrite?"]
   expect gauge(tab, "fuel") == 248.0 and kept_in(tab)?.trip()?.tank == 250_000
-}
-
-type Break = reload | close_tab | choose_canyon
-type Move = lift(Steering) | coast | hang | swap(Hook, Hook) | drop(Hook) | mark(Hook) | tow
-
-fn any_move(edit rng: Rng) -> Move {
-  (a, b) = (Hook.all[rng.below(4)], Hook.all[rng.below(4)])
-  match rng.below(10) {
-    0 | 1 => :lift(Steering.all[rng.below(3)])
-    2 | 3 => :coast
-    4 | 5 => :hang
-    6 => :swap(a, b)
-    7 => :drop(a)
-    8 => :mark(a)
-    else => :tow
-  }
-}
-
-fn key_of(hook: Hook) -> Text { "{Int(hook) + 1}" }
-
-// The tabs share a clock, so they have to move together.
-fn play(tabs: [BrowserTab], move: Move) {
-  if move == :tow and tabs[0].count(css(".mishap")) > 0 { wait(1s) }
-  held: List<Text> = match move {
-    :lift(:straight) => ["up"]
-    :lift(steering) => ["up", steering.name]
-    else => []
-  }
-
-  tapped: List<Text> = match move {
-    :hang => ["e"]
-    :swap(a, b) => [key_of(a), key_of(b)]
-    :drop(hook) => [key_of(hook), "x"]
-    :mark(hook) => [key_of(hook), "g"]
-    else => []
-  }
-
-  for tab in tabs {
-    for key in held { tab.key_down(key) }
-    for key in tapped { tab.press(key) }
-    if tab.count(css(".peg[aria-pressed=true]")) > 0 { tab.press("escape") }
-    if move == :tow and tab.count(css(".mishap")) > 0 { tab.click("Call a tow for $250") }
-  }
-
-  wait(if move == :coast { 3s } else { 300ms })
-  for tab in tabs {
-    for key in held { tab.key_up(key) }
-  }
-}
-
-// Goes away, and comes back by the first screen's main button.
-fn interrupt(edit tab: BrowserTab, how: Break) {
-  match how {
-    :reload => tab.reload()
-    :close_tab => {
-      address = tab.address()
-      tab.close()
-      tab = open_tab(address)
-    }
-    :choose_canyon => {
-      tab.press("p")
-      tab.click("Choose a canyon")
-    }
-  }
-
-  tab.set_frame_rate(10)
-  wait(300ms)
-  tab.click(css(".title .primary"))
-  if is_paused(tab) { tab.click("Carry on") }
-}
-
-// Opening a tab is slow, so this has a few long runs. rules/trip.tests has many short ones.
-test "whatever the player does, and wherever the breaks come, it goes as it does with none" {
-  set_time_limit(120s)
-  seed = each(1..=10)
-  ore = if seed <= 8 { Ore.pure } else { Ore.mixed }
-  var tab = open_muted(seed, ore), rng = random.new(seed)
-  unbroken = open_muted(seed, ore, browser: "another")
-  for _ in 0..40 {
-    play([tab, unbroken], any_move(edit rng))
-    if rng.chance(0.3) {
-      unbroken.press("p")
-      interrupt(edit tab, Break.all[rng.below(3)])
-      unbroken.click("Carry on")
-    }
-
-    expect tab.screen() == unbroken.screen()
-    expect tab.attribute(css(".craft"), "d") == unbroken.attribute(css(".craft"), "d")
-  }
 }
