@@ -1,6 +1,6 @@
 import test_tabs { BrowserTab, css, role, wait }
 import ./playing {
-  BlankEasel, NoRuler, Player, SilentSpeaker, carry_on_with, gauge, hooks, marks_on,
+  BlankEasel, NoRuler, Player, SilentSpeaker, carry_on_with, gauge, hooks, marks_on, open_with_kept,
 }
 import ./rules/craft { Controls }
 import ./rules/setup { nearly_home }
@@ -172,4 +172,35 @@ test mixed_sheet {
   "BH", "FD"   => "14 L of a possible 18 L | {rule} | $2,000"
   "ABFH", "CG" => "17 L of a possible 18 L | {rule} The crew left C, G on the pad. | C: 3 L | G: 4 L | $2,800"
   "", "ABCDH"  => "11 L of a possible 18 L | {rule} The crew left H on the pad. | H: 5 L | $1,400"
+}
+
+// In canyon 2, sacks A and D are pyrite, and B and C are gold.
+test "a mark is judged wherever its sack ends up, and only whole liters of fuel are charged for" {
+  trip = nearly_home(2, :pure).hung("BC").dropped("A", 69.0).burned(60.999).trip()
+  tab = carry_on_with(trip, marks_on([("AB", 0), ("C", 5)]))
+  expect Fate.all.map(fate => tab.texts(css("#{fate.name} :is(strong, em)")).join(", "))
+    == ["B: gold, Fooled, C: gold, Called it", "A: pyrite, Called it", "D: pyrite"]
+  expect tab.texts(css(".ledger small")).map(text => Text(text.trim()))
+    == ["2 × $1,000", "0 × $200", "60 L × $3", "0 × $250"]
+  expect tab.texts(css(".total dd")) == ["$1,820"] and tab.is_visible(role(:img, "3 of 3 stars"))
+}
+
+// In mixed canyon 7, sacks A to I hold 4, 3, 0, 1, 0, 1, 0, 2 and 0 liters. This is what the advice
+// and then the assay say, with A and B on hooks, D and H on the pad, and C this far from its
+// middle.
+fn with_c_at(offset: F64, tows: Int) -> Text {
+  setup = nearly_home(7, :mixed).hung("AB").on_pad("DH").on_pad("C", offset).towed(tows)
+  tab = open_with_kept(setup.trip())
+  tab.click("Carry on in canyon 7, mixed ore")
+  advice = tab.texts(css(".advice"))[0].cut_text("in all.").1 else panic("there's no warning")
+  tab.click("Carry on")
+  wait(2s)
+  sheet = tab.texts(css(".haul, .excess, .ledger div:nth-child(2) dd, .total dd"))
+  "{advice.trim()} | {sheet.join(" | ")} | {tab.count(css(".assay .won"))} stars"
+}
+
+test with_c_at {
+  0.0, 0  => "Sack H would be left. | 8 L of a possible 10 L | {rule} The crew left H on the pad. | −$200 | $800 | 2 stars"
+  16.1, 0 => " | 10 L of a possible 10 L | {rule} | $0 | $1,400 | 3 stars"
+  16.1, 1 => " | 10 L of a possible 10 L | {rule} | $0 | $1,150 | 2 stars"
 }

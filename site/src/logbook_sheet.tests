@@ -89,3 +89,19 @@ test "on a phone, every sum shows whole, with no scrolling sideways" {
     expect not tab.overflows_horizontally(cell)
   }
 }
+
+// In mixed canyon 7, sacks A to D hold 4, 3, 0 and 1 liters, and H holds 2.
+test "a trip replaces its own entry only for more stars, or for more pay with as many" {
+  logbook = `{"best":[[7,{"stars":1,"pay":400}]],"best_mixed":[[7,{"stars":2,"pay":900}]]}`
+  open_tab("/").store(:local, "logbook", logbook)
+  start = nearly_home(7, :mixed).hung("AB")
+  (setup, stars, pay, logged) = each(
+    (start.on_pad("CDH"), 2, "$800", "900"),
+    (start.burned(100), 1, "$1,100", "900"),
+    (start.on_pad("DH").on_pad("C", 16.1).towed(1), 2, "$1,150", "1150"),
+  )
+
+  tab = carry_on_with(setup.trip())
+  expect tab.count(css(".assay .won")) == stars and tab.texts(css(".total dd")) == [pay]
+  expect tab.stored(:local, "logbook") == logbook.replace("900", logged)
+}

@@ -1,10 +1,12 @@
-import test_tabs { css, wait }
+import test_tabs { becomes_true, css, role, wait }
 import ./playing {
-  BlankEasel, NoRuler, Player, SilentSpeaker, click_after_a_second, gauge, hooks, lift_and_let_go,
-  open_canyon,
+  BlankEasel, NoRuler, Player, SilentSpeaker, click_after_a_second, gauge, hold_lift, hooks,
+  lift_and_let_go, open_canyon, open_with_kept,
 }
 import ./rules/craft { Controls }
 import ./rules/pilot { controls_toward }
+import ./rules/setup { Setup }
+import ./rules/vector { Vector }
 import ./sight { Ruler }
 import ./sound { Speaker }
 import ./stage { Easel }
@@ -66,4 +68,33 @@ test "a lander that's down safely with a dry tank is offered a tow" {
   expect player.tab.is_visible("Out of fuel") and gauge(player.tab, "fuel") == 0.0
   click_after_a_second(player.tab, "Call a tow for $250")
   expect not player.tab.is_visible("Out of fuel") and gauge(player.tab, "fuel") == 100.0
+}
+
+test "a lander that runs dry just over the depot is offered no tow, and gets home" {
+  trip = Setup(1).hung("B").burned(100).at_depot().raised(1.0, Vector { y: -1.0 }).trip()
+  tab = open_with_kept(trip)
+  tab.click("Carry on in canyon 1")
+  tab.click("Carry on")
+  expect tab.texts(css(".advice")) == ["The tank is dry. A sack dropped on the pad is carried in."]
+  always(() => tab.count(css(".mishap")) == 0, () => wait(3s))
+  expect tab.is_visible(role(:img, "3 of 3 stars")) and tab.texts(css(".total dd")) == ["$700"]
+}
+
+test "Enter calls a tow once the wreck has been seen, and the tow lets go of a held key" {
+  tab = open_canyon(1)
+  lift_and_let_go(tab, 1500ms)
+  expect becomes_true(20s, () => tab.is_visible("Wrecked"))
+  wait(300ms)
+  tab.press("enter")
+  expect tab.is_visible("Wrecked")
+
+  hold_lift(tab, 700ms)
+  tab.press("enter")
+  wait(2s)
+  expect not tab.is_visible("Wrecked")
+  expect tab.texts(css(".gauges dd")) == ["0.0 m/s", "0°", "0 m", "100 L"]
+
+  tab.key_up("up")
+  hold_lift(tab, 1s)
+  expect gauge(tab, "height") > 0.0
 }

@@ -271,6 +271,18 @@ test "what's stored is the same whatever is in the sacks, and names no mineral" 
   expect texts[0] == texts[1]
 }
 
+test "marks are stored in the words for their ore, and a screen reader hears of a hunch" {
+  (ore, ending) = each(
+    (Ore.pure, `"marks":[[0,"trusted"],[1,"doubted"]]}`),
+    (Ore.mixed, `"marks":[[0,{"guessed":5}],[1,{"guessed":4}]]}`),
+  )
+
+  tab = open_canyon(5, ore)
+  for key in ["e", "e", "1", "g", "1", "4", "g", "g"] { tab.press(key) }
+  expect (tab.stored(:local, "trip") else "").ends_with(ending)
+  expect tab.is_visible("Hunch for sack A: {if ore == :pure { "Gold?" } else { "5?" }}")
+}
+
 fn paused_over_mixed_canyon_5() -> BrowserTab {
   tab = open_canyon(5, :mixed)
   tab.press("e")

@@ -172,3 +172,22 @@ test "really playing on in an old tab takes over the kept trip" {
 
   expect kept_in(tab)?.trip()?.seed() == 1
 }
+
+test "choosing a canyon in an old tab offers the newer trip, unless a sack was marked there first" {
+  first = open_canyon(5)
+  first.press("e")
+  first.hide()
+
+  second = open_tab("/?canyon=7")
+  second.click("Go prospecting")
+  click_after_a_second(second, "Start a new trip")
+  second.press("e")
+  second.close()
+
+  first.show()
+  is_marked = each(false, true)
+  if is_marked { first.click("Hunch for sack A: Mark") }
+  first.press("p")
+  first.click("Choose a canyon")
+  expect main_button(first) == ["Carry on in canyon {if is_marked { 5 } else { 7 }}"]
+}

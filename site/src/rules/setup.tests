@@ -42,8 +42,8 @@ pub fn Setup.on_pad(take self, letters: Str, offset: F64 = 0.0) -> Setup {
   @dropped(letters, @start.canyon.depot.x + offset)
 }
 
-pub fn Setup.burned(take self, fuel_liters: Int) -> Setup {
-  @snapshot.burned = fuel_liters * 1000
+pub fn Setup.burned(take self, fuel_liters: F64) -> Setup {
+  @snapshot.burned = (fuel_liters * 1000.0).round().to_int_clamped()
   @snapshot.fuel = @start.tank - @snapshot.burned
   self
 }
