@@ -19,6 +19,6 @@ limits site
 
   // A kept trip is given up without a question only by a button that says so.
   only site/src/pause, site/src/mishap may use site/src/game.start_over
-  only site/src/game may use site/src/saved.keep, site/src/saved.adopt_kept_trip, site/src/saved.forget_trip
+  only site/src/game may use site/src/keeper.save, site/src/keeper.adopt_kept_trip, site/src/keeper.forget_trip
 
 ui site/

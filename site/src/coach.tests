@@ -1,4 +1,4 @@
-import test_tabs { BrowserTab, css, wait }
+import test_tabs { BrowserTab, css }
 import ./playing {
   BlankEasel, NoRuler, Player, SilentSpeaker, carry_on_with, hold_lift, open_canyon,
 }

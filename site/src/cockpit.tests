@@ -3,7 +3,7 @@ import ./playing {
   BlankEasel, NoRuler, SilentSpeaker, carry_on_with, expect_controls_fit, lift_and_let_go, marks_on,
   open_canyon,
 }
-import ./rules/ore { Liters, Ore }
+import ./rules/ore { Ore }
 import ./rules/setup { Setup, all_nine, beside_depot, nearly_home }
 import ./sight { Ruler }
 import ./sound { Speaker }

@@ -1,13 +1,13 @@
 // The state of the game, and all the ways in which the page changes it.
-import router
 import widgets/dialog
+import ./address
 import ./controls
+import ./keeper
 import ./picture/camera { Camera, Extent }
 import ./picture/particles { Particles }
 import ./picture/sacks { SackMotion }
 import ./rules/cargo { Hook }
 import ./rules/craft { Throttle, step_ms }
-import ./rules/kept { Kept }
 import ./rules/ore { Liters, Ore, sack_liters }
 import ./rules/survey { Seed }
 import ./rules/trip { Trip }
@@ -17,16 +17,13 @@ import ./sound
 // Time runs at this rate while a hook is picked in flight, to leave a moment to think.
 const slow_motion = 0.25
 
-// How often a trip is saved in flight, by the clock.
-const save_interval = 1s
-
 // Sacks go on in this order, so that the first two are weighed against each other.
 const hanging_order: List<Hook> = [:outer_left, :outer_right, :inner_left, :inner_right]
 
 pub type Screen = title | playing | paused
 
 pub var screen = Screen.title
-pub var trip = Trip(linked_seed() else saved.logbook.next_canyon(), linked_ore())
+pub var trip = Trip(address.linked_seed() else saved.logbook.next_canyon(), address.linked_ore())
 pub var camera = Camera.following(@trip)
 pub var sack_motion = SackMotion()
 pub var particles = Particles()
@@ -48,12 +45,6 @@ pub live free_hook: Hook? = if @picked is some(hook) and @trip.sack_on(hook) is 
   hanging_order.first_where(hook => @trip.sack_on(hook) is none)
 }
 
-fn linked_seed() -> Seed? { Seed.of(try router.query("canyon")?.to_int()) }
-
-fn linked_ore() -> Ore {
-  if linked_seed() is not none and router.query("ore") == "mixed" { :mixed } else { :pure }
-}
-
 pub fn load(seed: Seed, ore: Ore) {
   @trip = Trip(seed, ore)
   @hunches = Map()
@@ -64,7 +55,7 @@ pub fn load(seed: Seed, ore: Ore) {
 pub action start(seed: Seed, ore: Ore) {
   skip if running
 
-  if saved.kept_canyon is some(kept) {
+  if keeper.kept_canyon is some(kept) {
     is_agreed = await dialog.confirm(
       "Give up your trip in {kept}?",
       detail: "Only one trip is kept, and a new one in canyon {seed} would replace it.",
@@ -82,21 +73,19 @@ pub action start(seed: Seed, ore: Ore) {
 // This is for the buttons that say they start over, and so needn't ask about this tab's own trip.
 pub fn start_over() {
   (seed, ore) = (@trip.seed(), @trip.ore())
-  if saved.is_own_trip_kept() { replace_trip(seed, ore) } else { start(seed, ore) }
+  if keeper.is_own_trip_kept() { replace_trip(seed, ore) } else { start(seed, ore) }
 }
 
 fn replace_trip(seed: Seed, ore: Ore) {
-  saved.forget_trip()
+  keeper.forget_trip()
   load(seed, ore)
   controls.release_all()
   enter()
 }
 
 pub fn carry_on() {
-  kept = saved.kept else return
-  @trip = kept.trip() else return
-  @hunches = kept.hunches()
-  saved.adopt_kept_trip()
+  (kept_trip, kept_hunches) = keeper.adopt_kept_trip() else return
+  (@trip, @hunches) = (kept_trip, kept_hunches)
   settle_in()
   enter()
   if @trip.phase == :flying { pause() }
@@ -105,45 +94,18 @@ pub fn carry_on() {
 fn enter() {
   @screen = :playing
   sound.wake()
-  match @trip.ore() {
-    :pure => router.replace("?canyon={@trip.seed()}")
-    :mixed => router.replace("?canyon={@trip.seed()}&ore=mixed")
-  }
+  address.link_to(@trip.seed(), @trip.ore())
 }
 
 pub fn leave() {
-  save()
+  keeper.save()
   @screen = :title
-}
-
-// A tab that has no trip under way leaves the kept one alone, since that may be another tab's.
-fn save() {
-  if @screen == :title or not @trip.has_begun() or @trip.phase == :home { return }
-  saved.keep(Kept(@trip, @hunches))
-}
-
-task save_in_flight {
-  run while @screen == :playing and @trip.phase == :flying
-
-  loop {
-    save()
-    await sleep(save_interval)
-  }
-}
-
-// Hiding the page counts as leaving it, since a phone may then end it without a word.
-task save_on_leaving {
-  loop {
-    await Window.wait_for(["visibilitychange", "pagehide"])
-    saved.catch_up()
-    save()
-  }
 }
 
 pub fn pause() {
   if @screen != :playing or @trip.phase == :home { return }
   @screen = :paused
-  save()
+  keeper.save()
 
   // A hidden tab gets no more frames in which to do this.
   sound.set_engines(Throttle {})
@@ -165,7 +127,7 @@ pub fn tow() {
   @trip.tow()
   settle_in()
   controls.release_all()
-  save()
+  keeper.save()
 }
 
 // Clears away whatever belonged to where the lander was before.
@@ -212,9 +174,9 @@ fn touch_down() {
     else => :land
   })
 
-  assay = @trip.assay() else return save()
+  assay = @trip.assay() else return keeper.save()
   saved.record(@trip.seed(), @trip.ore(), assay)
-  saved.forget_trip()
+  keeper.forget_trip()
 }
 
 pub fn hang(sack: Int) {
@@ -242,7 +204,7 @@ fn show_move(before: Trip) {
   unpick()
   if @trip.places() == before.places() { return }
   sound.play(:hook)
-  save()
+  keeper.save()
 }
 
 pub fn unpick() { @picked = none }
@@ -254,7 +216,7 @@ pub fn drop(hook: Hook) {
   @trip.drop(hook)
   sound.play(:drop)
   unpick()
-  save()
+  keeper.save()
 }
 
 pub fn change_hunch(hook: Hook) {
@@ -266,5 +228,5 @@ pub fn change_hunch(hook: Hook) {
     some(gold) => @hunches[sack] = if @trip.ore() == :mixed { gold - 1 } else { 0 }
   }
 
-  save()
+  keeper.save()
 }

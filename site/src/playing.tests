@@ -2,11 +2,11 @@
 import json
 import test_tabs { BrowserTab, css, open_blank_tab, wait }
 import ./picture/camera { Camera, Extent }
-import ./rules/canyon { Canyon, Pad }
+import ./rules/canyon { Pad }
 import ./rules/cargo { Hook, letter_of }
 import ./rules/craft { Controls }
 import ./rules/kept { Kept }
-import ./rules/landing { Contact, at_rest, clearance }
+import ./rules/landing { clearance }
 import ./rules/ore { Liters, Ore }
 import ./rules/pilot { lift }
 import ./rules/setup { sacks_named }

@@ -2,7 +2,6 @@
 import icons { Icon }
 import ./game
 import ./rules/cargo { Hook, letter_of }
-import ./rules/ore { Liters }
 
 pub view Rig() {
   <section class="rig panel" aria-label="Hooks">

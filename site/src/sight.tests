@@ -1,11 +1,11 @@
 // What the panels leave in sight.
 import random { Rng }
 import test_tabs { BoundingBox, BrowserTab, css, wait }
-import ./playing { BlankEasel, Player, SilentSpeaker, expect_controls_fit, open_with_kept }
+import ./playing { BlankEasel, Player, SilentSpeaker, expect_controls_fit }
 import ./rules/canyon { Canyon, Pad }
-import ./rules/cargo { Hook, letter_of }
+import ./rules/cargo { letter_of }
 import ./rules/craft { Controls }
-import ./rules/landing { Contact, at_rest, clearance }
+import ./rules/landing { clearance }
 import ./rules/setup { Setup }
 import ./rules/trip { Trip, hook_point }
 import ./rules/vector { Vector }

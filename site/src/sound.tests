@@ -1,4 +1,4 @@
-import test_tabs { wait }
+import test_tabs
 import ./playing {
   BlankEasel, NoRuler, SilentSpeaker, click_after_a_second, hold_lift, open_canyon,
 }

@@ -1,12 +1,12 @@
 // These tests use the real canvas and the real sound, so they run in Chromium and keep to few
 // frames.
-import test_tabs { BrowserTab, css, open_blank_tab, wait }
+import test_tabs { BrowserTab, css, wait }
 import ./picture/camera { Camera }
 import ./playing {
   Player, carry_on_with, expect_controls_fit, gauge, hold_lift, marks_on, open_canyon,
   open_with_kept,
 }
-import ./rules/cargo { Hook, Mineral }
+import ./rules/cargo { Hook }
 import ./rules/craft { Controls }
 import ./rules/ore { Ore }
 import ./rules/pilot { fly_to, hold, lift }

@@ -1,10 +1,10 @@
 // The first screen, where a canyon is chosen.
 import icons { Icon }
 import ./game
+import ./keeper
 import ./logbook_sheet { LogbookSheet }
 import ./rules/ore { Ore, first_mixed_canyon, ore_in, seam_of }
 import ./rules/survey { Seed, canyon_name, max_seed, survey }
-import ./saved
 import ./seam_note { SeamNote }
 
 pub view Title() {
@@ -15,7 +15,7 @@ pub view Title() {
   var wanted_ore = game.trip.ore()
   live ore = if @seed is some(chosen) { ore_in(chosen, @wanted_ore) } else { @wanted_ore }
   live is_pure_only = @seed is some(chosen) and ore_in(chosen, :mixed) == :pure
-  live is_fresh = saved.kept_canyon is none
+  live is_fresh = keeper.kept_canyon is none
 
   task show_canyon {
     restart on @seed, @ore
@@ -31,7 +31,7 @@ pub view Title() {
       </p>
     </hgroup>
     <form class="panel" on.submit={if @seed is some(chosen) { game.start(chosen, @ore) }}>
-      if saved.kept_canyon is some(kept) {
+      if keeper.kept_canyon is some(kept) {
         <button type="button" class="primary" autofocus on.click={game.carry_on()}>
           "Carry on in {kept}"
         </button>

@@ -7,8 +7,8 @@ import ./trip { Trip }
 
 // A mark is only a guess, but it has words of its own so that nothing that's stored names a
 // mineral.
-type Mark = trusted | doubted | guessed(Liters)
-Mark is Json
+pub type Mark = trusted | doubted | guessed(Liters)
+pub Mark is Json
 
 table mark_for(ore: Ore, hunch: Liters) -> Mark {
   :pure  | 0 => :doubted
@@ -26,7 +26,7 @@ fn Mark.hunch(self) -> Liters {
 
 fn Mark.suits(self, ore: Ore) -> Bool { self == mark_for(ore, @hunch()) }
 
-pub type Kept { snapshot: Snapshot, marks: Map<Int, Mark> }
+pub type Kept { pub readonly snapshot: Snapshot, pub readonly marks: Map<Int, Mark> }
 pub Kept is Json
 
 pub fn Kept.new(trip: Trip, hunches: Map<Int, Liters>) -> Kept {
@@ -48,14 +48,6 @@ pub fn Kept.hunches(self) -> Map<Int, Liters> {
   for sack, mark in @marks { hunches[sack] = mark.hunch() }
 
   hunches
-}
-
-// Whether nothing has been played between the two. After a landing, the engines' cut-out runs down
-// by itself, so that doesn't count.
-pub fn Kept.is_level_with(self, other: Kept) -> Bool {
-  are_landed = @snapshot.phase is :landed(_) and other.snapshot.phase is :landed(_)
-  phase = if are_landed { other.snapshot.phase } else { @snapshot.phase }
-  Kept { ..self, snapshot: Snapshot { ..@snapshot, phase } } == other
 }
 
 // What's written to the browser reads back as it was, to the last digit.

@@ -5,12 +5,13 @@ import ./playing {
   BlankEasel, NoRuler, Player, SilentSpeaker, click_after_a_second, gauge, hold_lift, hooks,
   is_paused, kept_in, lift_and_let_go, main_button, open_canyon, reload_and_carry_on,
 }
-import ./rules/cargo { Hook }
 import ./rules/craft { Controls }
+import ./rules/ore { Ore }
 import ./rules/pilot { lift }
 import ./sight { Ruler }
 import ./sound { Speaker }
 import ./stage { Easel }
+import ./rules/logbook { Logbook }
 
 with test_tabs, Easel = BlankEasel {}, Ruler = NoRuler {}, Speaker = SilentSpeaker {}
 
