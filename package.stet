@@ -15,10 +15,17 @@ limits site
 
   // No view or picture may weigh a sack by flying a copy of the trip.
   only site/src/game may use site/src/rules/trip.Trip.step
+  only site/src/clock may use site/src/game.step
   nobody may use site/src/rules/trip.handles_alike
 
   // A kept trip is given up without a question only by a button that says so.
-  only site/src/pause, site/src/mishap may use site/src/game.start_over
-  only site/src/game may use site/src/keeper.save, site/src/keeper.adopt_kept_trip, site/src/keeper.forget_trip
+  only site/src/pause, site/src/mishap may use site/src/screens.start_same_canyon_over
+  only site/src/screens may use site/src/keeper.adopt_kept_trip
+  only site/src/screens, site/src/clock may use site/src/keeper.forget_trip
+  only site/src/screens, site/src/clock, site/src/moves may use site/src/keeper.save
+
+  // A view changes the trip through these two files, which also show the change and save it.
+  only site/src/screens may use site/src/game.set_trip, site/src/game.tow
+  only site/src/moves may use site/src/game.hang, site/src/game.swap, site/src/game.drop, site/src/game.set_hunch
 
 ui site/

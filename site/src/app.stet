@@ -1,9 +1,10 @@
 import widgets/dialog
+import ./clock
 import ./cockpit { Cockpit }
-import ./game
 import ./keys
 import ./rules/cargo { Cargo }
 import ./rules/trip { Trip }
+import ./screens
 import ./sight { PageRuler, Ruler }
 import ./sound { Speaker }
 import ./stage { CanvasEasel, Easel, Stage }
@@ -18,7 +19,7 @@ with Easel = CanvasEasel {}, Ruler = PageRuler {}, Speaker = Synth {}
 claim never uses Cargo.open except [Trip.assay]
 claim never uses Cargo.load except [Trip.step]
 claim never uses Cargo.deliver except [Trip.step]
-claim never uses Trip.step except [game.advance]
+claim never uses Trip.step except [clock.advance]
 
 view Page() {
   fn listen() {
@@ -28,7 +29,7 @@ view Page() {
 
   <main class="game dark" on.mount={listen()} on.keydown={keys.press(event)}>
     <Stage/>
-    if game.screen == :title { <Title/> } else { <Cockpit/> }
+    if screens.current == :title { <Title/> } else { <Cockpit/> }
     <dialog.ConfirmDialog/>
   </main>
 }

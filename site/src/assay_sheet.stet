@@ -7,6 +7,7 @@ import ./rules/cargo { letter_of }
 import ./rules/crew { mixed_rule }
 import ./rules/ore { Liters, Ore, Seam, kilos_of, sack_liters }
 import ./rules/survey { Seed, canyon_name }
+import ./screens
 
 table headline(stars: Stars, seam: Seam?) -> Str {
   0 | _       => "Not a speck of gold"
@@ -39,7 +40,7 @@ pub view AssaySheet(assay: Assay) {
   }
 
   if @is_open {
-    <dialog.AlertDialog class="assay" aria-label="Assay" on.close={game.leave()}>
+    <dialog.AlertDialog class="assay" aria-label="Assay" on.close={screens.show_title()}>
       <header>
         <hgroup>
           <p>"Assay · {canyon_name(@seed)}"</p>
@@ -63,9 +64,12 @@ pub view AssaySheet(assay: Assay) {
       </div>
       <Ledger assay={assay}/>
       <footer>
-        <button on.click={game.leave()}>"Choose a canyon"</button>
-        <button on.click={game.start(@seed, @ore)}>"Fly it again"</button>
-        <button class="primary" on.click={game.start(Seed.of(@seed + 1) else 1, @ore)}>
+        <button on.click={screens.show_title()}>"Choose a canyon"</button>
+        <button on.click={screens.start_asking_first(@seed, @ore)}>"Fly it again"</button>
+        <button
+          class="primary"
+          on.click={screens.start_asking_first(Seed.of(@seed + 1) else 1, @ore)}
+        >
           "Next canyon"
         </button>
       </footer>

@@ -1,14 +1,16 @@
 // The line of advice above the hooks, and what can be done about it.
+import ./clock
 import ./game
 import ./mishap { Mishap }
+import ./moves
 import ./rig { NearbySacks }
 import ./rules/advice { advice_for, pad_warning, words_for }
 import ./rules/landing { speed_text }
 
 pub view Coach() {
-  live advice = advice_for(game.trip, game.picked)
+  live advice = advice_for(game.trip, moves.picked)
   live touchdown = if game.trip.phase is :landed(_) | :home { game.trip.last_contact } else { none }
-  live is_holding_sack = game.picked is some(hook) and game.trip.sack_on(hook) is not none
+  live is_holding_sack = moves.picked is some(hook) and game.trip.sack_on(hook) is not none
 
   <div class="coach">
     <div class="notices" role="status">
@@ -17,7 +19,7 @@ pub view Coach() {
       }
       if @advice is some(advice) {
         <p class="advice panel">
-          if game.is_slowed { <strong>"Time is slowed. "</strong> }
+          if clock.is_slowed { <strong>"Time is slowed. "</strong> }
           {words_for(advice, game.trip.ore())}
           if pad_warning(game.trip) is some(warning) { " {warning}" }
           if @is_holding_sack {

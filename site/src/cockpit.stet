@@ -10,6 +10,7 @@ import ./pause { PauseMenu }
 import ./rig { Rig }
 import ./rules/survey { canyon_name, survey }
 import ./saved
+import ./screens
 import ./sound
 import ./taps { click_on_tap }
 
@@ -26,7 +27,7 @@ pub view Cockpit() {
       >
         <Icon name={if saved.is_muted { icons.volume_x } else { icons.volume_2 }}/>
       </button>
-      <button class="icon panel" aria-label="Pause and help" on.click={game.pause()}>
+      <button class="icon panel" aria-label="Pause and help" on.click={screens.pause()}>
         <Icon name={icons.pause}/>
       </button>
     </div>
@@ -35,7 +36,7 @@ pub view Cockpit() {
     if game.trip.phase != :wrecked { <Rig/> }
     <Levers/>
   </div>
-  if game.screen == :paused { <PauseMenu/> }
+  if screens.current == :paused { <PauseMenu/> }
   if game.trip.assay() is some(assay) { <AssaySheet assay={assay}/> }
 }
 

@@ -1,10 +1,12 @@
-// The one trip that the browser keeps, which all tabs share. This decides whose it is.
+// The one trip that the browser keeps, which all tabs share. This decides whose it is, and so
+// whether a save goes through.
 import storage
 import ./game
 import ./rules/kept { Kept }
 import ./rules/ore { Liters }
 import ./rules/snapshot { Snapshot }
 import ./rules/trip { Trip }
+import ./screens
 
 // How often a trip is saved in flight, by the clock.
 const save_interval = 1s
@@ -30,10 +32,11 @@ fn is_as_last_saved(kept: Kept) -> Bool {
 // It stops being so once another tab has replaced or ended it.
 pub fn is_own_trip_kept() -> Bool { @slot.value is some(kept) and is_as_last_saved(kept) }
 
-// This is called whenever there may be something new to keep.
+// It's called at each touchdown, tow, mark and move of a sack, on pausing or leaving, and by the
+// task below.
 pub fn save() {
   // A tab that has no trip under way leaves the kept one alone, since that may be another tab's.
-  if game.screen == :title or not game.trip.has_begun() or game.trip.phase == :home { return }
+  if screens.current == :title or not game.trip.has_begun() or game.trip.phase == :home { return }
 
   // Playing on takes the kept trip back from any other tab. Without play, a tab only writes its own
   // trip again, in case the last write failed.
@@ -46,7 +49,7 @@ pub fn save() {
 }
 
 task save_in_flight {
-  run while game.screen == :playing and game.trip.phase == :flying
+  run while screens.current == :playing and game.trip.phase == :flying
 
   loop {
     save()
@@ -54,16 +57,8 @@ task save_in_flight {
   }
 }
 
-// Hiding the page counts as leaving it, since a phone may then end it without a word.
-task save_on_leaving {
-  loop {
-    await Window.wait_for(["visibilitychange", "pagehide"])
-
-    // A tab that was frozen isn't told what others saved meanwhile.
-    @slot.read_again()
-    save()
-  }
-}
+// A tab that was frozen isn't told what others saved meanwhile.
+pub fn catch_up() { @slot.read_again() }
 
 // Makes the kept trip this tab's own. It's none if there's none that can be carried on.
 pub fn adopt_kept_trip() -> (Trip, Map<Int, Liters>)? {

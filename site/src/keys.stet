@@ -3,7 +3,9 @@ import browser
 import widgets/shortcuts { Command }
 import ./controls
 import ./game
+import ./moves
 import ./rules/cargo { Hook }
+import ./screens
 import ./sound
 
 pub type Order = hang | pick(Hook) | drop | mark | back | pause | mute
@@ -34,8 +36,8 @@ pub fn follow_held_keys() {
 }
 
 pub fn press(event: KeyEvent) {
-  if game.screen == :title or event.ctrl or event.meta or event.alt { return }
-  if game.screen == :paused { return press_in_pause(event) }
+  if screens.current == :title or event.ctrl or event.meta or event.alt { return }
+  if screens.current == :paused { return press_in_pause(event) }
   if controls.lever_for(event.code) is not none {
     event.prevent_default()
   } else if not event.repeat and order_for(event) is some(order) {
@@ -46,7 +48,7 @@ pub fn press(event: KeyEvent) {
 // Escape is left to the menu's dialog, which wouldn't close if it were taken as a shortcut.
 fn press_in_pause(event: KeyEvent) {
   if event.repeat or event.key == "Escape" { return }
-  if order_for(event) is some(:pause) { game.resume() }
+  if order_for(event) is some(:pause) { screens.resume() }
 }
 
 fn order_for(event: KeyEvent) -> Order? {
@@ -70,12 +72,12 @@ fn us_key(code: Str) -> Text? {
 
 fn obey(order: Order) {
   match order {
-    :hang => if game.trip.next_sack() is some(sack) { game.hang(sack) }
-    :pick(hook) => game.pick(hook)
-    :drop => if game.picked is some(hook) { game.drop(hook) }
-    :mark => if game.picked is some(hook) { game.change_hunch(hook) }
-    :back if game.picked is not none => game.unpick()
-    :back | :pause => game.pause()
+    :hang => if game.trip.next_sack() is some(sack) { moves.hang(sack) }
+    :pick(hook) => moves.pick(hook)
+    :drop => if moves.picked is some(hook) { moves.drop(hook) }
+    :mark => if moves.picked is some(hook) { moves.change_hunch(hook) }
+    :back if moves.picked is not none => moves.unpick()
+    :back | :pause => screens.pause()
     :mute => sound.toggle()
   }
 }

@@ -3,11 +3,11 @@ import fields
 import extra/data_table
 import widgets/dialog
 import ./assay_sheet { StarRow }
-import ./game
 import ./rules/assay { Stars, dollars }
 import ./rules/ore { Ore }
 import ./rules/survey { Seed, canyon_name }
 import ./saved
+import ./screens
 
 pub data Entry { seed: Seed, ore: Ore, name: Text, stars: Stars, pay: Int }
 pub Entry is fields.Fields
@@ -43,7 +43,7 @@ pub view LogbookSheet(on.close) {
       view cell(entry, field) {
         match field {
           "seed" => "{entry.seed}"
-          "name" => <button class="link" on.click={game.start(entry.seed, entry.ore)}>
+          "name" => <button class="link" on.click={screens.start_asking_first(entry.seed, entry.ore)}>
             {entry.name}
           </button>
           "stars" => <StarRow stars={entry.stars}/>

@@ -2,6 +2,7 @@
 import ./game
 import ./rules/assay { tow_fee }
 import ./rules/landing { Contact, fastest_landing, speed_text, steepest_landing }
+import ./screens
 
 pub view Mishap() {
   live wreck = if game.trip.phase == :wrecked { game.trip.last_contact } else { none }
@@ -17,10 +18,10 @@ pub view Mishap() {
       "A tow takes you back to dig {game.trip.last_dig + 1}, with the sacks on your hooks and a full tank."
     </p>
     <div class="row">
-      <button class="primary costly" autofocus on.click={game.tow()}>
+      <button class="primary costly" autofocus on.click={screens.call_tow()}>
         "Call a tow for ${tow_fee}"
       </button>
-      <button class="costly" on.click={game.start_over()}>"Start over"</button>
+      <button class="costly" on.click={screens.start_same_canyon_over()}>"Start over"</button>
     </div>
   </section>
 }

@@ -8,6 +8,7 @@ import ./rules/cargo { Mineral }
 import ./rules/crew { mixed_rule }
 import ./rules/landing { fastest_landing, speed_text, steepest_landing }
 import ./rules/ore { kilos_of, sack_liters }
+import ./screens
 
 pub view PauseMenu() {
   live is_mixed = game.trip.ore() == :mixed
@@ -16,14 +17,16 @@ pub view PauseMenu() {
   <dialog.Dialog
     class="pause"
     aria-label="Paused"
-    on.close={game.resume()}
+    on.close={screens.resume()}
     on.keydown={keys.press(event)}
   >
     <h2>"Paused"</h2>
     <div class="row">
-      <button class="primary" autofocus on.click={game.resume()}>"Carry on"</button>
-      <button class="costly" on.click={game.start_over()}>"Start this canyon over"</button>
-      <button on.click={game.leave()}>"Choose a canyon"</button>
+      <button class="primary" autofocus on.click={screens.resume()}>"Carry on"</button>
+      <button class="costly" on.click={screens.start_same_canyon_over()}>
+        "Start this canyon over"
+      </button>
+      <button on.click={screens.show_title()}>"Choose a canyon"</button>
     </div>
     <div class="help">
       <div>

@@ -1,6 +1,7 @@
 // The panel for hooking, swapping, marking and dropping sacks.
 import icons { Icon }
 import ./game
+import ./moves
 import ./rules/cargo { Hook, letter_of }
 
 pub view Rig() {
@@ -22,8 +23,8 @@ pub view NearbySacks() {
         class="primary"
         aria-label="Hook sack {letter_of(sack)}"
         aria-describedby={if is_marked { some("mark-{sack}") } else { none }}
-        aria-disabled={game.free_hook is none}
-        on.click={game.hang(sack)}
+        aria-disabled={moves.free_hook is none}
+        on.click={moves.hang(sack)}
       >
         <span><span class="verb">"Hook sack "</span>{letter_of(sack)}</span>
         if is_marked {
@@ -44,8 +45,8 @@ view HookControls(hook: Hook) {
       class="plain peg"
       id="hook-{hook.name}"
       aria-label="Hook {Int(hook) + 1}, {hook.label}: {@holding}"
-      aria-pressed={game.picked == hook}
-      on.click={game.pick(hook)}
+      aria-pressed={moves.picked == hook}
+      on.click={moves.pick(hook)}
     >
       <kbd>"{Int(hook) + 1}"</kbd>
       if @sack is some(sack) {
@@ -59,14 +60,14 @@ view HookControls(hook: Hook) {
         class="plain hunch"
         data-hunch={game.hunches.get(sack)}
         aria-label="Hunch for sack {letter_of(sack)}: {hunch_label(sack)}"
-        on.click={game.change_hunch(hook)}
+        on.click={moves.change_hunch(hook)}
       >
         {hunch_label(sack)}
       </button>
       <button
         class="plain drop"
         aria-label="Drop sack {letter_of(sack)}"
-        on.click={game.drop(hook)}
+        on.click={moves.drop(hook)}
       >
         "Drop"
       </button>

@@ -1,9 +1,13 @@
 // The canvas, and the loop that moves the game on and paints it.
 import browser
+import ./clock
 import ./game
+import ./moves
 import ./picture/camera { Camera, Frame }
 import ./picture/poster { draw_poster }
 import ./picture/scene { Scene, draw_scene }
+import ./scenery
+import ./screens
 import ./sight { Ruler }
 
 // A stall counts as no more than this, so the lander never jumps ahead of the player.
@@ -14,13 +18,13 @@ pub view Stage() {
     var last_frame = await Window.next_frame()
     loop {
       now = await Window.next_frame()
-      game.advance((now - last_frame).clamp(0.0, longest_frame_ms))
+      clock.advance((now - last_frame).clamp(0.0, longest_frame_ms))
       last_frame = now
 
       // The panels have to be up to date before they're measured.
       await next_draw()
-      if Ruler.clearing() is some(clearing) { game.keep_in_sight(clearing) }
-      Easel.paint(game.camera, now / 1000.0)
+      if Ruler.clearing() is some(clearing) { scenery.keep_in_sight(clearing) }
+      Easel.paint(scenery.camera, now / 1000.0)
     }
   }
 
@@ -43,13 +47,13 @@ pub CanvasEasel is Easel {
     pen.set_transform(ratio, 0, 0, ratio, 0, 0)
     frame = Frame { camera, width: F64(max(width, 1)), height: F64(max(height, 1)), time }
 
-    if game.screen == :title { return draw_poster(pen, frame, game.trip) }
+    if screens.current == :title { return draw_poster(pen, frame, game.trip) }
     draw_scene(pen, frame, Scene {
       trip: game.trip,
-      sack_motion: game.sack_motion,
-      particles: game.particles,
-      picked: game.picked,
-      spare_ms: game.spare_ms,
+      sack_motion: scenery.sack_motion,
+      particles: scenery.particles,
+      picked: moves.picked,
+      spare_ms: clock.spare_ms,
     })
   }
 }

@@ -1,6 +1,7 @@
 // Which taps and clicks press a button.
 import browser
 import ./game
+import ./screens
 
 // The buttons that end a trip or buy a tow. The last is the yes to a question.
 const costly_selector = ".costly, .confirm .danger"
@@ -12,8 +13,13 @@ const reaction_time = 700ms
 // The time of the first frame that showed the buttons which are now in front.
 var shown_at: MonotonicTime? = none
 
+// The wait starts again whenever a costly button may have come into view:
+// - with a change of screen, which opens the pause menu or uncovers a mishap's buttons;
+// - when a tow is needed, which brings those buttons on;
+// - as the question about giving up a trip opens or closes.
+// Each turn of the loop covers a tab that's shown again.
 task time_buttons {
-  restart on game.screen, game.trip.needs_tow(), game.start.running
+  restart on screens.current, game.trip.needs_tow(), screens.start_asking_first.running
 
   loop {
     @shown_at = none

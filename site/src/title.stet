@@ -5,6 +5,7 @@ import ./keeper
 import ./logbook_sheet { LogbookSheet }
 import ./rules/ore { Ore, first_mixed_canyon, ore_in, seam_of }
 import ./rules/survey { Seed, canyon_name, max_seed, survey }
+import ./screens
 import ./seam_note { SeamNote }
 
 pub view Title() {
@@ -20,7 +21,7 @@ pub view Title() {
   task show_canyon {
     restart on @seed, @ore
 
-    if @seed is some(chosen) { game.load(chosen, @ore) }
+    if @seed is some(chosen) { screens.preview_canyon(chosen, @ore) }
   }
 
   <div class="title">
@@ -30,9 +31,12 @@ pub view Title() {
         "Some sacks hold gold, and some only glitter. You have no scales, so hang them on your lander and feel which way it leans."
       </p>
     </hgroup>
-    <form class="panel" on.submit={if @seed is some(chosen) { game.start(chosen, @ore) }}>
+    <form
+      class="panel"
+      on.submit={if @seed is some(chosen) { screens.start_asking_first(chosen, @ore) }}
+    >
       if keeper.kept_canyon is some(kept) {
-        <button type="button" class="primary" autofocus on.click={game.carry_on()}>
+        <button type="button" class="primary" autofocus on.click={screens.carry_on_kept_trip()}>
           "Carry on in {kept}"
         </button>
       }
