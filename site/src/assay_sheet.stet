@@ -5,7 +5,7 @@ import ./game
 import ./rules/assay { Assay, Fate, Finding, Stars, dollars, good_haul }
 import ./rules/cargo { letter_of }
 import ./rules/crew { mixed_rule }
-import ./rules/ore { Liters, Ore, Seam, kilos_of, sack_liters }
+import ./rules/ore { GoldLiters, Ore, Seam, kilos_of, sack_liters }
 import ./rules/survey { Seed, canyon_name }
 import ./screens
 
@@ -122,7 +122,7 @@ view Findings(fate: Fate, findings: List<Finding>, ore: Ore) {
 const heap: [(Int, Int); sack_liters] = [(-11, 20), (0, 20), (11, 20), (-6, 11), (6, 11)]
 
 // Gold comes in soft nuggets, and pyrite in sharp cubes.
-view OpenSack(sack: Int, gold: Liters, ore: Ore) {
+view OpenSack(sack: Int, gold: GoldLiters, ore: Ore) {
   <svg viewBox="-24 0 48 48" aria-hidden="true">
     if ore == :mixed {
       for liter, (x, y) in heap key liter {

@@ -20,7 +20,7 @@ test "a prospector who drops the pyrite and lands the gold gets three stars" {
   player.drop(:outer_left)
   player.swap(:outer_right, :inner_right)
   player.fly_to(player.trip.canyon.depot)
-  liters = 100 - gauge(tab, "fuel").to_int_clamped()
+  fuel_liters = 100 - gauge(tab, "fuel").to_int_clamped()
   wait(2s)
 
   expect tab.is_visible("A true prospector") and tab.is_visible(role(:img, "3 of 3 stars"))
@@ -28,7 +28,7 @@ test "a prospector who drops the pyrite and lands the gold gets three stars" {
   expect tab.texts(css("#thrown_away strong")) == ["A: pyrite"]
   expect tab.texts(css(".fates small")) == ["96 kg", "25 kg"]
   expect tab.texts(css(".ledger dd"))
-    == ["$1,000", "$0", "−${liters * 3}", "$0", "${1000 - liters * 3}"]
+    == ["$1,000", "$0", "−${fuel_liters * 3}", "$0", "${1000 - fuel_liters * 3}"]
 
   expect tab.is_focused(css(".assay h2"))
 
@@ -43,15 +43,15 @@ test "a fool who brings home the pyrite pays for it, and sees the gold that was 
   player.hang(0, :inner_left)
   tab.click("Hunch for sack A: Mark")
   player.fly_to(player.trip.canyon.depot)
-  liters = 100 - gauge(tab, "fuel").to_int_clamped()
+  fuel_liters = 100 - gauge(tab, "fuel").to_int_clamped()
   wait(2s)
 
   expect tab.is_visible("Not a speck of gold") and tab.texts(css(".fates em")) == ["Fooled"]
   expect tab.texts(css("#left_behind strong")) == ["B: gold"]
   expect tab.texts(css("#thrown_away p")) == ["Nothing"]
   expect tab.texts(css(".ledger small")).map(text => Text(text.trim()))
-    == ["0 × $1,000", "1 × $200", "{liters} L × $3", "0 × $250"]
-  expect tab.texts(css(".total dd")) == ["−${200 + liters * 3}"]
+    == ["0 × $1,000", "1 × $200", "{fuel_liters} L × $3", "0 × $250"]
+  expect tab.texts(css(".total dd")) == ["−${200 + fuel_liters * 3}"]
 
   tab.click("Fly it again")
   tab.click("Hook sack A")
@@ -136,9 +136,9 @@ test "so is gold that's cut loose at the last moment, even across a reload" {
   }
 
   wait(2s)
-  liters = 100 - gauge(tab, "fuel").to_int_clamped()
+  fuel_liters = 100 - gauge(tab, "fuel").to_int_clamped()
   expect fates(tab) == ["B: gold", "", "A: pyrite"] and tab.is_visible(role(:img, "3 of 3 stars"))
-  expect tab.texts(css(".total dd")) == ["${1000 - liters * 3}"]
+  expect tab.texts(css(".total dd")) == ["${1000 - fuel_liters * 3}"]
 }
 
 test "after a wreck on the pad there's no assay, and the sack waits there for the next landing" {

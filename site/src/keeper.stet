@@ -3,7 +3,7 @@
 import storage
 import ./game
 import ./rules/kept { Kept }
-import ./rules/ore { Liters }
+import ./rules/ore { GoldLiters }
 import ./rules/snapshot { Snapshot }
 import ./rules/trip { Trip }
 import ./screens
@@ -61,7 +61,7 @@ task save_in_flight {
 pub fn catch_up() { @slot.read_again() }
 
 // Makes the kept trip this tab's own. It's none if there's none that can be carried on.
-pub fn adopt_kept_trip() -> (Trip, Map<Int, Liters>)? {
+pub fn adopt_kept_trip() -> (Trip, Map<Int, GoldLiters>)? {
   kept = try @slot.value
   trip = try kept.trip()
   @last_saved = kept

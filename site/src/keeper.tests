@@ -110,9 +110,9 @@ test "a wreck is still a wreck, and the tow and both flights are charged for" {
   wait(2s)
 
   // The first flight burned 20 mL in each of 149 steps.
-  liters = (2980 + 100_000 - player.trip.fuel) / 1000
+  fuel_liters = (2980 + 100_000 - player.trip.fuel) / 1000
   expect tab.texts(css(".ledger small"))[2..].map(text => Text(text.trim()))
-    == ["{liters} L × $3", "1 × $250"]
+    == ["{fuel_liters} L × $3", "1 × $250"]
 }
 
 test "a dropped sack lies where it fell, and getting home ends the kept trip" {

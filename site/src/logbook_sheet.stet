@@ -43,7 +43,10 @@ pub view LogbookSheet(on.close) {
       view cell(entry, field) {
         match field {
           "seed" => "{entry.seed}"
-          "name" => <button class="link" on.click={screens.start_asking_first(entry.seed, entry.ore)}>
+          "name" => <button
+            class="link"
+            on.click={screens.start_asking_first(entry.seed, entry.ore)}
+          >
             {entry.name}
           </button>
           "stars" => <StarRow stars={entry.stars}/>

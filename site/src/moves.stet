@@ -2,7 +2,7 @@
 import ./game
 import ./keeper
 import ./rules/cargo { Hook }
-import ./rules/ore { sack_liters }
+import ./rules/ore { all_gold, all_pyrite }
 import ./rules/trip { Trip }
 import ./scenery
 import ./sound
@@ -63,9 +63,10 @@ pub fn change_hunch(hook: Hook) {
   if not game.trip.is_under_way() { return }
   sack = game.trip.sack_on(hook) else return
   match game.hunches.get(sack) {
-    none => game.set_hunch(sack, sack_liters)
+    none => game.set_hunch(sack, all_gold)
     some(0) => game.set_hunch(sack, none)
-    some(gold) => game.set_hunch(sack, if game.trip.ore() == :mixed { gold - 1 } else { 0 })
+    some(gold) =>
+      game.set_hunch(sack, if game.trip.ore() == :mixed { gold - 1 } else { all_pyrite })
   }
 
   keeper.save()

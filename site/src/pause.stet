@@ -3,11 +3,10 @@ import widgets/dialog
 import widgets/shortcuts
 import ./game
 import ./keys
-import ./rules/assay { dollars, gold_liter_price, gold_price, liter_price, pyrite_fee }
-import ./rules/cargo { Mineral }
+import ./rules/assay { dollars, gold_liter_price, gold_sack_price, fuel_liter_price, pyrite_fee }
 import ./rules/crew { mixed_rule }
 import ./rules/landing { fastest_landing, speed_text, steepest_landing }
-import ./rules/ore { kilos_of, sack_liters }
+import ./rules/ore { all_gold, all_pyrite, kilos_of, sack_liters }
 import ./screens
 
 pub view PauseMenu() {
@@ -47,7 +46,7 @@ pub view PauseMenu() {
         if @is_mixed { <Weights/> }
         <p>
           if not @is_mixed {
-            "A sack of gold weighs {Mineral.gold.kilos} kg, and one of pyrite {Mineral.pyrite.kilos} kg. "
+            "A sack of gold weighs {kilos_of(all_gold)} kg, and one of pyrite {kilos_of(all_pyrite)} kg. "
           }
           "Under lift, the lander leans toward its heavy side. An outer hook has twice the leverage of an inner one. "
           "Pick two hooks to swap their sacks, even in flight."
@@ -56,9 +55,9 @@ pub view PauseMenu() {
         <p>
           "The first touch counts: {speed_text(fastest_landing)} at most, and within {steepest_landing}° of the ground. "
           if @is_mixed {
-            "The depot pays {dollars(gold_liter_price)} for each liter of gold, and charges {dollars(pyrite_fee)} for a sack with none and {dollars(liter_price)} for a liter of fuel."
+            "The depot pays {dollars(gold_liter_price)} for each liter of gold, and charges {dollars(pyrite_fee)} for a sack with none and {dollars(fuel_liter_price)} for a liter of fuel."
           } else {
-            "The depot pays {dollars(gold_price)} for each sack of gold, and charges {dollars(pyrite_fee)} for one of pyrite and {dollars(liter_price)} for a liter of fuel."
+            "The depot pays {dollars(gold_sack_price)} for each sack of gold, and charges {dollars(pyrite_fee)} for one of pyrite and {dollars(fuel_liter_price)} for a liter of fuel."
           }
           " A sack dropped on the depot's pad is carried in, even if it's pyrite."
           if @is_mixed { " {mixed_rule}" }

@@ -7,7 +7,7 @@ import ./rules/cargo { Hook, letter_of }
 import ./rules/craft { Controls }
 import ./rules/kept { Kept }
 import ./rules/landing { clearance }
-import ./rules/ore { Liters, Ore }
+import ./rules/ore { GoldLiters, Ore }
 import ./rules/pilot { lift }
 import ./rules/setup { sacks_named }
 import ./rules/survey { Seed }
@@ -54,8 +54,8 @@ pub fn open_canyon(
 }
 
 // Marks for a kept trip, as in `marks_on([("AB", 0), ("C", 5)])`.
-pub fn marks_on(guesses: [(Str, Liters)]) -> Map<Int, Liters> {
-  var marks = Map<Int, Liters>()
+pub fn marks_on(guesses: [(Str, GoldLiters)]) -> Map<Int, GoldLiters> {
+  var marks = Map<Int, GoldLiters>()
   for (letters, gold) in guesses {
     for sack in sacks_named(letters) { marks[sack] = gold }
   }
@@ -66,7 +66,7 @@ pub fn marks_on(guesses: [(Str, Liters)]) -> Map<Int, Liters> {
 // Opens the first screen with this trip kept.
 pub fn open_with_kept(
   trip: Trip,
-  hunches: Map<Int, Liters> = Map(),
+  hunches: Map<Int, GoldLiters> = Map(),
   has_touch_screen: Bool = false,
   browser: Str = "tab",
 ) -> BrowserTab {
@@ -81,7 +81,7 @@ pub fn open_with_kept(
 // Carries this trip on, and lets it run for two seconds.
 pub fn carry_on_with(
   trip: Trip,
-  hunches: Map<Int, Liters> = Map(),
+  hunches: Map<Int, GoldLiters> = Map(),
   has_touch_screen: Bool = false,
 ) -> BrowserTab {
   tab = open_with_kept(trip, hunches, has_touch_screen)

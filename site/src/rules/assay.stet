@@ -1,12 +1,12 @@
 // The reckoning at the depot: what was in each sack, where it ended up, and what the trip paid.
-import ./cargo { Mineral, Place }
-import ./ore { Liters, Seam, sack_liters }
+import ./cargo { Place }
+import ./ore { GoldLiters, Seam, all_gold, all_pyrite, sack_liters }
 
 // These are in dollars.
 pub const gold_liter_price = 200
-pub const gold_price = sack_liters * gold_liter_price
+pub const gold_sack_price = sack_liters * gold_liter_price
 pub const pyrite_fee = 200
-pub const liter_price = 3
+pub const fuel_liter_price = 3
 pub const tow_fee = 250
 
 pub table Fate | title: Str {
@@ -26,10 +26,10 @@ pub fn fate_of(place: Place) -> Fate {
   }
 }
 
-pub data Finding { key sack: Int, gold: Liters, fate: Fate }
+pub data Finding { key sack: Int, gold: GoldLiters, fate: Fate }
 
-// `liters` is the fuel that was burned. Pure ore has no seam.
-pub data Assay { findings: List<Finding>, liters: Int, tows: Int, seam: Seam? }
+// Pure ore has no seam.
+pub data Assay { findings: List<Finding>, fuel_liters: Int, tows: Int, seam: Seam? }
 
 pub fn Assay.with_fate(self, fate: Fate) -> List<Finding> {
   claim result.size == @findings.count(finding => finding.fate == fate)
@@ -38,12 +38,13 @@ pub fn Assay.with_fate(self, fate: Fate) -> List<Finding> {
   @findings.filter(finding => finding.fate == fate)
 }
 
-pub fn Assay.brought_home(self, mineral: Mineral) -> Int {
-  claim result == @findings.sum(
-    finding => Int((finding.gold, finding.fate) == (mineral.liters, :brought_home))
-  )
+// How many of the sacks that were brought home hold just this much gold. For how much gold came
+// home in all, see `haul`.
+fn Assay.sacks_home_holding(self, gold: GoldLiters) -> Int {
+  claim result
+    == @findings.sum(finding => Int((finding.gold, finding.fate) == (gold, :brought_home)))
 
-  @findings.count(finding => finding.fate == :brought_home and finding.gold == mineral.liters)
+  @findings.count(finding => finding.fate == :brought_home and finding.gold == gold)
 }
 
 // The liters of gold that were brought home.
@@ -77,12 +78,12 @@ pub fn Assay.gold_missed(self) -> Int {
 pub data Charge { key label: Text, detail: Text, dollars: Int }
 
 pub fn Assay.ledger(self) -> List<Charge> {
-  (gold, pyrite) = (@brought_home(:gold), @brought_home(:pyrite))
+  pyrite = @sacks_home_holding(all_pyrite)
   [
     Charge {
       label: "Gold",
       detail: if @seam is none {
-        "{gold} × ${gold_price.with_commas()}"
+        "{@sacks_home_holding(all_gold)} × ${gold_sack_price.with_commas()}"
       } else {
         "{@haul()} L × ${gold_liter_price}"
       },
@@ -95,8 +96,8 @@ pub fn Assay.ledger(self) -> List<Charge> {
     },
     Charge {
       label: "Fuel",
-      detail: "{@liters} L × ${liter_price}",
-      dollars: -@liters * liter_price,
+      detail: "{@fuel_liters} L × ${fuel_liter_price}",
+      dollars: -@fuel_liters * fuel_liter_price,
     },
     Charge { label: "Tows", detail: "{@tows} × ${tow_fee}", dollars: -@tows * tow_fee },
   ]
@@ -107,12 +108,12 @@ pub spec fn Assay.has_pure_sacks(self) -> Bool {
 }
 
 pub fn Assay.pay(self) -> Int {
-  spec fees = 200 * @brought_home(:pyrite) + 3 * @liters + 250 * @tows
+  spec fees = 200 * @sacks_home_holding(all_pyrite) + 3 * @fuel_liters + 250 * @tows
   claim result == 200 * @haul() - fees
-  claim if @has_pure_sacks() { result == 1000 * @brought_home(:gold) - fees }
+  claim if @has_pure_sacks() { result == 1000 * @sacks_home_holding(all_gold) - fees }
 
   // Nobody is paid for pyrite, or for gold that's still in the canyon.
-  claim if @liters >= 0 and @tows >= 0 and result > 0 {
+  claim if @fuel_liters >= 0 and @tows >= 0 and result > 0 {
     any finding in @findings { finding.gold > 0 and finding.fate == :brought_home }
   }
 
@@ -148,7 +149,7 @@ pub fn Assay.stars(self) -> Stars {
   }
 
   if @gold_missed() > 0 { return 1 }
-  if @brought_home(:pyrite) > 0 or @tows > 0 { 2 } else { 3 }
+  if @sacks_home_holding(all_pyrite) > 0 or @tows > 0 { 2 } else { 3 }
 }
 
 // Equal hauls earn the same too, whichever sacks they came in.

@@ -3,16 +3,8 @@ import json { Json }
 import random
 import ./canyon { Pad }
 import ./crew { after_delivery, is_left, lies_on }
-import ./ore { Liters, Ore, kilos_of, ore_in, seam_of }
+import ./ore { GoldLiters, Ore, all_gold, all_pyrite, kilos_of, ore_in, seam_of }
 import ./survey { Seed, survey }
-
-// In pure ore, a sack is all one mineral. `liters` is how much gold that makes.
-pub table Mineral | kilos: Int | liters: Liters {
-  gold            | 96         | 5
-  pyrite          | 25         | 0
-}
-
-claim every mineral: Mineral { kilos_of(mineral.liters) == mineral.kilos }
 
 // `arm` is how far to the right of the lander's middle a hook is, in decimeters.
 pub table Hook | arm: Int | label: Str {
@@ -38,7 +30,7 @@ pub data Load { kilos: Int = 0, moment: Int = 0, inertia: Int = 0 }
 pub type Cargo {
   pub readonly seed: Seed,
   pub readonly ore: Ore,
-  contents: List<Liters>,
+  contents: List<GoldLiters>,
   pub readonly places: List<Place>,
 }
   // The canyon has this ore, and the two alone say what's in each sack.
@@ -51,35 +43,35 @@ pub type Cargo {
     every b, second in @places { a == b or first is not :hook(_) or first != second }
   }
 
-// A canyon's pure ore. Links and logbooks rely on this never changing, so seeds.tests has a record
+// What each sack holds. Links and logbooks rely on this never changing, so seeds.tests has a record
 // of it.
-pub fn contents_for(seed: Seed) -> List<Mineral> {
-  // There are as many sacks, and as much gold, as the player is told.
-  claim result.size == survey(seed).sacks()
-  claim result.count(mineral => mineral == :gold) == survey(seed).gold
+pub fn gold_in_sacks(seed: Seed, ore: Ore) -> List<GoldLiters> {
+  claim if survey(seed).sacks() returns sacks { result.size == sacks }
+  claim match seam_of(seed, ore) {
+    some(seam) => is_permutation(result, seam.sacks)
+    none => result == gold_in_pure_sacks(seed)
+  }
 
-  plan = survey(seed)
-  var contents =
-    List.filled(plan.gold, Mineral.gold) + List.filled(plan.sacks() - plan.gold, Mineral.pyrite)
+  seam = seam_of(seed, ore) else return gold_in_pure_sacks(seed)
 
-  // The rock is made from another stream, so that its shape gives nothing away.
-  var rng = random.stream(seed, 1)
+  // With a stream of its own, neither the rock nor the pure ore hints at this.
+  var contents: List<GoldLiters> = seam.sacks, rng = random.stream(seed, 2)
   rng.shuffle(edit contents)
   contents
 }
 
-// This must never change either, and is in the same record.
-pub fn gold_in_sacks(seed: Seed, ore: Ore) -> List<Liters> {
-  claim if survey(seed).sacks() returns sacks { result.size == sacks }
-  claim match seam_of(seed, ore) {
-    some(seam) => is_permutation(result, seam.sacks)
-    none => result == contents_for(seed).map(mineral => mineral.liters)
-  }
+fn gold_in_pure_sacks(seed: Seed) -> List<GoldLiters> {
+  // There are as many sacks, and as much gold, as the player is told, and the rest are pyrite.
+  claim result.size == survey(seed).sacks()
+  claim result.count(gold => gold == all_gold) == survey(seed).gold
+  claim every gold in result { gold == all_gold or gold == all_pyrite }
 
-  seam = seam_of(seed, ore) else return contents_for(seed).map(mineral => mineral.liters)
+  plan = survey(seed)
+  var contents =
+    List.filled(plan.gold, all_gold) + List.filled(plan.sacks() - plan.gold, all_pyrite)
 
-  // With a stream of its own, neither the rock nor the pure ore hints at this.
-  var contents: List<Liters> = seam.sacks, rng = random.stream(seed, 2)
+  // The rock is made from another stream, so that its shape gives nothing away.
+  var rng = random.stream(seed, 1)
   rng.shuffle(edit contents)
   contents
 }
@@ -215,7 +207,7 @@ proof fn counted_by_hook(places: [Place]) {
   if places.size > 0 { counted_by_hook(places[..places.size - 1]) }
 }
 
-pub fn Cargo.open(self, sack: Int) -> Liters { @contents[sack] }
+pub fn Cargo.open(self, sack: Int) -> GoldLiters { @contents[sack] }
 
 fn Cargo.kilos_on(self, hook: Hook) -> Int {
   claim every sack, place in @places { place != :hook(hook) or result == kilos_of(@contents[sack]) }

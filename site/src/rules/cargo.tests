@@ -2,8 +2,8 @@ import ./canyon { Canyon }
 
 fn fresh(seed: Seed) -> Cargo { Cargo(seed, :pure, List.filled_by(9, i => F64(i))) }
 
-fn first_sack_of(cargo: Cargo, mineral: Mineral) -> Int {
-  cargo.contents.find(mineral.liters) else panic("every canyon has both minerals")
+fn first_sack_of(cargo: Cargo, gold: GoldLiters) -> Int {
+  cargo.contents.find(gold) else panic("every canyon has both minerals")
 }
 
 test "a canyon has the gold that its survey says, and the hooks can take it all" (seed: Seed) {
@@ -15,13 +15,14 @@ test "a canyon has the gold that its survey says, and the hooks can take it all"
 
 test "no letter is luckier than another" {
   for sack in 0..9 {
-    times = List.filled_by(900, i => contents_for(i + 5)[sack]).count(mineral => mineral == :gold)
+    times =
+      List.filled_by(900, i => gold_in_pure_sacks(i + 5)[sack]).count(gold => gold == all_gold)
     expect 350 < times < 450
   }
 }
 
 // The mixed sacks of those canyons from 5 to 9,004 that are chosen.
-fn mixed_canyons(is_chosen: fn(Seed) -> Bool) -> List<List<Liters>> {
+fn mixed_canyons(is_chosen: fn(Seed) -> Bool) -> List<List<GoldLiters>> {
   seeds = List.filled_by(9000, i => 5 + i)
   seeds.filter(seed => is_chosen(seed)).map(seed => gold_in_sacks(seed, :mixed))
 }
@@ -44,8 +45,8 @@ fn expect_no_lucky_letter(is_chosen: fn(Seed) -> Bool) {
 test "no letter is luckier in mixed ore" { expect_no_lucky_letter(_ => true) }
 
 test "what a sack holds in pure ore says nothing of it, or of any other, in mixed ore" {
-  (sack, mineral) = (each(0..9), each(Mineral.gold, Mineral.pyrite))
-  expect_no_lucky_letter(seed => contents_for(seed)[sack] == mineral)
+  (sack, gold) = (each(0..9), each(all_gold, all_pyrite))
+  expect_no_lucky_letter(seed => gold_in_pure_sacks(seed)[sack] == gold)
 }
 
 test "nor does it help to know where the tunnels are, or which way the floor slopes" {
@@ -67,8 +68,8 @@ test "the load is that of the sacks on hooks, wherever they're moved" {
   var cargo = fresh(5)
   expect cargo.load() == Load {}
 
-  cargo.hang(first_sack_of(cargo, :gold), :outer_left)
-  cargo.hang(first_sack_of(cargo, :pyrite), :inner_right)
+  cargo.hang(first_sack_of(cargo, all_gold), :outer_left)
+  cargo.hang(first_sack_of(cargo, all_pyrite), :inner_right)
   expect cargo.load() == Load { kilos: 121, moment: -2505, inertia: 92_025 }
 
   cargo.swap(:outer_left, :inner_right)

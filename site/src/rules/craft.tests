@@ -1,17 +1,13 @@
-import ./cargo { Hook, Mineral }
-import ./ore { Liters, kilos_of }
+import ./cargo { Hook }
+import ./ore { GoldLiters, all_gold, all_pyrite, kilos_of }
 import ./pilot { lift }
 
-fn load_weighing(sacks: [(Int, Hook)]) -> Load {
+fn load_of(sacks: [(GoldLiters, Hook)]) -> Load {
   Load {
-    kilos: sacks.sum(((kilos, _)) => kilos),
-    moment: sacks.sum(((kilos, hook)) => kilos * hook.arm),
-    inertia: sacks.sum(((kilos, hook)) => kilos * hook.arm * hook.arm),
+    kilos: sacks.sum(((gold, _)) => kilos_of(gold)),
+    moment: sacks.sum(((gold, hook)) => kilos_of(gold) * hook.arm),
+    inertia: sacks.sum(((gold, hook)) => kilos_of(gold) * hook.arm * hook.arm),
   }
-}
-
-fn load_of(sacks: [(Mineral, Hook)]) -> Load {
-  load_weighing(sacks.map(((mineral, hook)) => (mineral.kilos, hook)))
 }
 
 // It starts far below the height at which lift stops.
@@ -21,17 +17,17 @@ fn after(time: Duration, load: Load, controls: Controls) -> Craft {
   craft
 }
 
-fn lean(sacks: [(Mineral, Hook)]) -> F64 { after(10s, load_of(sacks), lift).angle.to_degrees() }
+fn lean(sacks: [(GoldLiters, Hook)]) -> F64 { after(10s, load_of(sacks), lift).angle.to_degrees() }
 
 test "it leans toward the gold, and half as far on the inner hooks" {
-  expect lean([(:gold, :outer_left), (:pyrite, :outer_right)]).is_near(-14.6, 0.1)
-  expect lean([(:pyrite, :outer_left), (:gold, :outer_right)]).is_near(14.6, 0.1)
-  expect lean([(:pyrite, :inner_left), (:gold, :inner_right)]).is_near(7.7, 0.1)
+  expect lean([(all_gold, :outer_left), (all_pyrite, :outer_right)]).is_near(-14.6, 0.1)
+  expect lean([(all_pyrite, :outer_left), (all_gold, :outer_right)]).is_near(14.6, 0.1)
+  expect lean([(all_pyrite, :inner_left), (all_gold, :inner_right)]).is_near(7.7, 0.1)
 }
 
 test "a matched pair flies level, and gold gives itself away by a slower climb" {
-  gold = after(2s, load_of([(:gold, :outer_left), (:gold, :outer_right)]), lift)
-  pyrite = after(2s, load_of([(:pyrite, :outer_left), (:pyrite, :outer_right)]), lift)
+  gold = after(2s, load_of([(all_gold, :outer_left), (all_gold, :outer_right)]), lift)
+  pyrite = after(2s, load_of([(all_pyrite, :outer_left), (all_pyrite, :outer_right)]), lift)
   expect gold.angle == 0.0 and pyrite.angle == 0.0
 
   // From rest, the speed is (3600 / kilos - 3) * (1 - e^-0.2) / 0.1.
@@ -41,24 +37,24 @@ test "a matched pair flies level, and gold gives itself away by a slower climb" 
 
 test "gold makes it slower to start a turn" {
   right = Controls { steering: :right }
-  gold = after(500ms, load_of([(:gold, :outer_left), (:gold, :outer_right)]), right)
-  pyrite = after(500ms, load_of([(:pyrite, :outer_left), (:pyrite, :outer_right)]), right)
+  gold = after(500ms, load_of([(all_gold, :outer_left), (all_gold, :outer_right)]), right)
+  pyrite = after(500ms, load_of([(all_pyrite, :outer_left), (all_pyrite, :outer_right)]), right)
   expect 0.0 < gold.angle < pyrite.angle * 0.8
 }
 
 test "in free fall nothing has any weight, so it doesn't lean" {
-  expect after(3s, load_of([(:gold, :outer_left)]), Controls {}).angle == 0.0
+  expect after(3s, load_of([(all_gold, :outer_left)]), Controls {}).angle == 0.0
 }
 
 // The 2,401 ways to leave each hook empty, or hang a sack with 0 to 5 liters of gold on it.
 fn every_load() -> List<Load> {
   List.filled_by(7.pow(4), choice => {
-    var sacks = List<(Int, Hook)>()
+    var sacks = List<(GoldLiters, Hook)>()
     for i, hook in Hook.all {
-      if Liters.of(choice / 7.pow(i) % 7) is some(gold) { sacks.push((kilos_of(gold), hook)) }
+      if GoldLiters.of(choice / 7.pow(i) % 7) is some(gold) { sacks.push((gold, hook)) }
     }
 
-    load_weighing(sacks)
+    load_of(sacks)
   })
 }
 

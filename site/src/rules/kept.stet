@@ -1,25 +1,24 @@
 // A trip that can be carried on, with what the player has chalked on its sacks.
 import json { Json }
-import ./cargo { Mineral }
-import ./ore { Liters, Ore }
+import ./ore { GoldLiters, Ore, all_gold, all_pyrite }
 import ./snapshot { Snapshot }
 import ./trip { Trip }
 
 // A mark is only a guess, but it has words of its own so that nothing that's stored names a
 // mineral.
-pub type Mark = trusted | doubted | guessed(Liters)
+pub type Mark = trusted | doubted | guessed(GoldLiters)
 pub Mark is Json
 
-table mark_for(ore: Ore, hunch: Liters) -> Mark {
+table mark_for(ore: Ore, hunch: GoldLiters) -> Mark {
   :pure  | 0 => :doubted
   :pure  | _ => :trusted
   :mixed | _ => :guessed(hunch)
 }
 
-fn Mark.hunch(self) -> Liters {
+fn Mark.hunch(self) -> GoldLiters {
   match self {
-    :trusted => Mineral.gold.liters
-    :doubted => Mineral.pyrite.liters
+    :trusted => all_gold
+    :doubted => all_pyrite
     :guessed(gold) => gold
   }
 }
@@ -29,7 +28,7 @@ fn Mark.suits(self, ore: Ore) -> Bool { self == mark_for(ore, @hunch()) }
 pub type Kept { pub readonly snapshot: Snapshot, pub readonly marks: Map<Int, Mark> }
 pub Kept is Json
 
-pub fn Kept.new(trip: Trip, hunches: Map<Int, Liters>) -> Kept {
+pub fn Kept.new(trip: Trip, hunches: Map<Int, GoldLiters>) -> Kept {
   var marks = Map<Int, Mark>()
   for sack, hunch in hunches { marks[sack] = mark_for(trip.ore(), hunch) }
 
@@ -43,8 +42,8 @@ pub fn Kept.trip(self) -> Trip? {
   Trip.restored(@snapshot)
 }
 
-pub fn Kept.hunches(self) -> Map<Int, Liters> {
-  var hunches = Map<Int, Liters>()
+pub fn Kept.hunches(self) -> Map<Int, GoldLiters> {
+  var hunches = Map<Int, GoldLiters>()
   for sack, mark in @marks { hunches[sack] = mark.hunch() }
 
   hunches

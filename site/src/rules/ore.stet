@@ -5,10 +5,14 @@ import ./survey { Seed }
 pub const sack_liters = 5
 
 // How much gold a sack holds. The rest is pyrite.
-pub type Liters = Int where 0 <= it <= sack_liters
+pub type GoldLiters = Int where 0 <= it <= sack_liters
+
+// In pure ore, every sack holds one of these.
+pub const all_gold: GoldLiters = sack_liters
+pub const all_pyrite: GoldLiters = 0
 
 // These follow from the minerals' real densities.
-pub table kilos_of(gold: Liters) -> Int {
+pub table kilos_of(gold: GoldLiters) -> Int {
   0 => 25
   1 => 39
   2 => 53
@@ -16,6 +20,8 @@ pub table kilos_of(gold: Liters) -> Int {
   4 => 82
   5 => 96
 }
+
+claim kilos_of(all_gold) == 96 and kilos_of(all_pyrite) == 25
 
 // `suffix` follows a canyon's name or number.
 pub table Ore | label: Str  | suffix: Str {
@@ -26,7 +32,7 @@ pub table Ore | label: Str  | suffix: Str {
 pub Ore is Json
 
 // What a mixed canyon's sacks hold, from most to least, and the most that four hooks can carry.
-pub table Seam | title: Str | sacks: [Liters]             | best_haul: Int {
+pub table Seam | title: Str | sacks: [GoldLiters]         | best_haul: Int {
   rich         | "Rich"     | [5, 5, 4, 4, 3, 3, 2, 1, 0] | 18
   patchy       | "Patchy"   | [5, 4, 3, 2, 2, 1, 1, 0, 0] | 14
   poor         | "Poor"     | [4, 3, 2, 1, 1, 0, 0, 0, 0] | 10

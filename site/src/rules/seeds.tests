@@ -2,12 +2,13 @@
 // them in their logbooks. So if one of these fails, mend the code and leave the record as it is.
 import crc { crc32 }
 import ./canyon { Canyon }
-import ./cargo { contents_for, gold_in_sacks }
+import ./cargo { gold_in_sacks }
+import ./ore { all_gold }
 import ./survey { Seed, canyon_name, max_seed }
 
-// A letter for each sack, in order.
+// For each sack in order, g for gold or p for pyrite.
 fn sacks_of(seed: Seed) -> Text {
-  contents_for(seed).map(mineral => mineral.name[..1]).join("")
+  gold_in_sacks(seed, :pure).map(gold => if gold == all_gold { "g" } else { "p" }).join("")
 }
 
 test sacks_of {
@@ -22,11 +23,15 @@ test sacks_of {
   999_999 => "ppgppggpg"
 }
 
+// The record was made with 0 for gold and 1 for pyrite.
 test "every canyon has the sacks that it has always had" {
   set_time_limit(120s)
   var sum = u32(0)
   for seed in 1..=max_seed {
-    sum = crc32(sum, contents_for(seed).map(mineral => u8(Int(mineral))))
+    sum = crc32(
+      sum,
+      gold_in_sacks(seed, :pure).map(gold => u8(if gold == all_gold { 0 } else { 1 })),
+    )
   }
 
   expect sum == 1_790_463_681

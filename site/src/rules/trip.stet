@@ -403,7 +403,7 @@ pub fn Trip.tow(edit self) {
 pub fn Trip.assay(self) -> Assay? {
   claim (result is none) == (@phase != :home)
   claim if result is some(assay) {
-    assay.tows == @tows and assay.liters * 1000 <= @burned < (assay.liters + 1) * 1000
+    assay.tows == @tows and assay.fuel_liters * 1000 <= @burned < (assay.fuel_liters + 1) * 1000
   }
 
   // It's judged by its own canyon's seam, and no haul beats that seam's best.
@@ -438,7 +438,7 @@ pub fn Trip.assay(self) -> Assay? {
     Finding { sack, gold: @cargo.open(sack), fate: fate_of(@cargo.places[sack]) }
   })
 
-  assay = Assay { findings, liters: @burned / 1000, tows: @tows, seam: @seam() }
+  assay = Assay { findings, fuel_liters: @burned / 1000, tows: @tows, seam: @seam() }
   prove assay.findings.map(finding => finding.gold) == contents
   prove assay.findings.count(finding => finding.fate == :brought_home)
     == @cargo.places.count_of(:delivered)

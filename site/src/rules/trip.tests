@@ -1,8 +1,8 @@
 import ./assay { Fate }
-import ./cargo { contents_for, letter_of }
+import ./cargo { letter_of }
 import ./craft { Steering }
 import ./landing { Verdict, clearance }
-import ./ore { Liters }
+import ./ore { GoldLiters, all_gold, all_pyrite }
 import ./pilot { fly_to, hold, lift }
 import ./setup { Setup, all_nine, letters_of }
 
@@ -28,7 +28,7 @@ test "a pilot who knew which sacks were gold could earn three stars in any canyo
   var trip = Trip(seed)
   var free: List<Hook> = [:outer_right, :outer_left, :inner_right, :inner_left]
   for pad in trip.canyon.digs[1..] + [trip.canyon.depot] {
-    for sack in trip.sacks_in_reach().filter(sack => contents_for(seed)[sack] == :gold) {
+    for sack in trip.sacks_in_reach().filter(sack => gold_in_sacks(seed, :pure)[sack] == all_gold) {
       trip.hang(sack, free.pop() else panic("there's more gold than hooks"))
     }
 
@@ -53,8 +53,8 @@ test "the most lopsided load still gets off the ground" {
 }
 
 // Hangs sacks with this much gold from left to right. It's none if the canyon hasn't got them.
-fn loaded(seed: Seed, ore: Ore, golds: [Liters?]) -> Trip? {
-  var unused: List<Liters?> = gold_in_sacks(seed, ore).map(gold => some(gold)), letters = ""
+fn loaded(seed: Seed, ore: Ore, golds: [GoldLiters?]) -> Trip? {
+  var unused: List<GoldLiters?> = gold_in_sacks(seed, ore).map(gold => some(gold)), letters = ""
   for wanted in golds {
     if wanted is none {
       letters += "-"
@@ -69,7 +69,7 @@ fn loaded(seed: Seed, ore: Ore, golds: [Liters?]) -> Trip? {
 }
 
 test "every load hops at the same speed, and gets off the ground however it's steered" {
-  choices: List<Liters?> = [none, 5, 0]
+  choices: List<GoldLiters?> = [none, all_gold, all_pyrite]
   for load in 0..81 {
     golds = List.filled_by(4, hook => choices[load / 3.pow(hook) % 3])
     for steering in Steering.all {
@@ -94,7 +94,7 @@ test "every load that a seam allows gets off the ground however it's steered" {
   seed = each(5, 6, 7)
   var loads = 0
   for load in 0..7.pow(4) {
-    golds = List.filled_by(4, hook => Liters.of(load / 7.pow(hook) % 7))
+    golds = List.filled_by(4, hook => GoldLiters.of(load / 7.pow(hook) % 7))
     start = loaded(seed, :mixed, golds) else continue
     for steering in Steering.all {
       var trip = copy start
@@ -315,7 +315,7 @@ test "the assay charges for the fuel that was burned before a tow, as well as af
   fly_to(edit trip, trip.canyon.depot)
   assay = trip.assay() else panic("it isn't home")
   expect before_tow == 3980 and assay.tows == 1
-  expect assay.liters == (before_tow + trip.tank - trip.fuel) / 1000
+  expect assay.fuel_liters == (before_tow + trip.tank - trip.fuel) / 1000
 }
 
 test "with a dry tank the engines stop, and a lander that's down safely needs a tow" {
@@ -338,7 +338,7 @@ test "the assay waits for the depot, and tells the sacks that were dropped from 
   expect assay.findings.map(finding => finding.fate)
     == [:thrown_away, :brought_home, :left_behind, :left_behind]
   expect assay.findings.map(finding => finding.gold) == [0, 5, 5, 0]
-  expect assay.liters == 150 - trip.fuel.ceil_div(1000)
+  expect assay.fuel_liters == 150 - trip.fuel.ceil_div(1000)
 }
 
 fn assay_on_landing(trip: Trip, offset: F64 = 0.0) -> Assay {
@@ -461,7 +461,7 @@ test "a sack on the pad stays on the ground through a wreck there and a tow, and
 
   trip.tow()
   fly_to(edit trip, depot)
-  assay = Assay { ..(trip.assay() else panic("it isn't home")), liters: 80 }
+  assay = Assay { ..(trip.assay() else panic("it isn't home")), fuel_liters: 80 }
   expect assay.findings.map(finding => finding.fate) == [:left_behind, :brought_home]
   expect (assay.pay(), assay.stars()) == (510, 2)
 }
