@@ -26,6 +26,6 @@ limits site
 
   // A view changes the trip through these two files, which also show the change and save it.
   only site/src/screens may use site/src/game.set_trip, site/src/game.tow
-  only site/src/moves may use site/src/game.hang, site/src/game.swap, site/src/game.drop, site/src/game.set_hunch
+  only site/src/moves may use site/src/game.hang, site/src/game.swap, site/src/game.drop, site/src/game.set_mark
 
 ui site/

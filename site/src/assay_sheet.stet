@@ -107,9 +107,9 @@ view Findings(fate: Fate, findings: List<Finding>, ore: Ore) {
             }
           </strong>
           <small>"{kilos_of(finding.gold)} kg"</small>
-          if game.hunches.get(finding.sack) is some(hunch) {
-            <em class.wrong={hunch != finding.gold}>
-              if hunch == finding.gold { "Called it" } else { "Fooled" }
+          if game.marks.get(finding.sack) is some(mark) {
+            <em class.wrong={mark != finding.gold}>
+              if mark == finding.gold { "Called it" } else { "Fooled" }
             </em>
           }
         </li>

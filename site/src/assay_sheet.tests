@@ -55,7 +55,7 @@ test "a fool who brings home the pyrite pays for it, and sees the gold that was 
 
   tab.click("Fly it again")
   tab.click("Hook sack A")
-  expect hooks(tab) == "A---" and tab.texts(css(".hunch")) == ["Mark"]
+  expect hooks(tab) == "A---" and tab.texts(css(".mark-button")) == ["Mark"]
 }
 
 // In mixed canyon 5, sacks A to I hold 3, 5, 3, 0, 2, 4, 4, 5 and 1 liters.

@@ -55,7 +55,7 @@ test "after a landing, every control is on the screen in any window from a phone
 fn beside_marked_sacks(ore: Ore, letters: Str, has_touch_screen: Bool = false) -> BrowserTab {
   trip = Setup(999_816, ore).just_landed().dropped(letters, 69.0).trip()
   tab = carry_on_with(trip, marks_on([(letters, 0)]), has_touch_screen)
-  expect tab.count(css(".nearby .mark")) == letters.size
+  expect tab.count(css(".nearby .mark-badge")) == letters.size
     and tab.is_visible(css(".seam")) == (ore == :mixed)
   tab
 }
@@ -82,7 +82,7 @@ test "so does the depot's warning, on the ground or with a hook picked, beside a
   trip = beside_depot(999_816, :mixed).hung("A").trip()
   tab = carry_on_with(trip, marks_on([(all_nine, 0)]), has_touch_screen)
   if each(none, some("1"), some("2")) is some(hook) { tab.press(hook) }
-  expect tab.has_text(css(".advice"), "carried in") and tab.count(css(".nearby .mark")) == 8
+  expect tab.has_text(css(".advice"), "carried in") and tab.count(css(".nearby .mark-badge")) == 8
   if has_touch_screen { expect_fit_on_phones(tab) } else { expect_fit_in_any_window(tab) }
 }
 

@@ -3,18 +3,18 @@
 import ./address
 import ./rules/cargo { Hook }
 import ./rules/craft { Controls }
+import ./rules/kept { Marks }
 import ./rules/ore { GoldLiters }
 import ./rules/trip { Trip }
 import ./saved
 
 pub var trip = Trip(address.linked_seed() else saved.logbook.next_canyon(), address.linked_ore())
 
-// The gold that the player has chalked on each sack. It's only a note, and changes nothing.
-pub var hunches = Map<Int, GoldLiters>()
+pub var marks: Marks = Map()
 
-pub fn set_trip(take new_trip: Trip, take new_hunches: Map<Int, GoldLiters>) {
+pub fn set_trip(take new_trip: Trip, take new_marks: Marks) {
   @trip = new_trip
-  @hunches = new_hunches
+  @marks = new_marks
 }
 
 pub fn step(controls: Controls) { @trip.step(controls) }
@@ -23,9 +23,9 @@ pub fn hang(sack: Int, hook: Hook) { @trip.hang(sack, hook) }
 pub fn swap(a: Hook, b: Hook) { @trip.swap(a, b) }
 pub fn drop(hook: Hook) { @trip.drop(hook) }
 
-pub fn set_hunch(sack: Int, gold: GoldLiters?) {
+pub fn set_mark(sack: Int, gold: GoldLiters?) {
   match gold {
-    some(guess) => @hunches[sack] = guess
-    none => _ = @hunches.swap_remove(sack)
+    some(guess) => @marks[sack] = guess
+    none => _ = @marks.swap_remove(sack)
   }
 }

@@ -2,8 +2,7 @@
 // whether a save goes through.
 import storage
 import ./game
-import ./rules/kept { Kept }
-import ./rules/ore { GoldLiters }
+import ./rules/kept { Kept, Marks }
 import ./rules/snapshot { Snapshot }
 import ./rules/trip { Trip }
 import ./screens
@@ -40,7 +39,7 @@ pub fn save() {
 
   // Playing on takes the kept trip back from any other tab. Without play, a tab only writes its own
   // trip again, in case the last write failed.
-  now = Kept(game.trip, game.hunches)
+  now = Kept(game.trip, game.marks)
   has_played_on = not is_as_last_saved(now)
   if has_played_on or is_own_trip_kept() {
     @last_saved = now
@@ -61,11 +60,11 @@ task save_in_flight {
 pub fn catch_up() { @slot.read_again() }
 
 // Makes the kept trip this tab's own. It's none if there's none that can be carried on.
-pub fn adopt_kept_trip() -> (Trip, Map<Int, GoldLiters>)? {
+pub fn adopt_kept_trip() -> (Trip, Marks)? {
   kept = try @slot.value
   trip = try kept.trip()
   @last_saved = kept
-  (trip, kept.hunches())
+  (trip, kept.restored_marks())
 }
 
 // Ends the kept trip, whichever tab's it is.

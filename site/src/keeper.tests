@@ -29,7 +29,7 @@ fn expect_back_over_canyon_5(tab: BrowserTab) {
   tab.click("Carry on in canyon 5")
   wait(1s)
   expect is_paused(tab) and tab.address() == "/?canyon=5"
-  expect hooks(tab) == "A--B" and tab.texts(css(".hunch")) == ["Gold?", "Mark"]
+  expect hooks(tab) == "A--B" and tab.texts(css(".mark-button")) == ["Gold?", "Mark"]
   expect tab.texts(css(".gauges dd")) == ["9.4 m/s", "0°", "8 m", "248 L"]
 }
 
@@ -191,7 +191,7 @@ test "it's saved at each move of a sack, mark, touchdown and tow, and on pausing
   player.swap(:outer_left, :inner_left)
   expect is_saved(player)
   for label in ["A: Mark", "B: Mark", "B: Gold?"] { tab.click("Hunch for sack {label}") }
-  expect kept_in(tab)?.hunches().values() == some([5, 0])
+  expect kept_in(tab)?.restored_marks().values() == some([5, 0])
 
   player.hold(lift, 300ms)
   player.hold(Controls {}, 200ms)
@@ -300,7 +300,7 @@ test "a mixed trip is carried on as mixed, whichever ore the address names" {
   expect main_button(tab) == ["Carry on in canyon 5, mixed ore"]
   tab.click("Carry on in canyon 5, mixed ore")
   expect tab.screen() == before and tab.address() == "/?canyon=5&ore=mixed"
-  expect hooks(tab) == "A---" and tab.texts(css(".hunch")) == ["4?"]
+  expect hooks(tab) == "A---" and tab.texts(css(".mark-button")) == ["4?"]
   expect tab.texts(css("#speed, #lean, #fuel")) == ["7.7 m/s", "15° left", "298 L"]
 }
 
@@ -340,6 +340,6 @@ test "a trip that was kept before there was mixed ore carries on as pure" {
   tab.reload()
   tab.click("Carry on in canyon 5")
   expect tab.address() == "/?canyon=5" and tab.is_visible("Canyon 5 · gold in 4 of 9 sacks")
-  expect hooks(tab) == "A--B" and tab.texts(css(".hunch")) == ["Gold?", "Pyrite?"]
+  expect hooks(tab) == "A--B" and tab.texts(css(".mark-button")) == ["Gold?", "Pyrite?"]
   expect gauge(tab, "fuel") == 248.0 and kept_in(tab)?.trip()?.tank == 250_000
 }

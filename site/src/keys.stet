@@ -75,7 +75,7 @@ fn obey(order: Order) {
     :hang => if game.trip.next_sack() is some(sack) { moves.hang(sack) }
     :pick(hook) => moves.pick(hook)
     :drop => if moves.picked is some(hook) { moves.drop(hook) }
-    :mark => if moves.picked is some(hook) { moves.change_hunch(hook) }
+    :mark => if moves.picked is some(hook) { moves.change_mark(hook) }
     :back if moves.picked is not none => moves.unpick()
     :back | :pause => screens.pause()
     :mute => sound.toggle()

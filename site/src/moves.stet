@@ -59,14 +59,13 @@ pub fn drop(hook: Hook) {
   keeper.save()
 }
 
-pub fn change_hunch(hook: Hook) {
+pub fn change_mark(hook: Hook) {
   if not game.trip.is_under_way() { return }
   sack = game.trip.sack_on(hook) else return
-  match game.hunches.get(sack) {
-    none => game.set_hunch(sack, all_gold)
-    some(0) => game.set_hunch(sack, none)
-    some(gold) =>
-      game.set_hunch(sack, if game.trip.ore() == :mixed { gold - 1 } else { all_pyrite })
+  match game.marks.get(sack) {
+    none => game.set_mark(sack, all_gold)
+    some(0) => game.set_mark(sack, none)
+    some(gold) => game.set_mark(sack, if game.trip.ore() == :mixed { gold - 1 } else { all_pyrite })
   }
 
   keeper.save()

@@ -5,7 +5,7 @@ import ./picture/camera { Camera, Extent }
 import ./rules/canyon { Pad }
 import ./rules/cargo { Hook, letter_of }
 import ./rules/craft { Controls }
-import ./rules/kept { Kept }
+import ./rules/kept { Kept, Marks }
 import ./rules/landing { clearance }
 import ./rules/ore { GoldLiters, Ore }
 import ./rules/pilot { lift }
@@ -54,8 +54,8 @@ pub fn open_canyon(
 }
 
 // Marks for a kept trip, as in `marks_on([("AB", 0), ("C", 5)])`.
-pub fn marks_on(guesses: [(Str, GoldLiters)]) -> Map<Int, GoldLiters> {
-  var marks = Map<Int, GoldLiters>()
+pub fn marks_on(guesses: [(Str, GoldLiters)]) -> Marks {
+  var marks: Marks = Map()
   for (letters, gold) in guesses {
     for sack in sacks_named(letters) { marks[sack] = gold }
   }
@@ -66,13 +66,13 @@ pub fn marks_on(guesses: [(Str, GoldLiters)]) -> Map<Int, GoldLiters> {
 // Opens the first screen with this trip kept.
 pub fn open_with_kept(
   trip: Trip,
-  hunches: Map<Int, GoldLiters> = Map(),
+  marks: Marks = Map(),
   has_touch_screen: Bool = false,
   browser: Str = "tab",
 ) -> BrowserTab {
   tab = open_blank_tab(browser: browser)
   if has_touch_screen { tab.add_touch_screen() }
-  tab.store(:local, "trip", json.encode(Kept(trip, hunches)))
+  tab.store(:local, "trip", json.encode(Kept(trip, marks)))
   tab.visit("/")
   tab.set_frame_rate(10)
   tab
@@ -81,10 +81,10 @@ pub fn open_with_kept(
 // Carries this trip on, and lets it run for two seconds.
 pub fn carry_on_with(
   trip: Trip,
-  hunches: Map<Int, GoldLiters> = Map(),
+  marks: Marks = Map(),
   has_touch_screen: Bool = false,
 ) -> BrowserTab {
-  tab = open_with_kept(trip, hunches, has_touch_screen)
+  tab = open_with_kept(trip, marks, has_touch_screen)
   carry_on(tab, trip)
   wait(2s)
   tab

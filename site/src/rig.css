@@ -35,19 +35,19 @@
 
 .name { grid-column: 1 / -1; place-self: center; font-size: 0.72rem; color: var(--dim) }
 
-.hunch, .drop { min-height: 0; padding: 0 0.3rem; border-radius: 6px; font-size: 0.78rem; text-align: center; justify-content: center; background: rgb(246 234 210 / 0.1) }
-.hunch:hover, .drop:hover { background: rgb(246 234 210 / 0.22) }
-.hunch[data-hunch] { background: var(--brass); color: var(--ink); font-weight: 700 }
-.hunch[data-hunch="0"] { background: #a9b0a0 }
+.mark-button, .drop { min-height: 0; padding: 0 0.3rem; border-radius: 6px; font-size: 0.78rem; text-align: center; justify-content: center; background: rgb(246 234 210 / 0.1) }
+.mark-button:hover, .drop:hover { background: rgb(246 234 210 / 0.22) }
+.mark-button[data-mark] { background: var(--brass); color: var(--ink); font-weight: 700 }
+.mark-button[data-mark="0"] { background: #a9b0a0 }
 
 .nearby { display: flex; flex-wrap: wrap; justify-content: center; gap: 0.4rem }
-.mark { padding: 0 0.3em; border-radius: 5px; background: var(--cream); font-weight: 700 }
+.mark-badge { padding: 0 0.3em; border-radius: 5px; background: var(--cream); font-weight: 700 }
 
 @media (max-width: 700px), (max-height: 520px) {
   .hooks { gap: 0.25rem }
   .hook { grid-template-rows: 3.9rem 2rem; gap: 0.15rem }
   .sack { height: 2.2rem }
-  .hunch, .drop { padding: 0 0.1rem; font-size: 0.72rem }
+  .mark-button, .drop { padding: 0 0.1rem; font-size: 0.72rem }
 }
 
 @media (max-width: 700px) and (max-height: 700px) { .rig { padding: 0.1rem 0.4rem 0.3rem } }
@@ -64,7 +64,7 @@
   .nearby { gap: 0.15rem }
   .nearby button { display: grid; place-content: center; place-items: center; gap: 0; min-width: 1.8rem; padding: 0 0.4rem; font-size: 0.8rem; line-height: 1.1 }
   .nearby kbd { grid-area: 1 / 2 / 3; margin-left: 0.2rem }
-  .mark { grid-area: 2 / 1; font-size: 0.68rem }
+  .mark-badge { grid-area: 2 / 1; font-size: 0.68rem }
   .crowded { width: 100% }
   .crowded button { flex: 1 0 auto; max-width: 4.6rem; padding: 0 0.15rem; font-weight: 700 }
   .crowded .verb { display: none }

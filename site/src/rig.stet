@@ -18,7 +18,7 @@ pub view NearbySacks() {
 
   <div class="nearby" class.crowded={@sacks.size > 3}>
     for sack in @sacks {
-      is_marked = game.hunches.has(sack)
+      is_marked = game.marks.has(sack)
       <button
         class="primary"
         aria-label="Hook sack {letter_of(sack)}"
@@ -28,7 +28,7 @@ pub view NearbySacks() {
       >
         <span><span class="verb">"Hook sack "</span>{letter_of(sack)}</span>
         if is_marked {
-          <span class="mark" id="mark-{sack}">{hunch_label(sack)}</span>
+          <span class="mark-badge" id="mark-{sack}">{mark_label(sack)}</span>
         }
         if sack == @next { <kbd class="for-keys">"E"</kbd> }
       </button>
@@ -56,13 +56,14 @@ view HookControls(hook: Hook) {
       }
     </button>
     if @sack is some(sack) {
+      // Only the label says "hunch", so that a bare sack's isn't "Mark for sack A: Mark".
       <button
-        class="plain hunch"
-        data-hunch={game.hunches.get(sack)}
-        aria-label="Hunch for sack {letter_of(sack)}: {hunch_label(sack)}"
-        on.click={moves.change_hunch(hook)}
+        class="plain mark-button"
+        data-mark={game.marks.get(sack)}
+        aria-label="Hunch for sack {letter_of(sack)}: {mark_label(sack)}"
+        on.click={moves.change_mark(hook)}
       >
-        {hunch_label(sack)}
+        {mark_label(sack)}
       </button>
       <button
         class="plain drop"
@@ -77,8 +78,8 @@ view HookControls(hook: Hook) {
   </div>
 }
 
-fn hunch_label(sack: Int) -> Text {
-  gold = game.hunches.get(sack) else return "Mark"
+fn mark_label(sack: Int) -> Text {
+  gold = game.marks.get(sack) else return "Mark"
   if game.trip.ore() == :mixed { return "{gold}?" }
   if gold > 0 { "Gold?" } else { "Pyrite?" }
 }

@@ -71,12 +71,12 @@ test "a sack that's dropped on the pad can be hooked again, and keeps its mark" 
   expect hooks(tab) == "----"
   tab.click("Hook sack B")
   tab.click("Hook sack A")
-  expect tab.texts(css(".hunch")) == ["Mark", "Gold?"]
+  expect tab.texts(css(".mark-button")) == ["Mark", "Gold?"]
   tab.click("Hunch for sack A: Gold?")
-  expect tab.texts(css(".hunch")) == ["Mark", "Pyrite?"]
+  expect tab.texts(css(".mark-button")) == ["Mark", "Pyrite?"]
   tab.click("Hunch for sack A: Pyrite?")
   tab.click("Drop sack B")
-  expect hooks(tab) == "---A" and tab.texts(css(".hunch")) == ["Mark"]
+  expect hooks(tab) == "---A" and tab.texts(css(".mark-button")) == ["Mark"]
 }
 
 test "in mixed ore, marking steps down from 5 liters to none, and then to no mark" {
@@ -84,7 +84,7 @@ test "in mixed ore, marking steps down from 5 liters to none, and then to no mar
   for key in ["e", "1"] { tab.press(key) }
   for mark in ["5?", "4?", "3?", "2?", "1?", "0?", "Mark", "5?"] {
     tab.press("g")
-    expect tab.texts(css(".hunch")) == [mark]
+    expect tab.texts(css(".mark-button")) == [mark]
   }
 }
 
@@ -99,7 +99,7 @@ test "E takes a dropped sack last, and the buttons show the marks and the key" {
   (ore, mark) = each((Ore.pure, "Gold?"), (Ore.mixed, "5?"))
   tab = open_canyon(5, ore)
   for key in ["e", "1", "g", "x"] { tab.press(key) }
-  expect tab.has_text("Hook sack A", mark) and tab.texts(css(".nearby .mark")) == [mark]
+  expect tab.has_text("Hook sack A", mark) and tab.texts(css(".nearby .mark-badge")) == [mark]
   expect hook_next(tab) == "Hook sack B" and hooks(tab) == "B---"
   expect hook_next(tab) == "Hook sack C" and hooks(tab) == "B--C"
   expect hook_next(tab) == "Hook sack A" and hooks(tab) == "BA-C"

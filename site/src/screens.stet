@@ -66,8 +66,8 @@ fn start_without_asking(seed: Seed, ore: Ore) {
 }
 
 pub fn carry_on_kept_trip() {
-  (trip, hunches) = keeper.adopt_kept_trip() else return
-  game.set_trip(trip, hunches)
+  (trip, marks) = keeper.adopt_kept_trip() else return
+  game.set_trip(trip, marks)
   clear_leftovers()
   controls.release_pointers()
   show_cockpit()

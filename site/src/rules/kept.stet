@@ -4,18 +4,21 @@ import ./ore { GoldLiters, Ore, all_gold, all_pyrite }
 import ./snapshot { Snapshot }
 import ./trip { Trip }
 
-// A mark is only a guess, but it has words of its own so that nothing that's stored names a
-// mineral.
-pub type Mark = trusted | doubted | guessed(GoldLiters)
-pub Mark is Json
+// The player's marks, by sack. Each is a guess at the gold inside, and changes nothing.
+pub type Marks = Map<Int, GoldLiters>
 
-table mark_for(ore: Ore, hunch: GoldLiters) -> Mark {
+// How the browser stores a mark. It has words of its own so that nothing that's stored names a
+// mineral.
+pub type StoredMark = trusted | doubted | guessed(GoldLiters)
+pub StoredMark is Json
+
+table stored_form(ore: Ore, mark: GoldLiters) -> StoredMark {
   :pure  | 0 => :doubted
   :pure  | _ => :trusted
-  :mixed | _ => :guessed(hunch)
+  :mixed | _ => :guessed(mark)
 }
 
-fn Mark.hunch(self) -> GoldLiters {
+fn StoredMark.mark(self) -> GoldLiters {
   match self {
     :trusted => all_gold
     :doubted => all_pyrite
@@ -23,30 +26,30 @@ fn Mark.hunch(self) -> GoldLiters {
   }
 }
 
-fn Mark.suits(self, ore: Ore) -> Bool { self == mark_for(ore, @hunch()) }
+fn StoredMark.suits(self, ore: Ore) -> Bool { self == stored_form(ore, @mark()) }
 
-pub type Kept { pub readonly snapshot: Snapshot, pub readonly marks: Map<Int, Mark> }
+pub type Kept { pub readonly snapshot: Snapshot, pub readonly marks: Map<Int, StoredMark> }
 pub Kept is Json
 
-pub fn Kept.new(trip: Trip, hunches: Map<Int, GoldLiters>) -> Kept {
-  var marks = Map<Int, Mark>()
-  for sack, hunch in hunches { marks[sack] = mark_for(trip.ore(), hunch) }
+pub fn Kept.new(trip: Trip, marks: Marks) -> Kept {
+  var stored = Map<Int, StoredMark>()
+  for sack, mark in marks { stored[sack] = stored_form(trip.ore(), mark) }
 
-  Kept { snapshot: trip.snapshot(), marks }
+  Kept { snapshot: trip.snapshot(), marks: stored }
 }
 
 // This is none if what was kept breaks a rule of the game.
 pub fn Kept.trip(self) -> Trip? {
   if not @marks.all((sack, _) => 0 <= sack < @snapshot.places.size) { return none }
-  if not @marks.all((_, mark) => mark.suits(@snapshot.ore)) { return none }
+  if not @marks.all((_, stored) => stored.suits(@snapshot.ore)) { return none }
   Trip.restored(@snapshot)
 }
 
-pub fn Kept.hunches(self) -> Map<Int, GoldLiters> {
-  var hunches = Map<Int, GoldLiters>()
-  for sack, mark in @marks { hunches[sack] = mark.hunch() }
+pub fn Kept.restored_marks(self) -> Marks {
+  var marks: Marks = Map()
+  for sack, stored in @marks { marks[sack] = stored.mark() }
 
-  hunches
+  marks
 }
 
 // What's written to the browser reads back as it was, to the last digit.
