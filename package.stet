@@ -16,7 +16,9 @@ limits site
   // No view or picture may weigh a sack by flying a copy of the trip.
   only site/src/game may use site/src/rules/trip.Trip.step
   only site/src/clock may use site/src/game.step
-  nobody may use site/src/rules/trip.handles_alike
+
+  // These exist only to be proved. The first would step a trip, and the second deliver its sacks.
+  nobody may use site/src/rules/trip.handles_alike, site/src/rules/cargo.delivers_alike
 
   // A kept trip is given up without a question only by a button that says so.
   only site/src/pause, site/src/mishap may use site/src/screens.start_same_canyon_over

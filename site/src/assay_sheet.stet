@@ -31,7 +31,7 @@ pub view AssaySheet(assay: Assay) {
   var is_open = false
   live seed = game.trip.seed()
   live ore = game.trip.ore()
-  live left_on_pad = game.trip.sacks_left_on_pad().map(letter_of)
+  live turned_away = game.trip.sacks_turned_away().map(letter_of)
 
   // The landing gets a moment to itself.
   task open_soon {
@@ -54,7 +54,7 @@ pub view AssaySheet(assay: Assay) {
         <p class="haul">"{assay.haul()} L of a possible {seam.best_haul} L"</p>
         <p class="excess">
           {mixed_rule}
-          if not @left_on_pad.is_empty() { " The crew left {@left_on_pad.join(", ")} on the pad." }
+          if not @turned_away.is_empty() { " The crew left {@turned_away.join(", ")} on the pad." }
         </p>
       }
       <div class="fates">

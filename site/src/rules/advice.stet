@@ -36,7 +36,7 @@ pub fn pad_warning(trip: Trip) -> Text? {
   if not is_near(trip, trip.canyon.depot) { return none }
   if trip.ore() == :pure { return "A sack dropped on the pad is carried in." }
   rule = "A sack dropped on the pad is carried in, up to four in all."
-  match trip.sacks_left_on_pad().map(letter_of) {
+  match trip.sacks_turned_away().map(letter_of) {
     [] => rule
     [letter] => "{rule} Sack {letter} would be left."
     letters => "{rule} Sacks {letters.join(", ")} would be left."
@@ -47,7 +47,8 @@ pub fn pad_warning(trip: Trip) -> Text? {
 const last_lesson = 2
 
 pub fn advice_for(trip: Trip, picked: Hook?) -> Advice? {
-  // It never sends the player after sacks that aren't there, or calls a tank dry that isn't.
+  // It never sends the player after sacks that aren't there, or calls a tank dry that isn't. This
+  // spells out `has_sacks` on purpose, to check it.
   claim if result == :land_at_dig {
     any dig in trip.canyon.digs {
       is_near(trip, dig) and any place in trip.places() { place is :ground(x, _) and dig.covers(x) }

@@ -9,6 +9,8 @@ pub const pyrite_fee = 200
 pub const fuel_liter_price = 3
 pub const tow_fee = 250
 
+// Any dropped sack that isn't delivered is thrown away, even one that the depot turned away on its
+// own pad. Only a sack that was never hooked is left behind.
 pub table Fate | title: Str {
   brought_home | "Brought home"
   thrown_away  | "Thrown away"

@@ -2,7 +2,9 @@
 import json { Json }
 import random
 import ./canyon { Pad }
-import ./crew { after_delivery, is_left, lies_on }
+import ./crew {
+  after_delivery, counted_by_hook, is_pad_cleared_unless_four_taken, is_turned_away, lies_on,
+}
 import ./ore { GoldLiters, Ore, all_gold, all_pyrite, kilos_of, ore_in, seam_of }
 import ./survey { Seed, survey }
 
@@ -42,6 +44,8 @@ pub type Cargo {
   claim every a, first in @places {
     every b, second in @places { a == b or first is not :hook(_) or first != second }
   }
+  // No move changes the seed or the ore, and so none changes what a sack holds.
+  claim every method { @seed == old @seed and @ore == old @ore }
 
 // What each sack holds. Links and logbooks rely on this never changing, so seeds.tests has a record
 // of it.
@@ -118,7 +122,6 @@ pub fn Cargo.hang(edit self, sack: Int, hook: Hook) {
   spec is_allowed = old @places[sack] is :ground(_, _) and old @sack_on(hook) is none
   claim if is_allowed { @places[sack] == :hook(hook) } else { identical(self, old self) }
   claim every other, place in old @places { other == sack or identical(@places[other], place) }
-  claim @seed == old @seed and @ore == old @ore
 
   if @places[sack] is :ground(_, _) and @sack_on(hook) is none { @places[sack] = :hook(hook) }
 }
@@ -129,8 +132,6 @@ pub fn Cargo.swap(edit self, a: Hook, b: Hook) {
   claim every sack, place in old @places {
     place == :hook(a) or place == :hook(b) or identical(@places[sack], place)
   }
-
-  claim @seed == old @seed and @ore == old @ore
 
   (from_a, from_b) = (@sack_on(a), @sack_on(b))
   if from_a is some(sack) { @places[sack] = :hook(b) }
@@ -143,16 +144,15 @@ pub fn Cargo.drop(edit self, hook: Hook, x: F64) {
     identical(@places[sack], if place == :hook(hook) { Place.ground(x, true) } else { place })
   }
 
-  claim @seed == old @seed and @ore == old @ore
-
   if @sack_on(hook) is some(sack) { @places[sack] = :ground(x, true) }
 }
 
-// Hands over the sacks that are on hooks, and those on the depot's pad that it has room for.
+// Hands over the sacks that are on hooks, and those on the depot's pad that it has room for. The
+// rule is in crew.stet, and the first claim spells out its `destination` on purpose.
 pub fn Cargo.deliver(edit self, depot: Pad) {
   proved require every place in @places { place != :delivered }
   claim every sack, place in old @places {
-    is_carried_in = lies_on(place, depot) and not is_left(sack, old @places, depot, @ore)
+    is_carried_in = lies_on(place, depot) and not is_turned_away(sack, old @places, depot, @ore)
     identical(
       @places[sack],
       if place is :hook(_) or is_carried_in { Place.delivered } else { place },
@@ -160,7 +160,7 @@ pub fn Cargo.deliver(edit self, depot: Pad) {
   }
 
   claim if @ore == :mixed { @places.count_of(:delivered) <= 4 }
-  claim @has_all_that_fits(depot)
+  claim is_pad_cleared_unless_four_taken(@places, depot, @ore)
 
   // No sack on the pad is taken in place of one with a lower letter.
   claim every later, place in old @places {
@@ -169,8 +169,6 @@ pub fn Cargo.deliver(edit self, depot: Pad) {
     }
   }
 
-  claim @seed == old @seed and @ore == old @ore
-
   prove every hook: Hook { @places.count_of(:hook(hook)) <= 1 }
   proof counted_by_hook(@places)
   @places = after_delivery(@places, depot, @ore)
@@ -178,6 +176,9 @@ pub fn Cargo.deliver(edit self, depot: Pad) {
 
 // Which sacks are delivered never depends on what they hold. Two cargoes of one ore, with their
 // sacks in the same places, still have them in the same places afterward.
+//
+// Nothing calls this. It exists only to be proved, since a claim about two calls needs a function
+// that makes both.
 pub fn delivers_alike(edit a: Cargo, edit b: Cargo, depot: Pad) {
   proved require a.ore == b.ore and identical(a.places, b.places)
   proved require every place in a.places { place != :delivered }
@@ -185,26 +186,6 @@ pub fn delivers_alike(edit a: Cargo, edit b: Cargo, depot: Pad) {
 
   a.deliver(depot)
   b.deliver(depot)
-}
-
-// A sack is still on the pad only in mixed ore, and only if four others were delivered.
-pub spec fn Cargo.has_all_that_fits(self, depot: Pad) -> Bool {
-  every place in @places {
-    if place is :ground(x, _) and depot.covers(x) {
-      @ore == :mixed and @places.count_of(:delivered) == 4
-    }
-  }
-}
-
-proof fn counted_by_hook(places: [Place]) {
-  claim places.count(place => place is not :ground(_, _))
-    == places.count_of(:delivered)
-      + places.count_of(:hook(:outer_left))
-      + places.count_of(:hook(:inner_left))
-      + places.count_of(:hook(:inner_right))
-      + places.count_of(:hook(:outer_right))
-
-  if places.size > 0 { counted_by_hook(places[..places.size - 1]) }
 }
 
 pub fn Cargo.open(self, sack: Int) -> GoldLiters { @contents[sack] }

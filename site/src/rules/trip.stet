@@ -5,7 +5,7 @@ import ./assay { Assay, Finding, fate_of, no_haul_beats_the_best }
 import ./canyon { Canyon }
 import ./cargo { Cargo, Hook, Place, gold_in_sacks }
 import ./craft { Controls, Craft, Throttle, gravity, step_seconds }
-import ./crew { is_left }
+import ./crew { is_pad_cleared_unless_four_taken, is_turned_away }
 import ./landing { Contact, at_rest, contact, settled }
 import ./ore { Ore, Seam, ore_in, seam_of }
 import ./snapshot { Snapshot }
@@ -52,7 +52,9 @@ pub type Trip {
   // In mixed ore, the depot takes four sacks at most.
   claim if @cargo.ore == :mixed { @cargo.places.count_of(:delivered) <= 4 }
   // The crew has then carried in what lay on the pad, as far as that allows.
-  claim if @phase == :home { @cargo.has_all_that_fits(@canyon.depot) }
+  claim if @phase == :home {
+    is_pad_cleared_unless_four_taken(@cargo.places, @canyon.depot, @cargo.ore)
+  }
   claim 0 <= @fuel <= @tank and @tank > 0 and @burned >= 0 and @tows >= 0
   claim identical(@canyon, Canyon(@cargo.seed)) and @tank == tank_for(@cargo.seed, @cargo.ore)
   // The seed and the ore never change, and so nor do the sacks' contents. Nor do the rock and the
@@ -154,11 +156,15 @@ pub fn Trip.step(edit self, controls: Controls) {
 
   // Flying neither moves nor loses a sack, until the lander is home. Even then, only those on hooks
   // or on the depot's pad move, and the ones that stay there are those that the player was told of.
+  // This spells out crew.stet's `lies_on` and `destination` on purpose, to check them.
   claim every sack, place in old @cargo.places {
     match place {
       :hook(_) if @phase == :home => @cargo.places[sack] == :delivered
       :ground(x, _) if @phase == :home and old @phase != :home and @canyon.depot.covers(x) =>
-        identical(@cargo.places[sack], if old @would_leave(sack) { place } else { Place.delivered })
+        identical(
+          @cargo.places[sack],
+          if old @would_turn_away(sack) { place } else { Place.delivered },
+        )
       else => identical(@cargo.places[sack], place)
     }
   }
@@ -222,6 +228,9 @@ pub fn Trip.step(edit self, controls: Controls) {
 // Two landers that are alike, and have the same weight on each hook, are still alike after any
 // step. So nothing else about their sacks has any effect: in the air, on the ground, or between the
 // two.
+//
+// Nothing calls this. It exists only to be proved, since a claim about two calls needs a function
+// that makes both.
 pub fn handles_alike(edit a: Trip, edit b: Trip, controls: Controls) {
   spec were_alike = differ_only_in_cargo(old a, old b) and (old a.cargo).weighs_same_as(old b.cargo)
   claim if were_alike { differ_only_in_cargo(a, b) }
@@ -368,14 +377,14 @@ pub fn Trip.fall_from(self, hook: Hook) -> List<Vector> {
 }
 
 // The sacks on the depot's pad, or falling onto it, that it has no room for.
-pub fn Trip.sacks_left_on_pad(self) -> List<Int> {
-  claim every sack in 0..@cargo.places.size { result.has(sack) == @would_leave(sack) }
+pub fn Trip.sacks_turned_away(self) -> List<Int> {
+  claim every sack in 0..@cargo.places.size { result.has(sack) == @would_turn_away(sack) }
 
-  List.filled_by(@cargo.places.size, sack => sack).filter(sack => @would_leave(sack))
+  List.filled_by(@cargo.places.size, sack => sack).filter(sack => @would_turn_away(sack))
 }
 
-fn Trip.would_leave(self, sack: Int) -> Bool {
-  is_left(sack, @cargo.places, @canyon.depot, @cargo.ore)
+fn Trip.would_turn_away(self, sack: Int) -> Bool {
+  is_turned_away(sack, @cargo.places, @canyon.depot, @cargo.ore)
 }
 
 pub fn Trip.needs_tow(self) -> Bool { @phase == :wrecked or (@phase is :landed(_) and @fuel == 0) }
@@ -410,7 +419,8 @@ pub fn Trip.assay(self) -> Assay? {
   claim if result is some(assay) { assay.seam == seam_of(@seed(), @ore()) }
   claim if result is some(assay) and assay.seam is some(seam) { assay.haul() <= seam.best_haul }
 
-  // A sack on the pad counts, unless the ore is mixed and four others do.
+  // A sack on the pad counts, unless the ore is mixed and four others do. This too spells out
+  // `lies_on` on purpose.
   claim if result is some(assay) and assay.seam is not none {
     assay.with_fate(:brought_home).size <= 4
   }

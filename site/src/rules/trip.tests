@@ -441,13 +441,13 @@ test "in any mixed canyon, the depot takes the first four in the queue, and warn
   hung.truncate(4)
   on_pad = sacks_of(pad_bits).filter(sack => not hung.has(sack))
   queue = hung + on_pad
-  (taken, left) = (queue[..min(queue.size, 4)], queue[min(queue.size, 4)..])
+  (taken, turned_away) = (queue[..min(queue.size, 4)], queue[min(queue.size, 4)..])
 
   trip = Setup(max(seed, 5), :mixed).hung(letters_of(hung)).on_pad(letters_of(on_pad)).trip()
   assay = assay_on_landing(trip)
   expect assay.with_fate(:brought_home).map(finding => finding.sack) == taken.sorted()
-  expect assay.with_fate(:thrown_away).map(finding => finding.sack) == left
-  expect trip.sacks_left_on_pad() == left
+  expect assay.with_fate(:thrown_away).map(finding => finding.sack) == turned_away
+  expect trip.sacks_turned_away() == turned_away
 }
 
 test "a sack on the pad stays on the ground through a wreck there and a tow, and then counts" {
