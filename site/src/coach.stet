@@ -6,6 +6,7 @@ import ./moves
 import ./rig { NearbySacks }
 import ./rules/advice { advice_for, pad_warning, words_for }
 import ./rules/landing { speed_text }
+import ./sight
 
 pub view Coach() {
   live advice = advice_for(game.trip, moves.picked)
@@ -13,7 +14,8 @@ pub view Coach() {
   live is_holding_sack = moves.picked is some(hook) and game.trip.sack_on(hook) is not none
 
   <div class="coach">
-    <div class="notices" role="status">
+    // The camera goes by this box, so it's drawn even with nothing to say.
+    <div class="notices" id={sight.Border.notices.name} role="status">
       if @touchdown is some(touch) {
         <p class="touchdown panel">"Gentle landing: {speed_text(touch.speed)} at {touch.tilt}°"</p>
       }

@@ -11,6 +11,7 @@ import ./rig { Rig }
 import ./rules/survey { canyon_name, survey }
 import ./saved
 import ./screens
+import ./sight
 import ./sound
 import ./taps { click_on_tap }
 
@@ -44,7 +45,7 @@ view Heading() {
   live seed = game.trip.seed()
   live plan = survey(@seed)
 
-  <hgroup class="heading">
+  <hgroup class="heading" id={sight.Border.heading.name}>
     <h1>{canyon_name(@seed)}</h1>
     if game.trip.ore() == :mixed {
       <p>"Canyon {@seed} · mixed ore"</p>

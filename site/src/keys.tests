@@ -1,5 +1,6 @@
 // site/test/keyboards.py tries other keyboards on the page itself.
 
+// This checks `commands`, so it lists the keys again on purpose.
 table order_at(place: Str) -> Order? {
   "KeyE"                => Order.hang
   "Digit1" or "Numpad1" => Order.pick(:outer_left)

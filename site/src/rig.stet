@@ -3,6 +3,7 @@ import icons { Icon }
 import ./game
 import ./moves
 import ./rules/cargo { Hook, letter_of }
+import ./sight
 
 pub view Rig() {
   <section class="rig panel" aria-label="Hooks">
@@ -16,7 +17,8 @@ pub view NearbySacks() {
   live sacks = game.trip.sacks_in_reach()
   live next = game.trip.next_sack()
 
-  <div class="nearby" class.crowded={@sacks.size > 3}>
+  // The camera goes by this box, so it's drawn even with no sack in reach.
+  <div class="nearby" id={sight.Border.nearby.name} class.crowded={@sacks.size > 3}>
     for sack in @sacks {
       is_marked = game.marks.has(sack)
       <button

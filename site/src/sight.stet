@@ -6,6 +6,10 @@ import ./rules/vector { Vector }
 // In a gap that's any smaller, the lander would only be a speck.
 const least_room = 30.0
 
+// The panels that border the clearing. Each one's view takes its id from here, and has to be drawn
+// throughout a trip, even while it's empty.
+pub type Border = heading | route | gauges | notices | nearby
+
 // Measuring is behind a port, so that a test can do without a real browser's layout.
 pub port Ruler {
   clearing() -> Extent?
@@ -15,8 +19,11 @@ pub data PageRuler {}
 
 pub PageRuler is Ruler {
   fn clearing(self) -> Extent? {
-    panels = [".heading", ".route", ".gauges", ".notices", ".nearby"].filter_map(page.rect)
-    [heading, route, gauges, notices, nearby] = panels else return none
+    panels = Border.all.filter_map(border => page.rect("#{border.name}"))
+
+    // The first screen has no cockpit, and so none of them.
+    if panels.is_empty() { return none }
+    [heading, route, gauges, notices, nearby] = panels else panic("a Border's panel isn't drawn")
     (width, height) = Window.size()
 
     // The notices are at the top of the gap between the route and the sacks' buttons, or at its

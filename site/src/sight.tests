@@ -21,7 +21,8 @@ fn sack_above(base: Vector, name: Str) -> Part {
   Part { name, from: base - Vector { x: 0.7 }, to: base + Vector { x: 0.7, y: 1.7 } }
 }
 
-// The lander and its sacks, and for the last 3 m the ground and the sacks beside it.
+// The lander and its sacks, and for the last 3 m the ground and the sacks beside it. This checks
+// camera.stet's `needed_in_sight`, so it has its own figures on purpose. Don't share them.
 fn needed_parts(trip: Trip) -> List<Part> {
   craft = trip.craft
   var parts = List<Part>()

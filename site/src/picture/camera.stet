@@ -1,6 +1,6 @@
 // Which part of the canyon is on the screen.
-import ../rules/canyon { mix, pad_width }
-import ../rules/landing { clearance }
+import ../rules/canyon { mix }
+import ../rules/landing { clearance, engine_top, foot, mast, mirrored }
 import ../rules/trip { Trip }
 import ../rules/vector { Vector }
 
@@ -49,21 +49,24 @@ fn Extent.around(points: [Vector], margin: F64) -> Extent {
 
 // The ends of the lander's engines, and its mast and feet. Its sacks hang between them.
 const lander_outline: List<Vector> = [
-  Vector { x: -4.6, y: 1.1 },
-  Vector { y: 2.3 },
-  Vector { x: 4.6, y: 1.1 },
-  Vector { x: 4.6, y: -2.5 },
-  Vector { x: -4.6, y: -2.5 },
+  mirrored(engine_top),
+  mast,
+  engine_top,
+  Vector { x: engine_top.x, y: foot.y },
+  Vector { x: -engine_top.x, y: foot.y },
 ]
+
+// Once the lander is low, the sacks within this many meters of it stay in sight, as README.md says.
+const sight_of_sacks = 16.0
 
 // What the player has to see: the lander, and once it's low, the ground and the sacks beside it.
 fn needed_in_sight(trip: Trip) -> Extent {
   (at, canyon) = (trip.craft.position, trip.canyon)
-  var below = [at.x - 4.6, at.x + 4.6].map(x => Vector { x, y: canyon.floor_at(x) })
+  var below = [at.x - engine_top.x, at.x + engine_top.x].map(x => Vector { x, y: canyon.floor_at(x) })
   for place in trip.places() {
     :ground(x, _) = place else continue
     base = Vector { x, y: canyon.floor_at(x) }
-    if (base - at).length() <= pad_width / 2.0 { below += [base, base + Vector { y: 1.0 }] }
+    if (base - at).length() <= sight_of_sacks { below += [base, base + Vector { y: 1.0 }] }
   }
 
   // These are taken in by degrees, from 8 m down to 4 m, so that the picture doesn't jump.

@@ -3,12 +3,9 @@
 import browser
 import ../rules/cargo { Hook, letter_of }
 import ../rules/craft { Craft, step_seconds }
-import ../rules/trip { Trip, hook_point }
+import ../rules/trip { Trip, hook_point, sack_height }
 import ../rules/vector { Vector }
 import ./pen { Pen, glow, ink, lamplight, line, placed, write }
-
-// From the top of a sack's rope to its base.
-const sack_height = 2.0
 
 // The rules move a sack in an instant. This is the movement that lets the eye follow it.
 pub type SackMotion {
@@ -90,9 +87,9 @@ pub fn draw_rope(pen: Pen) { line(pen, "#d9c39a", 0.07, [(0.0, 0.0), (0.0, -0.5)
 pub fn draw_sack(pen: Pen, letter: Str) {
   pen.begin_path()
   pen.move_to(-0.14, -0.62)
-  pen.bezier_curve_to(-0.68, -1.0, -0.86, -2.0, -0.36, -2.0)
-  pen.line_to(0.36, -2.0)
-  pen.bezier_curve_to(0.86, -2.0, 0.68, -1.0, 0.14, -0.62)
+  pen.bezier_curve_to(-0.68, -1.0, -0.86, -sack_height, -0.36, -sack_height)
+  pen.line_to(0.36, -sack_height)
+  pen.bezier_curve_to(0.86, -sack_height, 0.68, -1.0, 0.14, -0.62)
   pen.line_to(0.3, -0.34)
   pen.line_to(-0.3, -0.34)
   pen.close_path()

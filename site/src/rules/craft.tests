@@ -2,6 +2,7 @@ import ./cargo { Hook }
 import ./ore { GoldLiters, all_gold, all_pyrite, kilos_of }
 import ./pilot { lift }
 
+// This works a load out for itself, so that the flight is tested apart from the cargo.
 fn load_of(sacks: [(GoldLiters, Hook)]) -> Load {
   Load {
     kilos: sacks.sum(((gold, _)) => kilos_of(gold)),

@@ -11,6 +11,11 @@ pub const steepest_landing = 15
 
 pub const foot = Vector { x: 2.3, y: -2.5 }
 const ankle = Vector { x: 1.9, y: -2.1 }
+pub const mast = Vector { y: 2.3 }
+
+// The right engine's outer corners.
+pub const engine_top = Vector { x: 4.6, y: 1.1 }
+const engine_bottom = Vector { x: engine_top.x, y: -0.5 }
 
 // A straight piece of the lander's outline.
 data Edge { from: Vector, to: Vector }
@@ -19,9 +24,9 @@ const feet = on_both_sides([Edge { from: ankle, to: foot }])
 
 // From the mast round an engine, and from the belly to an ankle. The sacks hang in the gap between.
 const hull = on_both_sides([
-  Edge { from: Vector { y: 2.3 }, to: Vector { x: 4.6, y: 1.1 } },
-  Edge { from: Vector { x: 4.6, y: 1.1 }, to: Vector { x: 4.6, y: -0.5 } },
-  Edge { from: Vector { x: 4.6, y: -0.5 }, to: Vector { x: 3.8, y: -0.5 } },
+  Edge { from: mast, to: engine_top },
+  Edge { from: engine_top, to: engine_bottom },
+  Edge { from: engine_bottom, to: Vector { x: 3.8, y: engine_bottom.y } },
   Edge { from: Vector { y: -1.4 }, to: ankle },
 ])
 
@@ -29,7 +34,7 @@ fn on_both_sides(edges: [Edge]) -> List<Edge> {
   edges + edges.map(edge => Edge { from: mirrored(edge.from), to: mirrored(edge.to) })
 }
 
-fn mirrored(point: Vector) -> Vector { Vector { x: -point.x, y: point.y } }
+pub fn mirrored(point: Vector) -> Vector { Vector { x: -point.x, y: point.y } }
 
 // The lander's state at the moment that it touched. The tilt is against the ground under its feet.
 pub data Contact { speed: Int, tilt: Int, is_feet_first: Bool }
@@ -80,6 +85,7 @@ pub fn contact(craft: Craft, canyon: Canyon) -> Contact? {
   }
 
   // A foot in the rock is always a contact. The belly, the mast or an engine's corner is a wreck.
+  // These repeat the outline's figures on purpose, so that a slip in it is caught.
   claim if has_in_rock(craft, canyon, 2.3, -2.5) or has_in_rock(craft, canyon, -2.3, -2.5) {
     result is not none
   }

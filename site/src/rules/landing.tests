@@ -107,6 +107,7 @@ test "it settles all the way onto the steepest slopes" {
 }
 
 // A slow model of the lander: a point for each centimeter of these lines and their mirror images.
+// It checks the outline in landing.stet, so it has its own figures on purpose. Don't share them.
 fn dotted(lines: [[(F64, F64)]]) -> List<Vector> {
   var points = List<Vector>()
   for line in lines {

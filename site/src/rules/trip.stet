@@ -361,9 +361,12 @@ pub fn Trip.drop(edit self, hook: Hook) {
 // Where a hook is, in the lander's own frame.
 pub fn hook_point(hook: Hook) -> Vector { Vector { x: F64(hook.arm) / 10.0, y: 0.35 } }
 
-// Where a sack that was dropped now would be at each step. Gold and pyrite fall alike.
+// From the top of a sack's rope to its base.
+pub const sack_height = 2.0
+
+// Where the base of a sack that was dropped now would be at each step. Gold and pyrite fall alike.
 pub fn Trip.fall_from(self, hook: Hook) -> List<Vector> {
-  var at = @craft.locate(hook_point(hook)) - Vector { y: 2.0 }, velocity = @craft.velocity
+  var at = @craft.locate(hook_point(hook)) - Vector { y: sack_height }, velocity = @craft.velocity
   var path: List<Vector> = [at]
   while at.y > @canyon.floor_at(at.x) {
     velocity.y -= gravity * step_seconds

@@ -227,7 +227,8 @@ fn after_touching(start: Trip, craft: Craft) -> Trip {
   trip
 }
 
-// How far each foot's tip is above the floor, with the nearer first.
+// How far each foot's tip is above the floor, with the nearer first. This has its own figures for
+// the feet on purpose, to check those in landing.stet.
 fn foot_heights(craft: Craft, canyon: Canyon) -> List<F64> {
   tips = [-2.3, 2.3].map(x => craft.locate(Vector { x, y: -2.5 }))
   tips.map(tip => tip.y - canyon.floor_at(tip.x)).sorted()
