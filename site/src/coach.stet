@@ -15,7 +15,7 @@ pub view Coach() {
 
   <div class="coach">
     // The camera goes by this box, so it's drawn even with nothing to say.
-    <div class="notices" id={sight.Border.notices.name} role="status">
+    <div class="notices" data-border={sight.Border.notices.name} role="status">
       if @touchdown is some(touch) {
         <p class="touchdown panel">"Gentle landing: {speed_text(touch.speed)} at {touch.tilt}°"</p>
       }

@@ -45,7 +45,7 @@ view Heading() {
   live seed = game.trip.seed()
   live plan = survey(@seed)
 
-  <hgroup class="heading" id={sight.Border.heading.name}>
+  <hgroup class="heading" data-border={sight.Border.heading.name}>
     <h1>{canyon_name(@seed)}</h1>
     if game.trip.ore() == :mixed {
       <p>"Canyon {@seed} · mixed ore"</p>

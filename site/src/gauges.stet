@@ -14,7 +14,7 @@ pub view Gauges() {
   live height = clearance(game.trip.craft, game.trip.canyon).round().to_int_clamped(0, 9999)
   live fuel_percent = game.trip.fuel * 100 / game.trip.tank
 
-  <dl class="gauges panel" id={sight.Border.gauges.name}>
+  <dl class="gauges panel" data-border={sight.Border.gauges.name}>
     <div class.over={@speed > fastest_landing}>
       <dt>"Speed"</dt><dd id="speed">{speed_text(@speed)}</dd>
     </div>
@@ -40,7 +40,7 @@ pub view RouteMap() {
   live floor = outline(@canyon.floor, -sky)
   live roof = outline(@canyon.roof, sky)
 
-  <figure class="route panel" id={sight.Border.route.name}>
+  <figure class="route panel" data-border={sight.Border.route.name}>
     if game.trip.seam() is some(seam) { <SeamNote seam={seam}/> }
     <svg
       viewBox="{@left} {-@top} {@width} 90"

@@ -18,7 +18,7 @@ pub view NearbySacks() {
   live next = game.trip.next_sack()
 
   // The camera goes by this box, so it's drawn even with no sack in reach.
-  <div class="nearby" id={sight.Border.nearby.name} class.crowded={@sacks.size > 3}>
+  <div class="nearby" data-border={sight.Border.nearby.name} class.crowded={@sacks.size > 3}>
     for sack in @sacks {
       is_marked = game.marks.has(sack)
       <button

@@ -6,8 +6,8 @@ import ./rules/vector { Vector }
 // In a gap that's any smaller, the lander would only be a speck.
 const least_room = 30.0
 
-// The panels that border the clearing. Each one's view takes its id from here, and has to be drawn
-// throughout a trip, even while it's empty.
+// The panels that border the clearing. Each one's view gives its name in `data-border`, and has to
+// be drawn throughout a trip, even while it's empty.
 pub type Border = heading | route | gauges | notices | nearby
 
 // Measuring is behind a port, so that a test can do without a real browser's layout.
@@ -19,7 +19,7 @@ pub data PageRuler {}
 
 pub PageRuler is Ruler {
   fn clearing(self) -> Extent? {
-    panels = Border.all.filter_map(border => page.rect("#{border.name}"))
+    panels = Border.all.filter_map(border => page.rect("[data-border={border.name}]"))
 
     // The first screen has no cockpit, and so none of them.
     if panels.is_empty() { return none }

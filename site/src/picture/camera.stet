@@ -62,7 +62,8 @@ const sight_of_sacks = 16.0
 // What the player has to see: the lander, and once it's low, the ground and the sacks beside it.
 fn needed_in_sight(trip: Trip) -> Extent {
   (at, canyon) = (trip.craft.position, trip.canyon)
-  var below = [at.x - engine_top.x, at.x + engine_top.x].map(x => Vector { x, y: canyon.floor_at(x) })
+  var below =
+    [at.x - engine_top.x, at.x + engine_top.x].map(x => Vector { x, y: canyon.floor_at(x) })
   for place in trip.places() {
     :ground(x, _) = place else continue
     base = Vector { x, y: canyon.floor_at(x) }
