@@ -34,7 +34,8 @@ body { background: #0a0a22 }
 
 .panel { background: rgb(20 12 32 / 0.84); border: 1px solid var(--edge); border-radius: 14px }
 
-/* The cockpit is everything that lies over the canvas during a trip. */
+/* The cockpit is everything that lies over the canvas during a trip. This places its panels, most
+   of which have their own styles beside their views in src/. */
 .cockpit {
   position: absolute;
   inset: 0;
@@ -72,8 +73,6 @@ body { background: #0a0a22 }
   .heading p { font-size: 0.75rem }
 }
 
-.coach { grid-area: coach; display: grid; justify-items: center; gap: 0.5rem }
-
 kbd:not(.shortcut) {
   display: inline-block;
   min-width: 1.3rem;
@@ -89,49 +88,15 @@ kbd:not(.shortcut) {
 dialog { border: 1px solid var(--edge); background: #1c1229; color: var(--cream) }
 dialog::backdrop { background: rgb(10 6 20 / 0.55); backdrop-filter: none }
 
-.mishap { display: grid; justify-items: center; gap: 0.4rem; max-width: 30rem; padding: 0.9rem 1.2rem; text-align: center }
-.mishap h2 { margin: 0; font-size: 1.6rem; color: var(--alarm) }
-.mishap p { margin: 0 }
-.mishap .row { justify-content: center; margin-top: 0.3rem }
-
-.notices { display: grid; justify-items: center; gap: 0.3rem }
-.notices p { margin: 0; padding: 0.35rem 0.9rem; text-align: center; text-wrap: balance }
-.notices strong { color: var(--brass) }
-.touchdown { color: var(--mint); font-size: 0.85rem }
-
-/* On an upright phone the notices cover the sky, and not the ground. In flight their place is
-   kept, so that the picture needn't move each time that they come. */
-@media (max-width: 700px) and (min-height: 521px) {
-  .coach { grid-template-rows: 1fr; gap: 0.25rem }
-  .notices { align-self: start; align-content: start; gap: 0.15rem }
-  .notices:not(:has(.touchdown)) { min-height: 2.4rem }
-}
-
-/* On a small one, the panels give up what they can to the picture. */
+/* On a small upright phone, the panels give up what they can to the picture. */
 @media (max-width: 700px) and (min-height: 521px) and (max-height: 700px) {
   .cockpit { gap: 0.2rem; padding: 0.3rem 0.5rem }
-  .notices p { padding: 0.15rem 0.5rem; border-radius: 10px; font-size: 0.8rem; line-height: 1.25 }
-  .mishap { gap: 0.1rem; padding: 0.3rem 0.5rem 0.4rem; font-size: 0.8rem; line-height: 1.25 }
-  .mishap h2 { font-size: 1.1rem; line-height: 1.2 }
-  .mishap .row { margin-top: 0.1rem }
 }
 
 @media (pointer: coarse) { .for-keys { display: none } }
 
 .tools { grid-area: tools; display: flex; justify-content: end; align-items: start; gap: 0.4rem }
 .tools button { width: 2.6rem; height: 2.6rem; color: var(--cream) }
-
-.logbook { width: min(34rem, 100% - 1.5rem); max-width: none }
-.logbook h2 { margin: 0 0 0.8rem; font-size: 1.8rem; color: var(--brass) }
-.logbook :is(th, td) { padding-inline: 0.4rem }
-
-/* On a phone, the canyon's name gives way so that the pay fits. The other columns' widths are in
-   pixels, so their text mustn't grow on a touch screen. */
-.logbook table { min-width: 0 }
-.logbook td, .logbook .link { font-size: 14px; overflow-wrap: anywhere }
-@media (max-width: 400px) { dialog.logbook { width: calc(100% - 0.4rem); padding-inline: 0.5rem } }
-
-.logbook > button { display: flex; margin: 1rem 0 0 auto }
 
 /* A phone on its side has no height to spare, so the advice goes at the top. */
 @media (max-height: 520px) and (orientation: landscape) {
@@ -145,7 +110,5 @@ dialog::backdrop { background: rgb(10 6 20 / 0.55); backdrop-filter: none }
     padding: 0.4rem 0.7rem;
   }
   .heading h1 { font-size: 1.05rem }
-  .heading p, .notices p { font-size: 0.72rem }
-  .coach { align-content: space-between; gap: 0.2rem }
-  .notices p { padding: 0.15rem 0.6rem; line-height: 1.25 }
+  .heading p { font-size: 0.72rem }
 }
